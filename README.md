@@ -1,0 +1,3 @@
+# whodu: who is using the disk
+
+Makes up a community server's disk, and lists it.

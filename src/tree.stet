@@ -1,0 +1,26 @@
+// What a walk may ask of a folder tree. As on a real disk, a file says how many names it has, but
+// not where the others are.
+
+// A position in the tree's list of owners.
+pub type Owner = u16
+
+// Every name of one file gives the same File, and no other file has its identity. `links` is how
+// many names it has, including any in folders that can't be read.
+pub data File { identity: u64, size: Size, links: u16, owner: Owner }
+
+pub type Entry<F> = file(File) | folder(F)
+
+pub trait Tree {
+  type Folder: Plain
+
+  owners(self) -> List<Text>
+  root(self) -> Self.Folder
+
+  // Returns the number of entries in the folder, or none if it can't be read.
+  pure open(self, folder: Self.Folder) -> Size?
+
+  // An entry's slot is its position in its folder. Slots can be read in any order, so several
+  // threads can share a folder.
+  pure entry(self, folder: Self.Folder, slot: Size) -> Entry<Self.Folder>
+  name(self, folder: Self.Folder, slot: Size) -> Text
+}

@@ -1,0 +1,5 @@
+#!/bin/sh
+# Runs the built program, $PROGRAM.
+set -eu
+
+test "$("$PROGRAM" --names 100000 --as-root | grep -c '^file')" = 100000
