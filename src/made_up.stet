@@ -2,7 +2,8 @@
 // entry is worked out when it's asked for, in constant time, so a huge disk takes no memory.
 //
 // The names of files are numbered from 0. Each folder gets a range of those numbers, keeps the
-// first few for its own files, and divides the rest among its subfolders.
+// first few for its own files, and divides the rest among its subfolders. Which names belong to one
+// file follows from their numbers alone, and the lowest of them is the file's identity.
 import ./tree { Entry, File, Owner, Tree }
 
 // The limit lets a walk number the folders in 32 bits.
@@ -51,7 +52,18 @@ pub type Folder {
 
 data Named { name: Text, folder: Folder }
 
-pub type Disk { key: u64, names: NameCount, ignores_locks: Bool, top: Folder, fixed: List<Named> }
+// The names are numbered through the homes, the site, the mail spool and then the backups.
+pub type Disk {
+  key: u64,
+  names: NameCount,
+  ignores_locks: Bool,
+  top: Folder,
+  fixed: List<Named>,
+  home_ends: List<Int>,
+  spool_start: Int,
+  backups_start: Int,
+  snapshot_names: Int,
+}
 
 // Returns a disk whose files have exactly `names` names in all.
 pub fn Disk.new(seed: u64, names: NameCount, ignores_locks: Bool = false) -> Disk {
@@ -93,7 +105,11 @@ pub fn Disk.new(seed: u64, names: NameCount, ignores_locks: Bool = false) -> Dis
     names,
     ignores_locks,
     top: fixed_folder(0, top_count),
+    home_ends: homes.map(home => home.folder.first_name + home.folder.names),
     fixed: top + homes + snapshots,
+    spool_start,
+    backups_start,
+    snapshot_names,
   }
 }
 
@@ -163,8 +179,59 @@ fn share_start(key: u64, total: Int, count: Int, index: Int) -> Int {
 }
 
 inline fn Disk.file(self, folder: Folder, number: Int) -> File {
-  size = @size_of(number, folder.topic)
-  File { identity: u64(number), size, links: 1, owner: folder.owner }
+  if number >= @backups_start { return @backup_file(folder, number) }
+  if number < @spool_start and @linked_file(number) is some(file) { return file }
+  File {
+    identity: u64(number),
+    size: @size_of(number, folder.topic),
+    links: 1,
+    owner: folder.owner,
+  }
+}
+
+// A snapshot links to the day before's copy of each file that hasn't changed.
+fn Disk.backup_file(self, folder: Folder, number: Int) -> File {
+  day = (number - @backups_start) / @snapshot_names
+  bits = mix(~@key, number - day * @snapshot_names)
+
+  // A bit is set for each day that has a new copy, and for the day after the last.
+  changes = bits & bits >> 8 & bits >> 16 & bits >> 24 | 1 | 1 << snapshot_count
+  first_day = (changes & ((2 << day) - 1)).bit_width() - 1
+  end_day = day + 1 + (changes >> (day + 1)).trailing_zeros()
+  identity = number - (day - first_day) * @snapshot_names
+  File {
+    identity: u64(identity),
+    size: @size_of(identity, folder.topic),
+    links: u16(end_day - first_day),
+    owner: folder.owner,
+  }
+}
+
+// Returns the file at a name in a home or the site, if that file has other names too.
+//
+// A name is in a group with the seven whose numbers differ from its own only in three adjacent
+// bits, and some of a group's names may be one file. With low bits they're in the same folder or
+// nearby, and with high bits they're in different people's homes. Bits 5 to 7 choose which bits
+// those are, and are never among them, so all the names in a group agree on it.
+inline fn Disk.linked_file(self, number: Int) -> File? {
+  highest = max(u64(@spool_start).bit_width() - 3, 8)
+  shift = [0, 2, 8, 11, 14, max(highest - 2, 8), highest, highest][number >> 5 & 7]
+  own_place = number >> shift & 7
+  group_start = number - (own_place << shift)
+
+  // Up to 32 groups in a row make the same choice, as if an album had been linked all at once.
+  bits = mix(~@key, group_start >> 5)
+  places_on_disk = min(((@spool_start - 1 - group_start) >> shift) + 1, 8)
+  places = bits & bits >> 8 & ((1 << places_on_disk) - 1)
+  if bits >> 16 & 1 == 0 or places >> own_place & 1 == 0 or places.count_ones() < 2 { return none }
+
+  identity = group_start + (places.trailing_zeros() << shift)
+  File {
+    identity: u64(identity),
+    size: @size_of(identity, Topic.all[Int(bits >> 24 & 7)]),
+    links: u16(places.count_ones()),
+    owner: u16(@home_ends.partition_point(end => end <= identity)),  // The site comes after them.
+  }
 }
 
 // Each doubling of the size is half as common, up to 4,096 times the topic's usual size.

@@ -29,3 +29,41 @@ test "the largest disk can be followed down to its last name" (seed: u64) {
   while folder.subfolders > 0 { folder = disk.subfolder(folder, folder.subfolders - 1) }
   expect folder.first_name + folder.files == 4_000_000_000
 }
+
+// Returns the paths of each file's names.
+fn paths_by_file(disk: Disk) -> Map<File, List<Text>> {
+  var paths = Map<File, List<Text>>()
+  for (path, item) in items_of(disk) {
+    if item is :file(file) { paths.get_or_insert(file, []).push(path) }
+  }
+
+  paths
+}
+
+test "a file's names agree about it, and it has as many as it says" (seed: u64, names: FewNames) {
+  files = paths_by_file(Disk.new(seed, names, ignores_locks: true))
+  expect Set.of(files.map((file, _) => file.identity)).size == files.size
+  expect files.all((file, paths) => paths.size == file.links)
+}
+
+// Returns "ann" for a path in /home/ann, and "site" for one in /site.
+fn area_of(path: Str) -> Text {
+  (area, _) = path.trim_prefix("/home").trim_prefix("/").cut('/')
+  area
+}
+
+test "a file belongs to someone who has a name for it" (seed: u64, names: FewNames) {
+  disk = Disk.new(seed, names, ignores_locks: true)
+  areas = members + ["site", "spool", "backups"]
+  expect paths_by_file(disk)
+    .all((file, paths) => paths.any(path => area_of(path) == areas[file.owner]))
+}
+
+test "files are shared within a folder, between homes and between snapshots" {
+  shared = paths_by_file(Disk.new(1, 5000)).values().filter(paths => paths.size > 1)
+  expect shared.any(paths => paths[0].cut_last('/').0 == paths[1].cut_last('/').0)
+  expect shared.any(
+    paths => paths[1].starts_with("/home") and area_of(paths[0]) != area_of(paths[1])
+  )
+  expect shared.any(paths => paths.size == snapshot_count and area_of(paths[0]) == "backups")
+}
