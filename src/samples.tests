@@ -1,0 +1,105 @@
+// Small trees for tests, and walks of them in any order.
+import random
+import ./tree { Entry, File, Owner, Tree }
+import ./walk { Haul, Job, Stint }
+
+// `folders` has the path of each folder that has a name for it, such as "/a/b/".
+pub data SampleFile { size: Size, owner: Owner = 0, folders: List<Text> }
+
+data Listed { entries: List<(Text, Entry<Int>)> = [], is_locked: Bool = false }
+
+// Its folders are numbered in the order that they're first mentioned.
+pub type Sample {
+  pub readonly files: List<SampleFile>,
+  folders: Map<Text, Int>,
+  listed: List<Listed>,
+}
+
+pub fn Sample.new(files: [SampleFile], locked: [Text] = []) -> Sample {
+  var sample = Sample { files, folders: Map.of_pairs([("/", 0)]), listed: [Listed {}] }
+  for identity, file in files {
+    entry = Entry<Int>.file(File {
+      identity: u64(identity),
+      size: file.size,
+      links: u16(file.folders.size),
+      owner: file.owner,
+    })
+
+    for link, path in file.folders {
+      folder = sample.make_folders(path)
+      sample.listed[folder].entries.push(("file-{identity}-{link}", entry))
+    }
+  }
+
+  for path in locked {
+    folder = sample.make_folders(path)
+    sample.listed[folder].is_locked = true
+  }
+
+  sample
+}
+
+fn Sample.make_folders(edit self, path: Str) -> Int {
+  if @folders.get(path) is some(folder) { return folder }
+  (above, some(name)) = path.trim_suffix("/").cut_last('/') else panic("a path begins with /")
+  parent = @make_folders("{above}/")
+  folder = @listed.size
+  @folders[path] = folder
+  @listed.push(Listed {})
+  @listed[parent].entries.push((name, :folder(folder)))
+  folder
+}
+
+pub Sample is Tree {
+  Folder = Int
+
+  fn owners(self) -> List<Text> { ["ann", "bo", "chidi"] }
+
+  fn root(self) -> Int { 0 }
+
+  fn open(self, folder: Int) -> Size? {
+    if @listed[folder].is_locked { none } else { @listed[folder].entries.size }
+  }
+
+  fn entry(self, folder: Int, slot: Size) -> Entry<Int> { @listed[folder].entries[slot].1 }
+
+  fn name(self, folder: Int, slot: Size) -> Text { @listed[folder].entries[slot].0 }
+}
+
+// A Sketch is a Sample that a test can generate. It has few folders, so that names often meet.
+pub type Branch = a | b | c
+pub type Route = List<Branch> where it.size <= 4
+pub type Routes = List<Route> where it.size <= 3
+pub type SomeOwner = Owner where it <= 2
+pub data SketchedFile { size: u32, owner: SomeOwner, first: Route, others: Routes }
+pub data Sketch { files: List<SketchedFile>, locked: Routes }
+
+fn path_of(route: Route) -> Text { "/" + route.map(branch => "{branch.name}/").join("") }
+
+pub fn Sketch.sample(self) -> Sample {
+  files = @files.map(file => SampleFile {
+    size: file.size,
+    owner: file.owner,
+    folders: [path_of(file.first)] + file.others.map(path_of),
+  })
+
+  Sample.new(files, @locked.map(path_of))
+}
+
+pub type ShortStint = Stint where it <= 12
+pub data Schedule { seed: u64, stint: ShortStint }
+
+// Walks as any number of threads might: jobs overlap, and finish in an order that the seed picks.
+pub fn walk_shuffled<T: Tree>(tree: T, schedule: Schedule) -> List<Haul> {
+  var agenda = walk.begin(tree), running = List<Job<T.Folder>>(), rng = random.new(schedule.seed)
+  loop {
+    if (running.is_empty() or rng.below(3) > 0) and agenda.take_job() is some(job) {
+      running.push(job)
+    } else if running.is_empty() {
+      return agenda.into_hauls()
+    } else {
+      job = running.swap_remove(rng.below(running.size))
+      agenda.finish(walk.run_job(tree, job, schedule.stint))
+    }
+  }
+}

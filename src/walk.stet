@@ -1,0 +1,171 @@
+// Reads every entry of a tree, on several threads.
+//
+// A job is a stack of stretches, which are slices of folders. A thread works on one for a stint,
+// writing only to that job's own Haul, and then deals what's left into two new jobs for whichever
+// threads are idle. So threads meet once in a stint, and not once for each folder.
+import parallel
+import ./tree { Owner, Tree }
+
+// How many entries a job reads before it shares out the rest of its work.
+pub type Stint = Int where it >= 1
+
+// This takes about a millisecond, so an idle thread never waits long for work.
+const usual_stint = 1 << 16
+
+// A position in one job's `found`. A folder's id is always greater than its parent's, but otherwise
+// ids depend on the order of the walk.
+pub data FolderId { job: u32, index: u32 }
+
+const root_id = FolderId { job: 0, index: 0 }
+
+// The root is its own parent.
+pub data Found { parent: FolderId, slot: Size, is_unreadable: Bool }
+
+// The files in one slice of a folder. `unshared` is the bytes of those that have a single name.
+pub data Visit { folder: FolderId, names: Int = 0, apparent: Int = 0, unshared: Int = 0 }
+
+// One name of a file that has several. `visit` is a position in the same job's `visits`.
+pub data Sighting { identity: u64, size: Size, visit: u32, links: u16, owner: Owner }
+
+pub data Usage { files: Int = 0, bytes: Int = 0 }
+
+pub fn Usage.add(edit self, more: Usage) {
+  @files += more.files
+  @bytes += more.bytes
+}
+
+// All that one job saw.
+pub data Haul {
+  job: u32,
+  found: List<Found> = [],
+  visits: List<Visit> = [],
+  sightings: List<Sighting> = [],
+  unshared_by_owner: List<Usage>,
+}
+
+// Some of a folder's slots. It's never empty.
+data Stretch<F> { folder: F, id: FolderId, start: Size, end: Size }
+
+pub type Job<F> { number: u32, stretches: List<Stretch<F>> }
+pub type Outcome<F> { haul: Haul, leftovers: List<List<Stretch<F>>> }
+
+// The work that's waiting for a thread, and the results so far.
+pub type Agenda<F> { waiting: List<List<Stretch<F>>>, next_job: u32, hauls: List<Haul> }
+
+// Returns the hauls in order of their jobs' numbers.
+pub fn walk<T: Tree>(tree: T, threads: Int, stint: Stint = usual_stint) -> List<Haul> {
+  parallel
+    .work_through(
+      begin(tree),
+      at_once: threads,
+      next: (edit agenda) => agenda.take_job(),
+      run: (take job) => run_job(tree, job, stint),
+      finish: (edit agenda, take outcome) => agenda.finish(outcome),
+    )
+    .into_hauls()
+}
+
+// Opening the root counts as job 0.
+pub fn begin<T: Tree>(tree: T) -> Agenda<T.Folder> {
+  var haul = new_haul(tree, 0), stretches = List<Stretch<T.Folder>>()
+  discover(tree, tree.root(), root_id, 0, edit haul, edit stretches)
+  Agenda { waiting: [stretches], next_job: 1, hauls: [haul] }
+}
+
+pub fn Agenda.take_job<F: Plain>(edit self) -> Job<F>? {
+  job = Job { number: @next_job, stretches: try @waiting.pop() }
+  @next_job += 1
+  job
+}
+
+pub fn Agenda.finish<F: Plain>(edit self, take outcome: Outcome<F>) {
+  @waiting.append(take outcome.leftovers)
+  @hauls.push(take outcome.haul)
+}
+
+pub fn Agenda.into_hauls<F: Plain>(take self) -> List<Haul> {
+  require @waiting.is_empty(), @hauls.size == @next_job
+
+  (take @hauls).sorted_by(haul => haul.job)
+}
+
+pub fn run_job<T: Tree>(tree: T, take job: Job<T.Folder>, stint: Stint) -> Outcome<T.Folder> {
+  var haul = new_haul(tree, job.number), stretches = take job.stretches, entries_left: Int = stint
+  while entries_left > 0 and stretches.pop() is some(stretch) {
+    end = min(stretch.end, stretch.start + entries_left)
+    if end < stretch.end { stretches.push(Stretch { ..stretch, start: end }) }
+    entries_left -= end - stretch.start
+    read_stretch(tree, Stretch { ..stretch, end }, edit haul, edit stretches)
+  }
+
+  Outcome { haul, leftovers: deal(stretches, stint) }
+}
+
+fn new_haul<T: Tree>(tree: T, job: u32) -> Haul {
+  Haul { job, unshared_by_owner: List.filled(tree.owners().size, Usage {}) }
+}
+
+fn read_stretch<T: Tree>(
+  tree: T,
+  stretch: Stretch<T.Folder>,
+  edit haul: Haul,
+  edit pending: List<Stretch<T.Folder>>,
+) {
+  var visit = Visit { folder: stretch.id }
+  visit_index = u32(haul.visits.size)
+  for slot in stretch.start..stretch.end {
+    match tree.entry(stretch.folder, slot) {
+      :folder(subfolder) => discover(tree, subfolder, stretch.id, slot, edit haul, edit pending)
+      :file(file) => {
+        visit.names += 1
+        visit.apparent += file.size
+        if file.links == 1 {
+          visit.unshared += file.size
+          haul.unshared_by_owner[file.owner].add(Usage { files: 1, bytes: file.size })
+        } else {
+          haul.sightings.push(Sighting {
+            identity: file.identity,
+            size: file.size,
+            visit: visit_index,
+            links: file.links,
+            owner: file.owner,
+          })
+        }
+      }
+    }
+  }
+
+  haul.visits.push(visit)
+}
+
+// Gives a folder its id, and leaves its entries to be read later.
+fn discover<T: Tree>(
+  tree: T,
+  folder: T.Folder,
+  parent: FolderId,
+  slot: Size,
+  edit haul: Haul,
+  edit pending: List<Stretch<T.Folder>>,
+) {
+  id = FolderId { job: haul.job, index: u32(haul.found.size) }
+  entries = tree.open(folder)
+  haul.found.push(Found { parent, slot, is_unreadable: entries is none })
+  if entries is some(end) and end > 0 { pending.push(Stretch { folder, id, start: 0, end }) }
+}
+
+// Divides work into at most two hands. Each gets half of any stretch that's longer than a stint,
+// and they take turns at the others.
+fn deal<F: Plain>(stretches: [Stretch<F>], stint: Stint) -> List<List<Stretch<F>>> {
+  var hands = List.filled(2, List<Stretch<F>>())
+  for turn, stretch in stretches {
+    if stretch.end - stretch.start > stint {
+      middle = (stretch.start + stretch.end) / 2
+      hands[0].push(Stretch { ..stretch, end: middle })
+      hands[1].push(Stretch { ..stretch, start: middle })
+    } else {
+      hands[turn % 2].push(stretch)
+    }
+  }
+
+  hands.into_filtered(hand => not hand.is_empty())
+}

@@ -1,0 +1,47 @@
+import ./listing
+import ./samples { Sample, SampleFile, Schedule, Sketch }
+
+test "every entry is read once, in any order" (sketch: Sketch, schedule: Schedule) {
+  sample = sketch.sample()
+  var folders = 0, unreadable = 0, names = 0, apparent = 0, shared = List<u64>()
+  listing.each_item(sample, (_, item) => match item {
+    :folder => folders += 1
+    :unreadable => unreadable += 1
+    :file(file) => {
+      names += 1
+      apparent += file.size
+      if file.links > 1 { shared.push(file.identity) }
+    }
+  })
+
+  hauls = samples.walk_shuffled(sample, schedule)
+  found = hauls.flat_map(haul => haul.found)
+  visits = hauls.flat_map(haul => haul.visits)
+  expect found.size == folders + unreadable
+  expect found.count(folder => folder.is_unreadable) == unreadable
+  expect visits.sum(visit => visit.names) == names
+  expect visits.sum(visit => visit.apparent) == apparent
+  expect hauls.flat_map(haul => haul.sightings).map(name => name.identity).sorted()
+    == shared.sorted()
+}
+
+// Returns how many jobs are ready after the first stint.
+fn jobs_after_one_stint(sample: Sample, stint: Stint) -> Int {
+  var agenda = begin(sample)
+  agenda.finish(run_job(sample, agenda.take_job() else panic("the root is waiting"), stint))
+  agenda.waiting.size
+}
+
+test "a giant folder is cut into slices for other threads" {
+  giant = Sample.new(List.filled(100, SampleFile { size: 1, folders: ["/"] }))
+  expect jobs_after_one_stint(giant, 10) == 2
+
+  visits = walk(giant, threads: 4, stint: 10).flat_map(haul => haul.visits)
+  expect visits.all(visit => visit.folder == root_id and visit.names <= 10)
+  expect visits.sum(visit => visit.names) == 100
+}
+
+test "subfolders are handed to other threads" {
+  sample = Sample.new([SampleFile { size: 1, folders: ["/a/", "/b/"] }])
+  expect jobs_after_one_stint(sample, 2) == 2
+}
