@@ -1,0 +1,233 @@
+// The shape of a tree, with its folders numbered as in an outline: the root is 0, and each folder
+// is followed by all that are inside it. So a folder that holds two others holds every folder
+// that's numbered between them, and only the first and last of a file's folders matter.
+
+pub type Outline { pub readonly parents: List<u32> }
+  claim is_outline(@parents)
+
+// Whether `outer` is `inner`, or its parent, or its parent's parent, and so on.
+pub spec fn holds(parents: [u32], outer: Int, inner: Int) -> Bool {
+  decreases max(inner, 0)
+  claim if result { outer <= inner }
+
+  outer == inner or (has_parent(parents, inner) and holds(parents, outer, parents[inner]))
+}
+
+spec fn has_parent(parents: [u32], folder: Int) -> Bool {
+  0 < folder < parents.size and parents[folder] < folder
+}
+
+spec fn is_in_place(parents: [u32], folder: Int) -> Bool {
+  has_parent(parents, folder) and holds(parents, parents[folder], folder - 1)
+}
+
+spec fn is_outline(parents: [u32]) -> Bool {
+  parents.size > 0 and every folder in 1..parents.size { is_in_place(parents, folder) }
+}
+
+// Returns none if the folders aren't numbered as in an outline. The root's parent is ignored.
+pub fn Outline.of(take parents: List<u32>) -> Outline? {
+  claim (result is not none) == is_outline(old parents)
+  claim if result is some(outline) { outline.parents == old parents }
+
+  if parents.is_empty() { return none }
+  for folder in 1..parents.size {
+    invariant every earlier in 1..folder { is_in_place(parents, earlier) }
+
+    parent = parents[folder]
+    proof holds_if_climbed_to(parents, parent, folder - 1)
+    if parent >= folder or climb(parents, folder - 1, parent) != parent { return none }
+  }
+
+  Outline { parents }
+}
+
+// Returns the lowest folder that holds both `first` and `last`.
+pub fn Outline.lowest_holding(self, first: u32, last: u32) -> u32 {
+  require first <= last < @parents.size
+  claim result <= first
+
+  // So it and the folders above it are exactly those that hold both.
+  claim every outer: Int {
+    holds(@parents, outer, result)
+      == (holds(@parents, outer, first) and holds(@parents, outer, last))
+  } by {
+    climbs_to_lowest(@parents, outer, first, last)
+  }
+
+  u32(climb(@parents, last, first))
+}
+
+// Takes an amount for each folder, and adds to it those of all the folders inside it.
+pub fn Outline.roll_up(self, edit amounts: [Int]) {
+  require amounts.size == @parents.size
+  claim every outer in 0..amounts.size {
+    amounts[outer] == total_inside(@parents, old amounts, outer)
+  }
+
+  spec count = amounts.size
+  prove every outer in 0..count {
+    amounts[outer] == gathered(@parents, amounts, outer, count - 1, count)
+  } by {
+    gathered_at_first(@parents, amounts, outer, count - 1, count)
+  }
+
+  for folder in reverse 1..amounts.size {
+    invariant every outer in 0..count {
+      amounts[outer] == gathered(@parents, old amounts, outer, max(outer, folder - 1), count)
+    }
+
+    spec before = amounts
+    amounts[@parents[folder]] += amounts[folder]
+    prove every outer in 0..folder {
+      amounts[outer] == gathered(@parents, old amounts, outer, folder - 1, count)
+    } by {
+      gathered_one_more(@parents, old amounts, outer, folder, count)
+    }
+  }
+
+  prove every outer in 0..count {
+    amounts[outer] == total_inside(@parents, old amounts, outer)
+  } by {
+    gathered_at_last(@parents, old amounts, outer, count)
+  }
+}
+
+// The sum of the amounts of `outer` and all the folders inside it.
+pub spec fn total_inside(parents: [u32], amounts: [Int], outer: Int) -> Int {
+  range_list(0, amounts.size)
+    .sum(inner => if holds(parents, outer, inner) { amounts[inner] } else { 0 })
+}
+
+// Returns the first folder that's numbered `limit` or less, on the way from `start` to the root.
+fn climb(parents: [u32], start: Size, limit: Size) -> Size {
+  proved require start < parents.size, every folder in 1..=start { has_parent(parents, folder) }
+  claim result == climbed(parents, start, limit), result <= limit
+
+  var folder = start
+  while folder > limit {
+    invariant folder <= start and climbed(parents, folder, limit) == climbed(parents, start, limit)
+
+    folder = parents[folder]
+  }
+
+  folder
+}
+
+// The rest of this file is proofs.
+
+spec fn climbed(parents: [u32], start: Int, limit: Int) -> Int {
+  decreases max(start, 0)
+  claim result <= start
+
+  if start > limit and has_parent(parents, start) {
+    climbed(parents, parents[start], limit)
+  } else {
+    start
+  }
+}
+
+proof fn holds_if_climbed_to(parents: [u32], outer: Int, inner: Int) {
+  decreases max(inner, 0)
+  claim holds(parents, outer, inner) == (climbed(parents, inner, outer) == outer)
+
+  if has_parent(parents, inner) { holds_if_climbed_to(parents, outer, parents[inner]) }
+}
+
+proof fn holding_is_transitive(parents: [u32], outer: Int, middle: Int, inner: Int) {
+  decreases max(inner, 0)
+  require holds(parents, outer, middle), holds(parents, middle, inner)
+  claim holds(parents, outer, inner)
+
+  if middle != inner {
+    holding_is_transitive(parents, outer, middle, parents[inner])
+  }
+}
+
+pub proof fn holds_all_between(parents: [u32], outer: Int, between: Int, last: Int) {
+  require is_outline(parents)
+  claim if outer <= between <= last and holds(parents, outer, last) {
+    holds(parents, outer, between)
+  }
+
+  if outer <= between < last and holds(parents, outer, last) {
+    prove is_in_place(parents, last)
+    holding_is_transitive(parents, outer, parents[last], last - 1)
+    holds_all_between(parents, outer, between, last - 1)
+  }
+}
+
+proof fn climbs_to_lowest(parents: [u32], outer: Int, first: Int, last: Int) {
+  require is_outline(parents), 0 <= first <= last < parents.size
+  claim holds(parents, outer, climbed(parents, last, first))
+    == (holds(parents, outer, first) and holds(parents, outer, last))
+
+  holds_all_between(parents, outer, first, last)
+  climb_keeps_holders(parents, outer, last, first)
+}
+
+proof fn climb_keeps_holders(parents: [u32], outer: Int, start: Int, limit: Int) {
+  decreases max(start, 0)
+  require is_outline(parents), 0 <= start < parents.size, limit >= 0
+  claim holds(parents, outer, climbed(parents, start, limit))
+    == (outer <= limit and holds(parents, outer, start))
+
+  if start > limit {
+    prove is_in_place(parents, start)
+    climb_keeps_holders(parents, outer, parents[start], limit)
+  }
+}
+
+// What `outer` has from the first `count` folders, once those after `limit` have been rolled up.
+spec fn gathered(parents: [u32], amounts: [Int], outer: Int, limit: Int, count: Int) -> Int {
+  if not 0 < count <= amounts.size { return 0 }
+  last = if climbed(parents, count - 1, limit) == outer { amounts[count - 1] } else { 0 }
+  gathered(parents, amounts, outer, limit, count - 1) + last
+}
+
+proof fn gathered_at_first(parents: [u32], amounts: [Int], outer: Int, limit: Int, count: Int) {
+  require 0 <= count <= amounts.size, count <= limit + 1, outer >= 0
+  claim gathered(parents, amounts, outer, limit, count)
+    == if outer < count { amounts[outer] } else { 0 }
+
+  if count > 0 { gathered_at_first(parents, amounts, outer, limit, count - 1) }
+}
+
+proof fn climbed_one_more(parents: [u32], start: Int, limit: Int) {
+  decreases max(start, 0)
+  require has_parent(parents, limit)
+  claim climbed(parents, start, limit - 1)
+    == if climbed(parents, start, limit) == limit {
+      parents[limit]
+    } else {
+      climbed(parents, start, limit)
+    }
+
+  if start >= limit and has_parent(parents, start) {
+    climbed_one_more(parents, parents[start], limit)
+  }
+}
+
+proof fn gathered_one_more(parents: [u32], amounts: [Int], outer: Int, folder: Int, count: Int) {
+  require has_parent(parents, folder), outer < folder, 0 <= count <= amounts.size
+  claim gathered(parents, amounts, outer, folder - 1, count)
+    == gathered(parents, amounts, outer, folder, count)
+      + if parents[folder] == outer { gathered(parents, amounts, folder, folder, count) } else { 0 }
+
+  if count > 0 {
+    climbed_one_more(parents, count - 1, folder)
+    gathered_one_more(parents, amounts, outer, folder, count - 1)
+  }
+}
+
+proof fn gathered_at_last(parents: [u32], amounts: [Int], outer: Int, count: Int) {
+  require 0 <= count <= amounts.size
+  claim gathered(parents, amounts, outer, outer, count)
+    == range_list(0, count)
+      .sum(inner => if holds(parents, outer, inner) { amounts[inner] } else { 0 })
+
+  if count > 0 {
+    holds_if_climbed_to(parents, outer, count - 1)
+    gathered_at_last(parents, amounts, outer, count - 1)
+  }
+}
