@@ -55,6 +55,16 @@ pub fn Outline.lowest_holding(self, first: u32, last: u32) -> u32 {
     climbs_to_lowest(@parents, outer, first, last)
   }
 
+  // They hold every folder in between too.
+  claim every outer: Int, between: Int {
+    if first <= between <= last and holds(@parents, outer, result) {
+      holds(@parents, outer, between)
+    }
+  } by {
+    climbs_to_lowest(@parents, outer, first, last)
+    holds_all_between(@parents, outer, between, last)
+  }
+
   u32(climb(@parents, last, first))
 }
 
@@ -144,7 +154,7 @@ proof fn holding_is_transitive(parents: [u32], outer: Int, middle: Int, inner: I
   }
 }
 
-pub proof fn holds_all_between(parents: [u32], outer: Int, between: Int, last: Int) {
+proof fn holds_all_between(parents: [u32], outer: Int, between: Int, last: Int) {
   require is_outline(parents)
   claim if outer <= between <= last and holds(parents, outer, last) {
     holds(parents, outer, between)
