@@ -1,10 +1,11 @@
 // Reads every entry of a tree, on several threads.
 //
 // A job is a stack of stretches, which are slices of folders. A thread works on one for a stint,
-// writing only to that job's own Haul, and then deals what's left into two new jobs for whichever
+// writing only to that job's own Notes, and then deals what's left into two new jobs for whichever
 // threads are idle. So threads meet once in a stint, and not once for each folder.
 import parallel
-import ./tree { Owner, Tree }
+import ./shards { Sharded, Sighting }
+import ./tree { Tree }
 
 // How many entries a job reads before it shares out the rest of its work.
 pub type Stint = Int where it >= 1
@@ -24,9 +25,6 @@ pub data Found { parent: FolderId, slot: Size, is_unreadable: Bool }
 // The files in one slice of a folder. `unshared` is the bytes of those that have a single name.
 pub data Visit { folder: FolderId, names: Int = 0, apparent: Int = 0, unshared: Int = 0 }
 
-// One name of a file that has several. `visit` is a position in the same job's `visits`.
-pub data Sighting { identity: u64, size: Size, visit: u32, links: u16, owner: Owner }
-
 pub data Usage { files: Int = 0, bytes: Int = 0 }
 
 pub fn Usage.add(edit self, more: Usage) {
@@ -36,6 +34,15 @@ pub fn Usage.add(edit self, more: Usage) {
 
 // All that one job saw.
 pub data Haul {
+  job: u32,
+  found: List<Found>,
+  visits: List<Visit>,
+  sightings: Sharded,
+  unshared_by_owner: List<Usage>,
+}
+
+// A Haul while its job is running.
+data Notes {
   job: u32,
   found: List<Found> = [],
   visits: List<Visit> = [],
@@ -67,9 +74,9 @@ pub fn walk<T: Tree>(tree: T, threads: Int, stint: Stint = usual_stint) -> List<
 
 // Opening the root counts as job 0.
 pub fn begin<T: Tree>(tree: T) -> Agenda<T.Folder> {
-  var haul = new_haul(tree, 0), stretches = List<Stretch<T.Folder>>()
-  discover(tree, tree.root(), root_id, 0, edit haul, edit stretches)
-  Agenda { waiting: [stretches], next_job: 1, hauls: [haul] }
+  var notes = new_notes(tree, 0), stretches = List<Stretch<T.Folder>>()
+  discover(tree, tree.root(), root_id, 0, edit notes, edit stretches)
+  Agenda { waiting: [stretches], next_job: 1, hauls: [notes.into_haul()] }
 }
 
 pub fn Agenda.take_job<F: Plain>(edit self) -> Job<F>? {
@@ -90,40 +97,45 @@ pub fn Agenda.into_hauls<F: Plain>(take self) -> List<Haul> {
 }
 
 pub fn run_job<T: Tree>(tree: T, take job: Job<T.Folder>, stint: Stint) -> Outcome<T.Folder> {
-  var haul = new_haul(tree, job.number), stretches = take job.stretches, entries_left: Int = stint
+  var notes = new_notes(tree, job.number), stretches = take job.stretches, entries_left: Int = stint
   while entries_left > 0 and stretches.pop() is some(stretch) {
     end = min(stretch.end, stretch.start + entries_left)
     if end < stretch.end { stretches.push(Stretch { ..stretch, start: end }) }
     entries_left -= end - stretch.start
-    read_stretch(tree, Stretch { ..stretch, end }, edit haul, edit stretches)
+    read_stretch(tree, Stretch { ..stretch, end }, edit notes, edit stretches)
   }
 
-  Outcome { haul, leftovers: deal(stretches, stint) }
+  Outcome { haul: notes.into_haul(), leftovers: deal(stretches, stint) }
 }
 
-fn new_haul<T: Tree>(tree: T, job: u32) -> Haul {
-  Haul { job, unshared_by_owner: List.filled(tree.owners().size, Usage {}) }
+fn new_notes<T: Tree>(tree: T, job: u32) -> Notes {
+  Notes { job, unshared_by_owner: List.filled(tree.owners().size, Usage {}) }
+}
+
+fn Notes.into_haul(take self) -> Haul {
+  Notes { job, found, visits, sightings, unshared_by_owner } = take self
+  Haul { job, found, visits, sightings: Sharded.new(sightings), unshared_by_owner }
 }
 
 fn read_stretch<T: Tree>(
   tree: T,
   stretch: Stretch<T.Folder>,
-  edit haul: Haul,
+  edit notes: Notes,
   edit pending: List<Stretch<T.Folder>>,
 ) {
   var visit = Visit { folder: stretch.id }
-  visit_index = u32(haul.visits.size)
+  visit_index = u32(notes.visits.size)
   for slot in stretch.start..stretch.end {
     match tree.entry(stretch.folder, slot) {
-      :folder(subfolder) => discover(tree, subfolder, stretch.id, slot, edit haul, edit pending)
+      :folder(subfolder) => discover(tree, subfolder, stretch.id, slot, edit notes, edit pending)
       :file(file) => {
         visit.names += 1
         visit.apparent += file.size
         if file.links == 1 {
           visit.unshared += file.size
-          haul.unshared_by_owner[file.owner].add(Usage { files: 1, bytes: file.size })
+          notes.unshared_by_owner[file.owner].add(Usage { files: 1, bytes: file.size })
         } else {
-          haul.sightings.push(Sighting {
+          notes.sightings.push(Sighting {
             identity: file.identity,
             size: file.size,
             visit: visit_index,
@@ -135,7 +147,7 @@ fn read_stretch<T: Tree>(
     }
   }
 
-  haul.visits.push(visit)
+  notes.visits.push(visit)
 }
 
 // Gives a folder its id, and leaves its entries to be read later.
@@ -144,12 +156,12 @@ fn discover<T: Tree>(
   folder: T.Folder,
   parent: FolderId,
   slot: Size,
-  edit haul: Haul,
+  edit notes: Notes,
   edit pending: List<Stretch<T.Folder>>,
 ) {
-  id = FolderId { job: haul.job, index: u32(haul.found.size) }
+  id = FolderId { job: notes.job, index: u32(notes.found.size) }
   entries = tree.open(folder)
-  haul.found.push(Found { parent, slot, is_unreadable: entries is none })
+  notes.found.push(Found { parent, slot, is_unreadable: entries is none })
   if entries is some(end) and end > 0 { pending.push(Stretch { folder, id, start: 0, end }) }
 }
 

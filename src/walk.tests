@@ -21,8 +21,15 @@ test "every entry is read once, in any order" (sketch: Sketch, schedule: Schedul
   expect found.count(folder => folder.is_unreadable) == unreadable
   expect visits.sum(visit => visit.names) == names
   expect visits.sum(visit => visit.apparent) == apparent
-  expect hauls.flat_map(haul => haul.sightings).map(name => name.identity).sorted()
-    == shared.sorted()
+
+  var sighted = List<u64>()
+  for haul in hauls {
+    for shard in 0..shards.shard_count {
+      for name in haul.sightings.in_shard(shard) { sighted.push(name.identity) }
+    }
+  }
+
+  expect sighted.sorted() == shared.sorted()
 }
 
 // Returns how many jobs are ready after the first stint.
