@@ -88,6 +88,9 @@ pub fn Survey.new(hauls: [Haul]) -> Survey {
   }
 }
 
+// Returns the first number after those of the folder and all that are inside it.
+pub fn Survey.end_of(self, folder: Int) -> Int { folder + @totals.folders[folder] }
+
 pub fn Survey.is_incomplete(self, folder: Int) -> Bool { @totals.unreadable[folder] > 0 }
 
 pub fn Holdings.total(self) -> Usage {

@@ -1,0 +1,53 @@
+// Gives a survey's folders their paths. A survey keeps no names, since a report shows so few of
+// them, so this asks the tree again.
+import ./survey { Survey }
+import ./tree { Tree }
+
+// The path ends with a slash.
+pub data Place<F> { number: Int, folder: F, path: Text }
+
+pub type NotFound = missing | behind_lock(Text)
+
+pub fn subfolders<T: Tree>(
+  tree: T,
+  survey: Survey,
+  parent: Place<T.Folder>,
+) -> List<Place<T.Folder>> {
+  var found = List<Place<T.Folder>>(), number = parent.number + 1
+  while number < survey.end_of(parent.number) {
+    found.push(step_down(tree, survey, parent, number))
+    number = survey.end_of(number)
+  }
+
+  found
+}
+
+pub fn at_number<T: Tree>(tree: T, survey: Survey, number: Int) -> Place<T.Folder> {
+  if number == 0 { return Place { number, folder: tree.root(), path: "/" } }
+  step_down(tree, survey, at_number(tree, survey, survey.outline.parents[number]), number)
+}
+
+// Slashes at the ends of the path, and repeated ones, make no difference.
+pub fn at_path<T: Tree>(tree: T, survey: Survey, path: Str) -> Place<T.Folder> {
+  var place = at_number(tree, survey, 0)
+  for name in path.split('/') {
+    if name.is_empty() { continue }
+    if tree.open(place.folder) is none { fail NotFound.behind_lock(place.path) }
+    wanted = "{place.path}{name}/"
+    place = subfolders(tree, survey, place).first_where(subfolder => subfolder.path == wanted)
+      else fail NotFound.missing
+  }
+
+  place
+}
+
+fn step_down<T: Tree>(
+  tree: T,
+  survey: Survey,
+  parent: Place<T.Folder>,
+  number: Int,
+) -> Place<T.Folder> {
+  slot = survey.slots[number]
+  :folder(folder) = tree.entry(parent.folder, slot) else panic("the walk found a folder here")
+  Place { number, folder, path: "{parent.path}{tree.name(parent.folder, slot)}/" }
+}
