@@ -21,7 +21,7 @@ spec fn is_in_place(parents: [u32], folder: Int) -> Bool {
   has_parent(parents, folder) and holds(parents, parents[folder], folder - 1)
 }
 
-spec fn is_outline(parents: [u32]) -> Bool {
+pub spec fn is_outline(parents: [u32]) -> Bool {
   parents.size > 0 and every folder in 1..parents.size { is_in_place(parents, folder) }
 }
 
@@ -154,7 +154,7 @@ proof fn holding_is_transitive(parents: [u32], outer: Int, middle: Int, inner: I
   }
 }
 
-proof fn holds_all_between(parents: [u32], outer: Int, between: Int, last: Int) {
+pub proof fn holds_all_between(parents: [u32], outer: Int, between: Int, last: Int) {
   require is_outline(parents)
   claim if outer <= between <= last and holds(parents, outer, last) {
     holds(parents, outer, between)

@@ -1,0 +1,64 @@
+import ./listing
+import ./places
+import ./samples { Sample, SampleFile, Sketch }
+import ./walk
+
+fn best_paths(sample: Sample, within: Str = "/", count: Size = 1000) -> List<Text> {
+  surveyed = Survey.new(walk.walk(sample, threads: 1))
+  best = best_places(surveyed, u32(places.at_path(sample, surveyed, within).number), count)
+  best.map(number => places.at_number(sample, surveyed, number).path)
+}
+
+// What deleting the folders would free. A file with a name behind a lock doesn't count.
+fn freed_by(sample: Sample, folders: [Text]) -> Int {
+  var removed = List.filled(sample.files.size, 0), freed = 0
+  listing.each_item(sample, (path, item) => {
+    if item is :file(file) and folders.any(folder => path.starts_with(folder)) {
+      removed[Int(file.identity)] += 1
+      if removed[Int(file.identity)] == file.links { freed += file.size }
+    }
+  })
+
+  freed
+}
+
+test "the places match a plain version, and what they free adds up" (sketch: Sketch) {
+  sample = sketch.sample()
+  var folders = List<Text>()
+  listing.each_item(sample, (path, item) => if item is not :file(_) { folders.push(path) })
+  worthy = folders[1..].filter(folder => {
+    below =
+      folders.filter(path => path.starts_with(folder) and path.count("/") == folder.count("/") + 1)
+    freed = freed_by(sample, [folder])
+    freed > 0 and freed >= 2 * below.sum(subfolder => freed_by(sample, [subfolder]))
+  })
+
+  outer = worthy.filter(folder => worthy.count(other => folder.starts_with(other)) == 1)
+  best = best_paths(sample)
+  expect best == outer.sorted_by(folder => -freed_by(sample, [folder]))
+  expect freed_by(sample, best) >= best.sum(folder => freed_by(sample, [folder]))
+}
+
+fn server() -> Sample {
+  Sample.new([
+    SampleFile { size: 10, folders: ["/home/ann/"] },
+    SampleFile { size: 500, folders: ["/home/ann/video/"] },
+    SampleFile { size: 70, folders: ["/home/bo/mail/"] },
+    SampleFile { size: 70, folders: ["/home/bo/cache/"] },
+    SampleFile { size: 0, folders: ["/home/bo/blank/"] },
+    SampleFile { size: 900, folders: ["/backups/1/", "/backups/2/"] },
+    SampleFile { size: 80, folders: ["/backups/2/"] },
+  ])
+}
+
+test "it names where the bytes are, and snapshots as a set" {
+  expect best_paths(server())
+    == ["/backups/", "/home/ann/video/", "/home/bo/mail/", "/home/bo/cache/"]
+  expect best_paths(server(), count: 1) == ["/backups/"]
+  expect best_paths(server(), count: 0) == []
+}
+
+test "it can look inside one folder" {
+  expect best_paths(server(), "/backups") == ["/backups/2/"]
+  expect best_paths(server(), "/home/ann/video") == []
+}
