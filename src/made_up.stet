@@ -90,8 +90,9 @@ pub fn Disk.new(seed: u64, names: NameCount, ignores_locks: Bool = false) -> Dis
     ),
   })
 
-  site = grow(mix(key, -1), site_start, spool_start - site_start, web_account, :maps)
-  spool = grow(mix(key, -2), spool_start, backups_start - spool_start, mail_account, :mail)
+  site = grow(mix(key, members.size + 1), site_start, spool_start - site_start, web_account, :maps)
+  spool =
+    grow(mix(key, members.size + 2), spool_start, backups_start - spool_start, mail_account, :mail)
   top_count = 4
   top: List<Named> = [
     Named { name: "home", folder: fixed_folder(top_count, homes.size) },

@@ -1,25 +1,63 @@
-// whodu [OPTIONS]
+// whodu [OPTIONS] [FOLDER]
 //
-// Makes up a community server's disk, and lists it.
+// Makes up a community server's disk, walks it on several threads, and reports who is using it and
+// what deleting each folder would free.
 import cli
+import cores
 import io
 import ./listing
 import ./made_up { Disk, NameCount }
+import ./places
+import ./report { Layout }
+import ./survey { Survey }
+import ./walk
 
-// Lists a made-up disk.
+// The runtime has at most this many.
+type ThreadCount = Int where 1 <= it <= 256
+
+// Shows who is using a made-up disk, and what deleting each folder would free.
 data Options {
+  folder: Text?,                  // the folder to report on, such as /home/ann
   names: NameCount = 20_000_000,  // how many file names the disk has
   seed: u64 = 1,                  // which disk to make up
   as_root: Bool,                  // read the locked folders too
+  depth: Size = 2,                // how many levels of subfolders to show
+  top: Size = 10,                 // how many places to tidy, and unreadable folders, to list
+  bytes: Bool,                    // show exact sizes
+  threads: ThreadCount?,          // the most threads to use, if not one for each core
+  list: Bool,                     // print every entry of the disk, in place of the report
+} where folder is none or not list, "--list is for the whole disk, and takes no FOLDER"
+
+Options is cli.Cli {
+  folder as "FOLDER"
+  names as "-n --names"
+  seed as "-s --seed"
+  depth as "-d --depth"
+  top as "-t --top"
+  bytes as "-b --bytes"
+  threads as "-j --threads"
 }
 
-Options is cli.Cli { names as "-n --names", seed as "-s --seed" }
+fn write_report(disk: Disk, options: Options, add: fn([u8]) fails io.Error) {
+  if options.threads is some(threads) { cores.at_most(threads) }
+  surveyed = Survey.new(walk.walk(disk, cores.count()))
+  focus = places.at_path(disk, surveyed, options.folder else "/")
+  layout = Layout { depth: options.depth, top: options.top, in_bytes: options.bytes }
+  report.write(disk, surveyed, focus, layout, add)
+}
 
 fn main() -> u8 {
   options = cli.read<Options>("whodu") catch e { return cli.report(e) }
   disk = Disk.new(options.seed, options.names, ignores_locks: options.as_root)
-  io.with_stdout(add => listing.write(disk, add)) catch e {
-    return io.report(1, "whodu: output was lost: {e}")
+  io.with_stdout(add => {
+    if options.list { listing.write(disk, add) } else { write_report(disk, options, add) }
+  }) catch e {
+    return match e {
+      places.NotFound(:missing) => io.report(1, "whodu: the disk has no such folder")
+      places.NotFound(:behind_lock(path)) =>
+        io.report(1, "whodu: {path} can't be read without --as-root")
+      io.Error(reason) => io.report(3, "whodu: output was lost: {reason}")
+    }
   }
 
   0

@@ -2,4 +2,4 @@
 # Runs the built program, $PROGRAM.
 set -eu
 
-test "$("$PROGRAM" --names 100000 --as-root | grep -c '^file')" = 100000
+test "$("$PROGRAM" --list --names 100000 --as-root | grep -c '^file')" = 100000

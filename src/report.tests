@@ -1,0 +1,92 @@
+import ./samples { Sample, SampleFile }
+import ./walk
+
+fn report_of(sample: Sample, layout: Layout, path: Str = "/") -> Text {
+  surveyed = Survey.new(walk.walk(sample, threads: 1))
+  var output = List<u8>()
+  write(
+    sample,
+    surveyed,
+    places.at_path(sample, surveyed, path),
+    layout,
+    bytes => output.extend(bytes),
+  )
+  output.into_text_lossy()
+}
+
+fn server() -> Sample {
+  Sample.new(
+    [
+      SampleFile { size: 100, folders: ["/home/ann/"] },
+      SampleFile { size: 300, folders: ["/home/ann/", "/home/bo/"] },
+      SampleFile { size: 4096, owner: 1, folders: ["/home/bo/video/"] },
+      SampleFile { size: 20, owner: 1, folders: ["/home/bo/", "/home/chidi/diary/"] },
+      SampleFile { size: 5000, owner: 2, folders: ["/home/chidi/diary/"] },
+    ],
+    locked: ["/home/chidi/diary/"],
+  )
+}
+
+test "a whole report" {
+  expect report_of(server(), Layout { depth: 2, top: 10, in_bytes: false }) == """
+    Walked 5 names in 7 folders.
+         4.4 KiB+ used by 4 files, counting each once
+         4.7 KiB+ apparent, counting each name
+            20 B  not known to be freeable, in 1 file with a name that wasn't seen
+
+    Folders
+        freeable      apparent          names  folder
+         4.3 KiB+      4.7 KiB+             5+ /
+         4.3 KiB+      4.7 KiB+             5+ /home/
+         4.0 KiB       4.3 KiB              3  /home/bo/
+           100 B         400 B              2  /home/ann/
+             0 B+          0 B+             0+ /home/chidi/
+
+    Owners
+            used        shared          files  owner
+         4.0 KiB+         20 B+             2+ bo
+           400 B+        300 B+             2+ ann
+             0 B+          0 B+             0+ chidi
+
+    Best places to tidy
+        freeable      apparent          names  folder
+         4.0 KiB       4.0 KiB              1  /home/bo/video/
+           100 B         400 B              2  /home/ann/
+
+    Unreadable folders
+      /home/chidi/diary/
+
+    + is incomplete: unreadable folders may hold more.
+
+    """
+}
+
+test "a report on one folder leaves out the others" {
+  report = report_of(server(), Layout { depth: 9, top: 10, in_bytes: true }, "/home/bo")
+  expect report.contains(" 4096               4416              3  /home/bo/\n")
+  expect report.count("/home/bo/video/") == 2
+  expect not report.contains("/home/ann") and not report.contains("Unreadable")
+}
+
+test "nothing is marked if everything could be read" {
+  report = report_of(Sample.new(server().files), Layout { depth: 9, top: 10, in_bytes: false })
+  expect not report.contains("+") and not report.contains("wasn't seen")
+}
+
+test "ties keep the folders' own order, and a list that's cut says so" {
+  sample = Sample.new([], locked: ["/c/", "/a/", "/b/"])
+  report = report_of(sample, Layout { depth: 1, top: 1, in_bytes: false })
+  paths = report.lines().filter_map(line => line.cut('/').1)
+  expect paths == ["", "c/", "a/", "b/", "c/"]
+  expect report.contains("Best places to tidy\n  none\n") and report.contains("  2 not listed\n")
+}
+
+test with_unit {
+  0                         => "0 B"
+  1023                      => "1023 B"
+  1024                      => "1.0 KiB"
+  2047                      => "1.9 KiB"
+  1_048_575                 => "1023.9 KiB"
+  1_048_576                 => "1.0 MiB"
+  9_223_372_036_854_775_807 => "7.9 EiB"
+}
