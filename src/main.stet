@@ -5,6 +5,7 @@
 import cli
 import cores
 import io
+import runtime
 import ./listing
 import ./made_up { Disk, NameCount }
 import ./places
@@ -38,7 +39,19 @@ Options is cli.Cli {
   threads as "-j --threads"
 }
 
+// Walks of 50 million to a billion names were measured to peak at 14 to 16 bytes a name.
+const memory_per_name = 17
+
+data TooLarge { most_names: Int }
+
+// Without this, a walk would take all of the machine's memory before the system killed it.
+fn check_memory(names: NameCount, limit: Int?) {
+  most_names = (limit else return) / memory_per_name
+  if names > most_names { fail TooLarge { most_names } }
+}
+
 fn write_report(disk: Disk, options: Options, add: fn([u8]) fails io.Error) {
+  check_memory(options.names, runtime.read(:memory_limit))
   if options.threads is some(threads) { cores.at_most(threads) }
   surveyed = Survey.new(walk.walk(disk, cores.count()))
   focus = places.at_path(disk, surveyed, options.folder else "/")
@@ -56,6 +69,7 @@ fn main() -> u8 {
       places.NotFound(:missing) => io.report(1, "whodu: the disk has no such folder")
       places.NotFound(:behind_lock(path)) =>
         io.report(1, "whodu: {path} can't be read without --as-root")
+      TooLarge(large) => io.report(1, "whodu: there's memory for at most {large.most_names} names")
       io.Error(reason) => io.report(3, "whodu: output was lost: {reason}")
     }
   }
