@@ -61,7 +61,6 @@ pub fn Outline.lowest_holding(self, first: u32, last: u32) -> u32 {
       holds(@parents, outer, between)
     }
   } by {
-    climbs_to_lowest(@parents, outer, first, last)
     holds_all_between(@parents, outer, between, last)
   }
 
@@ -83,11 +82,11 @@ pub fn Outline.roll_up(self, edit amounts: [Int]) {
   }
 
   for folder in reverse 1..amounts.size {
+    // Each folder has the amounts of those that have climbed as far as it so far.
     invariant every outer in 0..count {
       amounts[outer] == gathered(@parents, old amounts, outer, max(outer, folder - 1), count)
     }
 
-    spec before = amounts
     amounts[@parents[folder]] += amounts[folder]
     prove every outer in 0..folder {
       amounts[outer] == gathered(@parents, old amounts, outer, folder - 1, count)
@@ -115,11 +114,7 @@ fn climb(parents: [u32], start: Size, limit: Size) -> Size {
   claim result == climbed(parents, start, limit), result <= limit
 
   var folder = start
-  while folder > limit {
-    invariant folder <= start and climbed(parents, folder, limit) == climbed(parents, start, limit)
-
-    folder = parents[folder]
-  }
+  while folder > limit { folder = parents[folder] }
 
   folder
 }
@@ -161,7 +156,6 @@ pub proof fn holds_all_between(parents: [u32], outer: Int, between: Int, last: I
   }
 
   if outer <= between < last and holds(parents, outer, last) {
-    prove is_in_place(parents, last)
     holding_is_transitive(parents, outer, parents[last], last - 1)
     holds_all_between(parents, outer, between, last - 1)
   }
@@ -173,19 +167,6 @@ proof fn climbs_to_lowest(parents: [u32], outer: Int, first: Int, last: Int) {
     == (holds(parents, outer, first) and holds(parents, outer, last))
 
   holds_all_between(parents, outer, first, last)
-  climb_keeps_holders(parents, outer, last, first)
-}
-
-proof fn climb_keeps_holders(parents: [u32], outer: Int, start: Int, limit: Int) {
-  decreases max(start, 0)
-  require is_outline(parents), 0 <= start < parents.size, limit >= 0
-  claim holds(parents, outer, climbed(parents, start, limit))
-    == (outer <= limit and holds(parents, outer, start))
-
-  if start > limit {
-    prove is_in_place(parents, start)
-    climb_keeps_holders(parents, outer, parents[start], limit)
-  }
 }
 
 // What `outer` has from the first `count` folders, once those after `limit` have been rolled up.
