@@ -1,3 +1,82 @@
 # whodu: who is using the disk
 
-Makes up a community server's disk, and lists it.
+Makes up a community server's disk, walks it on every core, and shows who is using it and what deleting each folder would really free. One file can have names in several people's folders. It counts once, and only a folder that has all of its names frees it. The program reads no real files.
+
+    stet build -o whodu
+    ./whodu                          # a disk with 20 million names
+    ./whodu --depth 1 --top 3        # a shorter report, which is shown below
+    ./whodu /home/ann --bytes        # one folder, with exact sizes
+    ./whodu -n 50000000 --seed 7     # another disk
+    ./whodu --as-root                # read the locked folders too
+    ./whodu -n 300 --list            # every entry of a small disk
+    ./whodu --help
+
+## The report
+```
+Walked 18,476,651 names in 1,323,632 folders.
+    11.3 TiB+ used by 15,341,681 files, counting each once
+    13.9 TiB+ apparent, counting each name
+    63.1 GiB  not known to be freeable, in 72,806 files with a name that wasn't seen
+
+Folders
+    freeable      apparent          names  folder
+    11.2 TiB+     13.9 TiB+    18,476,651+ /
+     9.4 TiB+     10.1 TiB+    12,032,197+ /home/
+     1.3 TiB+      1.4 TiB+     1,662,906+ /site/
+   465.5 GiB+      2.3 TiB+     2,781,548+ /backups/
+    19.8 GiB      19.8 GiB      2,000,000  /spool/
+
+Owners
+        used        shared          files  owner
+     1.9 TiB+     69.4 GiB+     2,175,174+ jun
+     1.3 TiB+     41.2 GiB+     1,591,914+ lena
+     1.3 TiB+     41.1 GiB+     1,539,490+ web
+         ...
+
+Best places to tidy
+    freeable      apparent          names  folder
+   465.5 GiB+      2.3 TiB+     2,781,548+ /backups/
+    50.0 GiB      53.1 GiB         42,618  /home/jun/music-3/music-9/
+    36.1 GiB      36.3 GiB          8,932  /home/dara/papers-6/video-6/video-4/
+
+Unreadable folders
+  /home/ivo/papers-5/papers-3/cache-5/code-3/
+  /home/ivo/papers-5/papers-3/cache-5/cache-4/cache-3/cache-2/cache-3/maps-4/papers-9/
+  /home/kofi/photos-2/
+  2 not listed
+
++ is incomplete: unreadable folders may hold more.
+```
+- **Apparent** counts a file once for each name that it has in the folder.
+- **Freeable** is what deleting the folder would give back. A file with a name that's hidden in an unreadable folder is freeable from nowhere.
+- **Used** counts each file once, for its owner. **Shared** is the part of that in files with several names.
+- **The best places to tidy** are the outermost folders that free at least twice what their subfolders would one at a time. Above, no single day's backup frees much, but all of them together do.
+- **`+`** marks a total that's incomplete, because of a folder that couldn't be read.
+
+With a FOLDER, the summary and the owners are still for the whole disk. `--list` prints a line for each entry, with tabs between its kind and path, and a file's identity, number of names, size and owner.
+
+It exits with 1 if FOLDER can't be found or the disk won't fit in memory, 2 for a bad option, and 3 if output was lost.
+
+## How it works
+| In src/ | What it does |
+|-|-|
+| tree, made_up, listing | What a walk may ask of a tree, and a disk that works out any entry from a seed |
+| walk | A thread reads 65,536 entries, and then deals its subfolders and slices of giant folders to idle threads |
+| numbering, outline | Number the folders so that each is followed by all that's inside it, whatever order they were found in |
+| shards, shared_file, survey | Gather each shared file's names in one of 256 shards, credit it to the lowest folder that has them all, and add up |
+| tidying, places, report | Choose the places to tidy, and print |
+
+On four cores, 50 million names take about 0.6 s and 750 MB, and a billion take 21 s and 15 GB. A disk is refused unless the machine has 17 bytes of memory for each name.
+
+## What's proved, and what's tested
+Proved, for every tree:
+- Given the folders that a shared file's names were seen in, in any order, it's credited to the lowest folder that holds them all. It's credited to none exactly when some of its names weren't seen.
+- Rolling up gives each folder exactly the sum of its own amount and those of all the folders inside it.
+- No place to tidy is inside another.
+
+Checked on every run: the folders are numbered in the order that those proofs rely on, and no shared file is seen under more names than it says it has.
+
+The rest is only tested. That includes that the walk reads each entry once, that a file's names are gathered together, that each file counts once, that the right totals are marked as incomplete, which places are chosen, and that the walk's order changes nothing.
+- Generated trees are walked in shuffled orders, and compared with a plain version that works on paths.
+- Each of their folders is deleted, locks or not, to see that it frees what was promised.
+- Scripts in test/ run the built program on real threads. One compares reports on 50 million names from 1 to 16 threads, and the other works out every folder's and owner's figures again from a listing of a million.
