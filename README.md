@@ -66,7 +66,7 @@ It exits with 1 if FOLDER can't be found or the disk won't fit in memory, 2 for 
 | shards, shared_file, survey | Gather each shared file's names in one of 256 shards, credit it to the lowest folder that has them all, and add up |
 | tidying, places, report | Choose the places to tidy, and print |
 
-On four cores, 50 million names take about 0.6 s and 750 MB, and a billion take 21 s and 15 GB. A disk is refused unless the machine has 17 bytes of memory for each name.
+On four cores, 50 million names take under a second and about 750 MB, and a billion take 21 s and 15 GB. A disk is refused unless the machine has 17 bytes of memory for each name.
 
 ## What's proved, and what's tested
 Proved, for every tree:
