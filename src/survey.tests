@@ -1,9 +1,10 @@
 import ./listing
 import ./made_up { Disk }
+import ./plain
 import ./samples { Sample, SampleFile, Schedule, Sketch }
 import ./tree { File, Tree }
 
-// The plain version. It works on paths, straight from the rules, and shares nothing with the walk.
+// This works on paths, straight from the rules. It's too slow for more than a small tree.
 data Model {
   folders: List<Text> = [],
   unreadable: List<Text> = [],
@@ -60,16 +61,36 @@ fn usage_of(files: [File]) -> Usage {
 
 fn survey_of<T: Tree>(tree: T) -> Survey { Survey.new(walk.walk(tree, threads: 1)) }
 
-test "any walk of a small tree matches the plain version" (sketch: Sketch, schedule: Schedule) {
+test "any walk of a small tree follows the rules" (sketch: Sketch, schedule: Schedule) {
   sample = sketch.sample()
   expect_to_match(Survey.new(samples.walk_shuffled(sample, schedule)), model_of(sample))
 }
 
 type FewNames = Int where 0 <= it <= 1500
 
-test "a made-up disk matches the plain version" (seed: u64, names: FewNames) {
+test "a made-up disk follows the rules" (seed: u64, names: FewNames) {
   disk = Disk.new(seed, names)
   expect_to_match(Survey.new(walk.walk(disk, threads: 4, stint: 50)), model_of(disk))
+}
+
+test "the plain version follows the rules" (sketch: Sketch) {
+  sample = sketch.sample()
+  expect_to_match(plain.survey_of(sample), model_of(sample))
+}
+
+test "any walk of a made-up disk matches the plain version" (
+  seed: u64,
+  names: FewNames,
+  as_root: Bool,
+  schedule: Schedule,
+) {
+  disk = Disk.new(seed, names, as_root)
+  expect Survey.new(samples.walk_shuffled(disk, schedule)) == plain.survey_of(disk)
+}
+
+test "a disk that has links at every distance matches the plain version" {
+  disk = Disk.new(each(1, 2), 200_003, ignores_locks: each(false, true))
+  expect survey_of(disk) == plain.survey_of(disk)
 }
 
 test "the order of the walk changes nothing" (sketch: Sketch, schedule: Schedule) {
