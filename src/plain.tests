@@ -2,9 +2,9 @@
 // time, and finds where a file's names meet by comparing their paths.
 import ./listing
 import ./outline { Outline }
-import ./survey { Holdings, Survey, Totals }
+import ./survey { Survey, Totals }
+import ./tally { Holdings, Usage }
 import ./tree { File, Tree }
-import ./walk { Usage }
 
 pub fn survey_of<T: Tree>(tree: T) -> Survey {
   var paths = List<Text>(), unreadable = List<Int>(), homes = Map<File, List<Int>>()
@@ -21,7 +21,7 @@ pub fn survey_of<T: Tree>(tree: T) -> Survey {
   list_subfolders(tree, tree.root(), edit parents, edit slots)
 
   var names = List.filled(paths.size, 0), apparent = copy names, credited = copy names
-  var by_owner = tree.owners().map(_ => Holdings { unshared: Usage {}, shared: Usage {} })
+  var by_owner = tree.owners().map(_ => Holdings {})
   var held = Usage {}
   for file, folders in homes {
     var lowest = folders[0]

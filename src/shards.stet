@@ -1,25 +1,23 @@
-// Sorts the names of shared files into shards by the file's identity. All of a file's names land in
-// one shard, whichever threads saw them, so each shard can be settled by itself with no lock.
-import ./tree { Owner }
+// Sorts the names of shared files into shards by their bundle's identity. All of a file's names
+// land in one shard, whichever threads saw them, so each shard can be settled by itself with no
+// lock.
+import ./tally { Sighting }
 
 // With tens of millions of names, one shard's table then fits in a core's own cache.
 const shard_bits = 8
 pub const shard_count = 1 << shard_bits
-
-// One name of a file that has several. `visit` is a position in the visits of the job that saw it.
-pub data Sighting { identity: u64, size: Size, visit: u32, links: u16, owner: Owner }
 
 pub type Sharded { sightings: List<Sighting>, starts: List<u32> }
 
 // This is a counting sort.
 pub fn Sharded.new(unsorted: [Sighting]) -> Sharded {
   var starts = List.filled(shard_count + 1, u32(0))
-  for sighting in unsorted { starts[shard_of(sighting.identity) + 1] += 1 }
+  for sighting in unsorted { starts[shard_of(sighting.bundle.identity) + 1] += 1 }
   for shard in 0..shard_count { starts[shard + 1] += starts[shard] }
 
   var sightings = copy unsorted, next = copy starts
   for sighting in unsorted {
-    edit at = next[shard_of(sighting.identity)]
+    edit at = next[shard_of(sighting.bundle.identity)]
     sightings[at] = sighting
     at += 1
   }

@@ -3,9 +3,10 @@
 import parallel
 import ./numbering { Numbering }
 import ./outline { Outline }
+import ./settlement { Located, Settlement }
 import ./shards
-import ./shared_file { SharedFile }
-import ./walk { Haul, Usage }
+import ./tally { Holdings, Usage }
+import ./walk { Haul }
 
 // What a folder has, counting all the folders inside it. The lists are indexed by folders' numbers.
 pub data Totals {
@@ -15,9 +16,6 @@ pub data Totals {
   apparent: List<Int>,
   freeable: List<Int>,
 }
-
-// Each file that was seen is in just one of these, for just one owner.
-pub data Holdings { unshared: Usage, shared: Usage }
 
 pub data Survey {
   outline: Outline,
@@ -34,11 +32,6 @@ pub data Survey {
   held: Usage,
 }
 
-data Credit { folder: u32, bytes: Size }
-
-// The shared files of one shard.
-data Settlement { credits: List<Credit> = [], by_owner: List<Usage>, held: Usage = Usage {} }
-
 pub fn Survey.new(hauls: [Haul]) -> Survey {
   numbering = Numbering.new(hauls)
   visited = parallel.map(hauls, haul => haul.visits.map(visit => numbering.number_of(visit.folder)))
@@ -53,9 +46,9 @@ pub fn Survey.new(hauls: [Haul]) -> Survey {
   for job, haul in hauls {
     for index, visit in haul.visits {
       folder = visited[job][index]
-      names[folder] += visit.names
-      apparent[folder] += visit.apparent
-      credited[folder] += visit.unshared
+      names[folder] += visit.sums.names
+      apparent[folder] += visit.sums.apparent
+      credited[folder] += visit.sums.freeable
     }
   }
 
@@ -93,10 +86,6 @@ pub fn Survey.end_of(self, folder: Int) -> Int { folder + @totals.folders[folder
 
 pub fn Survey.is_incomplete(self, folder: Int) -> Bool { @totals.unreadable[folder] > 0 }
 
-pub fn Holdings.total(self) -> Usage {
-  Usage { files: @unshared.files + @shared.files, bytes: @unshared.bytes + @shared.bytes }
-}
-
 pub fn Survey.grand_total(self) -> Usage {
   var total = Usage {}
   for owner in @by_owner { total.add(owner.total()) }
@@ -105,40 +94,24 @@ pub fn Survey.grand_total(self) -> Usage {
 
 // `visited` has the number of the folder for each of each job's visits.
 fn settle(hauls: [Haul], visited: [List<u32>], outline: Outline, shard: Int) -> Settlement {
-  var files = Map<u64, SharedFile>()
+  var seen = List<Located>()
   for job, haul in hauls {
-    for name in haul.sightings.in_shard(shard) {
-      folder = visited[job][name.visit]
-      if edit files.get(name.identity) is some(file) {
-        file.add_name(folder)
-      } else {
-        files[name.identity] = SharedFile.new(name.size, name.links, name.owner, folder)
-      }
+    for sighting in haul.sightings.in_shard(shard) {
+      seen.push(Located { sighting, folder: visited[job][sighting.visit] })
     }
   }
 
-  var settlement = Settlement { by_owner: List.filled(owner_count(hauls), Usage {}) }
-  for _, file in files {
-    usage = Usage { files: 1, bytes: file.size }
-    settlement.by_owner[file.owner].add(usage)
-    if file.credited_folder(outline) is some(folder) {
-      settlement.credits.push(Credit { folder, bytes: file.size })
-    } else {
-      settlement.held.add(usage)
-    }
-  }
-
-  settlement
+  Settlement.new(seen, outline, owner_count(hauls))
 }
 
-fn owner_count(hauls: [Haul]) -> Size { hauls[0].unshared_by_owner.size }
+fn owner_count(hauls: [Haul]) -> Size { hauls[0].by_owner.size }
 
 fn holdings(hauls: [Haul], settlements: [Settlement]) -> List<Holdings> {
   List.filled_by(owner_count(hauls), owner => {
-    var unshared = Usage {}, shared = Usage {}
-    for haul in hauls { unshared.add(haul.unshared_by_owner[owner]) }
-    for settlement in settlements { shared.add(settlement.by_owner[owner]) }
-    Holdings { unshared, shared }
+    var total = Holdings {}
+    for haul in hauls { total.add(haul.by_owner[owner]) }
+    for settlement in settlements { total.shared.add(settlement.by_owner[owner]) }
+    total
   })
 }
 

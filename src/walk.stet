@@ -4,7 +4,8 @@
 // writing only to that job's own Notes, and then deals what's left into two new jobs for whichever
 // threads are idle. So threads meet once in a stint, and not once for each folder.
 import parallel
-import ./shards { Sharded, Sighting }
+import ./shards { Sharded }
+import ./tally { Holdings, Sums, Tally }
 import ./tree { Tree }
 
 // How many entries a job reads before it shares out the rest of its work.
@@ -22,15 +23,8 @@ const root_id = FolderId { job: 0, index: 0 }
 // The root is its own parent.
 pub data Found { parent: FolderId, slot: Size, is_unreadable: Bool }
 
-// The files in one slice of a folder. `unshared` is the bytes of those that have a single name.
-pub data Visit { folder: FolderId, names: Int = 0, apparent: Int = 0, unshared: Int = 0 }
-
-pub data Usage { files: Int = 0, bytes: Int = 0 }
-
-pub fn Usage.add(edit self, more: Usage) {
-  @files += more.files
-  @bytes += more.bytes
-}
+// The files in one slice of a folder.
+pub data Visit { folder: FolderId, sums: Sums }
 
 // All that one job saw.
 pub data Haul {
@@ -38,17 +32,11 @@ pub data Haul {
   found: List<Found>,
   visits: List<Visit>,
   sightings: Sharded,
-  unshared_by_owner: List<Usage>,
+  by_owner: List<Holdings>,
 }
 
 // A Haul while its job is running.
-data Notes {
-  job: u32,
-  found: List<Found> = [],
-  visits: List<Visit> = [],
-  sightings: List<Sighting> = [],
-  unshared_by_owner: List<Usage>,
-}
+data Notes { job: u32, found: List<Found> = [], visits: List<Visit> = [], tally: Tally }
 
 // Some of a folder's slots. It's never empty.
 data Stretch<F> { folder: F, id: FolderId, start: Size, end: Size }
@@ -109,12 +97,18 @@ pub fn run_job<T: Tree>(tree: T, take job: Job<T.Folder>, stint: Stint) -> Outco
 }
 
 fn new_notes<T: Tree>(tree: T, job: u32) -> Notes {
-  Notes { job, unshared_by_owner: List.filled(tree.owners().size, Usage {}) }
+  Notes { job, tally: Tally.new(tree.owners().size) }
 }
 
 fn Notes.into_haul(take self) -> Haul {
-  Notes { job, found, visits, sightings, unshared_by_owner } = take self
-  Haul { job, found, visits, sightings: Sharded.new(sightings), unshared_by_owner }
+  Notes { job, found, visits, tally } = take self
+  Haul {
+    job,
+    found,
+    visits,
+    sightings: Sharded.new(tally.sightings),
+    by_owner: take tally.by_owner,
+  }
 }
 
 fn read_stretch<T: Tree>(
@@ -123,31 +117,14 @@ fn read_stretch<T: Tree>(
   edit notes: Notes,
   edit pending: List<Stretch<T.Folder>>,
 ) {
-  var visit = Visit { folder: stretch.id }
-  visit_index = u32(notes.visits.size)
   for slot in stretch.start..stretch.end {
     match tree.entry(stretch.folder, slot) {
       :folder(subfolder) => discover(tree, subfolder, stretch.id, slot, edit notes, edit pending)
-      :file(file) => {
-        visit.names += 1
-        visit.apparent += file.size
-        if file.links == 1 {
-          visit.unshared += file.size
-          notes.unshared_by_owner[file.owner].add(Usage { files: 1, bytes: file.size })
-        } else {
-          notes.sightings.push(Sighting {
-            identity: file.identity,
-            size: file.size,
-            visit: visit_index,
-            links: file.links,
-            owner: file.owner,
-          })
-        }
-      }
+      :file(file) => notes.tally.add_file(file)
     }
   }
 
-  notes.visits.push(visit)
+  notes.visits.push(Visit { folder: stretch.id, sums: notes.tally.end_visit() })
 }
 
 // Gives a folder its id, and leaves its entries to be read later.

@@ -19,13 +19,13 @@ test "every entry is read once, in any order" (sketch: Sketch, schedule: Schedul
   visits = hauls.flat_map(haul => haul.visits)
   expect found.size == folders + unreadable
   expect found.count(folder => folder.is_unreadable) == unreadable
-  expect visits.sum(visit => visit.names) == names
-  expect visits.sum(visit => visit.apparent) == apparent
+  expect visits.sum(visit => visit.sums.names) == names
+  expect visits.sum(visit => visit.sums.apparent) == apparent
 
   var sighted = List<u64>()
   for haul in hauls {
     for shard in 0..shards.shard_count {
-      for name in haul.sightings.in_shard(shard) { sighted.push(name.identity) }
+      for name in haul.sightings.in_shard(shard) { sighted.push(name.bundle.identity) }
     }
   }
 
@@ -44,8 +44,8 @@ test "a giant folder is cut into slices for other threads" {
   expect jobs_after_one_stint(giant, 10) == 2
 
   visits = walk(giant, threads: 4, stint: 10).flat_map(haul => haul.visits)
-  expect visits.all(visit => visit.folder == root_id and visit.names <= 10)
-  expect visits.sum(visit => visit.names) == 100
+  expect visits.all(visit => visit.folder == root_id and visit.sums.names <= 10)
+  expect visits.sum(visit => visit.sums.names) == 100
 }
 
 test "subfolders are handed to other threads" {

@@ -1,0 +1,82 @@
+// What one job has made of the files that it's read.
+import ./tree { File, Owner }
+
+pub data Usage { files: Int = 0, bytes: Int = 0 }
+
+pub fn Usage.add(edit self, more: Usage) {
+  @files += more.files
+  @bytes += more.bytes
+}
+
+pub fn Usage.minus(self, part: Usage) -> Usage {
+  Usage { files: @files - part.files, bytes: @bytes - part.bytes }
+}
+
+// Each file that was seen is in just one of these, for just one owner.
+pub data Holdings { unshared: Usage = Usage {}, shared: Usage = Usage {} }
+
+pub fn Holdings.add(edit self, more: Holdings) {
+  @unshared.add(more.unshared)
+  @shared.add(more.shared)
+}
+
+pub fn Holdings.total(self) -> Usage {
+  Usage { files: @unshared.files + @shared.files, bytes: @unshared.bytes + @shared.bytes }
+}
+
+// A row of shared files that were linked together, such as an album, so that they have the same
+// owner and number of names. It may be just one file. A file is always sighted as part of the same
+// bundle, and no other bundle has its identity.
+pub data Bundle { identity: u64, links: u16, owner: Owner }
+
+// One name for each of a run of a bundle's files. `start` counts the bundle's files before the run,
+// and `end` counts those and the run. `visit` is a position in the visits of the job that saw it.
+pub data Sighting { bundle: Bundle, start: Usage, end: Usage, visit: u32 }
+
+// `freeable` leaves out the files that were sighted, since those are settled after the walk.
+pub data Sums { names: Int = 0, apparent: Int = 0, freeable: Int = 0 }
+
+// A visit reads files that all count for one folder. `sums` is for the visit that's under way.
+pub data Tally {
+  visit: u32 = 0,
+  sums: Sums = Sums {},
+  sightings: List<Sighting> = [],
+  by_owner: List<Holdings>,
+}
+
+pub fn Tally.new(owners: Size) -> Tally { Tally { by_owner: List.filled(owners, Holdings {}) } }
+
+pub fn Tally.end_visit(edit self) -> Sums {
+  @visit += 1
+  replace(edit @sums, Sums {})
+}
+
+// Adds files that have one name each.
+pub fn Tally.add_unshared(edit self, owner: Owner, files: Usage) {
+  @add_names(files)
+  @sums.freeable += files.bytes
+  @by_owner[owner].unshared.add(files)
+}
+
+pub fn Tally.add_sighting(edit self, bundle: Bundle, start: Usage, end: Usage) {
+  require start.files < end.files
+
+  @add_names(end.minus(start))
+  @sightings.push(Sighting { bundle, start, end, visit: @visit })
+}
+
+// Adds one name of a file. If it's shared, it's a bundle by itself.
+pub fn Tally.add_file(edit self, file: File) {
+  File { identity, size, links, owner } = file
+  usage = Usage { files: 1, bytes: size }
+  if links == 1 {
+    @add_unshared(owner, usage)
+  } else {
+    @add_sighting(Bundle { identity, links, owner }, Usage {}, usage)
+  }
+}
+
+fn Tally.add_names(edit self, names: Usage) {
+  @sums.names += names.files
+  @sums.apparent += names.bytes
+}
