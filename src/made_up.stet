@@ -4,7 +4,14 @@
 // The names of files are numbered from 0. Each folder gets a range of those numbers, keeps the
 // first few for its own files, and divides the rest among its subfolders. Which names belong to one
 // file follows from their numbers alone, and the lowest of them is the file's identity.
-import ./tree { Entry, File, Owner, Tree }
+//
+// This file defines the disk, an entry at a time. Its parts read the same entries in bulk.
+part reading, sizes, albums
+
+import arrays
+import masks { Lane16 }
+import ./tally { Bundle, Tally, Usage }
+import ./tree { Entry, File, Owner, Slots, Subfolder, Tree }
 
 // The limit lets a walk number the folders in 32 bits.
 pub type NameCount = Int where 0 <= it <= 4_000_000_000
@@ -63,6 +70,10 @@ pub type Disk {
   spool_start: Int,
   backups_start: Int,
   snapshot_names: Int,
+
+  // For reading in bulk, these have `home_ends` and each block's choice of bits as rows of 16.
+  owner_ends: [u32; 16],
+  link_shifts: [u32; 16],
 }
 
 // Returns a disk whose files have exactly `names` names in all.
@@ -101,21 +112,25 @@ pub fn Disk.new(seed: u64, names: NameCount, ignores_locks: Bool = false) -> Dis
     Named { name: "backups", folder: fixed_folder(top_count + homes.size, snapshots.size) },
   ]
 
+  home_ends = homes.map(home => home.folder.first_name + home.folder.names)
   Disk {
     key,
     names,
     ignores_locks,
     top: fixed_folder(0, top_count),
-    home_ends: homes.map(home => home.folder.first_name + home.folder.names),
+    home_ends,
     fixed: top + homes + snapshots,
     spool_start,
     backups_start,
     snapshot_names,
+    owner_ends: owner_ends(home_ends),
+    link_shifts: link_shifts(spool_start),
   }
 }
 
 pub Disk is Tree {
   Folder = Folder
+  Reader = Reader
 
   fn owners(self) -> List<Text> { members + services }
 
@@ -134,6 +149,26 @@ pub Disk is Tree {
     if folder.kind is :fixed(first_child) { return @fixed[first_child + slot].name }
     if slot < folder.subfolders { return "{@subfolder(folder, slot).topic.name}-{slot + 1}" }
     "{slot - folder.subfolders + 1}.{folder.topic.extension}"
+  }
+
+  fn new_reader(self) -> Reader { Reader {} }
+
+  fn read_slots(
+    self,
+    edit reader: Reader,
+    slots: Slots<Folder>,
+    edit tally: Tally,
+    edit subfolders: List<Subfolder<Folder>>,
+  ) {
+    Slots { folder, start, end } = slots
+    for slot in start..min(end, folder.subfolders) {
+      subfolders.push(Subfolder { slot, folder: @subfolder(folder, slot) })
+    }
+
+    if end <= folder.subfolders { return }
+    offset = folder.first_name - folder.subfolders
+    span = Span { start: offset + max(start, folder.subfolders), end: offset + end }
+    @read_files(edit reader, folder, span, edit tally)
   }
 }
 

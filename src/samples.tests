@@ -1,6 +1,7 @@
 // Small trees for tests, and walks of them in any order.
 import random
-import ./tree { Entry, File, Owner, Tree }
+import ./tally { Tally }
+import ./tree { Entry, File, Owner, Slots, Subfolder, Tree }
 import ./walk { Haul, Job, Stint }
 
 // `folders` has the path of each folder that has a name for it, such as "/a/b/".
@@ -52,6 +53,7 @@ fn Sample.make_folders(edit self, path: Str) -> Int {
 
 pub Sample is Tree {
   Folder = Int
+  Reader = ()
 
   fn owners(self) -> List<Text> { ["ann", "bo", "chidi"] }
 
@@ -64,6 +66,23 @@ pub Sample is Tree {
   fn entry(self, folder: Int, slot: Size) -> Entry<Int> { @listed[folder].entries[slot].1 }
 
   fn name(self, folder: Int, slot: Size) -> Text { @listed[folder].entries[slot].0 }
+
+  fn new_reader(self) -> () { () }
+
+  fn read_slots(
+    self,
+    edit _reader: (),
+    slots: Slots<Int>,
+    edit tally: Tally,
+    edit subfolders: List<Subfolder<Int>>,
+  ) {
+    for slot in slots.start..slots.end {
+      match @entry(slots.folder, slot) {
+        :folder(folder) => subfolders.push(Subfolder { slot, folder })
+        :file(file) => tally.add_file(file)
+      }
+    }
+  }
 }
 
 // A Sketch is a Sample that a test can generate. It has few folders, so that names often meet.

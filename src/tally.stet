@@ -58,6 +58,13 @@ pub fn Tally.add_unshared(edit self, owner: Owner, files: Usage) {
   @by_owner[owner].unshared.add(files)
 }
 
+// Adds shared files along with all of their names, which this visit reads. They need no settling.
+pub fn Tally.add_enclosed(edit self, owner: Owner, files: Usage, links: Int) {
+  @add_names(Usage { files: links * files.files, bytes: links * files.bytes })
+  @sums.freeable += files.bytes
+  @by_owner[owner].shared.add(files)
+}
+
 pub fn Tally.add_sighting(edit self, bundle: Bundle, start: Usage, end: Usage) {
   require start.files < end.files
 

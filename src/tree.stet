@@ -1,5 +1,6 @@
 // What a walk may ask of a folder tree. As on a real disk, a file says how many names it has, but
 // not where the others are.
+import ./tally { Tally }
 
 // A position in the tree's list of owners.
 pub type Owner = u16
@@ -10,8 +11,16 @@ pub data File { identity: u64, size: Size, links: u16, owner: Owner }
 
 pub type Entry<F> = file(File) | folder(F)
 
+// Some of a folder's slots.
+pub data Slots<F> { folder: F, start: Size, end: Size }
+
+pub data Subfolder<F> { slot: Size, folder: F }
+
 pub trait Tree {
   type Folder: Plain
+
+  // The buffers that one thread reads with.
+  type Reader: Owned
 
   owners(self) -> List<Text>
   root(self) -> Self.Folder
@@ -23,4 +32,15 @@ pub trait Tree {
   // threads can share a folder.
   pure entry(self, folder: Self.Folder, slot: Size) -> Entry<Self.Folder>
   name(self, folder: Self.Folder, slot: Size) -> Text
+
+  pure new_reader(self) -> Self.Reader
+
+  // Adds the files in the slots to the tally, and the folders to the list, in order.
+  pure read_slots(
+    self,
+    edit reader: Self.Reader,
+    slots: Slots<Self.Folder>,
+    edit tally: Tally,
+    edit subfolders: List<Subfolder<Self.Folder>>,
+  )
 }

@@ -6,7 +6,7 @@
 import parallel
 import ./shards { Sharded }
 import ./tally { Holdings, Sums, Tally }
-import ./tree { Tree }
+import ./tree { Slots, Subfolder, Tree }
 
 // How many entries a job reads before it shares out the rest of its work.
 pub type Stint = Int where it >= 1
@@ -86,11 +86,18 @@ pub fn Agenda.into_hauls<F: Plain>(take self) -> List<Haul> {
 
 pub fn run_job<T: Tree>(tree: T, take job: Job<T.Folder>, stint: Stint) -> Outcome<T.Folder> {
   var notes = new_notes(tree, job.number), stretches = take job.stretches, entries_left: Int = stint
+  var reader = tree.new_reader(), subfolders = List<Subfolder<T.Folder>>()
   while entries_left > 0 and stretches.pop() is some(stretch) {
     end = min(stretch.end, stretch.start + entries_left)
     if end < stretch.end { stretches.push(Stretch { ..stretch, start: end }) }
     entries_left -= end - stretch.start
-    read_stretch(tree, Stretch { ..stretch, end }, edit notes, edit stretches)
+
+    slots = Slots { folder: stretch.folder, start: stretch.start, end }
+    tree.read_slots(edit reader, slots, edit notes.tally, edit subfolders)
+    notes.visits.push(Visit { folder: stretch.id, sums: notes.tally.end_visit() })
+    while subfolders.pop() is some(Subfolder { slot, folder }) {
+      discover(tree, folder, stretch.id, slot, edit notes, edit stretches)
+    }
   }
 
   Outcome { haul: notes.into_haul(), leftovers: deal(stretches, stint) }
@@ -109,22 +116,6 @@ fn Notes.into_haul(take self) -> Haul {
     sightings: Sharded.new(tally.sightings),
     by_owner: take tally.by_owner,
   }
-}
-
-fn read_stretch<T: Tree>(
-  tree: T,
-  stretch: Stretch<T.Folder>,
-  edit notes: Notes,
-  edit pending: List<Stretch<T.Folder>>,
-) {
-  for slot in stretch.start..stretch.end {
-    match tree.entry(stretch.folder, slot) {
-      :folder(subfolder) => discover(tree, subfolder, stretch.id, slot, edit notes, edit pending)
-      :file(file) => notes.tally.add_file(file)
-    }
-  }
-
-  notes.visits.push(Visit { folder: stretch.id, sums: notes.tally.end_visit() })
 }
 
 // Gives a folder its id, and leaves its entries to be read later.

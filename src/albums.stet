@@ -1,0 +1,197 @@
+// Reads the names in the homes, the site and the spool, a block at a time. `Disk.linked_file` is
+// the plain version, and says which names are linked.
+//
+// A block's 32 names all make the same choice. If its groups reach outside the block, then each
+// name is in a different group, and their 32 files are an album, which is sighted as one bundle.
+part of made_up
+
+// What the names of one block have in common. `places` is which of a group's names are one file.
+data Links { shift: Shift, group_start: Int, places: u8, scale: u8 }
+
+type Shift = Int where 0 <= it < 32
+
+const whole_block: u32 = 0xffff_ffff
+
+fn link_shifts(spool_start: Int) -> [u32; 16] {
+  highest = u32(max(u64(spool_start).bit_width() - 3, 8))
+  var shifts = [u32(0); 16]
+  for k in 0..16 {
+    shifts[k] = [0, 2, 8, 11, 14, max(highest - 2, 8), highest, highest][k % 8]
+  }
+
+  shifts
+}
+
+fn owner_ends(home_ends: [Int]) -> [u32; 16] {
+  var ends = [u32.max_value(); 16]
+  for owner, end in home_ends { ends[owner] = u32(end) }
+  ends
+}
+
+// `scales` has the scale of each name's topic, from the start of the span's first block.
+simd fn Disk.read_blocks(self, span: Span, owner: Owner, scales: [u8], edit tally: Tally) {
+  origin = span.origin()
+  var sum = SizeSum {}, unshared = span.end - span.start
+  for base in span.start / 2048 * 2048..span.end by 2048 {
+    touched = bit_range((span.start - base) >> 5, (span.end - base + 31) >> 5)
+    covered = bit_range((span.start - base + 31) >> 5, (span.end - base) >> 5)
+    var simple = covered
+    if covered != 0 and span.start < @spool_start { simple &= ~@linked_blocks(base) }
+
+    var others = touched & ~simple
+    while simple != 0 {
+      first = base + block_size * masks.first_set_bit(simple)
+      simple = masks.clear_first_set_bit(simple)
+      sum.add_block(@key, first, scales[first - origin..first - origin + block_size], whole_block)
+    }
+
+    while others != 0 {
+      first = base + block_size * masks.first_set_bit(others)
+      others = masks.clear_first_set_bit(others)
+      inside = u32.wrap(bit_range(span.start - first, span.end - first))
+      linked = @read_linked(span, first, inside, owner, edit tally)
+      unshared -= linked.count_ones()
+      if linked == inside { continue }
+      sum.add_block(
+        @key,
+        first,
+        scales[first - origin..first - origin + block_size],
+        inside & ~linked,
+      )
+    }
+  }
+
+  tally.add_unshared(owner, Usage { files: unshared, bytes: sum.total() })
+}
+
+// Returns a mask of those bits in start..end that a u64 has.
+inline fn bit_range(start: Int, end: Int) -> u64 { bits_below(end) & ~bits_below(start) }
+
+inline fn bits_below(end: Int) -> u64 {
+  if end >= 64 { u64.max_value() } else { (u64(1) << max(end, 0)) - 1 }
+}
+
+// Returns a bit for each of the 64 blocks from `base` on, which is clear only if it has no links.
+inline fn Disk.linked_blocks(self, base: Int) -> u64 {
+  var linked: u64 = 0
+  for row in 0..4 {
+    var places = [u32(0); 16]
+    for k in 0..16 {
+      first = u32.wrap(base) | u32(block_size * (16 * row + k))
+      shift = Int(@link_shifts[k] & 31)
+      bits = u32.wrap(mix(~@key, Int((first & ~(u32(7) <<% shift)) >> 5)))
+      own = if shift < 8 { u32(255) } else { u32(1) << Int(first >> shift & 7) }
+      chosen = bits & bits >> 8 & 255
+      places[k] = if (bits & 1 << 16 != 0) & (chosen & own != 0) { chosen } else { 0 }
+    }
+
+    linked |= u64(masks.bitmask_x16(k => places[k] & (places[k] -% 1) != 0)) << (16 * row)
+  }
+
+  linked
+}
+
+// Adds a block's shared files, and returns a bit for each of their names. `inside` has a bit for
+// each name that's in the span.
+inline fn Disk.read_linked(
+  self,
+  span: Span,
+  first: Int,
+  inside: u32,
+  owner: Owner,
+  edit tally: Tally,
+) -> u32 {
+  if span.start >= @spool_start { return 0 }
+  links = @links_of(first) else return @read_singly(first, inside, edit tally)
+  if links.places.count_ones() < 2 { return 0 }
+  if links.shift >= 8 { return @read_album(span, first, inside, links, edit tally) }
+  if inside != whole_block { return @read_singly(first, inside, edit tally) }
+  @read_neighbors(first, links, owner, edit tally)
+}
+
+// Returns none if the end of the site cuts through the block's groups, so that they aren't alike.
+inline fn Disk.links_of(self, first: Int) -> Links? {
+  shift = Int(@link_shifts[first >> 5 & 7] & 31)
+  group_start = first & ~(7 << shift)
+  room = @spool_start - group_start
+  if room < block_size or 0 < room & ((1 << shift) - 1) < block_size and shift >= 8 { return none }
+
+  bits = mix(~@key, group_start >> 5)
+  on_disk = bits_below(((room - 1) >> shift) + 1)
+  places = if bits >> 16 & 1 == 0 { 0 } else { u8.wrap(bits & bits >> 8 & on_disk) }
+  Links { shift, group_start, places, scale: topic_scales[Int(bits >> 24 & 7)] }
+}
+
+// The block has four whole groups, and so four files with all of their names.
+inline fn Disk.read_neighbors(
+  self,
+  first: Int,
+  links: Links,
+  owner: Owner,
+  edit tally: Tally,
+) -> u32 {
+  identity = first + (links.places.trailing_zeros() << links.shift)
+  stride = if links.shift == 0 { 8 } else { 1 }
+  var bytes = 0
+  for group in 0..4 {
+    bytes += size_from(state_at(@key, identity + stride * group), links.scale)
+  }
+
+  tally.add_enclosed(owner, Usage { files: 4, bytes }, links.places.count_ones())
+  if links.shift == 0 { u32(links.places) * 0x0101_0101 } else { each_bit_four_times[links.places] }
+}
+
+const each_bit_four_times: List<u32> =
+  List.filled_by(256, byte => masks.bitmask_x32(k => byte >> (k / 4) & 1 == 1))
+
+inline fn Disk.read_album(
+  self,
+  span: Span,
+  first: Int,
+  inside: u32,
+  links: Links,
+  edit tally: Tally,
+) -> u32 {
+  Links { shift, group_start, places, scale } = links
+  if places >> (first >> shift & 7) & 1 == 0 { return 0 }
+
+  identity = group_start + (places.trailing_zeros() << shift)
+  owner = masks.bitmask_x16(k => @owner_ends[k] <= u32.wrap(identity)).count_ones()
+  if @owner_ends[owner] < identity + block_size { return @read_singly(first, inside, edit tally) }
+
+  last_copy = group_start + ((7 - places.leading_zeros()) << shift)
+  is_enclosed = (span.start <= identity) & (last_copy + block_size <= span.end)
+  if is_enclosed & (first != identity) { return inside }  // It was added at its first copy.
+
+  bundle = Bundle { identity: u64(identity), links: u16(places.count_ones()), owner: u16(owner) }
+  end = @album_up_to(identity, scale, block_size - inside.leading_zeros())
+  if is_enclosed {
+    tally.add_enclosed(bundle.owner, end, bundle.links)
+  } else {
+    start = if inside & 1 == 1 {
+      Usage {}
+    } else {
+      @album_up_to(identity, scale, inside.trailing_zeros())
+    }
+
+    tally.add_sighting(bundle, start, end)
+  }
+
+  inside
+}
+
+inline fn Disk.album_up_to(self, identity: Int, scale: u8, files: Int) -> Usage {
+  var sum = SizeSum {}
+  sum.add_block(@key, identity, [scale; block_size], u32.wrap(bits_below(files)))
+  Usage { files, bytes: sum.total() }
+}
+
+fn Disk.read_singly(self, first: Int, inside: u32, edit tally: Tally) -> u32 {
+  var linked: u32 = 0
+  for k in inside.trailing_zeros()..block_size - inside.leading_zeros() {
+    tally.add_file(@linked_file(first + k) else continue)
+    linked |= u32(1) << k
+  }
+
+  linked
+}

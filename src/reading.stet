@@ -1,0 +1,36 @@
+// Reads many of the made-up disk's entries at once. It gives the same totals as `Disk.entry` does
+// one at a time.
+part of made_up
+
+// The most names that are read at once.
+const max_batch = 1 << 17
+
+const topic_scales: [u8; 8] = arrays.map(Topic.all, topic => topic.scale)
+
+// A range of the numbers of names.
+data Span { start: Size, end: Size }
+
+// Returns the first name of the span's first block.
+fn Span.origin(self) -> Size { @start / block_size * block_size }
+
+// `scales` has the scale of each name's topic in the span that's being read, from its origin.
+pub type Reader { scales: List<u8> = [] }
+
+fn Reader.set_scales(edit self, span: Span, scale: u8) {
+  @scales.clear()
+  @scales.grow_to((span.end - span.origin()).round_up(64), scale)
+}
+
+// Reads some of a folder's own files.
+fn Disk.read_files(self, edit reader: Reader, folder: Folder, span: Span, edit tally: Tally) {
+  if span.start >= @backups_start {
+    for number in span.start..span.end { tally.add_file(@backup_file(folder, number)) }
+    return
+  }
+
+  for start in span.start..span.end by max_batch {
+    batch = Span { start, end: min(start + max_batch, span.end) }
+    reader.set_scales(batch, folder.topic.scale)
+    @read_blocks(batch, folder.owner, reader.scales, edit tally)
+  }
+}
