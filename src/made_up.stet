@@ -170,6 +170,8 @@ pub Disk is Tree {
     span = Span { start: offset + max(start, folder.subfolders), end: offset + end }
     @read_files(edit reader, folder, span, edit tally)
   }
+
+  fn read_whole(self, edit _reader: Reader, _folder: Folder, edit _tally: Tally) -> Size? { none }
 }
 
 fn fixed_folder(first_child: Int, subfolders: Size) -> Folder {

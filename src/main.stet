@@ -11,7 +11,8 @@ import ./made_up { Disk, NameCount }
 import ./places
 import ./report { Layout }
 import ./survey { Survey }
-import ./walk
+import ./unfolding
+import ./walk { Scope }
 
 // The runtime has at most this many.
 type ThreadCount = Int where 1 <= it <= 256
@@ -53,8 +54,11 @@ fn check_memory(names: NameCount, limit: Int?) {
 fn write_report(disk: Disk, options: Options, add: fn([u8]) fails io.Error) {
   check_memory(options.names, runtime.read(:memory_limit))
   if options.threads is some(threads) { cores.at_most(threads) }
-  surveyed = Survey.new(walk.walk(disk, cores.count()))
-  focus = places.at_path(disk, surveyed, options.folder else "/")
+  path = options.folder else "/"
+  scope = Scope.new(path, options.depth)
+  var surveyed = Survey.new(walk.walk(disk, cores.count(), scope, walk.stint_for(options.names)))
+  focus = places.at_path(disk, surveyed, path)
+  unfolding.unfold_best_places(disk, edit surveyed, u32(focus.number), options.top)
   layout = Layout { depth: options.depth, top: options.top, in_bytes: options.bytes }
   report.write(disk, surveyed, focus, layout, add)
 }

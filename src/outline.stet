@@ -102,6 +102,13 @@ pub fn Outline.roll_up(self, edit amounts: [Int]) {
   }
 }
 
+// Returns how many numbers each folder takes, for itself and all that are inside it.
+pub fn Outline.widths(self) -> List<Int> {
+  var widths = List.filled(@parents.size, 1)
+  @roll_up(edit widths)
+  widths
+}
+
 // The sum of the amounts of `outer` and all the folders inside it.
 pub spec fn total_inside(parents: [u32], amounts: [Int], outer: Int) -> Int {
   range_list(0, amounts.size)

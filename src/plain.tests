@@ -40,6 +40,7 @@ pub fn survey_of<T: Tree>(tree: T) -> Survey {
   Survey {
     outline: Outline.of(parents) else panic("they're in the listing's order"),
     slots,
+    widths: summed(parents, List.filled(paths.size, 1)),
     unreadable_folders: List.filled_by(paths.size, i => u32(i)).filter(i => unreadable[i] == 1),
     totals: Totals {
       folders: summed(parents, List.filled(paths.size, 1)),

@@ -2,7 +2,7 @@
 import random
 import ./tally { Tally }
 import ./tree { Entry, File, Owner, Slots, Subfolder, Tree }
-import ./walk { Haul, Job, Stint }
+import ./walk { Haul, Job, Scope, Stint }
 
 // `folders` has the path of each folder that has a name for it, such as "/a/b/".
 pub data SampleFile { size: Size, owner: Owner = 0, folders: List<Text> }
@@ -83,6 +83,22 @@ pub Sample is Tree {
       }
     }
   }
+
+  fn read_whole(self, edit _reader: (), folder: Int, edit tally: Tally) -> Size? {
+    var pending: List<Int> = [folder], files = List<File>(), inside = -1
+    while pending.pop() is some(next) {
+      inside += 1
+      for slot in 0..try @open(next) {
+        match @entry(next, slot) {
+          :folder(subfolder) => pending.push(subfolder)
+          :file(file) => files.push(file)
+        }
+      }
+    }
+
+    for file in files { tally.add_file(file) }
+    inside
+  }
 }
 
 // A Sketch is a Sample that a test can generate. It has few folders, so that names often meet.
@@ -109,8 +125,14 @@ pub type ShortStint = Stint where it <= 12
 pub data Schedule { seed: u64, stint: ShortStint }
 
 // Walks as any number of threads might: jobs overlap, and finish in an order that the seed picks.
-pub fn walk_shuffled<T: Tree>(tree: T, schedule: Schedule) -> List<Haul> {
-  var agenda = walk.begin(tree), running = List<Job<T.Folder>>(), rng = random.new(schedule.seed)
+pub fn walk_shuffled<T: Tree>(
+  tree: T,
+  schedule: Schedule,
+  scope: Scope = walk.every_folder,
+) -> List<Haul> {
+  var agenda = walk.begin(tree, tree.root())
+  var running = List<Job<T.Folder>>()
+  var rng = random.new(schedule.seed)
   loop {
     if (running.is_empty() or rng.below(3) > 0) and agenda.take_job() is some(job) {
       running.push(job)
@@ -118,7 +140,7 @@ pub fn walk_shuffled<T: Tree>(tree: T, schedule: Schedule) -> List<Haul> {
       return agenda.into_hauls()
     } else {
       job = running.swap_remove(rng.below(running.size))
-      agenda.finish(walk.run_job(tree, job, schedule.stint))
+      agenda.finish(walk.run_job(tree, job, scope, schedule.stint))
     }
   }
 }

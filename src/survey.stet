@@ -1,5 +1,5 @@
 // Puts a walk's results together into totals for each folder and each owner. A Survey depends only
-// on the tree: the folders have their outline numbers, and the rest is sums.
+// on the tree and the walk's scope: the folders have their outline numbers, and the rest is sums.
 import parallel
 import ./numbering { Numbering }
 import ./outline { Outline }
@@ -20,6 +20,7 @@ pub data Totals {
 pub data Survey {
   outline: Outline,
   slots: List<Size>,
+  widths: List<Int>,  // The outline's, so they leave out what's inside folded folders.
   unreadable_folders: List<u32>,
   totals: Totals,
 
@@ -40,12 +41,14 @@ pub fn Survey.new(hauls: [Haul]) -> Survey {
   })
 
   count = numbering.slots.size
+  var folders = List.filled(count, 1)
   var names = List.filled(count, 0)
   var apparent = List.filled(count, 0)
   var credited = List.filled(count, 0)
   for job, haul in hauls {
     for index, visit in haul.visits {
       folder = visited[job][index]
+      folders[folder] += visit.folded
       names[folder] += visit.sums.names
       apparent[folder] += visit.sums.apparent
       credited[folder] += visit.sums.freeable
@@ -62,7 +65,7 @@ pub fn Survey.new(hauls: [Haul]) -> Survey {
   for folder in numbering.unreadable { unreadable[folder] = 1 }
 
   totals = Totals {
-    folders: rolled_up(numbering.outline, List.filled(count, 1)),
+    folders: rolled_up(numbering.outline, folders),
     unreadable: rolled_up(numbering.outline, unreadable),
     names: rolled_up(numbering.outline, names),
     apparent: rolled_up(numbering.outline, apparent),
@@ -71,6 +74,7 @@ pub fn Survey.new(hauls: [Haul]) -> Survey {
 
   Numbering { outline, slots, unreadable: unreadable_folders, .. } = take numbering
   Survey {
+    widths: outline.widths(),
     outline,
     slots,
     unreadable_folders,
@@ -82,7 +86,12 @@ pub fn Survey.new(hauls: [Haul]) -> Survey {
 }
 
 // Returns the first number after those of the folder and all that are inside it.
-pub fn Survey.end_of(self, folder: Int) -> Int { folder + @totals.folders[folder] }
+pub fn Survey.end_of(self, folder: Int) -> Int { folder + @widths[folder] }
+
+// Whether it has subfolders that the outline leaves out.
+pub fn Survey.is_folded(self, folder: Int) -> Bool {
+  @widths[folder] == 1 and @totals.folders[folder] > 1
+}
 
 pub fn Survey.is_incomplete(self, folder: Int) -> Bool { @totals.unreadable[folder] > 0 }
 

@@ -22,7 +22,7 @@ pub trait Tree {
   // The buffers that one thread reads with.
   type Reader: Owned
 
-  owners(self) -> List<Text>
+  pure owners(self) -> List<Text>
   root(self) -> Self.Folder
 
   // Returns the number of entries in the folder, or none if it can't be read.
@@ -31,7 +31,7 @@ pub trait Tree {
   // An entry's slot is its position in its folder. Slots can be read in any order, so several
   // threads can share a folder.
   pure entry(self, folder: Self.Folder, slot: Size) -> Entry<Self.Folder>
-  name(self, folder: Self.Folder, slot: Size) -> Text
+  pure name(self, folder: Self.Folder, slot: Size) -> Text
 
   pure new_reader(self) -> Self.Reader
 
@@ -43,4 +43,9 @@ pub trait Tree {
     edit tally: Tally,
     edit subfolders: List<Subfolder<Self.Folder>>,
   )
+
+  // Adds the files in a folder and in all the folders inside it, and returns how many of those
+  // folders there are. It returns none, and adds nothing, if any of them can't be read. It may also
+  // do so for any other reason, such as that the folder is too large for one thread.
+  pure read_whole(self, edit reader: Self.Reader, folder: Self.Folder, edit tally: Tally) -> Size?
 }

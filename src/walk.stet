@@ -3,6 +3,9 @@
 // A job is a stack of stretches, which are slices of folders. A thread works on one for a stint,
 // writing only to that job's own Notes, and then deals what's left into two new jobs for whichever
 // threads are idle. So threads meet once in a stint, and not once for each folder.
+//
+// A small folder whose subfolders won't be shown is read whole, in one visit. It's then *folded*:
+// the folders inside it are counted, but get no ids, and their files count for it.
 import parallel
 import ./shards { Sharded }
 import ./tally { Holdings, Sums, Tally }
@@ -11,8 +14,38 @@ import ./tree { Slots, Subfolder, Tree }
 // How many entries a job reads before it shares out the rest of its work.
 pub type Stint = Int where it >= 1
 
+const shortest_stint = 1 << 16
+
 // This takes about a millisecond, so an idle thread never waits long for work.
-const usual_stint = 1 << 16
+const longest_stint = 1 << 20
+
+// Each job leaves some lists behind, so a large tree gets longer stints rather than more of them.
+pub fn stint_for(names: Size) -> Stint { (names / 512).clamp(shortest_stint, longest_stint) }
+
+// The folders that mustn't be folded. They're those on a route from the root, the one that it ends
+// at, and those inside that one that are fewer than `depth` levels below it.
+pub type Scope { route: List<Text>, depth: Int }
+
+pub const every_folder = Scope { route: [], depth: Int.max_value() }
+
+pub fn Scope.new(path: Str, depth: Size) -> Scope {
+  Scope {
+    route: path.split('/').filter(name => not name.is_empty()).map(name => Text(name)),
+    depth,
+  }
+}
+
+// A folder's level is how far it is below the root, or none if it's outside the scope.
+fn Scope.level_below(self, parent: Size?, name: fn() -> Text) -> Size? {
+  level = (try parent) + 1
+  is_inside = if level <= @route.size {
+    name() == @route[level - 1]
+  } else {
+    level - @route.size < @depth
+  }
+
+  if is_inside { level } else { none }
+}
 
 // A position in one job's `found`. A folder's id is always greater than its parent's, but otherwise
 // ids depend on the order of the walk.
@@ -23,8 +56,8 @@ const root_id = FolderId { job: 0, index: 0 }
 // The root is its own parent.
 pub data Found { parent: FolderId, slot: Size, is_unreadable: Bool }
 
-// The files in one slice of a folder.
-pub data Visit { folder: FolderId, sums: Sums }
+// The files in one slice of a folder, or in the whole of one that has `folded` others inside it.
+pub data Visit { folder: FolderId, sums: Sums, folded: Size }
 
 // All that one job saw.
 pub data Haul {
@@ -39,7 +72,7 @@ pub data Haul {
 data Notes { job: u32, found: List<Found> = [], visits: List<Visit> = [], tally: Tally }
 
 // Some of a folder's slots. It's never empty.
-data Stretch<F> { folder: F, id: FolderId, start: Size, end: Size }
+data Stretch<F> { folder: F, id: FolderId, level: Size?, start: Size, end: Size }
 
 pub type Job<F> { number: u32, stretches: List<Stretch<F>> }
 pub type Outcome<F> { haul: Haul, leftovers: List<List<Stretch<F>>> }
@@ -48,22 +81,37 @@ pub type Outcome<F> { haul: Haul, leftovers: List<List<Stretch<F>>> }
 pub type Agenda<F> { waiting: List<List<Stretch<F>>>, next_job: u32, hauls: List<Haul> }
 
 // Returns the hauls in order of their jobs' numbers.
-pub fn walk<T: Tree>(tree: T, threads: Int, stint: Stint = usual_stint) -> List<Haul> {
+pub fn walk<T: Tree>(
+  tree: T,
+  threads: Int,
+  scope: Scope = every_folder,
+  stint: Stint = shortest_stint,
+) -> List<Haul> {
   parallel
     .work_through(
-      begin(tree),
+      begin(tree, tree.root()),
       at_once: threads,
       next: (edit agenda) => agenda.take_job(),
-      run: (take job) => run_job(tree, job, stint),
+      run: (take job) => run_job(tree, job, scope, stint),
       finish: (edit agenda, take outcome) => agenda.finish(outcome),
     )
     .into_hauls()
 }
 
+// Walks one folder as if it were the root, on this thread, and folds nothing.
+pub fn walk_alone<T: Tree>(tree: T, root: T.Folder) -> List<Haul> {
+  var agenda = begin(tree, root)
+  while agenda.take_job() is some(job) {
+    agenda.finish(run_job(tree, job, every_folder, longest_stint))
+  }
+
+  agenda.into_hauls()
+}
+
 // Opening the root counts as job 0.
-pub fn begin<T: Tree>(tree: T) -> Agenda<T.Folder> {
+pub fn begin<T: Tree>(tree: T, root: T.Folder) -> Agenda<T.Folder> {
   var notes = new_notes(tree, 0), stretches = List<Stretch<T.Folder>>()
-  discover(tree, tree.root(), root_id, 0, edit notes, edit stretches)
+  discover(tree, Subfolder { slot: 0, folder: root }, root_id, 0, edit notes, edit stretches)
   Agenda { waiting: [stretches], next_job: 1, hauls: [notes.into_haul()] }
 }
 
@@ -84,19 +132,33 @@ pub fn Agenda.into_hauls<F: Plain>(take self) -> List<Haul> {
   (take @hauls).sorted_by(haul => haul.job)
 }
 
-pub fn run_job<T: Tree>(tree: T, take job: Job<T.Folder>, stint: Stint) -> Outcome<T.Folder> {
+pub fn run_job<T: Tree>(
+  tree: T,
+  take job: Job<T.Folder>,
+  scope: Scope,
+  stint: Stint,
+) -> Outcome<T.Folder> {
   var notes = new_notes(tree, job.number), stretches = take job.stretches, entries_left: Int = stint
   var reader = tree.new_reader(), subfolders = List<Subfolder<T.Folder>>()
   while entries_left > 0 and stretches.pop() is some(stretch) {
-    end = min(stretch.end, stretch.start + entries_left)
-    if end < stretch.end { stretches.push(Stretch { ..stretch, start: end }) }
-    entries_left -= end - stretch.start
+    Stretch { folder, id, start, .. } = stretch
+    may_fold = stretch.level is none and start == 0 and tree.open(folder) == stretch.end
+    if may_fold and tree.read_whole(edit reader, folder, edit notes.tally) is some(folded) {
+      entries_left -= notes.tally.sums.names + folded
+      notes.end_visit(id, folded)
+      continue
+    }
 
-    slots = Slots { folder: stretch.folder, start: stretch.start, end }
-    tree.read_slots(edit reader, slots, edit notes.tally, edit subfolders)
-    notes.visits.push(Visit { folder: stretch.id, sums: notes.tally.end_visit() })
-    while subfolders.pop() is some(Subfolder { slot, folder }) {
-      discover(tree, folder, stretch.id, slot, edit notes, edit stretches)
+    end = min(stretch.end, start + entries_left)
+    if end < stretch.end { stretches.push(Stretch { ..stretch, start: end }) }
+    entries_left -= end - start
+    tree.read_slots(edit reader, Slots { folder, start, end }, edit notes.tally, edit subfolders)
+    notes.end_visit(id, folded: 0)
+
+    // The first ends up on top, since a tree is quickest to read in its own order.
+    while subfolders.pop() is some(subfolder) {
+      level = scope.level_below(stretch.level, () => tree.name(folder, subfolder.slot))
+      discover(tree, subfolder, id, level, edit notes, edit stretches)
     }
   }
 
@@ -105,6 +167,10 @@ pub fn run_job<T: Tree>(tree: T, take job: Job<T.Folder>, stint: Stint) -> Outco
 
 fn new_notes<T: Tree>(tree: T, job: u32) -> Notes {
   Notes { job, tally: Tally.new(tree.owners().size) }
+}
+
+fn Notes.end_visit(edit self, folder: FolderId, folded: Size) {
+  @visits.push(Visit { folder, sums: @tally.end_visit(), folded })
 }
 
 fn Notes.into_haul(take self) -> Haul {
@@ -121,16 +187,17 @@ fn Notes.into_haul(take self) -> Haul {
 // Gives a folder its id, and leaves its entries to be read later.
 fn discover<T: Tree>(
   tree: T,
-  folder: T.Folder,
+  subfolder: Subfolder<T.Folder>,
   parent: FolderId,
-  slot: Size,
+  level: Size?,
   edit notes: Notes,
   edit pending: List<Stretch<T.Folder>>,
 ) {
+  Subfolder { slot, folder } = subfolder
   id = FolderId { job: notes.job, index: u32(notes.found.size) }
   entries = tree.open(folder)
   notes.found.push(Found { parent, slot, is_unreadable: entries is none })
-  if entries is some(end) and end > 0 { pending.push(Stretch { folder, id, start: 0, end }) }
+  if entries is some(end) and end > 0 { pending.push(Stretch { folder, id, level, start: 0, end }) }
 }
 
 // Divides work into at most two hands. Each gets half of any stretch that's longer than a stint,

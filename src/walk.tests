@@ -34,8 +34,9 @@ test "every entry is read once, in any order" (sketch: Sketch, schedule: Schedul
 
 // Returns how many jobs are ready after the first stint.
 fn jobs_after_one_stint(sample: Sample, stint: Stint) -> Int {
-  var agenda = begin(sample)
-  agenda.finish(run_job(sample, agenda.take_job() else panic("the root is waiting"), stint))
+  var agenda = begin(sample, sample.root())
+  job = agenda.take_job() else panic("the root is waiting")
+  agenda.finish(run_job(sample, job, every_folder, stint))
   agenda.waiting.size
 }
 

@@ -1,0 +1,53 @@
+import ./plain
+import ./report { Layout }
+import ./samples { Sample, SampleFile, Schedule, Sketch }
+import ./walk { Scope }
+
+test "unfolding every folder gives the plain survey" (sketch: Sketch, schedule: Schedule) {
+  sample = sketch.sample()
+  surveyed = Survey.new(samples.walk_shuffled(sample, schedule, Scope.new("/", 0)))
+  folded = List.filled_by(surveyed.slots.size, i => u32(i)).filter(i => surveyed.is_folded(i))
+  expect unfolded(sample, surveyed, folded) == plain.survey_of(sample)
+}
+
+type Few = Size where it <= 4
+
+// `focus` picks one of the tree's folders.
+data Request { focus: u16, depth: Few, top: Few }
+
+fn report_of<T: Tree>(tree: T, surveyed: Survey, path: Str, request: Request) -> Text {
+  layout = Layout { depth: request.depth, top: request.top, in_bytes: true }
+  var output = List<u8>()
+  focus = places.at_path(tree, surveyed, path)
+  report.write(tree, surveyed, focus, layout, bytes => output.extend(bytes))
+  output.into_text_lossy()
+}
+
+fn expect_plain_report<T: Tree>(tree: T, request: Request, schedule: Schedule) {
+  whole = plain.survey_of(tree)
+  for path in ["/", places.at_number(tree, whole, request.focus % whole.slots.size).path] {
+    var surveyed = Survey.new(samples.walk_shuffled(tree, schedule, Scope.new(path, request.depth)))
+    within = u32(places.at_path(tree, surveyed, path).number)
+    unfold_best_places(tree, edit surveyed, within, request.top)
+    expect report_of(tree, surveyed, path, request) == report_of(tree, whole, path, request)
+  }
+}
+
+test "folding never changes a report" (sketch: Sketch, request: Request, schedule: Schedule) {
+  expect_plain_report(sketch.sample(), request, schedule)
+}
+
+test "a folder is unfolded only if it may hold one of the best places, or tie with it" {
+  sample = Sample.new([
+    SampleFile { size: 60, folders: ["/a/x/"] },
+    SampleFile { size: 60, folders: ["/b/x/"] },
+    SampleFile { size: 60, folders: ["/b/y/"] },
+    SampleFile { size: 1, folders: ["/c/x/"] },
+  ])
+
+  var surveyed = Survey.new(walk.walk(sample, threads: 1, scope: Scope.new("/", 1)))
+  unfold_best_places(sample, edit surveyed, 0, 1)
+  [best] = tidying.best_places(surveyed, 0, 1) else panic("one was asked for")
+  expect places.at_number(sample, surveyed, best).path == "/a/x/"
+  expect surveyed.is_folded(places.at_path(sample, surveyed, "/c").number)
+}
