@@ -119,7 +119,7 @@ inline fn Disk.links_of(self, first: Int) -> Links? {
   bits = mix(~@key, group_start >> 5)
   on_disk = bits_below(((room - 1) >> shift) + 1)
   places = if bits >> 16 & 1 == 0 { 0 } else { u8.wrap(bits & bits >> 8 & on_disk) }
-  Links { shift, group_start, places, scale: topic_scales[Int(bits >> 24 & 7)] }
+  Links { shift, group_start, places, scale: u8(topic_scales[Int(bits >> 24 & 7)]) }
 }
 
 // The block has four whole groups, and so four files with all of their names.

@@ -6,10 +6,10 @@
 // file follows from their numbers alone, and the lowest of them is the file's identity.
 //
 // This file defines the disk, an entry at a time. Its parts read the same entries in bulk.
-part reading, sizes, albums
+part reading, shapes, sizes, albums
 
 import arrays
-import masks { Lane16 }
+import masks { Lane16, Lane64 }
 import ./tally { Bundle, Tally, Usage }
 import ./tree { Entry, File, Owner, Slots, Subfolder, Tree }
 
@@ -70,6 +70,7 @@ pub type Disk {
   spool_start: Int,
   backups_start: Int,
   snapshot_names: Int,
+  batch: BatchSize,
 
   // For reading in bulk, these have `home_ends` and each block's choice of bits as rows of 16.
   owner_ends: [u32; 16],
@@ -123,6 +124,7 @@ pub fn Disk.new(seed: u64, names: NameCount, ignores_locks: Bool = false) -> Dis
     spool_start,
     backups_start,
     snapshot_names,
+    batch: batch_size(names),
     owner_ends: owner_ends(home_ends),
     link_shifts: link_shifts(spool_start),
   }
@@ -171,7 +173,13 @@ pub Disk is Tree {
     @read_files(edit reader, folder, span, edit tally)
   }
 
-  fn read_whole(self, edit _reader: Reader, _folder: Folder, edit _tally: Tally) -> Size? { none }
+  fn read_whole(self, edit reader: Reader, folder: Folder, edit tally: Tally) -> Size? {
+    if folder.kind is :fixed(_) or folder.subfolders == 0 or folder.names > @batch { return none }
+    if folder.first_name >= @backups_start { return none }
+    inside = try @trace_shape(edit reader, folder, heeds_locks: not @ignores_locks)
+    @read_blocks(folder.span(), folder.owner, reader.scales, edit tally)
+    inside
+  }
 }
 
 fn fixed_folder(first_child: Int, subfolders: Size) -> Folder {

@@ -2,19 +2,27 @@
 // one at a time.
 part of made_up
 
-// The most names that are read at once.
 const max_batch = 1 << 17
 
-const topic_scales: [u8; 8] = arrays.map(Topic.all, topic => topic.scale)
+// The most names that are read at once.
+type BatchSize = Int where 1 <= it <= max_batch
+
+// A folder with this share of the disk is seldom one of the best places to tidy, so it seldom has
+// to be read again.
+fn batch_size(names: NameCount) -> BatchSize { (names / 4096).clamp(256, max_batch) }
+
+const topic_scales: [u32; 8] = arrays.map(Topic.all, topic => u32(topic.scale))
 
 // A range of the numbers of names.
 data Span { start: Size, end: Size }
+
+fn Folder.span(self) -> Span { Span { start: @first_name, end: @first_name + @names } }
 
 // Returns the first name of the span's first block.
 fn Span.origin(self) -> Size { @start / block_size * block_size }
 
 // `scales` has the scale of each name's topic in the span that's being read, from its origin.
-pub type Reader { scales: List<u8> = [] }
+pub type Reader { scales: List<u8> = [], parents: List<Parent> = [], round: Round = Round {} }
 
 fn Reader.set_scales(edit self, span: Span, scale: u8) {
   @scales.clear()
@@ -28,8 +36,8 @@ fn Disk.read_files(self, edit reader: Reader, folder: Folder, span: Span, edit t
     return
   }
 
-  for start in span.start..span.end by max_batch {
-    batch = Span { start, end: min(start + max_batch, span.end) }
+  for start in span.start..span.end by @batch {
+    batch = Span { start, end: min(start + @batch, span.end) }
     reader.set_scales(batch, folder.topic.scale)
     @read_blocks(batch, folder.owner, reader.scales, edit tally)
   }

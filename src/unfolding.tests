@@ -1,3 +1,4 @@
+import ./made_up { Disk }
 import ./plain
 import ./report { Layout }
 import ./samples { Sample, SampleFile, Schedule, Sketch }
@@ -35,6 +36,16 @@ fn expect_plain_report<T: Tree>(tree: T, request: Request, schedule: Schedule) {
 
 test "folding never changes a report" (sketch: Sketch, request: Request, schedule: Schedule) {
   expect_plain_report(sketch.sample(), request, schedule)
+}
+
+test "folding never changes a made-up disk's report" (
+  seed: u64,
+  names: u16,
+  as_root: Bool,
+  request: Request,
+  schedule: Schedule,
+) {
+  expect_plain_report(Disk.new(seed, names / 8, as_root), request, schedule)
 }
 
 test "a folder is unfolded only if it may hold one of the best places, or tie with it" {

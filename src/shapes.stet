@@ -1,0 +1,211 @@
+// Goes through all the folders inside a small one, 16 at a time. `Disk.subfolder` is the plain
+// version.
+part of made_up
+
+// A folder that has subfolders. `first` is its first name, counted from the origin of the span.
+data Parent { key: u64, first: u32, names: u32, scale: u32 }
+
+const max_subfolders = 9
+const parents_per_round = 56
+
+// This leaves room for the last parent to write a whole row.
+const round_size = (parents_per_round * max_subfolders / 16 + 2) * 16
+
+// The subfolders of some parents, side by side.
+data Round {
+  // These have the states that they're mixed from, until `grow_children`.
+  keys: [u64; round_size] = [0; round_size],
+  share_states: [u64; round_size] = [0; round_size],
+
+  // See `family_of`.
+  families: [u32; round_size] = [0; round_size],
+
+  // Where the parent's own files end, and where the child's share ends after that. A child's end is
+  // one position later, so that its own position has its start.
+  bases: [u32; round_size] = [0; round_size],
+  ends: [u32; round_size + 1] = [0; round_size + 1],
+  names: [u32; round_size] = [0; round_size],
+
+  // The child's first name, and then its scale in the low byte.
+  marks: [u32; round_size] = [0; round_size],
+  has_subfolders: [u8; round_size / 8 + 8] = [0; round_size / 8 + 8],
+}
+
+type RoundCount = Int where 0 <= it <= round_size - 16
+
+// Packs what a child needs to know of its parent. Its slot goes in the low four bits.
+inline fn family_of(names_to_share: u32, scale: u32, subfolders: u32) -> u32 {
+  names_to_share << 13 | scale << 8 | subfolders << 4
+}
+
+// Sets `reader.scales` for the folder's span, and returns how many folders are inside it. If it
+// heeds locks, it gives up on meeting a folder that may be locked.
+simd fn Disk.trace_shape(self, edit reader: Reader, folder: Folder, heeds_locks: Bool) -> Size? {
+  require folder.subfolders > 0, folder.names <= max_batch
+
+  span = folder.span()
+  reader.set_scales(span, 0)
+  edit scales = reader.scales[..]
+  edit parents = reader.parents
+  edit round = reader.round
+  first = u32(span.start - span.origin())
+  scales[first] = folder.topic.scale
+  parents.clear()
+  parents.push(Parent {
+    key: folder.key,
+    first,
+    names: u32(folder.names),
+    scale: folder.topic.scale,
+  })
+
+  var inside = 0
+  while not parents.is_empty() {
+    waiting = max(parents.size - parents_per_round, 0)
+    count = round.spread(parents[waiting..])
+    parents.truncate(waiting)
+    round.divide_names(count)
+    round.grow_children(count)
+    if heeds_locks and round.may_have_lock(count, span.origin(), @names) { return none }
+
+    // An empty folder's mark is overwritten by the next one's, and a last subfolder is never empty.
+    for mark in round.marks[..count] { scales[mark >> 8] = u8.wrap(mark) }
+    round.add_parents(count, edit parents)
+    inside += count
+  }
+
+  fill_forward(edit scales)
+  inside
+}
+
+// Gives each child a position, and returns how many there are. A parent writes whole rows, and the
+// next one overwrites what's left over.
+inline fn Round.spread(edit self, parents: [Parent]) -> RoundCount {
+  var at: RoundCount = 0
+  for Parent { key, first, names, scale } in parents {
+    files = 1 + u32(key & 15)
+    subfolders = 2 + u32(key >> 4 & 7)
+    family = family_of(names - files, scale, subfolders)
+    base = first + files
+    for k in 0..8 { @keys[at + k] = state_at(key, k) }
+    @keys[at + 8] = state_at(key, 8)
+    for k in 0..8 { @share_states[at + k] = state_at(key, -(k + 1)) }
+    for k in 0..16 { @families[at + k] = family | u32(k) }
+    for k in 0..16 { @bases[at + k] = base }
+    at += subfolders
+  }
+
+  at
+}
+
+// With at most `max_batch` names, the product fits in 32 bits and the dividend in an F32's 24, and
+// so the quotient is never rounded up to a whole number. The lanes after `count` hold leftovers.
+inline fn Round.divide_names(edit self, count: RoundCount) {
+  for at in 0..count by 16 {
+    for k in 0..16 {
+      family = @families[at + k]
+      (index, subfolders) = ((family & 15) + 1, family >> 4 & 15)
+      bits = half_scramble(@share_states[at + k])
+      jitter = u32.wrap(bits ^ (bits >> 31)) & 15
+      point = 16 * index + if index == subfolders { 0 } else { jitter }
+      dividend = ((family >> 13) *% (point * point)) >> 8
+      share = F32(i32(dividend)) / (F32(i32(subfolders)) * F32(i32(subfolders)))
+      @ends[at + k + 1] = u32(share.to_int_clamped(0, max_batch))
+    }
+  }
+}
+
+inline fn Round.grow_children(edit self, count: RoundCount) {
+  for at in 0..count by 16 {
+    var low_bits = [u32(0); 16], names = [u32(0); 16]
+    for k in 0..16 {
+      bits = half_scramble(@keys[at + k])
+      key = bits ^ (bits >> 31)
+      @keys[at + k] = key
+      low_bits[k] = u32.wrap(key)
+    }
+
+    for k in 0..16 {
+      (family, key, earlier_end) = (@families[at + k], low_bits[k], @ends[at + k])
+      start = if family & 15 == 0 { 0 } else { earlier_end }
+      new_scale = topic_scales[key >> 25 & 7]
+      scale = if key & 1 << 24 == 0 { family >> 8 & 31 } else { new_scale }
+      names[k] = @ends[at + k + 1] -% start
+      @names[at + k] = names[k]
+      @marks[at + k] = (@bases[at + k] +% start) <<% 8 | scale
+    }
+
+    has_subfolders = masks.bitmask_x16(k => {
+      (names[k] > 16 + (low_bits[k] >> 8 & 63)) & (low_bits[k] & 63 << 16 != 0)
+    })
+
+    @has_subfolders.store_le16(at / 8, has_subfolders)
+  }
+}
+
+// This rounds the disk's size down to a power of two, so that a shift can stand for the plain
+// version's multiplication. That makes it say yes up to twice as often, but it misses no lock.
+inline fn Round.may_have_lock(
+  self,
+  count: RoundCount,
+  origin: Size,
+  disk_names: NameCount,
+) -> Bool {
+  shift = 32 - u32(disk_names | 1).bit_width()
+  var found: u16 = 0
+  for at in 0..count by 16 {
+    var draws = [u32(0); 16]
+    for k in 0..16 {
+      bits = half_scramble(state_at(@keys[at + k], origin + (@marks[at + k] >> 8)))
+      draws[k] = u32.wrap(bits >> 32) >> 1 >> shift
+    }
+
+    found |= masks.bitmask_x16(k => draws[k] < @names[at + k]) & u16.wrap(bits_below(count - at))
+  }
+
+  found != 0
+}
+
+inline fn Round.add_parents(self, count: RoundCount, edit parents: List<Parent>) {
+  for at in 0..count by 64 {
+    var chosen = @has_subfolders.load_le64(at / 8) & bits_below(count - at)
+    while chosen != 0 {
+      child = at + masks.first_set_bit(chosen)
+      chosen = masks.clear_first_set_bit(chosen)
+      mark = @marks[child]
+      parents.push(Parent {
+        key: @keys[child],
+        first: mark >> 8,
+        names: @names[child],
+        scale: mark & 31,
+      })
+    }
+  }
+}
+
+// Replaces each 0 with the last byte before it that isn't 0.
+inline fn fill_forward(edit bytes: [u8]) {
+  var last = [u8(0); 64], at: Size = 0
+  while at + 64 <= bytes.size {
+    var row = [u8(0); 64]
+    for k in 0..64 { row[k] = bytes[at + k] }
+    row = filled_from(filled_from(filled_from(row, 1), 2), 4)
+    row = filled_from(filled_from(filled_from(row, 8), 16), 32)
+    for k in 0..64 {
+      row[k] = if row[k] == 0 { last[63] } else { row[k] }
+    }
+
+    for k in 0..64 { bytes[at + k] = row[k] }
+    last = row
+    at += 64
+  }
+}
+
+inline fn filled_from(row: [u8; 64], distance: Lane64) -> [u8; 64] {
+  var filled = [u8(0); 64]
+  for k in 0..64 { filled[k] = row[max(k - distance, 0)] }
+  for k in 0..64 {
+    filled[k] = if row[k] == 0 { filled[k] } else { row[k] }
+  }
+
+  filled
+}
