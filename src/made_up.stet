@@ -6,7 +6,7 @@
 // file follows from their numbers alone, and the lowest of them is the file's identity.
 //
 // This file defines the disk, an entry at a time. Its parts read the same entries in bulk.
-part reading, shapes, sizes, albums
+part reading, shapes, sizes, albums, snapshots
 
 import arrays
 import masks { Lane16, Lane64 }
@@ -175,10 +175,7 @@ pub Disk is Tree {
 
   fn read_whole(self, edit reader: Reader, folder: Folder, edit tally: Tally) -> Size? {
     if folder.kind is :fixed(_) or folder.subfolders == 0 or folder.names > @batch { return none }
-    if folder.first_name >= @backups_start { return none }
-    inside = try @trace_shape(edit reader, folder, heeds_locks: not @ignores_locks)
-    @read_blocks(folder.span(), folder.owner, reader.scales, edit tally)
-    inside
+    @read_small_folder(edit reader, folder, edit tally)
   }
 }
 

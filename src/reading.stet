@@ -22,7 +22,12 @@ fn Folder.span(self) -> Span { Span { start: @first_name, end: @first_name + @na
 fn Span.origin(self) -> Size { @start / block_size * block_size }
 
 // `scales` has the scale of each name's topic in the span that's being read, from its origin.
-pub type Reader { scales: List<u8> = [], parents: List<Parent> = [], round: Round = Round {} }
+pub type Reader {
+  scales: List<u8> = [],
+  parents: List<Parent> = [],
+  round: Round = Round {},
+  progress: Progress = Progress {},
+}
 
 fn Reader.set_scales(edit self, span: Span, scale: u8) {
   @scales.clear()
@@ -31,14 +36,29 @@ fn Reader.set_scales(edit self, span: Span, scale: u8) {
 
 // Reads some of a folder's own files.
 fn Disk.read_files(self, edit reader: Reader, folder: Folder, span: Span, edit tally: Tally) {
-  if span.start >= @backups_start {
-    for number in span.start..span.end { tally.add_file(@backup_file(folder, number)) }
-    return
+  is_backup = span.start >= @backups_start
+  var start = span.start
+  while start < span.end {
+    if is_backup { @move_to(edit reader, start) }
+    end = min(span.end, if is_backup { reader.progress.batch.end } else { start + @batch })
+    reader.set_scales(Span { start, end }, folder.topic.scale)
+    @read_span(edit reader, Span { start, end }, folder.owner, edit tally)
+    start = end
   }
+}
 
-  for start in span.start..span.end by @batch {
-    batch = Span { start, end: min(start + @batch, span.end) }
-    reader.set_scales(batch, folder.topic.scale)
-    @read_blocks(batch, folder.owner, reader.scales, edit tally)
+fn Disk.read_small_folder(self, edit reader: Reader, folder: Folder, edit tally: Tally) -> Size? {
+  if folder.first_name >= @backups_start { @move_to(edit reader, folder.first_name) }
+  inside = try @trace_shape(edit reader, folder, heeds_locks: not @ignores_locks)
+  @read_span(edit reader, folder.span(), folder.owner, edit tally)
+  inside
+}
+
+// The reader has to have the span's scales.
+fn Disk.read_span(self, edit reader: Reader, span: Span, owner: Owner, edit tally: Tally) {
+  if span.start >= @backups_start {
+    @read_snapshot(edit reader, span.end, edit tally)
+  } else {
+    @read_blocks(span, owner, reader.scales, edit tally)
   }
 }
