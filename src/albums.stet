@@ -31,37 +31,41 @@ fn owner_ends(home_ends: [Int]) -> [u32; 16] {
 // `scales` has the scale of each name's topic, from the start of the span's first block.
 simd fn Disk.read_blocks(self, span: Span, owner: Owner, scales: [u8], edit tally: Tally) {
   origin = span.origin()
-  var sum = SizeSum {}, unshared = span.end - span.start
+  var bytes = 0, unshared = span.end - span.start
   for base in span.start / 2048 * 2048..span.end by 2048 {
     touched = bit_range((span.start - base) >> 5, (span.end - base + 31) >> 5)
     covered = bit_range((span.start - base + 31) >> 5, (span.end - base) >> 5)
     var simple = covered
     if covered != 0 and span.start < @spool_start { simple &= ~@linked_blocks(base) }
 
-    var others = touched & ~simple
-    while simple != 0 {
+    var others = touched & ~simple, sum = SizeSum {}
+    for done in 0..simple.count_ones() {
+      invariant every k in 0..16 { sum.upper[k] <= done * 0x2_0000 }
+
       first = base + block_size * masks.first_set_bit(simple)
       simple = masks.clear_first_set_bit(simple)
-      sum.add_block(@key, first, scales[first - origin..first - origin + block_size], whole_block)
+      at = first - origin
+      sum.add(block_sizes(@key, first, scales[at..at + block_size], whole_block))
     }
 
-    while others != 0 {
+    for done in 0..others.count_ones() {
+      invariant every k in 0..16 { sum.upper[k] <= (64 + done) * 0x2_0000 }
+
       first = base + block_size * masks.first_set_bit(others)
       others = masks.clear_first_set_bit(others)
       inside = u32.wrap(bit_range(span.start - first, span.end - first))
       linked = @read_linked(span, first, inside, owner, edit tally)
       unshared -= linked.count_ones()
       if linked == inside { continue }
-      sum.add_block(
-        @key,
-        first,
-        scales[first - origin..first - origin + block_size],
-        inside & ~linked,
-      )
+
+      at = first - origin
+      sum.add(block_sizes(@key, first, scales[at..at + block_size], inside & ~linked))
     }
+
+    bytes += sum.total()
   }
 
-  tally.add_unshared(owner, Usage { files: unshared, bytes: sum.total() })
+  tally.add_unshared(owner, Usage { files: unshared, bytes })
 }
 
 // Returns a mask of those bits in start..end that a u64 has.
@@ -73,23 +77,32 @@ inline fn bits_below(end: Int) -> u64 {
 
 // Returns a bit for each of the 64 blocks from `base` on, which is clear only if it has no links.
 inline fn Disk.linked_blocks(self, base: Int) -> u64 {
-  var linked: u64 = 0
+  var products = [[u64(0); 16]; 4], own_places = [[u32(0); 16]; 4], linked: u64 = 0
   for row in 0..4 {
-    var places = [u32(0); 16]
     for k in 0..16 {
-      first = u32.wrap(base) | u32(block_size * (16 * row + k))
+      first = u32(base) | u32(block_size * (16 * row + k))
       shift = Int(@link_shifts[k] & 31)
-      bits = u32.wrap(mix(~@key, Int((first & ~(u32(7) <<% shift)) >> 5)))
-      own = if shift < 8 { u32(255) } else { u32(1) << Int(first >> shift & 7) }
-      chosen = bits & bits >> 8 & 255
-      places[k] = if (bits & 1 << 16 != 0) & (chosen & own != 0) { chosen } else { 0 }
+      products[row][k] = first_product(state_at(~@key, (first & ~(u32(7) <<% shift)) >> 5))
+      own_places[row][k] = u32(1) << Int(first >> shift & 7) | nearby_places[k]
+    }
+  }
+
+  for row in 0..4 {
+    var others = [u32(0); 16]
+    for k in 0..16 {
+      bits = low_bits(second_product(products[row][k]))
+      places = if bits & 1 << 16 != 0 { bits & bits >> 8 & 255 } else { 0 }
+      others[k] = if places & own_places[row][k] != 0 { places & (places -% 1) } else { 0 }
     }
 
-    linked |= u64(masks.bitmask_x16(k => places[k] & (places[k] -% 1) != 0)) << (16 * row)
+    linked |= u64(masks.bitmask_x16(k => others[k] != 0)) << (16 * row)
   }
 
   linked
 }
+
+// A block whose groups are inside it has all eight of their places.
+const nearby_places: [u32; 16] = [255, 255, 0, 0, 0, 0, 0, 0, 255, 255, 0, 0, 0, 0, 0, 0]
 
 // Adds a block's shared files, and returns a bit for each of their names. `inside` has a bit for
 // each name that's in the span.
@@ -134,7 +147,7 @@ inline fn Disk.read_neighbors(
   stride = if links.shift == 0 { 8 } else { 1 }
   var bytes = 0
   for group in 0..4 {
-    bytes += size_from(state_at(@key, identity + stride * group), links.scale)
+    bytes += size_from(product_of(state_at(@key, identity + stride * group)), links.scale)
   }
 
   tally.add_enclosed(owner, Usage { files: 4, bytes }, links.places.count_ones())
@@ -182,7 +195,7 @@ inline fn Disk.read_album(
 
 inline fn Disk.album_up_to(self, identity: Int, scale: u8, files: Int) -> Usage {
   var sum = SizeSum {}
-  sum.add_block(@key, identity, [scale; block_size], u32.wrap(bits_below(files)))
+  sum.add(block_sizes(@key, identity, [scale; block_size], u32.wrap(bits_below(files))))
   Usage { files, bytes: sum.total() }
 }
 

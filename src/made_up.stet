@@ -9,7 +9,7 @@
 part reading, shapes, sizes, albums, snapshots
 
 import arrays
-import masks { Lane16, Lane64 }
+import masks { Lane16, Lane32, Lane64 }
 import ./tally { Bundle, Tally, Usage }
 import ./tree { Entry, File, Owner, Slots, Subfolder, Tree }
 

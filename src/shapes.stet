@@ -13,17 +13,17 @@ const round_size = (parents_per_round * max_subfolders / 16 + 2) * 16
 
 // The subfolders of some parents, side by side.
 data Round {
-  // These have the states that they're mixed from, until `grow_children`.
+  // These start as states. `multiply` makes them products, and `grow_children` finishes the keys.
   keys: [u64; round_size] = [0; round_size],
-  share_states: [u64; round_size] = [0; round_size],
+  shares: [u64; round_size] = [0; round_size],
 
   // See `family_of`.
   families: [u32; round_size] = [0; round_size],
 
   // Where the parent's own files end, and where the child's share ends after that. A child's end is
   // one position later, so that its own position has its start.
-  bases: [u32; round_size] = [0; round_size],
-  ends: [u32; round_size + 1] = [0; round_size + 1],
+  bases: [Offset; round_size] = [0; round_size],
+  ends: [Offset; round_size + 1] = [0; round_size + 1],
   names: [u32; round_size] = [0; round_size],
 
   // The child's first name, and then its scale in the low byte.
@@ -31,11 +31,14 @@ data Round {
   has_subfolders: [u8; round_size / 8 + 8] = [0; round_size / 8 + 8],
 }
 
+// A span starts less than a block after its origin.
+type Offset = u32 where it <= max_batch + block_size
+
 type RoundCount = Int where 0 <= it <= round_size - 16
 
 // Packs what a child needs to know of its parent. Its slot goes in the low four bits.
 inline fn family_of(names_to_share: u32, scale: u32, subfolders: u32) -> u32 {
-  names_to_share << 13 | scale << 8 | subfolders << 4
+  names_to_share << 15 | scale << 8 | (subfolders - 2) << 4
 }
 
 // Sets `reader.scales` for the folder's span, and returns how many folders are inside it. If it
@@ -63,6 +66,7 @@ simd fn Disk.trace_shape(self, edit reader: Reader, folder: Folder, heeds_locks:
     waiting = max(parents.size - parents_per_round, 0)
     count = round.spread(parents[waiting..])
     parents.truncate(waiting)
+    round.multiply(count)
     round.divide_names(count)
     round.grow_children(count)
     if heeds_locks and round.may_have_lock(count, span.origin(), @names) { return none }
@@ -88,26 +92,36 @@ inline fn Round.spread(edit self, parents: [Parent]) -> RoundCount {
     base = first + files
     for k in 0..8 { @keys[at + k] = state_at(key, k) }
     @keys[at + 8] = state_at(key, 8)
-    for k in 0..8 { @share_states[at + k] = state_at(key, -(k + 1)) }
+    for k in 0..8 { @shares[at + k] = state_at(key, -(k + 1)) }
     for k in 0..16 { @families[at + k] = family | u32(k) }
     for k in 0..16 { @bases[at + k] = base }
     at += subfolders
   }
 
+  // The last row is filled up with folders that have no names.
+  for k in 0..16 { @families[at + k] = 0 }
   at
 }
 
-// With at most `max_batch` names, the product fits in 32 bits and the dividend in an F32's 24, and
-// so the quotient is never rounded up to a whole number. The lanes after `count` hold leftovers.
+inline fn Round.multiply(edit self, count: RoundCount) {
+  for at in 0..count by 16 {
+    var keys = [u64(0); 16], shares = [u64(0); 16]
+    for k in 0..16 { keys[k] = first_product(@keys[at + k]) }
+    for k in 0..16 { shares[k] = first_product(@shares[at + k]) }
+    for k in 0..16 { @keys[at + k] = second_product(keys[k]) }
+    for k in 0..16 { @shares[at + k] = second_product(shares[k]) }
+  }
+}
+
+// With at most `max_batch` names, the dividend fits in an F32's 24 bits, and so the quotient is
+// never rounded up to a whole number.
 inline fn Round.divide_names(edit self, count: RoundCount) {
   for at in 0..count by 16 {
     for k in 0..16 {
       family = @families[at + k]
-      (index, subfolders) = ((family & 15) + 1, family >> 4 & 15)
-      bits = half_scramble(@share_states[at + k])
-      jitter = u32.wrap(bits ^ (bits >> 31)) & 15
-      point = 16 * index + if index == subfolders { 0 } else { jitter }
-      dividend = ((family >> 13) *% (point * point)) >> 8
+      (index, subfolders) = ((family & 15) + 1, (family >> 4 & 7) + 2)
+      point = min(16 * index + (low_bits(@shares[at + k]) & 15), 16 * subfolders)
+      dividend = ((family >> 15) * (point * point)) >> 8
       share = F32(i32(dividend)) / (F32(i32(subfolders)) * F32(i32(subfolders)))
       @ends[at + k + 1] = u32(share.to_int_clamped(0, max_batch))
     }
@@ -116,26 +130,21 @@ inline fn Round.divide_names(edit self, count: RoundCount) {
 
 inline fn Round.grow_children(edit self, count: RoundCount) {
   for at in 0..count by 16 {
-    var low_bits = [u32(0); 16], names = [u32(0); 16]
+    var low_keys = [u32(0); 16], names = [u32(0); 16]
+    for k in 0..16 { low_keys[k] = low_bits(@keys[at + k]) }
+    for k in 0..16 { @keys[at + k] ^= @keys[at + k] >> 31 }
     for k in 0..16 {
-      bits = half_scramble(@keys[at + k])
-      key = bits ^ (bits >> 31)
-      @keys[at + k] = key
-      low_bits[k] = u32.wrap(key)
-    }
-
-    for k in 0..16 {
-      (family, key, earlier_end) = (@families[at + k], low_bits[k], @ends[at + k])
+      (family, key, earlier_end) = (@families[at + k], low_keys[k], @ends[at + k])
       start = if family & 15 == 0 { 0 } else { earlier_end }
       new_scale = topic_scales[key >> 25 & 7]
       scale = if key & 1 << 24 == 0 { family >> 8 & 31 } else { new_scale }
-      names[k] = @ends[at + k + 1] -% start
+      names[k] = @ends[at + k + 1] - start
       @names[at + k] = names[k]
-      @marks[at + k] = (@bases[at + k] +% start) <<% 8 | scale
+      @marks[at + k] = (@bases[at + k] + start) << 8 | scale
     }
 
     has_subfolders = masks.bitmask_x16(k => {
-      (names[k] > 16 + (low_bits[k] >> 8 & 63)) & (low_bits[k] & 63 << 16 != 0)
+      (names[k] > 16 + (low_keys[k] >> 8 & 63)) & (low_keys[k] & 63 << 16 != 0)
     })
 
     @has_subfolders.store_le16(at / 8, has_subfolders)
@@ -155,11 +164,11 @@ inline fn Round.may_have_lock(
   for at in 0..count by 16 {
     var draws = [u32(0); 16]
     for k in 0..16 {
-      bits = half_scramble(state_at(@keys[at + k], origin + (@marks[at + k] >> 8)))
-      draws[k] = u32.wrap(bits >> 32) >> 1 >> shift
+      bits = product_of(state_at(@keys[at + k], origin + (@marks[at + k] >> 8)))
+      draws[k] = u32(bits >> 32) >> 1 >> shift
     }
 
-    found |= masks.bitmask_x16(k => draws[k] < @names[at + k]) & u16.wrap(bits_below(count - at))
+    found |= masks.bitmask_x16(k => draws[k] < @names[at + k])
   }
 
   found != 0

@@ -5,49 +5,74 @@ part of made_up
 // Names are read in blocks, whose first name's number is a multiple of this.
 const block_size = 32
 
-// `mix` in pieces. Its first step needs only an addition to go from one number to the next, and its
-// last, which is left out here, doesn't change the top 31 bits.
+// `mix` in pieces: a state, which needs only an addition to go from one number to the next, two
+// multiplications, and a last step that doesn't change the top 31 bits.
 const golden: u64 = 0x9e37_79b9_7f4a_7c15
 
 inline fn state_at(key: u64, number: Int) -> u64 { key +% (u64.wrap(number) +% 1) *% golden }
+inline fn first_product(state: u64) -> u64 { (state ^ (state >> 30)) *% 0xbf58_476d_1ce4_e5b9 }
+inline fn second_product(first: u64) -> u64 { (first ^ (first >> 27)) *% 0x94d0_49bb_1331_11eb }
+inline fn product_of(state: u64) -> u64 { second_product(first_product(state)) }
 
-inline fn half_scramble(state: u64) -> u64 {
-  bits = (state ^ (state >> 30)) *% 0xbf58_476d_1ce4_e5b9
-  (bits ^ (bits >> 27)) *% 0x94d0_49bb_1331_11eb
+// The low half of what `mix` returns, which takes half as many vectors as all of it.
+inline fn low_bits(product: u64) -> u32 {
+  (low, high) = (u32.wrap(product), u32(product >> 32))
+  low ^ (high <<% 1 | low >> 31)
 }
 
-inline fn states_from(key: u64, first: Int) -> [u64; 16] {
-  var states = [u64(0); 16]
-  for k in 0..16 { states[k] = state_at(key, first) +% u64(k) *% golden }
-  states
+// Returns the products of a block's states. A multiplication takes long to finish, so all of the
+// first ones are started before any of the second.
+inline fn block_products(state: fn(Lane32) -> u64) -> [[u64; 16]; 2] {
+  var products = [[u64(0); 16]; 2]
+  for row in 0..2 {
+    for k in 0..16 { products[row][k] = first_product(state(16 * row + k)) }
+  }
+
+  for row in 0..2 {
+    for k in 0..16 { products[row][k] = second_product(products[row][k]) }
+  }
+
+  products
 }
 
 // A rotation puts the top 8 bits just below a leading 1, and doubles them, in one instruction.
-inline fn size_from(state: u64, scale: u8) -> u32 {
-  bits = half_scramble(state)
-  doublings = (u32.wrap(bits ^ (bits >> 31)) | 1 << 12).trailing_zeros()
-  (u32.wrap(bits >> 32) & 0xff00_0000 | 1).rotate_left(doublings + scale)
+inline fn size_from(product: u64, scale: u8) -> u32 {
+  doublings = (low_bits(product) | 1 << 12).trailing_zeros()
+  (u32(product >> 32) & 0xff00_0000 | 1).rotate_left(doublings + scale)
 }
 
-// A sum of up to a million sizes, in 32-bit lanes. `upper` adds up their upper halves exactly, and
+// A sum of sizes, in 32-bit lanes. `upper` adds up their upper halves exactly, and
 // `wrapped` has the rest.
 data SizeSum { wrapped: [u32; 16] = [0; 16], upper: [u32; 16] = [0; 16] }
 
-inline fn SizeSum.add(edit self, lane: Lane16, size: u32) {
-  @wrapped[lane] = @wrapped[lane] +% size
-  @upper[lane] = @upper[lane] +% (size >> 16)
-}
-
-// Adds the sizes of those of the 32 identities from `first` on that have a bit set in `chosen`.
-inline fn SizeSum.add_block(edit self, key: u64, first: Int, scales: [u8], chosen: u32) {
+// Returns the sizes of the 32 identities from `first` on, or 0 for those with no bit in `chosen`.
+inline fn block_sizes(key: u64, first: Int, scales: [u8], chosen: u32) -> [[u32; 16]; 2] {
   require scales.size == block_size
 
-  for half in 0..2 {
-    states = states_from(key, first + 16 * half)
+  start = state_at(key, first)
+  products = block_products(k => start +% u64(k) *% golden)
+  var sizes = [[u32(0); 16]; 2]
+  for row in 0..2 {
     for k in 0..16 {
-      size = size_from(states[k], scales[16 * half + k])
-      @add(k, if chosen & u32(1) << (16 * half + k) != 0 { size } else { 0 })
+      size = size_from(products[row][k], scales[16 * row + k])
+      sizes[row][k] = if chosen & u32(1) << (16 * row + k) != 0 { size } else { 0 }
     }
+  }
+
+  sizes
+}
+
+inline fn SizeSum.add(edit self, sizes: [[u32; 16]; 2]) {
+  require every k in 0..16 { @upper[k] <= 1 << 31 }
+  claim every k in 0..16 { @upper[k] <= old @upper[k] + 0x2_0000 }
+
+  for k in 0..16 {
+    invariant every j in 0..16 {
+      @upper[j] <= old @upper[j] + if j < k { 0x2_0000 } else { 0 }
+    }
+
+    @wrapped[k] = @wrapped[k] +% sizes[0][k] +% sizes[1][k]
+    @upper[k] += (sizes[0][k] >> 16) + (sizes[1][k] >> 16)
   }
 }
 

@@ -5,7 +5,7 @@
 // files that have the same lifetime.
 part of made_up
 
-// The day that a file was copied, times 8, plus the number of days that it was kept.
+// The day that a file was copied, times 8, plus the first day that no longer had it.
 const lifetimes = 8 * snapshot_count
 
 // `seen` counts the batch's files before the name `next`, by their lifetimes.
@@ -66,7 +66,7 @@ fn Disk.read_snapshot(self, edit reader: Reader, end: Size, edit tally: Tally) {
     if files.files == 0 { continue }
     start = progress.seen[lifetime]
     progress.seen[lifetime].add(files)
-    links = u16(lifetime % 8)
+    links = u16(lifetime % 8 - lifetime / 8)
     if links == 1 {
       tally.add_unshared(backup_account, files)
     } else {
@@ -80,43 +80,64 @@ fn Disk.read_snapshot(self, edit reader: Reader, end: Size, edit tally: Tally) {
 // bits above its bytes.
 const count_shift = 48
 
+const pass_size = 256
+
+type SumIndex = u32 where it < 64 * 8
+
 simd fn Disk.count_by_lifetime(self, span: Span, scales: [u8]) -> [Usage; lifetimes] {
   require span.end - span.start <= max_batch
 
   (origin, day) = (span.origin(), @day_of(span.start))
-  one_day = u64(@snapshot_names) *% golden
+  var day_steps = [u64(0); 8]
+  for k in 0..8 { day_steps[k] = u64(k) *% u64(@snapshot_names) *% golden }
 
-  // Names take turns at eight sums, so that an addition seldom waits for the one before. Those that
-  // are outside the span go to a lifetime of no days.
-  var sums = [[u64(0); 8]; 64]
-  for first in origin..span.end by 16 {
-    on_first_day = first - day * @snapshot_names
-    change_states = states_from(~@key, on_first_day)
-    size_states = states_from(@key, on_first_day)
-    inside = u32.wrap(bit_range(span.start - first, span.end - first))
-    row_scales = scales[first - origin..first - origin + 16]
-    var sizes = [u32(0); 16], row_lifetimes = [u32(0); 16]
-    for k in 0..16 {
-      half_mixed = half_scramble(change_states[k])
-      bits = u32.wrap(half_mixed ^ (half_mixed >> 31))
-      pairs = bits & bits >> 16
-      changes = pairs & pairs >> 8 | 1 | 1 << snapshot_count
-      first_day = u32(31 - (changes & ((u32(2) << day) - 1) | 1).leading_zeros())
-      end_day = u32((changes & ~((u32(2) << day) - 1)).trailing_zeros())
-      sizes[k] = size_from(size_states[k] +% u64(first_day) *% one_day, row_scales[k])
-      row_lifetimes[k] = if inside & u32(1) << k != 0 { 7 * first_day + end_day } else { 0 }
+  // Names take turns at eight sums for each lifetime, so that an addition seldom waits for the one
+  // before. The work is done in separate passes for the same reason.
+  var sums = [u64(0); 64 * 8]
+  var picks = [SumIndex(0); pass_size], states = [u64(0); pass_size], terms = [u64(0); pass_size]
+  for base in origin..span.end by pass_size {
+    count = min(span.end - base, pass_size)
+    for block in 0..count.ceil_div(block_size) {
+      at = block * block_size
+      on_first_day = base + at - day * @snapshot_names
+      (change_start, size_start) = (state_at(~@key, on_first_day), state_at(@key, on_first_day))
+      products = block_products(k => change_start +% u64(k) *% golden)
+      for row in 0..2 {
+        var first_days = [u32(0); 16]
+        for k in 0..16 {
+          (first_day, end_day) = lifetime_from(low_bits(products[row][k]), day)
+          first_days[k] = first_day
+          picks[at + 16 * row + k] = first_day << 6 | end_day << 3 | u32(k % 8)
+        }
+
+        for k in 0..16 {
+          states[at + 16 * row + k] =
+            size_start +% u64(16 * row + k) *% golden +% day_steps[first_days[k] & 7]
+        }
+      }
     }
 
-    for k in 0..16 {
-      edit sum = sums[row_lifetimes[k]][k % 8]
-      sum += u64(sizes[k]) | 1 << count_shift
+    for block in 0..count.ceil_div(block_size) {
+      at = block * block_size
+      block_scales = scales[base - origin + at..base - origin + at + block_size]
+      products = block_products(k => states[at + k])
+      for row in 0..2 {
+        var sizes = [u32(0); 16]
+        for k in 0..16 {
+          sizes[k] = size_from(products[row][k], block_scales[16 * row + k])
+        }
+
+        for k in 0..16 { terms[at + 16 * row + k] = u64(sizes[k]) | 1 << count_shift }
+      }
     }
+
+    for at in max(span.start - base, 0)..count { sums[picks[at]] += terms[at] }
   }
 
   var counts = [Usage {}; lifetimes]
   for first_day in 0..=day {
-    for lifetime in 7 * first_day + day + 1..=7 * first_day + snapshot_count {
-      for sum in sums[lifetime] {
+    for lifetime in 8 * first_day + day + 1..=8 * first_day + snapshot_count {
+      for sum in sums.chunk(lifetime, 8) {
         counts[lifetime].add(Usage {
           files: Int(sum >> count_shift),
           bytes: Int(sum % (1 << count_shift)),
@@ -126,4 +147,13 @@ simd fn Disk.count_by_lifetime(self, span: Span, scales: [u8]) -> [Usage; lifeti
   }
 
   counts
+}
+
+// Returns the last day up to `day` that has a new copy of a file, and the first after it.
+inline fn lifetime_from(bits: u32, day: Day) -> (u32, u32) {
+  pairs = bits & bits >> 16
+  changes = pairs & pairs >> 8
+  so_far = (u32(2) << day) - 1
+  first_day = 31 - (changes & so_far | 1).leading_zeros()
+  (u32(first_day), u32((changes & ~so_far | 1 << snapshot_count).trailing_zeros()))
 }
