@@ -105,9 +105,9 @@ pub fn Survey.grand_total(self) -> Usage {
 fn settle(hauls: [Haul], visited: [List<u32>], outline: Outline, shard: Int) -> Settlement {
   var seen = List<Located>()
   for job, haul in hauls {
-    for sighting in haul.sightings.in_shard(shard) {
+    haul.sightings.each_in(shard, sighting => {
       seen.push(Located { sighting, folder: visited[job][sighting.visit] })
-    }
+    })
   }
 
   Settlement.new(seen, outline, owner_count(hauls))

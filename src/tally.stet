@@ -1,4 +1,5 @@
 // What one job has made of the files that it's read.
+import ./shards { Unsorted }
 import ./tree { File, Owner }
 
 pub data Usage { files: Int = 0, bytes: Int = 0 }
@@ -40,7 +41,7 @@ pub data Sums { names: Int = 0, apparent: Int = 0, freeable: Int = 0 }
 pub data Tally {
   visit: u32 = 0,
   sums: Sums = Sums {},
-  sightings: List<Sighting> = [],
+  sightings: Unsorted = Unsorted.new(),
   by_owner: List<Holdings>,
 }
 
@@ -65,11 +66,11 @@ pub fn Tally.add_enclosed(edit self, owner: Owner, files: Usage, links: Int) {
   @by_owner[owner].shared.add(files)
 }
 
-pub fn Tally.add_sighting(edit self, bundle: Bundle, start: Usage, end: Usage) {
+pub inline fn Tally.add_sighting(edit self, bundle: Bundle, start: Usage, end: Usage) {
   require start.files < end.files
 
   @add_names(end.minus(start))
-  @sightings.push(Sighting { bundle, start, end, visit: @visit })
+  @sightings.add(Sighting { bundle, start, end, visit: @visit })
 }
 
 // Adds one name of a file. If it's shared, it's a bundle by itself.

@@ -25,7 +25,7 @@ test "every entry is read once, in any order" (sketch: Sketch, schedule: Schedul
   var sighted = List<u64>()
   for haul in hauls {
     for shard in 0..shards.shard_count {
-      for name in haul.sightings.in_shard(shard) { sighted.push(name.bundle.identity) }
+      haul.sightings.each_in(shard, name => sighted.push(name.bundle.identity))
     }
   }
 
