@@ -70,9 +70,13 @@ pub type Disk {
   spool_start: Int,
   backups_start: Int,
   snapshot_names: Int,
-  batch: BatchSize,
 
-  // For reading in bulk, these have `home_ends` and each block's choice of bits as rows of 16.
+  // The rest is for reading in bulk. `bundle_sizes` is for each of a snapshot's batches, or empty.
+  batch_size: BatchSize,
+  batches: List<Batch> = [],
+  bundle_sizes: List<ByLifetime> = [],
+
+  // These have `home_ends`, and each block's choice of bits, as rows of 16.
   owner_ends: [u32; 16],
   link_shifts: [u32; 16],
 }
@@ -114,7 +118,7 @@ pub fn Disk.new(seed: u64, names: NameCount, ignores_locks: Bool = false) -> Dis
   ]
 
   home_ends = homes.map(home => home.folder.first_name + home.folder.names)
-  Disk {
+  var disk = Disk {
     key,
     names,
     ignores_locks,
@@ -124,10 +128,15 @@ pub fn Disk.new(seed: u64, names: NameCount, ignores_locks: Bool = false) -> Dis
     spool_start,
     backups_start,
     snapshot_names,
-    batch: batch_size(names),
+    batch_size: batch_size(names),
     owner_ends: owner_ends(home_ends),
     link_shifts: link_shifts(spool_start),
   }
+
+  var batches = List<Batch>()
+  disk.list_batches(snapshots[0].folder, edit batches)
+  disk.batches = batches
+  disk
 }
 
 pub Disk is Tree {
@@ -174,7 +183,10 @@ pub Disk is Tree {
   }
 
   fn read_whole(self, edit reader: Reader, folder: Folder, edit tally: Tally) -> Size? {
-    if folder.kind is :fixed(_) or folder.subfolders == 0 or folder.names > @batch { return none }
+    if folder.kind is :fixed(_) or folder.subfolders == 0 or folder.names > @batch_size {
+      return none
+    }
+
     @read_small_folder(edit reader, folder, edit tally)
   }
 }

@@ -51,9 +51,11 @@ fn check_memory(names: NameCount, limit: Int?) {
   if names > most_names { fail TooLarge { most_names } }
 }
 
-fn write_report(disk: Disk, options: Options, add: fn([u8]) fails io.Error) {
+fn write_report(edit disk: Disk, options: Options, add: fn([u8]) fails io.Error) {
   check_memory(options.names, runtime.read(:memory_limit))
   if options.threads is some(threads) { cores.at_most(threads) }
+  disk.measure_backups()
+
   path = options.folder else "/"
   scope = Scope.new(path, options.depth)
   var surveyed = Survey.new(walk.walk(disk, cores.count(), scope, walk.stint_for(options.names)))
@@ -65,9 +67,9 @@ fn write_report(disk: Disk, options: Options, add: fn([u8]) fails io.Error) {
 
 fn main() -> u8 {
   options = cli.read<Options>("whodu") catch e { return cli.report(e) }
-  disk = Disk.new(options.seed, options.names, ignores_locks: options.as_root)
+  var disk = Disk.new(options.seed, options.names, ignores_locks: options.as_root)
   io.with_stdout(add => {
-    if options.list { listing.write(disk, add) } else { write_report(disk, options, add) }
+    if options.list { listing.write(disk, add) } else { write_report(edit disk, options, add) }
   }) catch e {
     return match e {
       places.NotFound(:missing) => io.report(1, "whodu: the disk has no such folder")

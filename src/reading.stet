@@ -26,6 +26,7 @@ pub type Reader {
   scales: List<u8> = [],
   parents: List<Parent> = [],
   round: Round = Round {},
+  backlog: Backlog = Backlog {},
   progress: Progress = Progress {},
 }
 
@@ -36,29 +37,27 @@ fn Reader.set_scales(edit self, span: Span, scale: u8) {
 
 // Reads some of a folder's own files.
 fn Disk.read_files(self, edit reader: Reader, folder: Folder, span: Span, edit tally: Tally) {
-  is_backup = span.start >= @backups_start
-  var start = span.start
-  while start < span.end {
-    if is_backup { @move_to(edit reader, start) }
-    end = min(span.end, if is_backup { reader.progress.batch.end } else { start + @batch })
-    reader.set_scales(Span { start, end }, folder.topic.scale)
-    @read_span(edit reader, Span { start, end }, folder.owner, edit tally)
-    start = end
+  if span.start >= @backups_start { return @read_snapshot(edit reader, folder, span, edit tally) }
+  for start in span.start..span.end by @batch_size {
+    batch = Span { start, end: min(start + @batch_size, span.end) }
+    reader.set_scales(batch, folder.topic.scale)
+    @read_blocks(batch, folder.owner, reader.scales, edit tally)
   }
 }
 
 fn Disk.read_small_folder(self, edit reader: Reader, folder: Folder, edit tally: Tally) -> Size? {
-  if folder.first_name >= @backups_start { @move_to(edit reader, folder.first_name) }
-  inside = try @trace_shape(edit reader, folder, heeds_locks: not @ignores_locks)
-  @read_span(edit reader, folder.span(), folder.owner, edit tally)
-  inside
-}
-
-// The reader has to have the span's scales.
-fn Disk.read_span(self, edit reader: Reader, span: Span, owner: Owner, edit tally: Tally) {
-  if span.start >= @backups_start {
-    @read_snapshot(edit reader, span.end, edit tally)
+  is_backup = folder.first_name >= @backups_start
+  inside = try @trace_shape(
+    edit reader,
+    folder,
+    heeds_locks: not @ignores_locks,
+    sets_scales: not is_backup,
+  )
+  if is_backup {
+    @read_snapshot(edit reader, folder, folder.span(), edit tally)
   } else {
-    @read_blocks(span, owner, reader.scales, edit tally)
+    @read_blocks(folder.span(), folder.owner, reader.scales, edit tally)
   }
+
+  inside
 }

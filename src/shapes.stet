@@ -41,18 +41,27 @@ inline fn family_of(names_to_share: u32, scale: u32, subfolders: u32) -> u32 {
   names_to_share << 15 | scale << 8 | (subfolders - 2) << 4
 }
 
-// Sets `reader.scales` for the folder's span, and returns how many folders are inside it. If it
+// Returns how many folders are inside the folder, and may set `reader.scales` for its span. If it
 // heeds locks, it gives up on meeting a folder that may be locked.
-simd fn Disk.trace_shape(self, edit reader: Reader, folder: Folder, heeds_locks: Bool) -> Size? {
+simd fn Disk.trace_shape(
+  self,
+  edit reader: Reader,
+  folder: Folder,
+  heeds_locks: Bool,
+  sets_scales: Bool,
+) -> Size? {
   require folder.subfolders > 0, folder.names <= max_batch
 
   span = folder.span()
-  reader.set_scales(span, 0)
+  first = u32(span.start - span.origin())
+  if sets_scales {
+    reader.set_scales(span, 0)
+    reader.scales[first] = folder.topic.scale
+  }
+
   edit scales = reader.scales[..]
   edit parents = reader.parents
   edit round = reader.round
-  first = u32(span.start - span.origin())
-  scales[first] = folder.topic.scale
   parents.clear()
   parents.push(Parent {
     key: folder.key,
@@ -72,12 +81,15 @@ simd fn Disk.trace_shape(self, edit reader: Reader, folder: Folder, heeds_locks:
     if heeds_locks and round.may_have_lock(count, span.origin(), @names) { return none }
 
     // An empty folder's mark is overwritten by the next one's, and a last subfolder is never empty.
-    for mark in round.marks[..count] { scales[mark >> 8] = u8.wrap(mark) }
+    if sets_scales {
+      for mark in round.marks[..count] { scales[mark >> 8] = u8.wrap(mark) }
+    }
+
     round.add_parents(count, edit parents)
     inside += count
   }
 
-  fill_forward(edit scales)
+  if sets_scales { fill_forward(edit scales) }
   inside
 }
 

@@ -1,159 +1,227 @@
-// Reads the names in the backups, a block at a time. `Disk.backup_file` is the plain version.
+// Reads the names in the backups, a batch at a time. `Disk.backup_file` is the plain version.
 //
-// A snapshot is divided into batches. Each is an outermost small folder, or a slice of a large
-// one's own files, so every snapshot is divided in the same way. A bundle is those of a batch's
-// files that have the same lifetime.
+// A batch is an outermost small folder, or a slice of a large one's own files, so every snapshot is
+// divided in the same way. A bundle is those of a batch's files that have the same lifetime.
 part of made_up
 
-// The day that a file was copied, times 8, plus the first day that no longer had it.
-const lifetimes = 8 * snapshot_count
+import parallel
 
-// `seen` counts the batch's files before the name `next`, by their lifetimes.
-data Progress {
-  batch: Span = Span { start: 0, end: 0 },
-  next: Size = 0,
-  seen: [Usage; lifetimes] = [Usage {}; lifetimes],
+// A file is in the snapshots from its first day up to its end day.
+const lifetimes = snapshot_count * (snapshot_count + 1) / 2
+
+const lifetimes_ending_before: [u8; snapshot_count + 1] = [0, 0, 1, 3, 6, 10, 15, 21]
+
+inline fn lifetime(first_day: Int, end_day: Int) -> Int {
+  lifetimes_ending_before[end_day] + first_day
 }
 
-// Makes `number` the next name to read. Unless it already is, or it starts a batch, that means
-// counting the earlier part of its batch, which overwrites the reader's scales.
-fn Disk.move_to(self, edit reader: Reader, number: Size) {
-  if reader.progress.next == number and number < reader.progress.batch.end { return }
-  (folder, batch) = @batch_with(number)
-  reader.progress = Progress { batch, next: number }
-  if number == batch.start { return }
+type ByLifetime = [Usage; lifetimes]
 
-  earlier = Span { start: batch.start, end: number }
-  if number <= folder.first_name + folder.files {
-    reader.set_scales(earlier, folder.topic.scale)
+// The folder and the span are the first snapshot's.
+data Batch { folder: Folder, span: Span }
+
+fn Disk.list_batches(self, folder: Folder, edit batches: List<Batch>) {
+  is_small = folder.names <= @batch_size
+  end = folder.first_name + if is_small { folder.names } else { folder.files }
+  for start in folder.first_name..end by @batch_size {
+    batches.push(Batch { folder, span: Span { start, end: min(start + @batch_size, end) } })
+  }
+
+  if is_small { return }
+  for slot in 0..folder.subfolders { @list_batches(@subfolder(folder, slot), edit batches) }
+}
+
+// Works out the size of each bundle in the backups now, and not again for each of its names. That
+// changes no answer.
+pub fn Disk.measure_backups(edit self) {
+  @bundle_sizes = parallel.map(@batches, batch => {
+    var reader = Reader {}
+    @count_up_to(edit reader, batch, batch.span.end)
+  })
+}
+
+// Some names that are all in one batch, as a day and the first snapshot's span.
+data Portion { day: Int, batch: Size, span: Span }
+
+// Returns as much of the start of the span as is in one batch.
+fn Disk.first_portion(self, span: Span) -> Portion {
+  day = (span.start - @backups_start) / @snapshot_names
+  (start, end) = (span.start - day * @snapshot_names, span.end - day * @snapshot_names)
+  batch = @batches.partition_point(earlier => earlier.span.end <= start)
+  Portion { day, batch, span: Span { start, end: min(end, @batches[batch].span.end) } }
+}
+
+// `counts` is for the names of a batch that come before `end`.
+data Progress { end: Size = 0, counts: ByLifetime = [Usage {}; lifetimes] }
+
+// The span is some of the folder's own files, or all of a small folder.
+fn Disk.read_snapshot(self, edit reader: Reader, folder: Folder, span: Span, edit tally: Tally) {
+  var rest = span
+  while rest.start < rest.end {
+    portion = @first_portion(rest)
+    rest.start += portion.span.end - portion.span.start
+    twin = Folder { ..folder, first_name: folder.first_name - portion.day * @snapshot_names }
+    (starts, ends) = @bounds_of(edit reader, twin, portion)
+    for first_day in 0..=portion.day {
+      for end_day in portion.day + 1..=snapshot_count {
+        index = lifetime(first_day, end_day)
+        if end_day == first_day + 1 {
+          tally.add_unshared(backup_account, ends[index].minus(starts[index]))
+        } else if starts[index].files < ends[index].files {
+          // These identities come after those of all the files.
+          identity = u64(@names + portion.batch * lifetimes + index)
+          bundle = Bundle { identity, links: u16(end_day - first_day), owner: backup_account }
+          tally.add_sighting(bundle, starts[index], ends[index])
+        }
+      }
+    }
+  }
+}
+
+// Returns where the portion starts and ends in each of its batch's bundles. If it doesn't follow on
+// from the last one that was read, the earlier part of the batch has to be counted first.
+fn Disk.bounds_of(
+  self,
+  edit reader: Reader,
+  folder: Folder,
+  portion: Portion,
+) -> (ByLifetime, ByLifetime) {
+  (batch, span) = (@batches[portion.batch], portion.span)
+  starts = if span.start == batch.span.start {
+    [Usage {}; lifetimes]
+  } else if span.start == reader.progress.end {
+    reader.progress.counts
   } else {
-    _ = @trace_shape(edit reader, folder, heeds_locks: false)
+    @count_up_to(edit reader, batch, span.start)
   }
 
-  reader.progress.seen = @count_by_lifetime(earlier, reader.scales)
+  if span == batch.span and @bundle_sizes.get(portion.batch) is some(sizes) {
+    return (starts, sizes)
+  }
+
+  var ends = starts
+  @find_scales(edit reader, folder, span)
+  @count_by_lifetime(span, reader.scales, edit reader.backlog, edit ends)
+  reader.progress = Progress { end: span.end, counts: ends }
+  (starts, ends)
 }
 
-fn Disk.batch_with(self, number: Size) -> (Folder, Span) {
-  var folder = @fixed[@fixed.size - snapshot_count + @day_of(number)].folder
-  while folder.names > @batch {
-    files_end = folder.first_name + folder.files
-    if number < files_end {
-      start = number - (number - folder.first_name) % @batch
-      return (folder, Span { start, end: min(start + @batch, files_end) })
-    }
-
-    var slot = folder.subfolders - 1
-    while @subfolder(folder, slot).first_name > number { slot -= 1 }
-    folder = @subfolder(folder, slot)
-  }
-
-  (folder, folder.span())
-}
-
-fn Disk.day_of(self, number: Size) -> Day { (number - @backups_start) / @snapshot_names }
-
-type Day = Int where 0 <= it < snapshot_count
-
-// Reads on to `end`, which has to be in the same batch.
-fn Disk.read_snapshot(self, edit reader: Reader, end: Size, edit tally: Tally) {
-  edit progress = reader.progress
-  counts = @count_by_lifetime(Span { start: progress.next, end }, reader.scales)
-  progress.next = end
-
-  // These identities come after those of all the files.
-  first_identity = @names + (progress.batch.start - @backups_start) % @snapshot_names * lifetimes
-  for lifetime, files in counts {
-    if files.files == 0 { continue }
-    start = progress.seen[lifetime]
-    progress.seen[lifetime].add(files)
-    links = u16(lifetime % 8 - lifetime / 8)
-    if links == 1 {
-      tally.add_unshared(backup_account, files)
-    } else {
-      bundle = Bundle { identity: u64(first_identity + lifetime), links, owner: backup_account }
-      tally.add_sighting(bundle, start, progress.seen[lifetime])
-    }
-  }
-}
-
-// A batch has at most 2^17 files of less than 2^32 bytes, so an eighth of one can be counted in the
-// bits above its bytes.
-const count_shift = 48
-
-const pass_size = 256
-
-type SumIndex = u32 where it < 64 * 8
-
-simd fn Disk.count_by_lifetime(self, span: Span, scales: [u8]) -> [Usage; lifetimes] {
-  require span.end - span.start <= max_batch
-
-  (origin, day) = (span.origin(), @day_of(span.start))
-  var day_steps = [u64(0); 8]
-  for k in 0..8 { day_steps[k] = u64(k) *% u64(@snapshot_names) *% golden }
-
-  // Names take turns at eight sums for each lifetime, so that an addition seldom waits for the one
-  // before. The work is done in separate passes for the same reason.
-  var sums = [u64(0); 64 * 8]
-  var picks = [SumIndex(0); pass_size], states = [u64(0); pass_size], terms = [u64(0); pass_size]
-  for base in origin..span.end by pass_size {
-    count = min(span.end - base, pass_size)
-    for block in 0..count.ceil_div(block_size) {
-      at = block * block_size
-      on_first_day = base + at - day * @snapshot_names
-      (change_start, size_start) = (state_at(~@key, on_first_day), state_at(@key, on_first_day))
-      products = block_products(k => change_start +% u64(k) *% golden)
-      for row in 0..2 {
-        var first_days = [u32(0); 16]
-        for k in 0..16 {
-          (first_day, end_day) = lifetime_from(low_bits(products[row][k]), day)
-          first_days[k] = first_day
-          picks[at + 16 * row + k] = first_day << 6 | end_day << 3 | u32(k % 8)
-        }
-
-        for k in 0..16 {
-          states[at + 16 * row + k] =
-            size_start +% u64(16 * row + k) *% golden +% day_steps[first_days[k] & 7]
-        }
-      }
-    }
-
-    for block in 0..count.ceil_div(block_size) {
-      at = block * block_size
-      block_scales = scales[base - origin + at..base - origin + at + block_size]
-      products = block_products(k => states[at + k])
-      for row in 0..2 {
-        var sizes = [u32(0); 16]
-        for k in 0..16 {
-          sizes[k] = size_from(products[row][k], block_scales[16 * row + k])
-        }
-
-        for k in 0..16 { terms[at + 16 * row + k] = u64(sizes[k]) | 1 << count_shift }
-      }
-    }
-
-    for at in max(span.start - base, 0)..count { sums[picks[at]] += terms[at] }
-  }
-
+fn Disk.count_up_to(self, edit reader: Reader, batch: Batch, end: Size) -> ByLifetime {
+  span = Span { ..batch.span, end }
   var counts = [Usage {}; lifetimes]
-  for first_day in 0..=day {
-    for lifetime in 8 * first_day + day + 1..=8 * first_day + snapshot_count {
-      for sum in sums.chunk(lifetime, 8) {
-        counts[lifetime].add(Usage {
-          files: Int(sum >> count_shift),
-          bytes: Int(sum % (1 << count_shift)),
-        })
-      }
-    }
-  }
-
+  @find_scales(edit reader, batch.folder, span)
+  @count_by_lifetime(span, reader.scales, edit reader.backlog, edit counts)
   counts
 }
 
-// Returns the last day up to `day` that has a new copy of a file, and the first after it.
-inline fn lifetime_from(bits: u32, day: Day) -> (u32, u32) {
+// A span that goes past the folder's own files has to start where the folder does.
+fn Disk.find_scales(self, edit reader: Reader, folder: Folder, span: Span) {
+  if span.end <= folder.first_name + folder.files {
+    reader.set_scales(span, folder.topic.scale)
+  } else {
+    _ = @trace_shape(edit reader, folder, heeds_locks: false, sets_scales: true)
+  }
+}
+
+// Names that have files still to be counted. Each has its distance from `base` in its top 16 bits,
+// its scale in the next 8, and then a bit for each of those files' first days.
+data Backlog {
+  base: Size = 0,
+  count: BacklogCount = 0,
+  names: [u32; backlog_size] = [0; backlog_size],
+}
+
+const backlog_size = 2048
+
+type BacklogCount = Int where 0 <= it <= backlog_size
+
+// Counts the files that are at the names in a span of the first snapshot, on any day.
+simd fn Disk.count_by_lifetime(
+  self,
+  span: Span,
+  scales: [u8],
+  edit backlog: Backlog,
+  edit counts: ByLifetime,
+) {
+  origin = span.origin()
+  for base in origin..span.end by backlog_size {
+    backlog.base = base
+    for first in base..min(base + backlog_size, span.end) by block_size {
+      inside = u32.wrap(bit_range(span.start - first, span.end - first))
+      block_scales = scales[first - origin..first - origin + block_size]
+      unchanged = @count_unchanged(first, inside, block_scales, edit backlog)
+      counts[lifetime(0, snapshot_count)].add(unchanged)
+    }
+
+    while backlog.count > 0 { @count_next_copies(edit backlog, edit counts) }
+  }
+}
+
+// Two thirds of the names have one file all week. This counts a block's, and leaves the others for
+// later.
+inline fn Disk.count_unchanged(
+  self,
+  first: Size,
+  inside: u32,
+  scales: [u8],
+  edit backlog: Backlog,
+) -> Usage {
+  require scales.size == block_size
+
+  (start, distance) = (state_at(~@key, first), u16(first - backlog.base))
+  products = block_products(k => start +% u64(k) *% golden)
+  var names = [u32(0); block_size], changed: u32 = 0
+  for row in 0..2 {
+    var days = [u32(0); 16]
+    for k in 0..16 { days[k] = first_days(low_bits(products[row][k])) }
+    for k in 0..16 {
+      at = 16 * row + k
+      names[at] = (u32(distance) | u32(at)) << 16 | u32(scales[at]) << 8 | days[k]
+    }
+
+    changed |= u32(masks.bitmask_x16(k => days[k] != 1)) << (16 * row)
+  }
+
+  var sum = SizeSum {}, others: u64 = inside & changed, count = backlog.count
+  sum.add(block_sizes(@key, first, scales, inside & ~changed))
+  while others != 0 {
+    backlog.names[count] = names[masks.first_set_bit(others)]
+    others = masks.clear_first_set_bit(others)
+    count += 1
+  }
+
+  backlog.count = count
+  Usage { files: (inside & ~changed).count_ones(), bytes: sum.total() }
+}
+
+// Returns a bit for each day that has a new copy.
+inline fn first_days(bits: u32) -> u32 {
   pairs = bits & bits >> 16
-  changes = pairs & pairs >> 8
-  so_far = (u32(2) << day) - 1
-  first_day = 31 - (changes & so_far | 1).leading_zeros()
-  (u32(first_day), u32((changes & ~so_far | 1 << snapshot_count).trailing_zeros()))
+  pairs & pairs >> 8 & ((1 << snapshot_count) - 1) | 1
+}
+
+// Counts the earliest file that's left at each name, and drops the names that have no more.
+inline fn Disk.count_next_copies(self, edit backlog: Backlog, edit counts: ByLifetime) {
+  (start, one_day) = (state_at(@key, backlog.base), u32(@snapshot_names))
+  var sizes = [u32(0); 16], indexes = [u32(0); 16], kept = 0
+  for at in 0..backlog.count by 16 {
+    for k in 0..16 {
+      name = backlog.names[at + k]
+      days = name | 1 << snapshot_count
+      first_day = days.trailing_zeros() & 7
+      end_day = (days & (days -% 1)).trailing_zeros() & 7
+      distance = u64(name >> 16) + u64(first_day) * u64(one_day)
+      sizes[k] = size_from(product_of(start +% distance *% golden), u8.wrap(name >> 8))
+      indexes[k] = u32(lifetime(first_day, end_day))
+    }
+
+    for k in 0..min(backlog.count - at, 16) {
+      counts[indexes[k]].add(Usage { files: 1, bytes: sizes[k] })
+      rest = u32(masks.clear_first_set_bit(backlog.names[at + k]))
+      backlog.names[kept] = rest
+      kept += Int(rest & 255 != 0)
+    }
+  }
+
+  backlog.count = kept
 }

@@ -45,7 +45,9 @@ test "folding never changes a made-up disk's report" (
   request: Request,
   schedule: Schedule,
 ) {
-  expect_plain_report(Disk.new(seed, names / 8, as_root), request, schedule)
+  var disk = Disk.new(seed, names / 8, as_root)
+  disk.measure_backups()
+  expect_plain_report(disk, request, schedule)
 }
 
 test "a folder is unfolded only if it may hold one of the best places, or tie with it" {
