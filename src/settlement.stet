@@ -7,13 +7,26 @@ import ./tally { Sighting, Usage }
 pub data Credit { folder: u32, bytes: Size }
 
 // `held` is the files that have a name which wasn't seen.
-pub data Settlement { credits: List<Credit> = [], by_owner: List<Usage>, held: Usage = Usage {} }
+pub type Settlement {
+  pub readonly credits: List<Credit>,
+  pub readonly by_owner: List<Usage>,
+  pub readonly held: Usage = Usage {},
+}
+
+// Most credits go to a few folders near the root. So the list starts with this many that are still
+// being added to, and one is moved to the end when another folder needs its place.
+const open_credits = 32
 
 // A sighting, and the number of the folder that it counts for.
 pub data Located { sighting: Sighting, folder: u32 }
 
 pub fn Settlement.new(seen: [Located], outline: Outline, owners: Size) -> Settlement {
-  var settlement = Settlement { by_owner: List.filled(owners, Usage {}) }, group = List<Located>()
+  var settlement = Settlement {
+    credits: List.filled(open_credits, Credit { folder: 0, bytes: 0 }),
+    by_owner: List.filled(owners, Usage {}),
+  }
+
+  var group = List<Located>()
   (firsts, next) = chains(seen)
   for first in firsts {
     group.clear()
@@ -32,6 +45,8 @@ pub fn Settlement.new(seen: [Located], outline: Outline, owners: Size) -> Settle
     }
   }
 
+  settlement.credits.retain(credit => credit.bytes > 0)
+  settlement.credits.shrink_to_fit()
   settlement
 }
 
@@ -91,8 +106,18 @@ fn Settlement.add_run(edit self, run: Usage, covering: [Located], outline: Outli
 
   @by_owner[file.owner].add(run)
   if file.credited_folder(outline) is some(folder) {
-    @credits.push(Credit { folder, bytes: file.size })
+    @credit(folder, file.size)
   } else {
     @held.add(run)
+  }
+}
+
+fn Settlement.credit(edit self, folder: u32, bytes: Size) {
+  edit open = @credits[folder % open_credits]
+  if open.folder == folder {
+    open.bytes += bytes
+  } else {
+    closed = replace(edit open, Credit { folder, bytes })
+    @credits.push(closed)
   }
 }

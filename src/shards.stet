@@ -53,6 +53,14 @@ pub inline fn Sharded.each_in(self, shard: Int, visit: fn(Sighting)) {
   for sighting in @others.in_shard(shard) { visit(sighting) }
 }
 
+pub inline fn Sharded.prefetch_bounds(self, shard: Int) { @packed.ends.prefetch(shard) }
+
+pub inline fn Sharded.prefetch(self, shard: Int) {
+  items = @packed.in_shard(shard)
+  items.prefetch(0)
+  items.prefetch(items.size - 1)
+}
+
 // This is a counting sort.
 inline fn by_shard<T: Plain>(unsorted: [T], identity: fn(T) -> u64) -> ByShard<T> {
   if unsorted.is_empty() { return ByShard { items: [], ends: [] } }

@@ -105,6 +105,10 @@ pub fn Survey.grand_total(self) -> Usage {
 fn settle(hauls: [Haul], visited: [List<u32>], outline: Outline, shard: Int) -> Settlement {
   var seen = List<Located>()
   for job, haul in hauls {
+    // A job has only a few sightings in each shard, so most of the time would go in waiting for
+    // them.
+    if hauls.get(job + 12) is some(later) { later.sightings.prefetch_bounds(shard) }
+    if hauls.get(job + 6) is some(later) { later.sightings.prefetch(shard) }
     haul.sightings.each_in(shard, sighting => {
       seen.push(Located { sighting, folder: visited[job][sighting.visit] })
     })

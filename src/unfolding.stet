@@ -8,20 +8,26 @@ import ./places
 import ./survey { Survey, Totals }
 import ./tidying
 import ./tree { Tree }
-import ./walk
+import ./walk { Scope }
 
 // A folded folder is credited with all that it frees, so it ranks at least as high as any place
 // inside it would. So the best places are exact once none of them is folded.
 pub fn unfold_best_places<T: Tree>(tree: T, edit survey: Survey, within: u32, count: Size) {
   require not survey.is_folded(within)
 
+  // A few levels are usually enough, unless a great many places were asked for.
+  wants_few = count < survey.totals.folders[within] / 200
+  scope = if wants_few { Scope.new("/", depth: 3) } else { walk.every_folder }
+
   // Unfolding some runners-up too keeps the rounds few.
   var contenders = count
   loop {
     best = tidying.best_places(survey, within, contenders)
     if not best.first_items(count).any(place => survey.is_folded(place)) { return }
-    survey = unfolded(tree, survey, best.filter(place => survey.is_folded(place)).sorted())
-    contenders = max(count, 2 * best.size)
+
+    folded = best.filter(place => survey.is_folded(place)).sorted()
+    survey = unfolded(tree, survey, folded, scope)
+    contenders = max(count, best.size * 5 / 4 + 1)
   }
 }
 
@@ -29,10 +35,10 @@ pub fn unfold_best_places<T: Tree>(tree: T, edit survey: Survey, within: u32, co
 data Graft { at: u32, inside: Survey }
 
 // The folders have to be in order. Those before the first keep their numbers.
-fn unfolded<T: Tree>(tree: T, survey: Survey, folders: [u32]) -> Survey {
+fn unfolded<T: Tree>(tree: T, survey: Survey, folders: [u32], scope: Scope) -> Survey {
   starts = folders.map(at => (at, places.at_number(tree, survey, at).folder))
   grafts = parallel.map(starts, ((at, folder)) => {
-    Graft { at, inside: Survey.new(walk.walk_alone(tree, folder)) }
+    Graft { at, inside: Survey.new(walk.walk_alone(tree, folder, scope)) }
   })
 
   var renumbered = List<u32>(), parents = List<u32>(), slots = List<Size>(), next = 0

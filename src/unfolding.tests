@@ -2,13 +2,12 @@ import ./made_up { Disk }
 import ./plain
 import ./report { Layout }
 import ./samples { Sample, SampleFile, Schedule, Sketch }
-import ./walk { Scope }
 
 test "unfolding every folder gives the plain survey" (sketch: Sketch, schedule: Schedule) {
   sample = sketch.sample()
   surveyed = Survey.new(samples.walk_shuffled(sample, schedule, Scope.new("/", 0)))
   folded = List.filled_by(surveyed.slots.size, i => u32(i)).filter(i => surveyed.is_folded(i))
-  expect unfolded(sample, surveyed, folded) == plain.survey_of(sample)
+  expect unfolded(sample, surveyed, folded, walk.every_folder) == plain.survey_of(sample)
 }
 
 type Few = Size where it <= 4

@@ -98,12 +98,10 @@ pub fn walk<T: Tree>(
     .into_hauls()
 }
 
-// Walks one folder as if it were the root, on this thread, and folds nothing.
-pub fn walk_alone<T: Tree>(tree: T, root: T.Folder) -> List<Haul> {
+// Walks one folder as if it were the root, on this thread.
+pub fn walk_alone<T: Tree>(tree: T, root: T.Folder, scope: Scope) -> List<Haul> {
   var agenda = begin(tree, root)
-  while agenda.take_job() is some(job) {
-    agenda.finish(run_job(tree, job, every_folder, longest_stint))
-  }
+  while agenda.take_job() is some(job) { agenda.finish(run_job(tree, job, scope, longest_stint)) }
 
   agenda.into_hauls()
 }
@@ -174,6 +172,8 @@ fn Notes.end_visit(edit self, folder: FolderId, folded: Size) {
 }
 
 fn Notes.into_haul(take self) -> Haul {
+  @found.shrink_to_fit()
+  @visits.shrink_to_fit()
   Notes { job, found, visits, tally } = take self
   Haul {
     job,
