@@ -1,4 +1,7 @@
 import ./listing { Item }
+import ./plain
+import ./survey { Survey }
+import ./walk { Scope }
 
 type FewNames = Int where 0 <= it <= 3000
 
@@ -66,4 +69,64 @@ test "files are shared within a folder, between homes and between snapshots" {
     paths => paths[1].starts_with("/home") and area_of(paths[0]) != area_of(paths[1])
   )
   expect shared.any(paths => paths.size == snapshot_count and area_of(paths[0]) == "backups")
+}
+
+// Returns the disk with nothing in its root but the outermost folder that has a name, and at most
+// `limit` names. If the name's own folder has more, it's cut short.
+fn Disk.around(take self, number: Int, limit: Int) -> Disk {
+  var folder: Folder = @fixed.map(named => named.folder).first_where(area => area.has(number))
+    else panic("it's on the disk")
+  while folder.names > limit {
+    subfolders = List.filled_by(folder.subfolders, slot => @subfolder(folder, slot))
+    folder = subfolders.first_where(subfolder => subfolder.has(number))
+      else Folder { ..folder, names: min(folder.files, limit) }.flattened()
+  }
+
+  @fixed[0].folder = folder
+  @top.subfolders = 1
+  self
+}
+
+fn Folder.has(self, number: Int) -> Bool { @first_name <= number < @first_name + @names }
+
+fn expect_plain_totals(disk: Disk) {
+  expected = plain.survey_of(disk)
+  expect Survey.new(walk.walk(disk, threads: 1)) == expected
+
+  folded = Survey.new(walk.walk(disk, threads: 1, scope: Scope.new("/", 0)))
+  expect folded.totals.folders[0] == expected.totals.folders[0]
+  expect folded.totals.unreadable[0] == expected.totals.unreadable[0]
+  expect folded.totals.names[0] == expected.totals.names[0]
+  expect folded.totals.apparent[0] == expected.totals.apparent[0]
+  expect folded.totals.freeable[0] == expected.totals.freeable[0]
+  expect folded.by_owner == expected.by_owner and folded.held == expected.held
+}
+
+test "a part of any disk reads the same in bulk" (seed: u64, names: NameCount, pick: u64) {
+  if names == 0 { return }
+  expect_plain_totals(Disk.new(seed, names).around(Int(mix(pick, 0) % u64(names)), 2000))
+}
+
+test "a large batch of the largest disk reads the same in bulk" {
+  disk = Disk.new(3, 4_000_000_000)
+  number = each(5_000_000, disk.spool_start - 1, disk.backups_start - 1, 3_999_999_999)
+  expect_plain_totals(disk.around(number, max_batch))
+}
+
+type BatchNames = u32 where 17 <= it <= max_batch
+
+test "a round divides a folder's names as the plain version does" (key: u64, names: BatchNames) {
+  var round = Round {}
+  count = round.spread([Parent { key, first: 0, names, scale: 8 }])
+  round.multiply(count)
+  round.divide_names(count)
+  for slot in 0..count {
+    expect round.ends[slot + 1] == share_of(key, names - round.bases[slot], count, slot).1
+  }
+}
+
+test "a sum of the largest sizes doesn't wrap" {
+  var sum = SizeSum {}
+  for _ in 0..128 { sum.add([[u32.max_value(); 16]; 2]) }
+  expect sum.total() == 128 * block_size * Int(u32.max_value())
 }

@@ -54,3 +54,10 @@ assert rows(report, "Folders") == sorted(
 )
 assert rows(report, "Owners") == sorted(row([used[o], shared[o], files[o]], True, o) for o in used)
 assert f" {sum(used.values())}+ used by {len(paths_by_file):,} files" in report
+
+# A shallow report folds the small folders, and has to unfold some to find the best places.
+for top in ["10", "200", "5000"]:
+    deep, shallow = (run("--bytes", "--top", top, "--depth", depth) for depth in ["1000", "2"])
+    assert rows(shallow, "Folders") == [r for r in rows(report, "Folders") if r[3].count("/") <= 3]
+    assert shallow.split("\nFolders\n")[0] == deep.split("\nFolders\n")[0]
+    assert shallow.split("\nOwners\n")[1] == deep.split("\nOwners\n")[1]
