@@ -12,6 +12,9 @@ type Shift = Int where 0 <= it < 32
 
 const whole_block: u32 = 0xffff_ffff
 
+// The names in the 64 blocks that one mask has a bit for.
+const mask_span = 64 * block_size
+
 fn link_shifts(spool_start: Int) -> [u32; 16] {
   highest = u32(max(u64(spool_start).bit_width() - 3, 8))
   var shifts = [u32(0); 16]
@@ -28,11 +31,12 @@ fn owner_ends(home_ends: [Int]) -> [u32; 16] {
   ends
 }
 
-// `scales` has the scale of each name's topic, from the start of the span's first block.
+// `scales` has the scale of each name's topic, from the span's origin. Most blocks are simple,
+// which means wholly in the span and without links, and those get a loop that has no branches.
 simd fn Disk.read_blocks(self, span: Span, owner: Owner, scales: [u8], edit tally: Tally) {
   origin = span.origin()
   var bytes = 0, unshared = span.end - span.start
-  for base in span.start / 2048 * 2048..span.end by 2048 {
+  for base in span.start / mask_span * mask_span..span.end by mask_span {
     touched = bit_range((span.start - base) >> 5, (span.end - base + 31) >> 5)
     covered = bit_range((span.start - base + 31) >> 5, (span.end - base) >> 5)
     var simple = covered
@@ -127,7 +131,8 @@ inline fn Disk.links_of(self, first: Int) -> Links? {
   shift = Int(@link_shifts[first >> 5 & 7] & 31)
   group_start = first & ~(7 << shift)
   room = @spool_start - group_start
-  if room < block_size or 0 < room & ((1 << shift) - 1) < block_size and shift >= 8 { return none }
+  is_copy_cut = shift >= 8 and 0 < room & ((1 << shift) - 1) < block_size
+  if room < block_size or is_copy_cut { return none }
 
   bits = mix(~@key, group_start >> 5)
   on_disk = bits_below(((room - 1) >> shift) + 1)
@@ -169,7 +174,7 @@ inline fn Disk.read_album(
   if places >> (first >> shift & 7) & 1 == 0 { return 0 }
 
   identity = group_start + (places.trailing_zeros() << shift)
-  owner = masks.bitmask_x16(k => @owner_ends[k] <= u32.wrap(identity)).count_ones()
+  owner = masks.bitmask_x16(k => @owner_ends[k] <= u32(identity)).count_ones()
   if @owner_ends[owner] < identity + block_size { return @read_singly(first, inside, edit tally) }
 
   last_copy = group_start + ((7 - places.leading_zeros()) << shift)

@@ -8,7 +8,6 @@
 // This file defines the disk, an entry at a time. Its parts read the same entries in bulk.
 part reading, shapes, sizes, albums, snapshots
 
-import arrays
 import masks { Lane16, Lane32, Lane64 }
 import ./tally { Bundle, Tally, Usage }
 import ./tree { Entry, File, Owner, Slots, Subfolder, Tree }

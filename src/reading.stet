@@ -11,7 +11,13 @@ type BatchSize = Int where 1 <= it <= max_batch
 // to be read again.
 fn batch_size(names: NameCount) -> BatchSize { (names / 4096).clamp(256, max_batch) }
 
-const topic_scales: [u32; 8] = arrays.map(Topic.all, topic => u32(topic.scale))
+const topic_scales: [u32; 8] = scales_as_row()
+
+fn scales_as_row() -> [u32; 8] {
+  var scales = [u32(0); 8]
+  for k, topic in Topic.all { scales[k] = topic.scale }
+  scales
+}
 
 // A range of the numbers of names.
 data Span { start: Size, end: Size }

@@ -21,7 +21,7 @@ pub fn unfold_best_places<T: Tree>(tree: T, edit survey: Survey, within: u32, co
 
   // Unfolding some runners-up too keeps the rounds few.
   var contenders = count
-  loop {
+  while survey.widths[within] < survey.totals.folders[within] {
     best = tidying.best_places(survey, within, contenders)
     if not best.first_items(count).any(place => survey.is_folded(place)) { return }
 
