@@ -61,22 +61,27 @@ It exits with 1 if FOLDER can't be found or the disk won't fit in memory, 2 for 
 | In src/ | What it does |
 |-|-|
 | tree, made_up, listing | What a walk may ask of a tree, and a disk that works out any entry from a seed |
-| walk | A thread reads 65,536 entries, and then deals its subfolders and slices of giant folders to idle threads |
+| reading, shapes, sizes, albums, snapshots | Parts of made_up that read the same folders and files in bulk, with vectors |
+| walk, tally | A thread reads up to about a million entries, and then deals its subfolders and slices of giant folders to idle threads |
 | numbering, outline | Number the folders so that each is followed by all that's inside it, whatever order they were found in |
-| shards, shared_file, survey | Gather each shared file's names in one of 256 shards, credit it to the lowest folder that has them all, and add up |
-| tidying, places, report | Choose the places to tidy, and print |
+| shards, settlement, shared_file, survey | Gather each shared file's names in one of 128 shards, credit it to the lowest folder that has them all, and add up |
+| tidying, unfolding, places, report | Choose the places to tidy, and print |
 
-On four cores, 50 million names take under a second and about 750 MB, and a billion take 21 s and 15 GB. A disk is refused unless the machine has 17 bytes of memory for each name.
+Two things keep it small:
+- **Folding.** Every folder is visited, but a small one that won't be shown in detail keeps only its totals. It's read again if it may hold one of the best places to tidy.
+- **Bundles.** Files that were linked together, such as an album, go through their shard as one, and are split only where their names fall in different folders. A file whose names are all read in one visit needs no shard.
+
+On four cores with AVX-512, the usual report on 400 million names takes about 0.14 s and 14 MB, and twice as long with only AVX2. A large `--depth` or `--top` keeps more folders, and takes up to 16 bytes a name. A disk is refused unless the machine has 17 bytes of memory for each name.
 
 ## What's proved, and what's tested
 Proved, for every tree:
-- Given the folders that a shared file's names were seen in, in any order, it's credited to the lowest folder that holds them all. It's credited to none exactly when some of its names weren't seen.
+- Given the folders that a shared file's names were seen in, in any order, its shard credits it to the lowest folder that holds them all. A folded folder stands for all that are inside it. The file is credited to none exactly when some of its names weren't seen.
 - Rolling up gives each folder exactly the sum of its own amount and those of all the folders inside it.
 - No place to tidy is inside another.
 
-Checked on every run: the folders are numbered in the order that those proofs rely on, and no shared file is seen under more names than it says it has.
+Checked on every run: the folders are numbered in the order that those proofs rely on, and no file in a shard is seen under more names than it says it has.
 
-The rest is only tested. That includes that the walk reads each entry once, that a file's names are gathered together, that each file counts once, that the right totals are marked as incomplete, which places are chosen, and that the walk's order changes nothing.
-- Generated trees are walked in shuffled orders, and compared with a plain version that works on paths.
+The rest is only tested. That includes that the walk reads each entry once, that a file's names are gathered together, that bundles are split in the right places, that a file which skips the shards has all of its names in that visit, that reading in bulk and folding change no figure, that each file counts once, that the right totals are marked as incomplete, which places are chosen, and that the walk's order changes nothing.
+- Generated trees are walked in shuffled orders, and compared with a plain version that works on paths. So are their reports, with folding, and parts of made-up disks of up to 4 billion names.
 - Each of their folders is deleted, locks or not, to see that it frees what was promised.
-- Scripts in test/ run the built program on real threads. One compares reports on 50 million names from 1 to 16 threads, and the other works out every folder's and owner's figures again from a listing of a million.
+- Scripts in test/ run the built program on real threads. One compares reports on 50 million names from 1 to 16 threads, and the other works out every folder's and owner's figures again from a listing of a million, and compares a folded report with one that has every folder.
