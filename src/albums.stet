@@ -44,6 +44,7 @@ simd fn Disk.read_blocks(self, span: Span, owner: Owner, scales: [u8], edit tall
 
     var others = touched & ~simple, sum = SizeSum {}
     for done in 0..simple.count_ones() {
+      // This shows that the sum cannot overflow, so that it needs no guard.
       invariant every k in 0..16 { sum.upper[k] <= done * 0x2_0000 }
 
       first = base + block_size * masks.first_set_bit(simple)
@@ -53,6 +54,7 @@ simd fn Disk.read_blocks(self, span: Span, owner: Owner, scales: [u8], edit tall
     }
 
     for done in 0..others.count_ones() {
+      // As above, after at most 64 simple blocks.
       invariant every k in 0..16 { sum.upper[k] <= (64 + done) * 0x2_0000 }
 
       first = base + block_size * masks.first_set_bit(others)

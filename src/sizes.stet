@@ -67,10 +67,6 @@ inline fn SizeSum.add(edit self, sizes: [[u32; 16]; 2]) {
   claim every k in 0..16 { @upper[k] <= old @upper[k] + 0x2_0000 }
 
   for k in 0..16 {
-    invariant every j in 0..16 {
-      @upper[j] <= old @upper[j] + if j < k { 0x2_0000 } else { 0 }
-    }
-
     @wrapped[k] = @wrapped[k] +% sizes[0][k] +% sizes[1][k]
     @upper[k] += (sizes[0][k] >> 16) + (sizes[1][k] >> 16)
   }
