@@ -41,6 +41,19 @@ test "bundles are settled as their files would be singly" (bundles: List<List<Li
   expect settled(together.reversed()) == settled(singly)
 }
 
+test "credits for folders that take turns in one open place are all kept" {
+  outline = Outline.of(List.filled(100, u32(0))) else panic("they're all in the root")
+  seen = List.filled_by(60, i => {
+    bundle = Bundle { identity: u64(i / 2), links: 2, owner: 0 }
+    sighting = Sighting { bundle, start: Usage {}, end: Usage { files: 1, bytes: 7 }, visit: 0 }
+    Located { sighting, folder: u32(1 + i / 2 % 3 * open_credits) }
+  })
+
+  credits = Settlement.new(seen, outline, owners: 1).credits
+  folder = 1 + each(0..3) * open_credits
+  expect credits.filter(credit => credit.folder == folder).sum(credit => credit.bytes) == 70
+}
+
 test "a bundle is cut wherever one of its names changes folder, or is hidden" {
   seen = as_bundle(0, [
     LinkedFile { size: 1, folders: [2, 2, 2] },

@@ -1,0 +1,120 @@
+// What the shared files should come to, worked out one file at a time. Only claims use this.
+//
+// A walk never has a list of those files, only sightings of runs of them. So its claims are about
+// every list of files that the sightings `describe`.
+import ./outline { holds }
+import ./settlement { Located }
+import ./tally { Bundle, Usage }
+
+// `position` is how many of the bundle's files come before this one.
+pub data BundledFile { bundle: Bundle, position: Size, size: Size }
+
+pub type Unit = files | bytes
+
+pub spec fn amount(usage: Usage, unit: Unit) -> Int {
+  match unit {
+    :files => usage.files
+    :bytes => usage.bytes
+  }
+}
+
+pub type Figure = total(Unit) | owned(owner: Int, Unit) | freeable(folder: Int) | held(Unit)
+
+pub spec fn Figure.unit(self) -> Unit {
+  match self {
+    :total(unit) | :owned(_, unit) | :held(unit) => unit
+    :freeable(_) => :bytes
+  }
+}
+
+// Whether a file counts for a figure, if these are the names that it was seen under.
+pub spec fn counts_for(figure: Figure, parents: [u32], bundle: Bundle, names: [Located]) -> Bool {
+  names.size > 0 and match figure {
+    :total(_) => true
+    :owned(owner, _) => bundle.owner == owner
+    :freeable(outer) => names.size == bundle.links
+      and every name in names { holds(parents, outer, name.folder) }
+    :held(_) => names.size != bundle.links
+  }
+}
+
+// Each file that counts for the figure does so once, however many names it has.
+pub spec fn due(figure: Figure, parents: [u32], files: [BundledFile], seen: [Located]) -> Int {
+  files.sum(file => due_for(figure, parents, file, seen))
+}
+
+pub spec fn due_for(figure: Figure, parents: [u32], file: BundledFile, seen: [Located]) -> Int {
+  if counts_for(figure, parents, file.bundle, names_of(file, seen)) {
+    file.amount(figure.unit())
+  } else {
+    0
+  }
+}
+
+pub spec fn BundledFile.amount(self, unit: Unit) -> Int {
+  match unit {
+    :files => 1
+    :bytes => @size
+  }
+}
+
+pub spec fn names_of(file: BundledFile, seen: [Located]) -> [Located] {
+  seen.filter(name => {
+    file.is_in(name.sighting.bundle.identity, name.sighting.start.files, name.sighting.end.files)
+  })
+}
+
+pub spec fn BundledFile.is_in(self, identity: u64, start: Int, end: Int) -> Bool {
+  @bundle.identity == identity and start <= @position < end
+}
+
+// The sightings tell the truth about these files. A Tree owes that, as `Sighting` says.
+pub spec fn describe(seen: [Located], files: [BundledFile]) -> Bool {
+  every name in seen { describes(name, files) }
+}
+
+pub spec fn describes(name: Located, files: [BundledFile]) -> Bool {
+  bundle = name.sighting.bundle
+  name.sighting.start.files < name.sighting.end.files
+    and is_cut(name.sighting.start, bundle.identity, files)
+    and is_cut(name.sighting.end, bundle.identity, files)
+    and every file in files {
+      if file.bundle.identity == bundle.identity { file.bundle == bundle }
+    }
+}
+
+// `cut` is exactly the first so many files of a bundle.
+pub spec fn is_cut(cut: Usage, identity: u64, files: [BundledFile]) -> Bool {
+  cut.files == amount_in(:files, identity, 0, cut.files, files)
+    and cut.bytes == amount_in(:bytes, identity, 0, cut.files, files)
+}
+
+pub spec fn amount_in(
+  unit: Unit,
+  identity: u64,
+  start: Int,
+  end: Int,
+  files: [BundledFile],
+) -> Int {
+  claim result >= 0
+
+  files.sum(file => if file.is_in(identity, start, end) { file.amount(unit) } else { 0 })
+}
+
+// The order that names were seen in changes no figure.
+pub proof fn order_changes_nothing(
+  figure: Figure,
+  parents: [u32],
+  files: [BundledFile],
+  seen: [Located],
+  shuffled: [Located],
+) {
+  require is_permutation(seen, shuffled)
+  claim due(figure, parents, files, seen) == due(figure, parents, files, shuffled)
+
+  prove every file in files {
+    due_for(figure, parents, file, seen) == due_for(figure, parents, file, shuffled)
+  } by {
+    prove is_permutation(names_of(file, seen), names_of(file, shuffled))
+  }
+}
