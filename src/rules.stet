@@ -118,3 +118,29 @@ pub proof fn order_changes_nothing(
     prove is_permutation(names_of(file, seen), names_of(file, shuffled))
   }
 }
+
+// Sightings of different bundles can be settled apart.
+pub proof fn bundles_add_up(
+  figure: Figure,
+  parents: [u32],
+  files: [BundledFile],
+  seen: [Located],
+  more: [Located],
+) {
+  require every name in seen {
+    every other in more {
+      name.sighting.bundle.identity != other.sighting.bundle.identity
+    }
+  }
+
+  claim due(figure, parents, files, seen + more)
+    == due(figure, parents, files, seen) + due(figure, parents, files, more)
+
+  prove every file in files {
+    due_for(figure, parents, file, seen + more)
+      == due_for(figure, parents, file, seen) + due_for(figure, parents, file, more)
+  } by {
+    prove names_of(file, seen).is_empty() or names_of(file, more).is_empty()
+    prove names_of(file, seen + more) == names_of(file, seen) + names_of(file, more)
+  }
+}

@@ -2,6 +2,7 @@
 // folder.
 part proofs/settlement
 
+import ./chains { Chains, in_bundle }
 import ./outline { Outline, holds }
 import ./rules {
   BundledFile, Figure, Unit, amount, amount_in, counts_for, describe, describes, due, due_for,
@@ -41,53 +42,50 @@ const open_credits = 32
 pub data Located { sighting: Sighting, folder: u32 }
 
 pub fn Settlement.new(seen: [Located], outline: Outline, owners: Size) -> Settlement {
+  claim result.by_owner.size == owners
+
+  // Each file that was seen counts once in all, and once for its owner. It's freeable from just the
+  // folders that hold all of its names, however its bundle was cut.
+  claim every files: List<BundledFile>, figure: Figure {
+    if describe(seen, files) {
+      result.figure(figure, outline.parents) == due(figure, outline.parents, files, seen)
+    }
+  }
+
   var settlement = Settlement {
     credits: List.filled(open_credits, Credit { folder: 0, bytes: 0 }),
     by_owner: List.filled(owners, Usage {}),
   }
 
   var group = List<Located>()
-  (firsts, next) = chains(seen)
-  for first in firsts {
-    group.clear()
-    group.push(seen[first])
-    var at = next[first]
-    while at != 0 {
-      group.push(seen[at])
-      at = next[at]
-    }
+  chains = Chains.new(seen)
+  spec parents = outline.parents
+  spec identities = chains.identities(seen)
+  prove has_settled(settlement, parents, [])
+  for done, first in chains.firsts {
+    invariant settlement.by_owner.size == owners
+    invariant has_settled(settlement, parents, in_bundles(seen, identities[..done]))
 
+    spec before = settlement
+    chains.gather(seen, first, edit group)
     settlement.add_bundle(edit group, outline)
+    proof one_more_bundle(before, settlement, parents, seen, identities[..done], identities[done])
+    prove identities[..done + 1] == identities[..done] + [identities[done]]
   }
 
-  settlement.credits.retain(credit => credit.bytes > 0)
-  settlement.credits.shrink_to_fit()
+  prove in_bundles(seen, identities) == seen
+  settlement.drop_empty_credits()
   settlement
 }
 
-// Chains each bundle's sightings together. Returns the position of each chain's first, and for each
-// sighting that of the next, or 0 at the end.
-fn chains(seen: [Located]) -> (List<u32>, List<u32>) {
-  // A hash table that's at most half full. It has each chain's first position plus 1.
-  bits = u64(seen.size).bit_width() + 1
-  var table = List.filled(1 << bits, u32(0))
-  var firsts = List<u32>(), next = List.filled(seen.size, u32(0))
-  for at, located in seen {
-    identity = located.sighting.bundle.identity
-    var slot = Int(((identity ^ (identity >> 17)) *% 0xd6e8_feb8_6659_fd93) >> (64 - bits))
-    while table[slot] != 0 and seen[table[slot] - 1].sighting.bundle.identity != identity {
-      slot = (slot + 1) & (table.size - 1)
-    }
-
-    if table[slot] == 0 {
-      table[slot] = u32(at + 1)
-      firsts.push(u32(at))
-    } else {
-      next[at] = replace(edit next[table[slot] - 1], u32(at))
-    }
+fn Settlement.drop_empty_credits(edit self) {
+  claim @by_owner == old @by_owner
+  claim every figure: Figure, parents: List<u32> {
+    @figure(figure, parents) == (old self).figure(figure, parents)
   }
 
-  (firsts, next)
+  @credits.retain(credit => credit.bytes > 0)
+  @credits.shrink_to_fit()
 }
 
 // Takes all the sightings of one bundle.

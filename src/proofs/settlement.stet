@@ -276,3 +276,42 @@ proof fn all_is_due_at_last(
     if end <= file.position { names_of(file, group).size == 0 }
   }
 }
+
+spec fn has_settled(settlement: Settlement, parents: [u32], seen: [Located]) -> Bool {
+  every files: List<BundledFile>, figure: Figure {
+    if describe(seen, files) {
+      settlement.figure(figure, parents) == due(figure, parents, files, seen)
+    }
+  }
+}
+
+spec fn in_bundles(seen: [Located], identities: [Int]) -> [Located] {
+  seen.filter(name => identities.has(name.sighting.bundle.identity))
+}
+
+proof fn one_more_bundle(
+  before: Settlement,
+  after: Settlement,
+  parents: [u32],
+  seen: [Located],
+  done: [Int],
+  identity: Int,
+) {
+  require not done.has(identity), has_settled(before, parents, in_bundles(seen, done))
+  require adds_what_is_due(before, after, parents, in_bundle(seen, identity))
+  claim has_settled(after, parents, in_bundles(seen, done + [identity]))
+
+  spec earlier = in_bundles(seen, done)
+  spec group = in_bundle(seen, identity)
+  spec both = in_bundles(seen, done + [identity])
+  prove is_permutation(both, earlier + group)
+  prove every files: List<BundledFile>, figure: Figure {
+    if describe(both, files) {
+      after.figure(figure, parents) == due(figure, parents, files, both)
+    }
+  } by {
+    prove describe(earlier, files), describe(group, files)
+    rules.order_changes_nothing(figure, parents, files, both, earlier + group)
+    rules.bundles_add_up(figure, parents, files, earlier, group)
+  }
+}
