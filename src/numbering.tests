@@ -21,7 +21,27 @@ test "any walk numbers the folders as the listing has them" (sketch: Sketch, sch
     if item is not :file(_) { listed.push(path) }
   })
 
-  numbering = Numbering.new(samples.walk_shuffled(sample, schedule))
+  hauls = samples.walk_shuffled(sample, schedule)
+  numbering = Numbering.new(hauls)
   expect paths_in_order(sample, numbering) == listed
-  expect numbering.unreadable == unreadable
+  expect numbering.unreadable(hauls) == unreadable
+}
+
+// The folders are /, /a, /a/x and /b.
+fn four_folders() -> List<Haul> {
+  walk.walk(Sample.new([], locked: ["/a/x/", "/b/"]), threads: 1)
+}
+
+test "the check refuses a walk that found a folder twice" {
+  var hauls = four_folders()
+  expect unchecked_numbering(hauls).check_slot_order()
+  hauls[1].found.push(hauls[1].found[0])
+  expect not unchecked_numbering(hauls).check_slot_order()
+}
+
+test "the check refuses a numbering that swaps two folders" {
+  hauls = four_folders()
+  var numbering = Numbering.new(hauls)
+  numbering.by_job[1].swap(0, each(1, 2))
+  expect not numbering.check_places(hauls)
 }

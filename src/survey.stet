@@ -61,8 +61,9 @@ pub fn Survey.new(hauls: [Haul]) -> Survey {
     held.add(settlement.held)
   }
 
+  unreadable_folders = numbering.unreadable(hauls)
   var unreadable = List.filled(count, 0)
-  for folder in numbering.unreadable { unreadable[folder] = 1 }
+  for folder in unreadable_folders { unreadable[folder] = 1 }
 
   totals = Totals {
     folders: rolled_up(numbering.outline, folders),
@@ -72,7 +73,7 @@ pub fn Survey.new(hauls: [Haul]) -> Survey {
     freeable: rolled_up(numbering.outline, credited),
   }
 
-  Numbering { outline, slots, unreadable: unreadable_folders, .. } = take numbering
+  Numbering { outline, slots, .. } = take numbering
   Survey {
     widths: outline.widths(),
     outline,

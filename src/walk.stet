@@ -51,7 +51,11 @@ fn Scope.level_below(self, parent: Size?, name: fn() -> Text) -> Size? {
 // ids depend on the order of the walk.
 pub data FolderId { job: u32, index: u32 }
 
-const root_id = FolderId { job: 0, index: 0 }
+pub fn FolderId.is_before(self, other: FolderId) -> Bool {
+  (@job, @index) < (other.job, other.index)
+}
+
+pub const root_id = FolderId { job: 0, index: 0 }
 
 // The root is its own parent.
 pub data Found { parent: FolderId, slot: Size, is_unreadable: Bool }
