@@ -104,9 +104,27 @@ pub fn Outline.roll_up(self, edit amounts: [Int]) {
 
 // Returns how many numbers each folder takes, for itself and all that are inside it.
 pub fn Outline.widths(self) -> List<Int> {
+  claim result.size == @parents.size,
+    every outer, width in result { width == width_of(@parents, outer) }
+
   var widths = List.filled(@parents.size, 1)
   @roll_up(edit widths)
   widths
+}
+
+pub spec fn width_of(parents: [u32], outer: Int) -> Int {
+  range_list(0, parents.size).sum(inner => if holds(parents, outer, inner) { 1 } else { 0 })
+}
+
+// Adds to a folder's own amount, before they're rolled up.
+pub inline fn add_to(edit amounts: [Int], folder: u32, more: Int) {
+  claim every parents: List<u32>, outer: Int {
+    total_inside(parents, amounts, outer)
+      == total_inside(parents, old amounts, outer)
+        + if holds(parents, outer, folder) { more } else { 0 }
+  }
+
+  amounts[folder] += more
 }
 
 // The sum of the amounts of `outer` and all the folders inside it.

@@ -140,7 +140,7 @@ pub proof fn bundles_add_up(
     due_for(figure, parents, file, seen + more)
       == due_for(figure, parents, file, seen) + due_for(figure, parents, file, more)
   } by {
-    prove names_of(file, seen).is_empty() or names_of(file, more).is_empty()
+    prove names_of(file, seen).size == 0 or names_of(file, more).size == 0
     prove names_of(file, seen + more) == names_of(file, seen) + names_of(file, more)
   }
 }

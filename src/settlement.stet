@@ -41,16 +41,19 @@ const open_credits = 32
 // A sighting, and the number of the folder that it counts for.
 pub data Located { sighting: Sighting, folder: u32 }
 
-pub fn Settlement.new(seen: [Located], outline: Outline, owners: Size) -> Settlement {
-  claim result.by_owner.size == owners
-
-  // Each file that was seen counts once in all, and once for its owner. It's freeable from just the
-  // folders that hold all of its names, however its bundle was cut.
-  claim every files: List<BundledFile>, figure: Figure {
+// Each file that was seen counts once in all, and once for its owner. It's freeable from just the
+// folders that hold all of its names, however its bundle was cut.
+pub spec fn Settlement.settles(self, seen: [Located], parents: [u32]) -> Bool {
+  opaque
+  every files: List<BundledFile>, figure: Figure {
     if describe(seen, files) {
-      result.figure(figure, outline.parents) == due(figure, outline.parents, files, seen)
+      @figure(figure, parents) == due(figure, parents, files, seen)
     }
   }
+}
+
+pub fn Settlement.new(seen: [Located], outline: Outline, owners: Size) -> Settlement {
+  claim result.by_owner.size == owners, result.settles(seen, outline.parents)
 
   var settlement = Settlement {
     credits: List.filled(open_credits, Credit { folder: 0, bytes: 0 }),
@@ -61,10 +64,10 @@ pub fn Settlement.new(seen: [Located], outline: Outline, owners: Size) -> Settle
   chains = Chains.new(seen)
   spec parents = outline.parents
   spec identities = chains.identities(seen)
-  prove has_settled(settlement, parents, [])
+  prove settlement.settles([], parents)
   for done, first in chains.firsts {
     invariant settlement.by_owner.size == owners
-    invariant has_settled(settlement, parents, in_bundles(seen, identities[..done]))
+    invariant settlement.settles(in_bundles(seen, identities[..done]), parents)
 
     spec before = settlement
     chains.gather(seen, first, edit group)
@@ -234,6 +237,11 @@ fn Settlement.add_run(edit self, run: Usage, covering: [Located], outline: Outli
 
   @by_owner[file.owner].add(run)
   if file.credited_folder(outline) is some(folder) {
+    prove every outer: Int {
+      holds(outline.parents, outer, folder)
+        == counts_for(:freeable(outer), outline.parents, bundle, covering)
+    }
+
     @credit(folder, file.size)
   } else {
     @held.add(run)

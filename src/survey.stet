@@ -1,12 +1,15 @@
 // Puts a walk's results together into totals for each folder and each owner. A Survey depends only
 // on the tree and the walk's scope: the folders have their outline numbers, and the rest is sums.
+part figures, proofs/survey
+
 import parallel
 import ./numbering { Numbering }
-import ./outline { Outline }
-import ./settlement { Located, Settlement }
-import ./shards
-import ./tally { Holdings, Usage }
-import ./walk { Haul }
+import ./outline { Outline, add_to, holds, total_inside, width_of }
+import ./rules { BundledFile, Figure, Unit, amount, describe, due }
+import ./settlement { Located, Settlement, credited_inside }
+import ./shards { Shard, Sharded, shard_count, shard_of }
+import ./tally { Holdings, Sighting, Usage }
+import ./walk { Haul, Visit }
 
 // What a folder has, counting all the folders inside it. The lists are indexed by folders' numbers.
 pub data Totals {
@@ -34,55 +37,35 @@ pub data Survey {
 }
 
 pub fn Survey.new(hauls: [Haul]) -> Survey {
+  // figures.stet says what this means for each figure.
+  claim result.is_right_for(hauls, Numbering.new(hauls))
+
   numbering = Numbering.new(hauls)
   visited = parallel.map(hauls, haul => haul.visits.map(visit => numbering.number_of(visit.folder)))
-  settlements = parallel.filled_by(shards.shard_count, shard => {
-    settle(hauls, visited, numbering.outline, shard)
-  })
-
-  count = numbering.slots.size
-  var folders = List.filled(count, 1)
-  var names = List.filled(count, 0)
-  var apparent = List.filled(count, 0)
-  var credited = List.filled(count, 0)
-  for job, haul in hauls {
-    for index, visit in haul.visits {
-      folder = visited[job][index]
-      folders[folder] += visit.folded
-      names[folder] += visit.sums.names
-      apparent[folder] += visit.sums.apparent
-      credited[folder] += visit.sums.freeable
-    }
-  }
-
-  var held = Usage {}
-  for settlement in settlements {
-    for credit in settlement.credits { credited[credit.folder] += credit.bytes }
-    held.add(settlement.held)
-  }
+  settlements = settle_shards(hauls, visited, numbering)
+  var own = add_visits(hauls, visited, numbering)
+  add_credits(edit own.freeable, settlements)
 
   unreadable_folders = numbering.unreadable(hauls)
-  var unreadable = List.filled(count, 0)
-  for folder in unreadable_folders { unreadable[folder] = 1 }
-
-  totals = Totals {
-    folders: rolled_up(numbering.outline, folders),
-    unreadable: rolled_up(numbering.outline, unreadable),
-    names: rolled_up(numbering.outline, names),
-    apparent: rolled_up(numbering.outline, apparent),
-    freeable: rolled_up(numbering.outline, credited),
-  }
+  add_marks(edit own.unreadable, unreadable_folders)
 
   Numbering { outline, slots, .. } = take numbering
+  credited = copy own.freeable
   Survey {
+    totals: Totals {
+      folders: rolled_up(outline, take own.folders),
+      unreadable: rolled_up(outline, take own.unreadable),
+      names: rolled_up(outline, take own.names),
+      apparent: rolled_up(outline, take own.apparent),
+      freeable: rolled_up(outline, take own.freeable),
+    },
     widths: outline.widths(),
     outline,
     slots,
     unreadable_folders,
-    totals,
     credited,
     by_owner: holdings(hauls, settlements),
-    held,
+    held: held_in(settlements),
   }
 }
 
@@ -97,36 +80,230 @@ pub fn Survey.is_folded(self, folder: Int) -> Bool {
 pub fn Survey.is_incomplete(self, folder: Int) -> Bool { @totals.unreadable[folder] > 0 }
 
 pub fn Survey.grand_total(self) -> Usage {
+  claim every unit: Unit { amount(result, unit) == total_of(@by_owner, unit) }
+
   var total = Usage {}
   for owner in @by_owner { total.add(owner.total()) }
   total
 }
 
 // `visited` has the number of the folder for each of each job's visits.
-fn settle(hauls: [Haul], visited: [List<u32>], outline: Outline, shard: Int) -> Settlement {
+fn settle_shards(hauls: [Haul], visited: [List<u32>], numbering: Numbering) -> List<Settlement> {
+  proved require are_numbered(visited, hauls, numbering)
+  spec seen = sighted(hauls, numbering)
+  spec parents = numbering.outline.parents
+  claim every files: List<BundledFile>, figure: Figure {
+    if describe(seen, files) {
+      settled(result, figure, parents) == due(figure, parents, files, seen)
+    }
+  } by {
+    shards_add_up(result, figure, files, hauls, numbering)
+  }
+
+  parallel.filled_by(shard_count, shard => settle(hauls, visited, numbering, shard))
+}
+
+fn settle(hauls: [Haul], visited: [List<u32>], numbering: Numbering, shard: Shard) -> Settlement {
+  claim if are_numbered(visited, hauls, numbering) {
+    result.settles(in_shard(sighted(hauls, numbering), shard), numbering.outline.parents)
+  }
+
   var seen = List<Located>()
   for job, haul in hauls {
+    invariant if are_numbered(visited, hauls, numbering) {
+      seen == in_shard(sighted(hauls[..job], numbering), shard)
+    }
+
     // A job has only a few sightings in each shard, so most of the time would go in waiting for
     // them.
     if hauls.get(job + 12) is some(later) { later.sightings.prefetch_bounds(shard) }
     if hauls.get(job + 6) is some(later) { later.sightings.prefetch(shard) }
-    haul.sightings.each_in(shard, sighting => {
-      seen.push(Located { sighting, folder: visited[job][sighting.visit] })
-    })
+    locate(haul.sightings, shard, visited[job], edit seen)
+    proof locating_keeps_the_shard(haul.sightings.all, visited[job], shard)
   }
 
-  Settlement.new(seen, outline, owner_count(hauls))
+  Settlement.new(seen, numbering.outline, owner_count(hauls))
+}
+
+// Adds one job's sightings in a shard. `folders` has the folder for each of its visits.
+inline fn locate(sightings: Sharded, shard: Shard, folders: [u32], edit seen: List<Located>) {
+  claim seen
+    == old seen + located(
+      sightings.all.filter(sighting => shard_of(sighting.bundle.identity) == shard),
+      folders,
+    )
+
+  sightings.each_in(shard, sighting => seen.push(Located {
+    sighting,
+    folder: folders[sighting.visit],
+  }))
 }
 
 fn owner_count(hauls: [Haul]) -> Size { hauls[0].by_owner.size }
 
+// Returns each folder's own figures, without those of the folders inside it.
+fn add_visits(hauls: [Haul], visited: [List<u32>], numbering: Numbering) -> Totals {
+  proved require are_numbered(visited, hauls, numbering),
+    numbering.slots.size == numbering.outline.parents.size
+  claim every mark in result.unreadable { mark == 0 }
+  claim every outer: Int, column: Column {
+    result.inside(outer, column, numbering.outline.parents)
+      == read_inside(outer, column, hauls, numbering)
+  }
+
+  count = numbering.slots.size
+  var own = Totals {
+    folders: List.filled(count, 1),
+    unreadable: List.filled(count, 0),
+    names: List.filled(count, 0),
+    apparent: List.filled(count, 0),
+    freeable: List.filled(count, 0),
+  }
+
+  for job, haul in hauls {
+    invariant every outer: Int, column: Column {
+      own.inside(outer, column, numbering.outline.parents)
+        == read_inside(outer, column, hauls[..job], numbering)
+    }
+
+    for index, visit in haul.visits {
+      invariant every outer: Int, column: Column {
+        own.inside(outer, column, numbering.outline.parents)
+          == read_inside(outer, column, hauls[..job], numbering)
+            + visited_inside(outer, column, haul.visits[..index], numbering)
+      }
+
+      own.add_visit(visited[job][index], visit)
+    }
+  }
+
+  own
+}
+
+inline fn Totals.add_visit(edit self, folder: u32, visit: Visit) {
+  claim @unreadable == old @unreadable
+  claim every outer: Int, column: Column, parents: List<u32> {
+    @inside(outer, column, parents)
+      == (old self).inside(outer, column, parents)
+        + if holds(parents, outer, folder) { figure_of(visit, column) } else { 0 }
+  }
+
+  add_to(edit @folders, folder, visit.folded)
+  add_to(edit @names, folder, visit.sums.names)
+  add_to(edit @apparent, folder, visit.sums.apparent)
+  add_to(edit @freeable, folder, visit.sums.freeable)
+}
+
+fn add_credits(edit credited: [Int], settlements: [Settlement]) {
+  claim every parents: List<u32>, outer: Int {
+    total_inside(parents, credited, outer)
+      == total_inside(parents, old credited, outer)
+        + settled(settlements, :freeable(outer), parents)
+  }
+
+  for shard, settlement in settlements {
+    invariant every parents: List<u32>, outer: Int {
+      total_inside(parents, credited, outer)
+        == total_inside(parents, old credited, outer)
+          + settled(settlements[..shard], :freeable(outer), parents)
+    }
+
+    spec before = credited
+    for at, credit in settlement.credits {
+      invariant every parents: List<u32>, outer: Int {
+        total_inside(parents, credited, outer)
+          == total_inside(parents, before, outer)
+            + credited_inside(parents, settlement.credits[..at], outer)
+      }
+
+      add_to(edit credited, credit.folder, credit.bytes)
+    }
+  }
+}
+
+fn add_marks(edit marks: [Int], folders: [u32]) {
+  proved require every mark in marks { mark == 0 }
+  claim every parents: List<u32>, outer: Int {
+    total_inside(parents, marks, outer) == folders.count(inner => holds(parents, outer, inner))
+  }
+
+  for at, folder in folders {
+    invariant every parents: List<u32>, outer: Int {
+      total_inside(parents, marks, outer)
+        == folders[..at].count(inner => holds(parents, outer, inner))
+    }
+
+    add_to(edit marks, folder, 1)
+  }
+}
+
+fn held_in(settlements: [Settlement]) -> Usage {
+  claim every unit: Unit, parents: List<u32> {
+    amount(result, unit) == settled(settlements, :held(unit), parents)
+  }
+
+  var held = Usage {}
+  for settlement in settlements { held.add(settlement.held) }
+  held
+}
+
 fn holdings(hauls: [Haul], settlements: [Settlement]) -> List<Holdings> {
-  List.filled_by(owner_count(hauls), owner => {
-    var total = Holdings {}
-    for haul in hauls { total.add(haul.by_owner[owner]) }
-    for settlement in settlements { total.shared.add(settlement.by_owner[owner]) }
-    total
-  })
+  claim hauls.size > 0 and result.size == hauls[0].by_owner.size,
+    are_holdings_of(result, hauls, settlements)
+
+  var by_owner = List.filled(owner_count(hauls), Holdings {})
+  for job, haul in hauls {
+    invariant are_holdings_of(by_owner, hauls[..job], [])
+
+    add_holdings(edit by_owner, haul.by_owner)
+  }
+
+  for shard, settlement in settlements {
+    invariant are_holdings_of(by_owner, hauls, settlements[..shard])
+
+    add_holdings(edit by_owner, shared_holdings(settlement))
+  }
+
+  by_owner
+}
+
+fn shared_holdings(settlement: Settlement) -> List<Holdings> {
+  claim every unit: Unit, parents: List<u32> {
+    total_of(result, unit) == settlement.figure(:total(unit), parents)
+  }
+
+  claim every unit: Unit, parents: List<u32>, owner: Int {
+    holding(result, owner, false, unit) == 0
+      and holding(result, owner, true, unit) == settlement.figure(:owned(owner, unit), parents)
+  }
+
+  settlement.by_owner.map(shared => Holdings { shared })
+}
+
+fn add_holdings(edit by_owner: [Holdings], more: [Holdings]) {
+  require more.size == by_owner.size
+  claim every unit: Unit {
+    total_of(by_owner, unit) == total_of(old by_owner, unit) + total_of(more, unit)
+  }
+
+  claim every owner: Int, is_shared: Bool, unit: Unit {
+    holding(by_owner, owner, is_shared, unit)
+      == holding(old by_owner, owner, is_shared, unit) + holding(more, owner, is_shared, unit)
+  }
+
+  for at, has in more {
+    invariant every unit: Unit {
+      total_of(by_owner, unit) == total_of(old by_owner, unit) + total_of(more[..at], unit)
+    }
+
+    invariant every owner: Int, is_shared: Bool, unit: Unit {
+      holding(by_owner, owner, is_shared, unit)
+        == holding(old by_owner, owner, is_shared, unit)
+          + holding(more[..at], owner, is_shared, unit)
+    }
+
+    by_owner[at].add(has)
+  }
 }
 
 fn rolled_up(outline: Outline, take amounts: List<Int>) -> List<Int> {

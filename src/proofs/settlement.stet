@@ -277,14 +277,6 @@ proof fn all_is_due_at_last(
   }
 }
 
-spec fn has_settled(settlement: Settlement, parents: [u32], seen: [Located]) -> Bool {
-  every files: List<BundledFile>, figure: Figure {
-    if describe(seen, files) {
-      settlement.figure(figure, parents) == due(figure, parents, files, seen)
-    }
-  }
-}
-
 spec fn in_bundles(seen: [Located], identities: [Int]) -> [Located] {
   seen.filter(name => identities.has(name.sighting.bundle.identity))
 }
@@ -297,9 +289,9 @@ proof fn one_more_bundle(
   done: [Int],
   identity: Int,
 ) {
-  require not done.has(identity), has_settled(before, parents, in_bundles(seen, done))
+  require not done.has(identity), before.settles(in_bundles(seen, done), parents)
   require adds_what_is_due(before, after, parents, in_bundle(seen, identity))
-  claim has_settled(after, parents, in_bundles(seen, done + [identity]))
+  claim after.settles(in_bundles(seen, done + [identity]), parents)
 
   spec earlier = in_bundles(seen, done)
   spec group = in_bundle(seen, identity)

@@ -1,0 +1,126 @@
+// What each figure in a survey has to be, given what the walk brought back. Only claims use this.
+part of survey
+
+spec fn Survey.is_right_for(self, hauls: [Haul], numbering: Numbering) -> Bool {
+  @outline == numbering.outline
+    and @slots == numbering.slots
+    and @has_right_marks(hauls, numbering)
+    and @has_right_names(hauls, numbering)
+    and every files: List<BundledFile> {
+      if describe(sighted(hauls, numbering), files) {
+        @frees_what_is_due(files, hauls, numbering)
+          and @counts_each_file_once(files, hauls, numbering)
+      }
+    }
+}
+
+// A folder is incomplete exactly when it, or one inside it, was unreadable.
+spec fn Survey.has_right_marks(self, hauls: [Haul], numbering: Numbering) -> Bool {
+  @totals.unreadable.size == @slots.size
+    and (every folder: u32 {
+      @unreadable_folders.has(folder) == numbering.was_unreadable(folder, hauls)
+    })
+    and every outer in 0..@slots.size {
+      (@totals.unreadable[outer] > 0)
+        == any inner in @unreadable_folders { holds(@outline.parents, outer, inner) }
+    }
+}
+
+spec fn Survey.has_right_names(self, hauls: [Haul], numbering: Numbering) -> Bool {
+  @totals.names.size == @slots.size
+    and @totals.apparent.size == @slots.size
+    and @totals.folders.size == @slots.size
+    and every outer in 0..@slots.size {
+      @totals.names[outer] == read_inside(outer, :names, hauls, numbering)
+        and @totals.apparent[outer] == read_inside(outer, :apparent, hauls, numbering)
+        and @totals.folders[outer]
+          == width_of(@outline.parents, outer) + read_inside(outer, :folded, hauls, numbering)
+    }
+}
+
+spec fn Survey.frees_what_is_due(
+  self,
+  files: [BundledFile],
+  hauls: [Haul],
+  numbering: Numbering,
+) -> Bool {
+  @totals.freeable.size == @slots.size and every outer in 0..@slots.size {
+    @totals.freeable[outer]
+      == read_inside(outer, :freeable, hauls, numbering)
+        + due(:freeable(outer), @outline.parents, files, sighted(hauls, numbering))
+  }
+}
+
+spec fn Survey.counts_each_file_once(
+  self,
+  files: [BundledFile],
+  hauls: [Haul],
+  numbering: Numbering,
+) -> Bool {
+  seen = sighted(hauls, numbering)
+  hauls.size > 0 and @by_owner.size == hauls[0].by_owner.size and every unit: Unit {
+    amount(@held, unit) == due(:held(unit), @outline.parents, files, seen)
+      and total_of(@by_owner, unit)
+        == hauls.sum(haul => total_of(haul.by_owner, unit))
+          + due(:total(unit), @outline.parents, files, seen)
+      and every owner, has in @by_owner {
+        amount(has.unshared, unit) == tallied(hauls, owner, false, unit)
+          and amount(has.shared, unit)
+            == tallied(hauls, owner, true, unit)
+              + due(:owned(owner, unit), @outline.parents, files, seen)
+      }
+  }
+}
+
+spec fn total_of(by_owner: [Holdings], unit: Unit) -> Int {
+  by_owner.sum(has => amount(has.unshared, unit) + amount(has.shared, unit))
+}
+
+type Column = folded | names | apparent | freeable
+
+spec fn figure_of(visit: Visit, column: Column) -> Int {
+  match column {
+    :folded => visit.folded
+    :names => visit.sums.names
+    :apparent => visit.sums.apparent
+    :freeable => visit.sums.freeable
+  }
+}
+
+// What the visits to a folder, and to those inside it, add up to.
+spec fn read_inside(outer: Int, column: Column, hauls: [Haul], numbering: Numbering) -> Int {
+  hauls.sum(haul => visited_inside(outer, column, haul.visits, numbering))
+}
+
+spec fn visited_inside(outer: Int, column: Column, visits: [Visit], numbering: Numbering) -> Int {
+  visits.sum(visit => {
+    if holds(numbering.outline.parents, outer, numbering.number(visit.folder)) {
+      figure_of(visit, column)
+    } else {
+      0
+    }
+  })
+}
+
+// Every sighting that the walk made, with the folder of the visit that made it.
+spec fn sighted(hauls: [Haul], numbering: Numbering) -> [Located] {
+  hauls.flat_map(haul => located(haul.sightings.all, folders_of(haul, numbering)))
+}
+
+spec fn folders_of(haul: Haul, numbering: Numbering) -> [u32] {
+  haul.visits.map(visit => numbering.number(visit.folder))
+}
+
+spec fn located(sightings: [Sighting], folders: [u32]) -> [Located] {
+  sightings.map(sighting => Located { sighting, folder: folders.get(sighting.visit) else 0 })
+}
+
+// The files that the jobs counted for themselves, since they needed no shard.
+spec fn tallied(hauls: [Haul], owner: Int, is_shared: Bool, unit: Unit) -> Int {
+  hauls.sum(haul => holding(haul.by_owner, owner, is_shared, unit))
+}
+
+spec fn holding(by_owner: [Holdings], owner: Int, is_shared: Bool, unit: Unit) -> Int {
+  has = by_owner.get(owner) else return 0
+  amount(if is_shared { has.shared } else { has.unshared }, unit)
+}

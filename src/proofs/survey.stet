@@ -1,0 +1,85 @@
+// How the parts of a survey add up.
+part of survey
+
+spec fn are_numbered(visited: [List<u32>], hauls: [Haul], numbering: Numbering) -> Bool {
+  visited.size == hauls.size
+    and every job, haul in hauls { visited[job] == folders_of(haul, numbering) }
+}
+
+// What a folder's figure will be once these, which are each folder's own, have been rolled up.
+spec fn Totals.inside(self, outer: Int, column: Column, parents: [u32]) -> Int {
+  match column {
+    :folded => total_inside(parents, @folders, outer) - width_of(parents, outer)
+    :names => total_inside(parents, @names, outer)
+    :apparent => total_inside(parents, @apparent, outer)
+    :freeable => total_inside(parents, @freeable, outer)
+  }
+}
+
+spec fn settled(settlements: [Settlement], figure: Figure, parents: [u32]) -> Int {
+  settlements.sum(settlement => settlement.figure(figure, parents))
+}
+
+spec fn are_holdings_of(by_owner: [Holdings], hauls: [Haul], settlements: [Settlement]) -> Bool {
+  every unit: Unit, parents: List<u32> {
+    total_of(by_owner, unit)
+        == hauls.sum(haul => total_of(haul.by_owner, unit))
+          + settled(settlements, :total(unit), parents)
+      and every owner: Int {
+        holding(by_owner, owner, false, unit) == tallied(hauls, owner, false, unit)
+          and holding(by_owner, owner, true, unit)
+            == tallied(hauls, owner, true, unit)
+              + settled(settlements, :owned(owner, unit), parents)
+      }
+  }
+}
+
+spec fn in_shard(seen: [Located], shard: Int) -> [Located] {
+  seen.filter(name => shard_of(name.sighting.bundle.identity) == shard)
+}
+
+spec fn before_shard(seen: [Located], shard: Int) -> [Located] {
+  seen.filter(name => shard_of(name.sighting.bundle.identity) < shard)
+}
+
+proof fn locating_keeps_the_shard(sightings: [Sighting], folders: [u32], shard: Int) {
+  claim located(sightings.filter(sighting => shard_of(sighting.bundle.identity) == shard), folders)
+    == in_shard(located(sightings, folders), shard)
+}
+
+proof fn shards_add_up(
+  settlements: [Settlement],
+  figure: Figure,
+  files: [BundledFile],
+  hauls: [Haul],
+  numbering: Numbering,
+) {
+  spec seen = sighted(hauls, numbering)
+  spec parents = numbering.outline.parents
+
+  require describe(seen, files)
+  require every shard, settlement in settlements {
+    settlement.settles(in_shard(seen, shard), parents)
+  }
+
+  claim settled(settlements, figure, parents)
+    == due(figure, parents, files, before_shard(seen, settlements.size))
+  claim before_shard(seen, shard_count) == seen
+
+  if settlements.size > 0 {
+    spec shard = settlements.size - 1
+    spec earlier = before_shard(seen, shard)
+    shards_add_up(settlements[..shard], figure, files, hauls, numbering)
+    prove describe(in_shard(seen, shard), files)
+    rules.order_changes_nothing(
+      figure,
+      parents,
+      files,
+      before_shard(seen, shard + 1),
+      earlier + in_shard(seen, shard),
+    )
+    rules.bundles_add_up(figure, parents, files, earlier, in_shard(seen, shard))
+  } else {
+    prove before_shard(seen, 0).size == 0
+  }
+}
