@@ -2,7 +2,8 @@
 part of survey
 
 spec fn Survey.is_right_for(self, hauls: [Haul], numbering: Numbering) -> Bool {
-  @outline == numbering.outline
+  numbering.fits(hauls)
+    and @outline == numbering.outline
     and @slots == numbering.slots
     and @has_right_marks(hauls, numbering)
     and @has_right_names(hauls, numbering)
@@ -123,4 +124,64 @@ spec fn tallied(hauls: [Haul], owner: Int, is_shared: Bool, unit: Unit) -> Int {
 spec fn holding(by_owner: [Holdings], owner: Int, is_shared: Bool, unit: Unit) -> Int {
   has = by_owner.get(owner) else return 0
   amount(if is_shared { has.shared } else { has.unshared }, unit)
+}
+
+// A walk, and what `Survey.new` made of it.
+pub spec data Surveyed { hauls: List<Haul>, numbering: Numbering, survey: Survey }
+
+// They found the same folders, and made the same visits and sightings, in any order.
+spec fn did_the_same_work(one: Surveyed, other: Surveyed) -> Bool {
+  finds_all_of(one.hauls, other.hauls)
+    and finds_all_of(other.hauls, one.hauls)
+    and (every folder: u32 {
+      one.numbering.was_unreadable(folder, one.hauls)
+        == other.numbering.was_unreadable(folder, other.hauls)
+    })
+    and is_permutation(
+      numbered_visits(one.hauls, one.numbering),
+      numbered_visits(other.hauls, other.numbering),
+    )
+    and is_permutation(sighted(one.hauls, one.numbering), sighted(other.hauls, other.numbering))
+    and is_permutation(one.hauls.map(haul => haul.by_owner), other.hauls.map(haul => haul.by_owner))
+    and one.survey.by_owner.size == other.survey.by_owner.size
+}
+
+// Each visit with its folder's number, in place of the id that one walk gave it.
+spec fn numbered_visits(hauls: [Haul], numbering: Numbering) -> [(u32, Visit)] {
+  hauls.flat_map(
+    haul => haul.visits.map(
+      visit => (numbering.number(visit.folder), Visit { ..visit, folder: walk.root_id })
+    )
+  )
+}
+
+pub proof fn order_changes_no_figure(one: Surveyed, other: Surveyed, files: List<BundledFile>) {
+  require one.survey.is_right_for(one.hauls, one.numbering)
+  require other.survey.is_right_for(other.hauls, other.numbering)
+  require did_the_same_work(one, other)
+  require files.size <= 1 << 48, describe(sighted(one.hauls, one.numbering), files)
+  claim one.survey.outline == other.survey.outline
+  claim one.survey.totals.folders == other.survey.totals.folders
+  claim one.survey.totals.names == other.survey.totals.names
+  claim one.survey.totals.apparent == other.survey.totals.apparent
+  claim one.survey.totals.freeable == other.survey.totals.freeable
+  claim one.survey.by_owner == other.survey.by_owner, one.survey.held == other.survey.held
+  claim every folder in 0..one.survey.slots.size {
+    one.survey.is_incomplete(folder) == other.survey.is_incomplete(folder)
+  } by {
+    marks_follow_from_the_unreadable(one, other, folder)
+    marks_follow_from_the_unreadable(other, one, folder)
+  }
+
+  order_changes_no_number(one.hauls, one.numbering, other.hauls, other.numbering)
+  prove one.numbering.outline == other.numbering.outline
+  the_same_work_adds_up_the_same(one, other, files)
+  prove one.survey.counts_each_file_once(files, one.hauls, one.numbering)
+  prove other.survey.counts_each_file_once(files, other.hauls, other.numbering)
+  prove amount(one.survey.held, :files) == amount(other.survey.held, :files)
+  prove amount(one.survey.held, :bytes) == amount(other.survey.held, :bytes)
+  prove every owner, has in one.survey.by_owner { has == other.survey.by_owner[owner] } by {
+    prove amount(has.shared, :files) == amount(other.survey.by_owner[owner].shared, :files)
+    prove amount(has.shared, :bytes) == amount(other.survey.by_owner[owner].shared, :bytes)
+  }
 }

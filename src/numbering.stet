@@ -64,7 +64,7 @@ spec fn Numbering.has_all_in_place(self, hauls: [Haul]) -> Bool {
 }
 
 spec fn Numbering.has_in_place(self, id: FolderId, found: Found, hauls: [Haul]) -> Bool {
-  if @number(id) == 0 { return id == root_id }
+  if @number(id) == 0 { return id == root_id and @outline.parents[0] == 0 }
   found.parent.is_before(id)
     and found_at(hauls, found.parent) is not none
     and @outline.parents.get(@number(id)) == @number(found.parent)
@@ -118,7 +118,7 @@ fn Numbering.check_places(self, hauls: [Haul]) -> Bool {
       id = FolderId { job: u32(job), index: u32(index) }
       folder = @number_of(id)
       is_in_place = if folder == 0 {
-        id == root_id
+        id == root_id and @outline.parents[0] == 0
       } else {
         found.parent.is_before(id)
           and @outline.parents[folder] == @number_of(found.parent)
@@ -220,7 +220,7 @@ pub proof fn order_changes_no_number(
   second: Numbering,
 ) {
   require first.fits(one), second.fits(other), finds_all_of(one, other), finds_all_of(other, one)
-  claim first.slots.size == second.slots.size
+  claim first.slots.size == second.slots.size, first.outline.parents[0] == second.outline.parents[0]
   claim every folder in 1..first.slots.size {
     first.outline.parents[folder] == second.outline.parents[folder]
       and first.slots[folder] == second.slots[folder]

@@ -93,11 +93,13 @@ fn Settlement.drop_empty_credits(edit self) {
 
 // Takes all the sightings of one bundle.
 inline fn Settlement.add_bundle(edit self, edit group: [Located], outline: Outline) {
-  require group.size > 0
-  require every name in group { name.sighting.bundle == group[0].sighting.bundle }
   claim adds_what_is_due(old self, self, outline.parents, old group)
 
-  Sighting { start, end, .. } = group[0].sighting
+  Sighting { bundle, start, end, .. } = group[0].sighting
+  if group.any(other => other.sighting.bundle != bundle) {
+    panic("a file's names disagree about it")
+  }
+
   if group.all(other => other.sighting.start == start and other.sighting.end == end) {
     @add_run(end.minus(start), group, outline)
     prove every files: List<BundledFile>, figure: Figure {

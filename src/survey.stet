@@ -3,7 +3,7 @@
 part figures, proofs/survey
 
 import parallel
-import ./numbering { Numbering }
+import ./numbering { Numbering, finds_all_of, order_changes_no_number }
 import ./outline { Outline, add_to, holds, total_inside, width_of }
 import ./rules { BundledFile, Figure, Unit, amount, describe, due }
 import ./settlement { Located, Settlement, credited_inside }

@@ -83,3 +83,58 @@ proof fn shards_add_up(
     prove before_shard(seen, 0).size == 0
   }
 }
+
+proof fn visits_add_up(outer: Int, column: Column, hauls: [Haul], numbering: Numbering) {
+  claim read_inside(outer, column, hauls, numbering)
+    == numbered_visits(hauls, numbering).sum(((folder, visit)) => {
+      if holds(numbering.outline.parents, outer, folder) { figure_of(visit, column) } else { 0 }
+    })
+}
+
+proof fn the_same_work_adds_up_the_same(one: Surveyed, other: Surveyed, files: [BundledFile]) {
+  spec seen = sighted(one.hauls, one.numbering)
+  spec shuffled = sighted(other.hauls, other.numbering)
+  spec parents = one.numbering.outline.parents
+
+  require did_the_same_work(one, other), parents == other.numbering.outline.parents
+
+  claim describe(seen, files) == describe(shuffled, files)
+  claim every outer: Int, column: Column {
+    read_inside(outer, column, one.hauls, one.numbering)
+      == read_inside(outer, column, other.hauls, other.numbering)
+  } by {
+    visits_add_up(outer, column, one.hauls, one.numbering)
+    visits_add_up(outer, column, other.hauls, other.numbering)
+  }
+
+  claim every figure: Figure {
+    due(figure, parents, files, seen) == due(figure, parents, files, shuffled)
+  } by {
+    rules.order_changes_nothing(figure, parents, files, seen, shuffled)
+  }
+
+  claim every owner: Int, is_shared: Bool, unit: Unit {
+    tallied(one.hauls, owner, is_shared, unit) == tallied(other.hauls, owner, is_shared, unit)
+  } by {
+    permutation_sum(
+      one.hauls.map(haul => haul.by_owner),
+      other.hauls.map(haul => haul.by_owner),
+      by_owner => holding(by_owner, owner, is_shared, unit),
+    )
+  }
+}
+
+proof fn marks_follow_from_the_unreadable(one: Surveyed, other: Surveyed, folder: Int) {
+  require one.survey.has_right_marks(one.hauls, one.numbering),
+    other.survey.has_right_marks(other.hauls, other.numbering)
+  require one.survey.outline == other.survey.outline
+  require every inner: u32 {
+    one.numbering.was_unreadable(inner, one.hauls)
+      == other.numbering.was_unreadable(inner, other.hauls)
+  }
+
+  require 0 <= folder < min(one.survey.slots.size, other.survey.slots.size)
+  claim if one.survey.totals.unreadable[folder] > 0 { other.survey.totals.unreadable[folder] > 0 }
+
+  prove every inner in one.survey.unreadable_folders { other.survey.unreadable_folders.has(inner) }
+}
