@@ -43,9 +43,19 @@ pub trait Tree {
     edit tally: Tally,
     edit subfolders: List<Subfolder<Self.Folder>>,
   )
+    claim tally.visit == old tally.visit
+    claim every slot in slots.start..slots.end {
+      if @entry(slots.folder, slot) returns :folder(folder) {
+        any subfolder in subfolders {
+          subfolder.slot == slot and identical(subfolder.folder, folder)
+        }
+      }
+    }
 
   // Adds the files in a folder and in all the folders inside it, and returns how many of those
   // folders there are. It returns none, and adds nothing, if any of them can't be read. It may also
   // do so for any other reason, such as that the folder is too large for one thread.
   pure read_whole(self, edit reader: Self.Reader, folder: Self.Folder, edit tally: Tally) -> Size?
+    claim tally.visit == old tally.visit
+    claim if result is none { identical(tally, old tally) }
 }

@@ -72,17 +72,70 @@ pub data Haul {
   by_owner: List<Holdings>,
 }
 
-// A Haul while its job is running.
-data Notes { job: u32, found: List<Found> = [], visits: List<Visit> = [], tally: Tally }
+// A Haul while its job is running, and the work that it has left.
+data Notes<F> {
+  job: u32,
+  pending: List<Stretch<F>>,
+  found: List<Found> = [],
+  visits: List<Visit> = [],
+  tally: Tally,
+  history: ProofOnly<History<F>>,
+}
 
 // Some of a folder's slots. It's never empty.
 data Stretch<F> { folder: F, id: FolderId, level: Size?, start: Size, end: Size }
 
+// One slot of a folder.
+spec data Spot<F> { folder: F, id: FolderId, level: Size?, slot: Int }
+
+// `opened` has all the slots of each folder that was found, and `visited` has those that were read.
+spec data History<F> { opened: List<Stretch<F>>, visited: List<Stretch<F>> }
+
+spec fn Spot.times_in<F: Plain>(self, stretches: [Stretch<F>]) -> Int {
+  stretches.count(stretch => {
+    identical(stretch.folder, @folder)
+      and stretch.id == @id
+      and stretch.level == @level
+      and stretch.start <= @slot < stretch.end
+  })
+}
+
+spec fn Spot.times_in_all<F: Plain>(self, hands: [List<Stretch<F>>]) -> Int {
+  hands.sum(hand => @times_in(hand))
+}
+
+spec fn Spot.times_unread<F: Plain>(self, history: History<F>) -> Int {
+  @times_in(history.opened) - @times_in(history.visited)
+}
+
 pub type Job<F> { number: u32, stretches: List<Stretch<F>> }
-pub type Outcome<F> { haul: Haul, leftovers: List<List<Stretch<F>>> }
+
+pub type Outcome<F: Plain> {
+  haul: Haul,
+  leftovers: List<List<Stretch<F>>>,
+  given: ProofOnly<List<Stretch<F>>>,
+  history: ProofOnly<History<F>>,
+}
+  // Each slot that a job was given, or came across, was either read once or handed on once.
+  claim every spot: Spot<F> {
+    spot.times_in_all(@leftovers) == spot.times_in(@given) + spot.times_unread(@history)
+  }
 
 // The work that's waiting for a thread, and the results so far.
-pub type Agenda<F> { waiting: List<List<Stretch<F>>>, next_job: u32, hauls: List<Haul> }
+pub type Agenda<F: Plain> {
+  waiting: List<List<Stretch<F>>>,
+  next_job: u32,
+  hauls: List<Haul>,
+  taken: ProofOnly<List<List<Stretch<F>>>> = proof_only([]),
+  finished: ProofOnly<List<List<Stretch<F>>>> = proof_only([]),
+  history: ProofOnly<History<F>>,
+}
+  // However the jobs overlap, each unread slot is either waiting or with a job that's running. So
+  // once there are none of those, each slot that was found has been read once.
+  claim every spot: Spot<F> {
+    spot.times_unread(@history)
+      == spot.times_in_all(@waiting) + spot.times_in_all(@taken) - spot.times_in_all(@finished)
+  }
 
 // Returns the hauls in order of their jobs' numbers.
 pub fn walk<T: Tree>(
@@ -112,26 +165,59 @@ pub fn walk_alone<T: Tree>(tree: T, root: T.Folder, scope: Scope) -> List<Haul> 
 
 // Opening the root counts as job 0.
 pub fn begin<T: Tree>(tree: T, root: T.Folder) -> Agenda<T.Folder> {
-  var notes = new_notes(tree, 0), stretches = List<Stretch<T.Folder>>()
-  discover(tree, Subfolder { slot: 0, folder: root }, root_id, 0, edit notes, edit stretches)
-  Agenda { waiting: [stretches], next_job: 1, hauls: [notes.into_haul()] }
+  claim result.hauls.size == 1
+  claim result.hauls[0].found
+    == [Found { parent: root_id, slot: 0, is_unreadable: tree.open(root) is none }]
+
+  var notes = new_notes(tree, Job<T.Folder> { number: 0, stretches: [] })
+  discover(tree, Subfolder { slot: 0, folder: root }, root_id, 0, edit notes)
+  Agenda {
+    waiting: [copy notes.pending],
+    next_job: 1,
+    history: notes.history,
+    hauls: [notes.into_haul()],
+  }
 }
 
 pub fn Agenda.take_job<F: Plain>(edit self) -> Job<F>? {
+  claim (result is none) == (old @waiting).is_empty()
+  claim identical(
+    @taken,
+    if result is some(job) { old @taken + [job.stretches] } else { old @taken },
+  )
+
   job = Job { number: @next_job, stretches: try @waiting.pop() }
   @next_job += 1
+  @taken = proof_only(@taken + [job.stretches])
   job
 }
 
 pub fn Agenda.finish<F: Plain>(edit self, take outcome: Outcome<F>) {
+  claim identical(@hauls, old @hauls + [outcome.haul]),
+    identical(@finished, old @finished + [outcome.given])
+
+  @finished = proof_only(@finished + [outcome.given])
+  @history = proof_only(
+    History {
+      opened: @history.opened + outcome.history.opened,
+      visited: @history.visited + outcome.history.visited,
+    }
+  )
+
   @waiting.append(take outcome.leftovers)
   @hauls.push(take outcome.haul)
 }
 
 pub fn Agenda.into_hauls<F: Plain>(take self) -> List<Haul> {
   require @waiting.is_empty(), @hauls.size == @next_job
+  claim is_permutation(result, @hauls)
 
-  (take @hauls).sorted_by(haul => haul.job)
+  hauls = (take @hauls).sorted_by(haul => haul.job)
+  for job, haul in hauls {
+    if haul.job != job { panic("a job was finished twice") }
+  }
+
+  hauls
 }
 
 pub fn run_job<T: Tree>(
@@ -140,45 +226,126 @@ pub fn run_job<T: Tree>(
   scope: Scope,
   stint: Stint,
 ) -> Outcome<T.Folder> {
-  var notes = new_notes(tree, job.number), stretches = take job.stretches, entries_left: Int = stint
+  claim identical(result.given, job.stretches), result.haul.job == job.number
+
+  given: ProofOnly<List<Stretch<T.Folder>>> = proof_only(job.stretches)
+  var notes = new_notes(tree, job), entries_left: Int = stint
   var reader = tree.new_reader(), subfolders = List<Subfolder<T.Folder>>()
-  while entries_left > 0 and stretches.pop() is some(stretch) {
-    Stretch { folder, id, start, .. } = stretch
-    may_fold = stretch.level is none and start == 0 and tree.open(folder) == stretch.end
-    if may_fold and tree.read_whole(edit reader, folder, edit notes.tally) is some(folded) {
-      entries_left -= notes.tally.sums.names + folded
-      notes.end_visit(id, folded)
+  while entries_left > 0 and notes.pending.pop() is some(stretch) {
+    invariant every spot: Spot<T.Folder> { notes.accounts_for(spot) == spot.times_in(given) }
+    invariant notes.tally.visit == notes.visits.size
+
+    if visit_whole(tree, stretch, edit reader, edit notes) is some(entries) {
+      entries_left -= entries
       continue
     }
 
-    end = min(stretch.end, start + entries_left)
-    if end < stretch.end { stretches.push(Stretch { ..stretch, start: end }) }
-    entries_left -= end - start
-    tree.read_slots(edit reader, Slots { folder, start, end }, edit notes.tally, edit subfolders)
-    notes.end_visit(id, folded: 0)
+    end = min(stretch.end, stretch.start + entries_left)
+    if end < stretch.end { notes.pending.push(Stretch { ..stretch, start: end }) }
+    entries_left -= end - stretch.start
+    visit_slots(tree, Stretch { ..stretch, end }, edit reader, edit notes, edit subfolders)
+    discover_all(tree, subfolders, stretch, scope, edit notes)
+  }
 
-    // The first ends up on top, since a tree is quickest to read in its own order.
-    while subfolders.pop() is some(subfolder) {
-      level = scope.level_below(stretch.level, () => tree.name(folder, subfolder.slot))
-      discover(tree, subfolder, id, level, edit notes, edit stretches)
+  Outcome {
+    leftovers: deal(notes.pending, stint),
+    given,
+    history: notes.history,
+    haul: notes.into_haul(),
+  }
+}
+
+// How often the job has read a slot or kept it for later, other than because it found it itself.
+spec fn Notes.accounts_for<F: Plain>(self, spot: Spot<F>) -> Int {
+  spot.times_in(@pending) - spot.times_unread(@history)
+}
+
+// It made one visit, which counts for the stretch's folder.
+spec fn Notes.has_visited<F: Plain>(self, stretch: Stretch<F>, before: Notes<F>) -> Bool {
+  @visits.size == before.visits.size + 1
+    and @tally.visit == @visits.size
+    and @visits[..before.visits.size] == before.visits
+    and @visits[before.visits.size].folder == stretch.id
+    and every spot: Spot<F> {
+      @accounts_for(spot) == before.accounts_for(spot) + spot.times_in([stretch])
+    }
+}
+
+// Folds the stretch's folder if it can, and returns how many entries that read.
+inline fn visit_whole<T: Tree>(
+  tree: T,
+  stretch: Stretch<T.Folder>,
+  edit reader: T.Reader,
+  edit notes: Notes<T.Folder>,
+) -> Int? {
+  proved require notes.tally.visit == notes.visits.size
+
+  // A folder isn't folded if its subfolders will be shown, or if another job has some of its slots.
+  claim if result is not none {
+    stretch.level is none
+      and stretch.start == 0
+      and tree.open(stretch.folder) == stretch.end
+      and notes.has_visited(stretch, old notes)
+  } else {
+    identical(notes, old notes)
+  }
+
+  Stretch { folder, level, start, end, .. } = stretch
+  if level is not none or start != 0 or tree.open(folder) != end { return none }
+  folded = try tree.read_whole(edit reader, folder, edit notes.tally)
+  entries = notes.tally.sums.names + folded
+  notes.end_visit(stretch, folded)
+  entries
+}
+
+// Replaces `subfolders` with those in the stretch.
+inline fn visit_slots<T: Tree>(
+  tree: T,
+  stretch: Stretch<T.Folder>,
+  edit reader: T.Reader,
+  edit notes: Notes<T.Folder>,
+  edit subfolders: List<Subfolder<T.Folder>>,
+) {
+  proved require notes.tally.visit == notes.visits.size
+  claim notes.has_visited(stretch, old notes)
+  claim every slot in stretch.start..stretch.end {
+    if tree.entry(stretch.folder, slot) returns :folder(folder) {
+      any subfolder in subfolders {
+        subfolder.slot == slot and identical(subfolder.folder, folder)
+      }
     }
   }
 
-  Outcome { haul: notes.into_haul(), leftovers: deal(stretches, stint) }
+  Stretch { folder, start, end, .. } = stretch
+  subfolders.clear()
+  tree.read_slots(edit reader, Slots { folder, start, end }, edit notes.tally, edit subfolders)
+  notes.end_visit(stretch, folded: 0)
 }
 
-fn new_notes<T: Tree>(tree: T, job: u32) -> Notes {
-  Notes { job, tally: Tally.new(tree.owners().size) }
+fn new_notes<T: Tree>(tree: T, take job: Job<T.Folder>) -> Notes<T.Folder> {
+  Notes {
+    job: job.number,
+    pending: take job.stretches,
+    tally: Tally.new(tree.owners().size),
+    history: proof_only(History { opened: [], visited: [] }),
+  }
 }
 
-fn Notes.end_visit(edit self, folder: FolderId, folded: Size) {
-  @visits.push(Visit { folder, sums: @tally.end_visit(), folded })
+fn Notes.end_visit<F: Plain>(edit self, stretch: Stretch<F>, folded: Size) {
+  // So the visit's sightings will count for the stretch's folder.
+  proved require @tally.visit == @visits.size
+
+  @visits.push(Visit { folder: stretch.id, sums: @tally.end_visit(), folded })
+  @history = proof_only(History { ..@history, visited: @history.visited + [stretch] })
 }
 
-fn Notes.into_haul(take self) -> Haul {
+fn Notes.into_haul<F: Plain>(take self) -> Haul {
+  claim result.job == @job, result.found == @found, result.visits == @visits
+  claim result.sightings.all == @tally.sightings.all(), result.by_owner == @tally.by_owner
+
   @found.shrink_to_fit()
   @visits.shrink_to_fit()
-  Notes { job, found, visits, tally } = take self
+  Notes { job, found, visits, tally, .. } = take self
   Haul {
     job,
     found,
@@ -188,27 +355,79 @@ fn Notes.into_haul(take self) -> Haul {
   }
 }
 
+// The first ends up on top, since a tree is quickest to read in its own order.
+inline fn discover_all<T: Tree>(
+  tree: T,
+  subfolders: [Subfolder<T.Folder>],
+  parent: Stretch<T.Folder>,
+  scope: Scope,
+  edit notes: Notes<T.Folder>,
+) {
+  claim notes.found
+    == old notes.found
+      + subfolders.reversed().map(subfolder => as_found(tree, subfolder, parent.id))
+  claim every spot: Spot<T.Folder> { notes.accounts_for(spot) == (old notes).accounts_for(spot) }
+
+  for at, subfolder in reverse subfolders {
+    invariant notes.found
+      == old notes.found
+        + subfolders[at..].reversed().map(later => as_found(tree, later, parent.id))
+    invariant every spot: Spot<T.Folder> {
+      notes.accounts_for(spot) == (old notes).accounts_for(spot)
+    }
+
+    level = scope.level_below(parent.level, () => tree.name(parent.folder, subfolder.slot))
+    discover(tree, subfolder, parent.id, level, edit notes)
+  }
+}
+
+spec fn as_found<T: Tree>(tree: T, subfolder: Subfolder<T.Folder>, parent: FolderId) -> Found {
+  Found { parent, slot: subfolder.slot, is_unreadable: tree.open(subfolder.folder) is none }
+}
+
 // Gives a folder its id, and leaves its entries to be read later.
 fn discover<T: Tree>(
   tree: T,
   subfolder: Subfolder<T.Folder>,
   parent: FolderId,
   level: Size?,
-  edit notes: Notes,
-  edit pending: List<Stretch<T.Folder>>,
+  edit notes: Notes<T.Folder>,
 ) {
+  claim notes.found == old notes.found + [as_found(tree, subfolder, parent)]
+
+  // All of its slots are left to be read, under its new id.
+  claim every spot: Spot<T.Folder> {
+    is_its_own = identical(spot.folder, subfolder.folder)
+      and spot.level == level
+      and spot.id.job == notes.job
+      and spot.id.index == old notes.found.size
+      and 0 <= spot.slot < (tree.open(subfolder.folder) else 0)
+    spot.times_in(notes.pending) == spot.times_in(old notes.pending) + Int(is_its_own)
+      and notes.accounts_for(spot) == (old notes).accounts_for(spot)
+  }
+
   Subfolder { slot, folder } = subfolder
   id = FolderId { job: notes.job, index: u32(notes.found.size) }
   entries = tree.open(folder)
   notes.found.push(Found { parent, slot, is_unreadable: entries is none })
-  if entries is some(end) and end > 0 { pending.push(Stretch { folder, id, level, start: 0, end }) }
+  if entries is some(end) and end > 0 {
+    whole = Stretch { folder, id, level, start: 0, end }
+    notes.pending.push(whole)
+    notes.history = proof_only(History { ..notes.history, opened: notes.history.opened + [whole] })
+  }
 }
 
 // Divides work into at most two hands. Each gets half of any stretch that's longer than a stint,
 // and they take turns at the others.
 fn deal<F: Plain>(stretches: [Stretch<F>], stint: Stint) -> List<List<Stretch<F>>> {
+  claim every spot: Spot<F> { spot.times_in_all(result) == spot.times_in(stretches) }
+
   var hands = List.filled(2, List<Stretch<F>>())
   for turn, stretch in stretches {
+    invariant every spot: Spot<F> {
+      spot.times_in(hands[0]) + spot.times_in(hands[1]) == spot.times_in(stretches[..turn])
+    }
+
     if stretch.end - stretch.start > stint {
       middle = (stretch.start + stretch.end) / 2
       hands[0].push(Stretch { ..stretch, end: middle })
