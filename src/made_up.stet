@@ -6,7 +6,7 @@
 // file follows from their numbers alone, and the lowest of them is the file's identity.
 //
 // This file defines the disk, an entry at a time. Its parts read the same entries in bulk.
-part reading, shapes, sizes, albums, snapshots
+part reading, shapes, sizes, albums, snapshots, proofs/sizes
 
 import masks { Lane16, Lane32, Lane64 }
 import ./tally { Bundle, Tally, Usage }
@@ -288,10 +288,13 @@ inline fn Disk.linked_file(self, number: Int) -> File? {
   }
 }
 
-// Each doubling of the size is half as common, up to 4,096 times the topic's usual size.
 inline fn Disk.size_of(self, identity: Int, topic: Topic) -> Size {
-  bits = mix(@key, identity)
-  doublings = Int(topic.scale) + (bits | 1 << 12).trailing_zeros()
+  scaled_size(mix(@key, identity), topic.scale)
+}
+
+// Each doubling of the size is half as common, up to 4,096 times the topic's usual size.
+inline fn scaled_size(bits: u64, scale: u8) -> Size {
+  doublings = Int(scale) + (bits | 1 << 12).trailing_zeros()
   (256 + Int(bits >> 56)) << doublings >> 8
 }
 

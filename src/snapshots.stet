@@ -168,8 +168,8 @@ inline fn Disk.count_unchanged(
 ) -> Usage {
   require scales.size == block_size
 
-  (start, distance) = (state_at(~@key, first), u16(first - backlog.base))
-  products = block_products(k => start +% u64(k) *% golden)
+  distance = u16(first - backlog.base)
+  products = block_products(~@key, first)
   var names = [u32(0); block_size], changed: u32 = 0
   for row in 0..2 {
     var days = [u32(0); 16]
