@@ -15,7 +15,9 @@ const whole_block: u32 = 0xffff_ffff
 // The names in the 64 blocks that one mask has a bit for.
 const mask_span = 64 * block_size
 
-fn link_shifts(spool_start: Int) -> [u32; 16] {
+fn link_shifts(spool_start: NameCount) -> [u32; 16] {
+  claim every k in 0..16 { result[k] == shift_for(spool_start, k % 8) }
+
   highest = u32(max(u64(spool_start).bit_width() - 3, 8))
   var shifts = [u32(0); 16]
   for k in 0..16 {
@@ -130,6 +132,11 @@ inline fn Disk.read_linked(
 
 // Returns none if the end of the site cuts through the block's groups, so that they aren't alike.
 inline fn Disk.links_of(self, first: Int) -> Links? {
+  claim if is_block(first) and result is some(links) { @is_alike(first, links) } by {
+    prove result == @links_at(first)
+    a_block_is_alike(self, first)
+  }
+
   shift = Int(@link_shifts[first >> 5 & 7] & 31)
   group_start = first & ~(7 << shift)
   room = @spool_start - group_start
@@ -139,6 +146,12 @@ inline fn Disk.links_of(self, first: Int) -> Links? {
   bits = mix(~@key, group_start >> 5)
   on_disk = bits_below(((room - 1) >> shift) + 1)
   places = if bits >> 16 & 1 == 0 { 0 } else { u8.wrap(bits & bits >> 8 & on_disk) }
+  proof if is_block(first) {
+    prove bits == choice_for(@key, group_start >> 5)
+    more_room_adds_no_places(bits, room, shift)
+    prove places == places_for(bits, room, shift)
+  }
+
   Links { shift, group_start, places, scale: u8(topic_scales[Int(bits >> 24 & 7)]) }
 }
 

@@ -6,7 +6,7 @@
 // file follows from their numbers alone, and the lowest of them is the file's identity.
 //
 // This file defines the disk, an entry at a time. Its parts read the same entries in bulk.
-part reading, shapes, sizes, albums, snapshots, proofs/sizes
+part reading, shapes, sizes, albums, snapshots, proofs/sizes, proofs/links
 
 import masks { Lane16, Lane32, Lane64 }
 import ./tally { Bundle, Tally, Usage }
@@ -66,7 +66,7 @@ pub type Disk {
   top: Folder,
   fixed: List<Named>,
   home_ends: List<Int>,
-  spool_start: Int,
+  spool_start: NameCount,
   backups_start: Int,
   snapshot_names: Int,
 
@@ -79,6 +79,7 @@ pub type Disk {
   owner_ends: [u32; 16],
   link_shifts: [u32; 16],
 }
+  claim every k in 0..16 { @link_shifts[k] == shift_for(@spool_start, k % 8) }
 
 // Returns a disk whose files have exactly `names` names in all.
 pub fn Disk.new(seed: u64, names: NameCount, ignores_locks: Bool = false) -> Disk {
@@ -268,6 +269,14 @@ fn Disk.backup_file(self, folder: Folder, number: Int) -> File {
 // nearby, and with high bits they're in different people's homes. Bits 5 to 7 choose which bits
 // those are, and are never among them, so all the names in a group agree on it.
 inline fn Disk.linked_file(self, number: Int) -> File? {
+  claim if 0 <= number < @spool_start { (result is not none) == @is_linked(number) }
+  claim if @is_linked(number) and result is some(file) {
+    links = @links_at(number)
+    file.identity == links.identity()
+      and file.links == links.places.count_ones()
+      and file.size == size_at(@key, links.identity(), links.scale)
+  }
+
   highest = max(u64(@spool_start).bit_width() - 3, 8)
   shift = [0, 2, 8, 11, 14, max(highest - 2, 8), highest, highest][number >> 5 & 7]
   own_place = number >> shift & 7
@@ -277,9 +286,26 @@ inline fn Disk.linked_file(self, number: Int) -> File? {
   bits = mix(~@key, group_start >> 5)
   places_on_disk = min(((@spool_start - 1 - group_start) >> shift) + 1, 8)
   places = bits & bits >> 8 & ((1 << places_on_disk) - 1)
+  prove if 0 <= number < @spool_start {
+    shift == @links_at(number).shift
+      and group_start == @links_at(number).group_start
+      and @links_at(number).places == if bits >> 16 & 1 == 0 { 0 } else { places }
+  } by {
+    prove shift == shift_for(@spool_start, number >> 5 & 7)
+    a_name_is_in_its_group(number, shift)
+    prove bits == choice_for(@key, group_start >> 5)
+    prove places_for(bits, @spool_start - group_start, shift)
+      == if bits >> 16 & 1 == 0 { 0 } else { places }
+  }
+
   if bits >> 16 & 1 == 0 or places >> own_place & 1 == 0 or places.count_ones() < 2 { return none }
 
+  prove places.trailing_zeros() == u8.wrap(places).trailing_zeros()
   identity = group_start + (places.trailing_zeros() << shift)
+  proof if 0 <= identity < 1 << 56 {
+    bulk_sizes_are_the_plain_ones(self, identity, Topic.all[Int(bits >> 24 & 7)])
+  }
+
   File {
     identity: u64(identity),
     size: @size_of(identity, Topic.all[Int(bits >> 24 & 7)]),
