@@ -36,7 +36,9 @@ fn owner_ends(home_ends: [Int]) -> [u32; 16] {
 // `scales` has the scale of each name's topic, from the span's origin. Most blocks are simple,
 // which means wholly in the span and without links, and those get a loop that has no branches.
 simd fn Disk.read_blocks(self, span: Span, owner: Owner, scales: [u8], edit tally: Tally) {
-  origin = span.origin()
+  require span.start <= span.end <= @names, span.end <= @spool_start or @spool_start <= span.start
+
+  (origin, names_before) = (span.origin(), tally.sums.names)
   var bytes = 0, unshared = span.end - span.start
   for base in span.start / mask_span * mask_span..span.end by mask_span {
     touched = bit_range((span.start - base) >> 5, (span.end - base + 31) >> 5)
@@ -61,7 +63,7 @@ simd fn Disk.read_blocks(self, span: Span, owner: Owner, scales: [u8], edit tall
 
       first = base + block_size * masks.first_set_bit(others)
       others = masks.clear_first_set_bit(others)
-      inside = u32.wrap(bit_range(span.start - first, span.end - first))
+      inside = span.mask_at(first)
       linked = @read_linked(span, first, inside, owner, edit tally)
       unshared -= linked.count_ones()
       if linked == inside { continue }
@@ -74,10 +76,23 @@ simd fn Disk.read_blocks(self, span: Span, owner: Owner, scales: [u8], edit tall
   }
 
   tally.add_unshared(owner, Usage { files: unshared, bytes })
+  if tally.sums.names - names_before != span.end - span.start {
+    panic("a name was missed, or counted twice")
+  }
 }
 
 // Returns a mask of those bits in start..end that a u64 has.
-inline fn bit_range(start: Int, end: Int) -> u64 { bits_below(end) & ~bits_below(start) }
+inline fn bit_range(start: Int, end: Int) -> u64 {
+  claim every k in 0..64 { has_bit(result, k) == (start <= k < end) }
+
+  bits_below(end) & ~bits_below(start)
+}
+
+inline fn Span.mask_at(self, first: Int) -> u32 {
+  claim is_mask_of(result, first, self)
+
+  u32.wrap(bit_range(@start - first, @end - first))
+}
 
 inline fn bits_below(end: Int) -> u64 {
   if end >= 64 { u64.max_value() } else { (u64(1) << max(end, 0)) - 1 }
@@ -122,12 +137,17 @@ inline fn Disk.read_linked(
   owner: Owner,
   edit tally: Tally,
 ) -> u32 {
+  proved require is_block(first),
+    is_mask_of(inside, first, span),
+    span.end <= @spool_start or @spool_start <= span.start
+
   if span.start >= @spool_start { return 0 }
   links = @links_of(first) else return @read_singly(first, inside, edit tally)
   if links.places.count_ones() < 2 { return 0 }
   if links.shift >= 8 { return @read_album(span, first, inside, links, edit tally) }
   if inside != whole_block { return @read_singly(first, inside, edit tally) }
-  @read_neighbors(first, links, owner, edit tally)
+  prove has_bit(inside, 0) and has_bit(inside, block_size - 1)
+  @read_neighbors(span, first, links, owner, edit tally)
 }
 
 // Returns none if the end of the site cuts through the block's groups, so that they aren't alike.
@@ -158,19 +178,34 @@ inline fn Disk.links_of(self, first: Int) -> Links? {
 // The block has four whole groups, and so four files with all of their names.
 inline fn Disk.read_neighbors(
   self,
+  span: Span,
   first: Int,
   links: Links,
   owner: Owner,
   edit tally: Tally,
 ) -> u32 {
+  proved require @is_alike(first, links), links.shift < 8, links.places.count_ones() >= 2
+  proved require span.start <= first, first + block_size <= span.end <= @spool_start
+
   identity = first + (links.places.trailing_zeros() << links.shift)
   stride = if links.shift == 0 { 8 } else { 1 }
   var bytes = 0
   for group in 0..4 {
-    bytes += size_from(product_of(state_at(@key, identity + stride * group)), links.scale)
+    invariant bytes == range_list(0, group).sum(earlier => @neighbor_size(first, links, earlier))
+
+    prove identity + stride * group == first + neighbor_at(links, group)
+    bytes += one_size(@key, identity + stride * group, links.scale)
   }
 
-  tally.add_enclosed(owner, Usage { files: 4, bytes }, links.places.count_ones())
+  proof neighbors_are_enclosed(self, first, links, span)
+  @add_enclosed(
+    span,
+    first,
+    owner,
+    Usage { files: 4, bytes },
+    links.places.count_ones(),
+    edit tally,
+  )
   if links.shift == 0 { u32(links.places) * 0x0101_0101 } else { each_bit_four_times[links.places] }
 }
 
@@ -185,6 +220,18 @@ inline fn Disk.read_album(
   links: Links,
   edit tally: Tally,
 ) -> u32 {
+  proved require @is_alike(first, links), links.shift >= 8, links.places.count_ones() >= 2
+  proved require is_mask_of(inside, first, span)
+
+  // A file that has a name outside the span always goes to its shard.
+  claim Tally.add_sighting called
+    or Disk.read_singly called
+    or @encloses_block(first, links.places.count_ones(), span)
+
+  prove every name in first..first + block_size { @is_linked(name) == links.has(first) } by {
+    an_album_is_a_row(self, first, links, name)
+  }
+
   Links { shift, group_start, places, scale } = links
   if places >> (first >> shift & 7) & 1 == 0 { return 0 }
 
@@ -194,12 +241,20 @@ inline fn Disk.read_album(
 
   last_copy = group_start + ((7 - places.leading_zeros()) << shift)
   is_enclosed = (span.start <= identity) & (last_copy + block_size <= span.end)
+  proof if is_enclosed { an_album_is_enclosed(self, first, links, span) }
   if is_enclosed & (first != identity) { return inside }  // It was added at its first copy.
 
   bundle = Bundle { identity: u64(identity), links: u16(places.count_ones()), owner: u16(owner) }
   end = @album_up_to(identity, scale, block_size - inside.leading_zeros())
   if is_enclosed {
-    tally.add_enclosed(bundle.owner, end, bundle.links)
+    prove has_bit(inside, block_size - 1) by {
+      ends_are_places(places)
+      places_are_in_order(shift, places.trailing_zeros(), 7 - places.leading_zeros())
+    }
+
+    prove inside.leading_zeros() == 0
+    proof an_album_starts_at_its_first_copy(self, first, links)
+    @add_enclosed(span, first, bundle.owner, end, bundle.links, edit tally)
   } else {
     start = if inside & 1 == 1 {
       Usage {}
@@ -213,8 +268,69 @@ inline fn Disk.read_album(
   inside
 }
 
+// This is the only way for a shared file to skip the shards.
+inline fn Disk.add_enclosed(
+  self,
+  _span: Span,
+  _first: Int,
+  owner: Owner,
+  files: Usage,
+  links: Int,
+  edit tally: Tally,
+) {
+  proved require @encloses_block(_first, links, _span)
+
+  // Each file is counted at its lowest name, and so just once.
+  proved require files.files == @starting_in(_first, :files),
+    files.bytes == @starting_in(_first, :bytes)
+
+  tally.add_enclosed(owner, files, links)
+}
+
+// Each shared file in the block has `links` names, and they're all in the span.
+spec fn Disk.encloses_block(self, first: Int, links: Int, span: Span) -> Bool {
+  every name in first..first + block_size {
+    if @is_linked(name) {
+      @links_at(name).places.count_ones() == links and @is_enclosed(name, span)
+    }
+  }
+}
+
+spec fn Disk.is_enclosed(self, name: Int, span: Span) -> Bool {
+  opaque
+  every other: Name {
+    if @are_one_file(name, other) { span.start <= other < span.end }
+  }
+}
+
+// The shared files whose lowest names are in a block.
+spec fn Disk.starting_in(self, first: Int, unit: Unit) -> Int {
+  opaque
+  range_list(0, block_size).sum(k => @starting_at(first + k, unit))
+}
+
+spec fn Disk.starting_at(self, name: Int, unit: Unit) -> Int {
+  opaque
+  if not @is_linked(name) or @links_at(name).identity() != name { return 0 }
+  if unit is :files { 1 } else { size_at(@key, name, @links_at(name).scale) }
+}
+
+spec fn Disk.album_bytes(self, identity: Int, scale: u8, files: Int) -> Int {
+  range_list(0, block_size).sum(k => if k < files { size_at(@key, identity + k, scale) } else { 0 })
+}
+
+// It has a bit for each of the block's names that's in the span.
+spec fn is_mask_of(inside: u32, first: Int, span: Span) -> Bool {
+  every k in 0..block_size { has_bit(inside, k) == (span.start <= first + k < span.end) }
+}
+
 inline fn Disk.album_up_to(self, identity: Int, scale: u8, files: Int) -> Usage {
+  proved require 0 <= files <= block_size
+  claim result.files == files, result.bytes == @album_bytes(identity, scale, files)
+
   var sum = SizeSum {}
+  prove sum.has_at_most(0) and sum.value() == 0
+  prove every k in 0..block_size { has_bit(u32.wrap(bits_below(files)), k) == (k < files) }
   sum.add(block_sizes(@key, identity, [scale; block_size], u32.wrap(bits_below(files))))
   Usage { files, bytes: sum.total() }
 }

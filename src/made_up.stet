@@ -6,9 +6,10 @@
 // file follows from their numbers alone, and the lowest of them is the file's identity.
 //
 // This file defines the disk, an entry at a time. Its parts read the same entries in bulk.
-part reading, shapes, sizes, albums, snapshots, proofs/sizes, proofs/links
+part reading, shapes, sizes, albums, snapshots, proofs/sizes, proofs/links, proofs/albums
 
 import masks { Lane16, Lane32, Lane64 }
+import ./rules { Unit }
 import ./tally { Bundle, Tally, Usage }
 import ./tree { Entry, File, Owner, Slots, Subfolder, Tree }
 

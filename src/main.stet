@@ -11,8 +11,12 @@ import ./made_up { Disk, NameCount }
 import ./places
 import ./report { Layout }
 import ./survey { Survey }
+import ./tally
 import ./unfolding
 import ./walk { Scope }
+
+// A shared file only skips the shards where all of its names are proved to be in one visit.
+claim never uses tally.Tally.add_enclosed except [made_up.Disk.add_enclosed]
 
 // The runtime has at most this many.
 type ThreadCount = Int where 1 <= it <= 256

@@ -58,6 +58,12 @@ inline fn size_from(product: u64, scale: u8) -> u32 {
   (u32(product >> 32) & 0xff00_0000 | 1).rotate_left(doublings + scale)
 }
 
+inline fn one_size(key: u64, identity: Int, scale: u8) -> u32 {
+  claim result == size_at(key, identity, scale)
+
+  size_from(product_of(state_at(key, identity)), scale)
+}
+
 // A sum of sizes, in 32-bit lanes. `upper` adds up their upper halves exactly, and
 // `wrapped` has the rest.
 data SizeSum { wrapped: [u32; 16] = [0; 16], upper: [u32; 16] = [0; 16] }

@@ -147,7 +147,7 @@ simd fn Disk.count_by_lifetime(
   for base in origin..span.end by backlog_size {
     backlog.base = base
     for first in base..min(base + backlog_size, span.end) by block_size {
-      inside = u32.wrap(bit_range(span.start - first, span.end - first))
+      inside = span.mask_at(first)
       block_scales = scales[first - origin..first - origin + block_size]
       unchanged = @count_unchanged(first, inside, block_scales, edit backlog)
       counts[lifetime(0, snapshot_count)].add(unchanged)
