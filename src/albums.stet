@@ -38,47 +38,171 @@ fn owner_ends(home_ends: [Int]) -> [u32; 16] {
 simd fn Disk.read_blocks(self, span: Span, owner: Owner, scales: [u8], edit tally: Tally) {
   require span.start <= span.end <= @names, span.end <= @spool_start or @spool_start <= span.start
 
-  (origin, names_before) = (span.origin(), tally.sums.names)
+  // Each name that `linked_file` doesn't link counts as one unshared file, with its own size.
+  spec reading = Reading { disk: self, span, scales }
+  claim every anyone: Int {
+    tally.unshared(anyone, :files) - (old tally).unshared(anyone, :files)
+      == if anyone == owner {
+        span.end - span.start - reading.between(span.start, span.end, :linked_names)
+      } else {
+        0
+      }
+  }
+
+  claim every anyone: Int {
+    tally.unshared(anyone, :bytes) - (old tally).unshared(anyone, :bytes)
+      == if anyone == owner { reading.between(span.start, span.end, :unshared_bytes) } else { 0 }
+  }
+
+  names_before = tally.sums.names
   var bytes = 0, unshared = span.end - span.start
-  for base in span.start / mask_span * mask_span..span.end by mask_span {
-    touched = bit_range((span.start - base) >> 5, (span.end - base + 31) >> 5)
-    covered = bit_range((span.start - base + 31) >> 5, (span.end - base) >> 5)
-    var simple = covered
-    if covered != 0 and span.start < @spool_start { simple &= ~@linked_blocks(base) }
+  prove every end: Size, count: Count {
+    reading.between(0, end, count) == reading.between(span.start, min(end, span.end), count)
+  } by {
+    only_the_span_counts(reading, end, count)
+  }
 
-    var others = touched & ~simple, sum = SizeSum {}
-    for done in 0..simple.count_ones() {
-      // This shows that the sum cannot overflow, so that it needs no guard.
-      invariant every k in 0..16 { sum.upper[k] <= done * 0x2_0000 }
+  for mask in span.start / mask_span..(span.end + mask_span - 1) / mask_span {
+    invariant bytes == reading.between(0, mask * mask_span, :unshared_bytes)
+    invariant unshared
+      == span.end - span.start - reading.between(0, mask * mask_span, :linked_names)
+    invariant tally.has_same_unshared(old tally)
 
-      first = base + block_size * masks.first_set_bit(simple)
-      simple = masks.clear_first_set_bit(simple)
-      at = first - origin
-      sum.add(block_sizes(@key, first, scales[at..at + block_size], whole_block))
-    }
-
-    for done in 0..others.count_ones() {
-      // As above, after at most 64 simple blocks.
-      invariant every k in 0..16 { sum.upper[k] <= (64 + done) * 0x2_0000 }
-
-      first = base + block_size * masks.first_set_bit(others)
-      others = masks.clear_first_set_bit(others)
-      inside = span.mask_at(first)
-      linked = @read_linked(span, first, inside, owner, edit tally)
-      unshared -= linked.count_ones()
-      if linked == inside { continue }
-
-      at = first - origin
-      sum.add(block_sizes(@key, first, scales[at..at + block_size], inside & ~linked))
-    }
-
-    bytes += sum.total()
+    (linked_names, unshared_bytes) = @read_mask(span, mask * mask_span, owner, scales, edit tally)
+    unshared -= linked_names
+    bytes += unshared_bytes
   }
 
   tally.add_unshared(owner, Usage { files: unshared, bytes })
   if tally.sums.names - names_before != span.end - span.start {
     panic("a name was missed, or counted twice")
   }
+}
+
+// Adds the shared files in the 64 blocks from `base` on. Returns how many names they have there,
+// and the bytes of the other files.
+inline fn Disk.read_mask(
+  self,
+  span: Span,
+  base: Int,
+  owner: Owner,
+  scales: [u8],
+  edit tally: Tally,
+) -> (Int, Int) {
+  proved require is_base(base), span.end <= @spool_start or @spool_start <= span.start
+  spec reading = Reading { disk: self, span, scales }
+  claim reading.between(0, base + mask_span, :linked_names)
+    == reading.between(0, base, :linked_names) + result.0
+  claim reading.between(0, base + mask_span, :unshared_bytes)
+    == reading.between(0, base, :unshared_bytes) + result.1
+  claim tally.has_same_unshared(old tally)
+
+  origin = span.origin()
+  (simple_blocks, other_blocks) = @sort_blocks(span, base, proof_only(reading))
+  var simple = simple_blocks, others = other_blocks, sum = SizeSum {}, linked_names = 0
+  prove sum.has_at_most(0) and sum.value() == 0
+  for done in 0..simple.count_ones() {
+    // This shows that the sum cannot overflow, so that it needs no guard.
+    invariant every k in 0..16 { sum.upper[k] <= done * 0x2_0000 }
+    invariant sum.has_at_most(done), simple.count_ones() == simple_blocks.count_ones() - done
+    invariant reading.are_simple(base, simple)
+    invariant sum.value() + reading.in_blocks(base, simple, :unshared_bytes)
+      == reading.in_blocks(base, simple_blocks, :unshared_bytes)
+
+    first = take_block(edit simple, base)
+    at = first - origin
+    proof a_block_is_counted(reading, first, whole_block, 0)
+    sum.add(block_sizes(@key, first, scales[at..at + block_size], whole_block))
+  }
+
+  spec simple_bytes = sum.value()
+  prove simple == 0
+  for done in 0..others.count_ones() {
+    // As above, after at most 64 simple blocks.
+    invariant every k in 0..16 { sum.upper[k] <= (64 + done) * 0x2_0000 }
+    invariant sum.has_at_most(64 + done), others.count_ones() == other_blocks.count_ones() - done
+    invariant sum.value() + reading.in_blocks(base, others, :unshared_bytes)
+      == simple_bytes + reading.in_blocks(base, other_blocks, :unshared_bytes)
+    invariant linked_names + reading.in_blocks(base, others, :linked_names)
+      == reading.in_blocks(base, other_blocks, :linked_names)
+    invariant tally.has_same_unshared(old tally)
+
+    first = take_block(edit others, base)
+    inside = span.mask_at(first)
+    linked = @read_linked(span, first, inside, owner, edit tally)
+    proof a_block_is_counted(reading, first, inside, linked)
+    linked_names += linked.count_ones()
+    if linked == inside { continue }
+
+    at = first - origin
+    sum.add(block_sizes(@key, first, scales[at..at + block_size], inside & ~linked))
+  }
+
+  prove others == 0
+  proof simple_blocks_have_no_links(reading, base, simple_blocks)
+  (linked_names, sum.total())
+}
+
+spec fn is_base(base: Int) -> Bool { 0 <= base < 1 << 32 and base % mask_span == 0 }
+
+// Returns a bit for each simple block from `base` on, and one for each other that the span touches.
+inline fn Disk.sort_blocks(
+  self,
+  span: Span,
+  base: Int,
+  _reading: ProofOnly<Reading>,
+) -> (u64, u64) {
+  proved require is_base(base), identical(_reading.disk, self), _reading.span == span
+  claim _reading.are_simple(base, result.0)
+  claim every count: Count {
+    _reading.in_blocks(base, 0, count) == 0
+      and _reading.between(0, base + mask_span, count)
+        == _reading.between(0, base, count)
+          + _reading.in_blocks(base, result.0, count)
+          + _reading.in_blocks(base, result.1, count)
+  }
+
+  touched = bit_range((span.start - base) >> 5, (span.end - base + 31) >> 5)
+  covered = bit_range((span.start - base + 31) >> 5, (span.end - base) >> 5)
+  var simple = covered
+  if covered != 0 and span.start < @spool_start { simple &= ~@linked_blocks(base) }
+  prove every count: Count {
+    _reading.in_blocks(base, 0, count) == 0
+      and _reading.between(0, base + mask_span, count)
+        == _reading.between(0, base, count)
+          + _reading.in_blocks(base, simple, count)
+          + _reading.in_blocks(base, touched & ~simple, count)
+  } by {
+    blocks_add_up(_reading, base, touched, 64, count)
+    blocks_are_divided(_reading, base, touched, simple, count)
+  }
+
+  (simple, touched & ~simple)
+}
+
+// Removes the first of the blocks from the mask, and returns its first name.
+inline fn take_block(edit blocks: u64, base: Int) -> Int {
+  proved require blocks != 0
+  claim result == base + block_size * masks.first_set_bit(old blocks),
+    blocks == masks.clear_first_set_bit(old blocks)
+  claim blocks.count_ones() == (old blocks).count_ones() - 1
+  claim every reading: Reading, count: Count {
+    reading.in_blocks(base, old blocks, count)
+      == reading.in_block(result, count) + reading.in_blocks(base, blocks, count)
+  } by {
+    the_first_block_comes_off(
+      reading,
+      base,
+      old blocks,
+      blocks,
+      masks.first_set_bit(old blocks),
+      count,
+    )
+  }
+
+  first = base + block_size * masks.first_set_bit(blocks)
+  blocks = masks.clear_first_set_bit(blocks)
+  first
 }
 
 // Returns a mask of those bits in start..end that a u64 has.
@@ -100,28 +224,75 @@ inline fn bits_below(end: Int) -> u64 {
 
 // Returns a bit for each of the 64 blocks from `base` on, which is clear only if it has no links.
 inline fn Disk.linked_blocks(self, base: Int) -> u64 {
+  proved require is_base(base)
+  claim every block in 0..64 {
+    has_bit(result, block) or @has_no_links(base + block_size * block)
+  }
+
   var products = [[u64(0); 16]; 4], own_places = [[u32(0); 16]; 4], linked: u64 = 0
   for row in 0..4 {
+    invariant @has_started(16 * row, base, products, own_places)
+
     for k in 0..16 {
+      invariant @has_started(16 * row + k, base, products, own_places)
+
       first = u32(base) | u32(block_size * (16 * row + k))
       shift = Int(@link_shifts[k] & 31)
       products[row][k] = first_product(state_at(~@key, (first & ~(u32(7) <<% shift)) >> 5))
       own_places[row][k] = u32(1) << Int(first >> shift & 7) | nearby_places[k]
+      prove first == base + block_size * (16 * row + k) and first >> 5 & 7 == k % 8
+      prove shift == shift_for(@spool_start, k % 8)
+      prove nearby_places[k] == if shift < 8 { 255 } else { 0 }
+      proof a_lane_is_right(self, first, shift, products[row][k], own_places[row][k])
     }
   }
 
   for row in 0..4 {
-    var others = [u32(0); 16]
-    for k in 0..16 {
-      bits = low_bits(second_product(products[row][k]))
-      places = if bits & 1 << 16 != 0 { bits & bits >> 8 & 255 } else { 0 }
-      others[k] = if places & own_places[row][k] != 0 { places & (places -% 1) } else { 0 }
+    invariant every block in 0..16 * row {
+      has_bit(linked, block) or @has_no_links(base + block_size * block)
     }
 
-    linked |= u64(masks.bitmask_x16(k => others[k] != 0)) << (16 * row)
+    var others = [u32(0); 16]
+    for k in 0..16 {
+      invariant every lane in 0..k {
+        others[lane] != 0 or @has_no_links(base + block_size * (16 * row + lane))
+      }
+
+      prove @is_lane_for(base + block_size * (16 * row + k), products[row][k], own_places[row][k])
+      others[k] = other_places(low_bits(second_product(products[row][k])), own_places[row][k])
+    }
+
+    linked = with_row(linked, row, masks.bitmask_x16(k => others[k] != 0))
   }
 
   linked
+}
+
+inline fn with_row(mask: u64, row: Int, bits: u16) -> u64 {
+  proved require 0 <= row < 4
+  claim every k in 0..64 {
+    has_bit(result, k) == (has_bit(mask, k) or has_bit(bits, k - 16 * row))
+  }
+
+  mask | u64(bits) << (16 * row)
+}
+
+// It's 0 unless a group's choice links one of `own_places` to another place.
+inline fn other_places(choice: u32, own_places: u32) -> u32 {
+  places = if choice & 1 << 16 != 0 { choice & choice >> 8 & 255 } else { 0 }
+  if places & own_places != 0 { places & (places -% 1) } else { 0 }
+}
+
+spec fn Disk.has_no_links(self, first: Int) -> Bool {
+  opaque
+  every name in first..first + block_size { not @is_linked(name) }
+}
+
+// `linked` has a bit for just those of the names in `inside` that are linked.
+spec fn Disk.are_linked(self, linked: u32, first: Int, inside: u32) -> Bool {
+  every k in 0..block_size {
+    has_bit(linked, k) == (has_bit(inside, k) and @is_linked(first + k))
+  }
 }
 
 // A block whose groups are inside it has all eight of their places.
@@ -140,12 +311,13 @@ inline fn Disk.read_linked(
   proved require is_block(first),
     is_mask_of(inside, first, span),
     span.end <= @spool_start or @spool_start <= span.start
+  claim @are_linked(result, first, inside), tally.has_same_unshared(old tally)
 
   if span.start >= @spool_start { return 0 }
-  links = @links_of(first) else return @read_singly(first, inside, edit tally)
+  links = @links_of(first) else return @read_singly(span, first, edit tally)
   if links.places.count_ones() < 2 { return 0 }
   if links.shift >= 8 { return @read_album(span, first, inside, links, edit tally) }
-  if inside != whole_block { return @read_singly(first, inside, edit tally) }
+  if inside != whole_block { return @read_singly(span, first, edit tally) }
   prove has_bit(inside, 0) and has_bit(inside, block_size - 1)
   @read_neighbors(span, first, links, owner, edit tally)
 }
@@ -186,6 +358,7 @@ inline fn Disk.read_neighbors(
 ) -> u32 {
   proved require @is_alike(first, links), links.shift < 8, links.places.count_ones() >= 2
   proved require span.start <= first, first + block_size <= span.end <= @spool_start
+  claim @are_linked(result, first, whole_block), tally.has_same_unshared(old tally)
 
   identity = first + (links.places.trailing_zeros() << links.shift)
   stride = if links.shift == 0 { 8 } else { 1 }
@@ -206,11 +379,27 @@ inline fn Disk.read_neighbors(
     links.places.count_ones(),
     edit tally,
   )
-  if links.shift == 0 { u32(links.places) * 0x0101_0101 } else { each_bit_four_times[links.places] }
+  prove every k in 0..block_size {
+    @is_linked(first + k) == has_bit(links.places, place_in_block(k, links.shift))
+  } by {
+    neighbors_are_in_the_block(self, first, links, k)
+  }
+
+  neighbors_mask(links.places, links.shift)
 }
 
-const each_bit_four_times: List<u32> =
-  List.filled_by(256, byte => masks.bitmask_x32(k => byte >> (k / 4) & 1 == 1))
+inline fn neighbors_mask(places: u8, shift: Shift) -> u32 {
+  claim every k in 0..block_size {
+    has_bit(result, k) == has_bit(places, place_in_block(k, shift))
+  } by bits
+
+  if shift == 0 { return u32(places) * 0x0101_0101 }
+
+  // This moves the bits four apart, and then repeats each of them.
+  var spread = (u32(places) | u32(places) << 12) & 0x000f_000f
+  spread = (spread | spread << 6) & 0x0303_0303
+  ((spread | spread << 3) & 0x1111_1111) * 15
+}
 
 inline fn Disk.read_album(
   self,
@@ -221,7 +410,8 @@ inline fn Disk.read_album(
   edit tally: Tally,
 ) -> u32 {
   proved require @is_alike(first, links), links.shift >= 8, links.places.count_ones() >= 2
-  proved require is_mask_of(inside, first, span)
+  proved require is_mask_of(inside, first, span), span.end <= @spool_start
+  claim @are_linked(result, first, inside), tally.has_same_unshared(old tally)
 
   // A file that has a name outside the span always goes to its shard.
   claim Tally.add_sighting called
@@ -237,7 +427,7 @@ inline fn Disk.read_album(
 
   identity = group_start + (places.trailing_zeros() << shift)
   owner = masks.bitmask_x16(k => @owner_ends[k] <= u32(identity)).count_ones()
-  if @owner_ends[owner] < identity + block_size { return @read_singly(first, inside, edit tally) }
+  if @owner_ends[owner] < identity + block_size { return @read_singly(span, first, edit tally) }
 
   last_copy = group_start + ((7 - places.leading_zeros()) << shift)
   is_enclosed = (span.start <= identity) & (last_copy + block_size <= span.end)
@@ -335,11 +525,24 @@ inline fn Disk.album_up_to(self, identity: Int, scale: u8, files: Int) -> Usage 
   Usage { files, bytes: sum.total() }
 }
 
-fn Disk.read_singly(self, first: Int, inside: u32, edit tally: Tally) -> u32 {
+fn Disk.read_singly(self, span: Span, first: Int, edit tally: Tally) -> u32 {
+  proved require span.end <= @spool_start
+  claim every k in 0..block_size {
+    has_bit(result, k) == (span.start <= first + k < span.end and @is_linked(first + k))
+  }
+
+  claim tally.has_same_unshared(old tally)
+
   var linked: u32 = 0
-  for k in inside.trailing_zeros()..block_size - inside.leading_zeros() {
-    tally.add_file(@linked_file(first + k) else continue)
-    linked |= u32(1) << k
+  for name in max(first, span.start)..min(first + block_size, span.end) {
+    invariant every k in 0..block_size {
+      has_bit(linked, k) == (span.start <= first + k < name and @is_linked(first + k))
+    }
+
+    invariant tally.has_same_unshared(old tally)
+
+    tally.add_file(@linked_file(name) else continue)
+    linked |= u32(1) << (name - first)
   }
 
   linked

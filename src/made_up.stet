@@ -6,7 +6,15 @@
 // file follows from their numbers alone, and the lowest of them is the file's identity.
 //
 // This file defines the disk, an entry at a time. Its parts read the same entries in bulk.
-part reading, shapes, sizes, albums, snapshots, proofs/sizes, proofs/links, proofs/albums
+part reading
+part shapes
+part sizes
+part albums
+part snapshots
+part proofs/sizes
+part proofs/links
+part proofs/albums
+part proofs/blocks
 
 import masks { Lane16, Lane32, Lane64 }
 import ./rules { Unit }

@@ -86,11 +86,16 @@ spec fn block_total(sizes: [[u32; 16]; 2]) -> Int {
   range_list(0, block_size).sum(k => sizes[k / 16][k % 16])
 }
 
+spec fn chosen_bytes(key: u64, first: Int, scales: [u8], chosen: u32) -> Int {
+  opaque
+  range_list(0, block_size)
+    .sum(k => if has_bit(chosen, k) { size_at(key, first + k, scales.get(k) else 0) } else { 0 })
+}
+
 // Returns the sizes of the 32 identities from `first` on, or 0 for those with no bit in `chosen`.
 inline fn block_sizes(key: u64, first: Int, scales: [u8], chosen: u32) -> [[u32; 16]; 2] {
   require scales.size == block_size
-  claim block_total(result) == range_list(0, block_size)
-    .sum(k => if has_bit(chosen, k) { size_at(key, first + k, scales[k]) } else { 0 })
+  claim block_total(result) == chosen_bytes(key, first, scales, chosen)
 
   products = block_products(key, first)
   var sizes = [[u32(0); 16]; 2]

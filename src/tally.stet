@@ -1,4 +1,5 @@
 // What one job has made of the files that it's read.
+import ./rules { Unit, amount }
 import ./shards { Unsorted }
 import ./tree { File, Owner }
 
@@ -43,6 +44,14 @@ pub data Tally {
   sums: Sums = Sums {},
   sightings: Unsorted = Unsorted.new(),
   by_owner: List<Holdings>,
+}
+
+pub spec fn Tally.unshared(self, owner: Int, unit: Unit) -> Int {
+  if @by_owner.get(owner) is some(has) { amount(has.unshared, unit) } else { 0 }
+}
+
+pub spec fn Tally.has_same_unshared(self, other: Tally) -> Bool {
+  every owner: Int, unit: Unit { @unshared(owner, unit) == other.unshared(owner, unit) }
 }
 
 pub fn Tally.new(owners: Size) -> Tally { Tally { by_owner: List.filled(owners, Holdings {}) } }
