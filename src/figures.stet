@@ -4,6 +4,7 @@ part of survey
 spec fn Survey.is_right_for(self, hauls: [Haul], numbering: Numbering) -> Bool {
   numbering.fits(hauls)
     and @outline == numbering.outline
+    and @outline.has_widths(@widths)
     and @slots == numbering.slots
     and @has_right_marks(hauls, numbering)
     and @has_right_names(hauls, numbering)

@@ -104,12 +104,29 @@ pub fn Outline.roll_up(self, edit amounts: [Int]) {
 
 // Returns how many numbers each folder takes, for itself and all that are inside it.
 pub fn Outline.widths(self) -> List<Int> {
-  claim result.size == @parents.size,
-    every outer, width in result { width == width_of(@parents, outer) }
+  claim @has_widths(result)
 
   var widths = List.filled(@parents.size, 1)
   @roll_up(edit widths)
+  prove every outer, width in widths { width == width_of(@parents, outer) }
+  prove every outer in 0..widths.size {
+    every inner: Int {
+      holds(@parents, outer, inner) == (outer <= inner < outer + widths[outer])
+    }
+  } by {
+    what_is_inside_follows(@parents, outer, @parents.size)
+  }
+
   widths
+}
+
+// Each folder holds just those that are numbered within its width.
+pub spec fn Outline.has_widths(self, widths: [Int]) -> Bool {
+  widths.size == @parents.size and every outer, width in widths {
+    every inner: Int {
+      holds(@parents, outer, inner) == (outer <= inner < outer + width)
+    }
+  }
 }
 
 pub spec fn width_of(parents: [u32], outer: Int) -> Int {
@@ -164,7 +181,7 @@ proof fn holds_if_climbed_to(parents: [u32], outer: Int, inner: Int) {
   if has_parent(parents, inner) { holds_if_climbed_to(parents, outer, parents[inner]) }
 }
 
-proof fn holding_is_transitive(parents: [u32], outer: Int, middle: Int, inner: Int) {
+pub proof fn holding_is_transitive(parents: [u32], outer: Int, middle: Int, inner: Int) {
   decreases max(inner, 0)
   require holds(parents, outer, middle), holds(parents, middle, inner)
   claim holds(parents, outer, inner)
@@ -245,5 +262,20 @@ proof fn gathered_at_last(parents: [u32], amounts: [Int], outer: Int, count: Int
   if count > 0 {
     holds_if_climbed_to(parents, outer, count - 1)
     gathered_at_last(parents, amounts, outer, count - 1)
+  }
+}
+
+proof fn what_is_inside_follows(parents: [u32], outer: Int, count: Int) {
+  require is_outline(parents), outer >= 0, 0 <= count <= parents.size
+
+  spec width = range_list(0, count).sum(inner => if holds(parents, outer, inner) { 1 } else { 0 })
+  claim 0 <= width <= max(count - outer, 0)
+  claim every inner in 0..count {
+    holds(parents, outer, inner) == (outer <= inner < outer + width)
+  }
+
+  if count > 0 {
+    what_is_inside_follows(parents, outer, count - 1)
+    holds_all_between(parents, outer, count - 2, count - 1)
   }
 }

@@ -7,15 +7,68 @@
 import ./outline { Outline, holds }
 import ./survey { Survey }
 
-// Returns up to `count` places inside a folder, starting with the one that frees the most. Ties are
-// in the folders' own order.
+pub spec fn is_worth_tidying(survey: Survey, folder: Int) -> Bool {
+  freeable = survey.totals.freeable.get(folder) else return false
+  from_subfolders = freeable - (survey.credited.get(folder) else 0)
+  freeable > 0 and freeable >= 2 * from_subfolders
+}
+
+pub spec fn is_below(survey: Survey, within: u32, folder: Int) -> Bool {
+  within < folder < within + (survey.widths.get(within) else 0)
+}
+
+// It's worth tidying, and isn't inside another such folder.
+pub spec fn is_place(survey: Survey, within: u32, folder: Int) -> Bool {
+  is_below(survey, within, folder)
+    and is_worth_tidying(survey, folder)
+    and every outer in within + 1..folder {
+      not (is_worth_tidying(survey, outer) and holds(survey.outline.parents, outer, folder))
+    }
+}
+
+// It frees more, or it frees as much and comes first.
+pub spec fn is_better(survey: Survey, folder: Int, other: Int) -> Bool {
+  freed = survey.totals.freeable.get(folder) else 0
+  other_freed = survey.totals.freeable.get(other) else 0
+  freed > other_freed or (freed == other_freed and folder < other)
+}
+
+// These are the best places, in order. There are `count` of them, unless there are no more.
+pub spec fn are_best(best: [u32], survey: Survey, within: u32, count: Int) -> Bool {
+  best.size <= count
+    and (every place in best { is_place(survey, within, place) })
+    and (every j in 0..best.size {
+      every i in 0..j { is_better(survey, best[i], best[j]) }
+    })
+    and every other: u32 {
+      if is_place(survey, within, other) and not best.has(other) {
+        best.size == count and every place in best { is_better(survey, place, other) }
+      }
+    }
+}
+
 pub fn best_places(survey: Survey, within: u32, count: Size) -> List<u32> {
   claim result.size <= count, are_apart(survey.outline.parents, result)
+  claim are_best(result, survey, within, count)
 
   var places = outermost(survey.outline, worth_tidying(survey, within))
+  prove every folder: u32 { places.has(folder) == is_place(survey, within, folder) }
   places.sort_by_int(place => -survey.totals.freeable[place])
+  prove are_best(places, survey, within, max(places.size, count))
+  proof the_first_are_best(places, survey, within, max(places.size, count), count)
   places.truncate(count)
   places
+}
+
+pub proof fn the_first_are_best(best: [u32], survey: Survey, within: u32, count: Int, fewer: Int) {
+  require are_best(best, survey, within, count), 0 <= fewer <= count
+  claim are_best(best[..min(fewer, best.size)], survey, within, fewer)
+}
+
+spec fn are_rising(folders: [u32]) -> Bool {
+  every j in 0..folders.size {
+    every i in 0..j { folders[i] < folders[j] }
+  }
 }
 
 // No folder is inside another.
@@ -26,8 +79,18 @@ spec fn are_apart(parents: [u32], folders: [u32]) -> Bool {
 }
 
 fn worth_tidying(survey: Survey, within: u32) -> List<u32> {
+  claim are_rising(result)
+  claim every folder: u32 {
+    result.has(folder) == (is_below(survey, within, folder) and is_worth_tidying(survey, folder))
+  }
+
   var folders = List<u32>()
   for folder in within + 1..survey.end_of(within) {
+    invariant are_rising(folders)
+    invariant every other: u32 {
+      folders.has(other) == (within < other < folder and is_worth_tidying(survey, other))
+    }
+
     freeable = survey.totals.freeable[folder]
     if freeable > 0 and 2 * survey.credited[folder] >= freeable { folders.push(u32(folder)) }
   }
@@ -35,25 +98,61 @@ fn worth_tidying(survey: Survey, within: u32) -> List<u32> {
   folders
 }
 
-// Leaves out each folder that's inside an earlier one. They have to be in order.
+// Leaves out each folder that's inside an earlier one.
 fn outermost(shape: Outline, folders: [u32]) -> List<u32> {
-  claim are_apart(shape.parents, result)
+  proved require are_rising(folders)
+  claim are_apart(shape.parents, result), are_rising(result)
+  claim every folder: u32 {
+    result.has(folder)
+      == (folders.has(folder)
+        and every outer in folders { outer == folder or not holds(shape.parents, outer, folder) })
+  } by {
+    just_the_outermost(shape.parents, folders, result, folder)
+  }
 
   var kept = List<u32>()
-  for folder in folders {
-    invariant are_apart(shape.parents, kept)
-    invariant every earlier in kept { earlier <= kept[kept.size - 1] }
+  for done, folder in folders {
+    invariant are_apart(shape.parents, kept),
+      are_rising(kept),
+      cover(shape.parents, kept, folders[..done])
 
     // If an earlier one held this folder, it would hold the latest too.
     if kept.last() is some(latest) {
-      if shape.lowest_holding(latest, folder) == latest { continue }
+      if shape.lowest_holding(latest, folder) == latest {
+        prove holds(shape.parents, latest, folder)
+        continue
+      }
+
       prove every earlier in kept { not holds(shape.parents, earlier, folder) } by {
         outline.holds_all_between(shape.parents, earlier, latest, folder)
       }
     }
 
+    prove holds(shape.parents, folder, folder)
     kept.push(folder)
   }
 
   kept
+}
+
+// The kept ones are among the folders, and hold them all.
+spec fn cover(parents: [u32], kept: [u32], folders: [u32]) -> Bool {
+  (every outer in kept { folders.has(outer) }) and every folder in folders {
+    any outer in kept { holds(parents, outer, folder) }
+  }
+}
+
+proof fn just_the_outermost(parents: [u32], folders: [u32], kept: [u32], folder: u32) {
+  require are_apart(parents, kept), cover(parents, kept, folders)
+  claim kept.has(folder)
+    == (folders.has(folder)
+      and every outer in folders { outer == folder or not holds(parents, outer, folder) })
+
+  prove every outer: u32, middle: u32 {
+    if holds(parents, outer, middle) and holds(parents, middle, folder) {
+      holds(parents, outer, folder)
+    }
+  } by {
+    outline.holding_is_transitive(parents, outer, middle, folder)
+  }
 }
