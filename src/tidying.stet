@@ -156,3 +156,40 @@ proof fn just_the_outermost(parents: [u32], folders: [u32], kept: [u32], folder:
     outline.holding_is_transitive(parents, outer, middle, folder)
   }
 }
+
+pub proof fn only_one_list_is_best(
+  one: [u32],
+  other: [u32],
+  survey: Survey,
+  within: u32,
+  count: Int,
+) {
+  require are_best(one, survey, within, count), are_best(other, survey, within, count)
+  claim one == other
+
+  start_the_same(one, other, survey, within, count, one.size)
+  start_the_same(other, one, survey, within, count, other.size)
+}
+
+proof fn start_the_same(
+  one: [u32],
+  other: [u32],
+  survey: Survey,
+  within: u32,
+  count: Int,
+  end: Int,
+) {
+  require are_best(one, survey, within, count),
+    are_best(other, survey, within, count),
+    0 <= end <= one.size
+  claim end <= other.size and every i in 0..end { one[i] == other[i] }
+
+  if end > 0 {
+    start_the_same(one, other, survey, within, count, end - 1)
+    prove every i in 0..end - 1 { other[i] != one[end - 1] }
+    prove end <= other.size
+    prove every i in 0..end - 1 { one[i] != other[end - 1] }
+    prove not is_better(survey, one[end - 1], other[end - 1])
+    prove not is_better(survey, other[end - 1], one[end - 1])
+  }
+}

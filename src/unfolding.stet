@@ -2,18 +2,24 @@
 // folded. This goes back for those that may hold one of the best places to tidy.
 //
 // What a folder frees depends only on what's inside it, so each can be surveyed by itself.
+part proofs/unfolding
+
 import parallel
-import ./outline { Outline }
+import ./outline { Outline, holds }
 import ./places
 import ./survey { Survey, Totals }
-import ./tidying
+import ./tidying { are_best, is_below, is_better, is_place, is_worth_tidying }
 import ./tree { Tree }
 import ./walk { Scope }
 
 // A folded folder is credited with all that it frees, so it ranks at least as high as any place
-// inside it would. So the best places are exact once none of them is folded.
+// inside it would. So the best places are exact once none of them is folded, as
+// `folding_hides_no_better_place` shows.
 pub fn unfold_best_places<T: Tree>(tree: T, edit survey: Survey, within: u32, count: Size) {
   require not survey.is_folded(within)
+  claim every best: List<u32> {
+    if are_best(best, survey, within, count) { are_unfolded(best, survey) }
+  }
 
   // A few levels are usually enough, unless a great many places were asked for.
   wants_few = count < survey.totals.folders[within] / 200
@@ -21,13 +27,139 @@ pub fn unfold_best_places<T: Tree>(tree: T, edit survey: Survey, within: u32, co
 
   // Unfolding some runners-up too keeps the rounds few.
   var contenders = count
-  while survey.widths[within] < survey.totals.folders[within] {
+  loop {
+    invariant contenders >= count
+
+    if not has_folded_inside(survey, within) { return }
     best = tidying.best_places(survey, within, contenders)
-    if not best.first_items(count).any(place => survey.is_folded(place)) { return }
+    proof tidying.the_first_are_best(best, survey, within, contenders, count)
+    if not best.first_items(count).any(place => survey.is_folded(place)) {
+      prove every chosen: List<u32> {
+        if are_best(chosen, survey, within, count) { are_unfolded(chosen, survey) }
+      } by {
+        tidying.only_one_list_is_best(chosen, best[..min(count, best.size)], survey, within, count)
+      }
+
+      return
+    }
 
     folded = best.filter(place => survey.is_folded(place)).sorted()
     survey = unfolded(tree, survey, folded, scope)
     contenders = max(count, best.size * 5 / 4 + 1)
+  }
+}
+
+spec fn is_folded(survey: Survey, folder: Int) -> Bool {
+  survey.widths.get(folder) == 1 and (survey.totals.folders.get(folder) else 0) > 1
+}
+
+spec fn are_unfolded(folders: [u32], survey: Survey) -> Bool {
+  every folder in folders { not is_folded(survey, folder) }
+}
+
+fn has_folded_inside(survey: Survey, within: u32) -> Bool {
+  claim result or every folder: u32 {
+    not (is_below(survey, within, folder) and is_folded(survey, folder))
+  }
+
+  for folder in within + 1..survey.end_of(within) {
+    if survey.is_folded(folder) { return true }
+  }
+
+  false
+}
+
+// Two surveys of one tree, of which only `short` has folded folders. For each folder in `whole`,
+// `stand_ins` has its number in `short`, or else that of the folded one which it's inside.
+pub data Folding { whole: Survey, short: Survey, stand_ins: List<u32> }
+
+pub spec fn Folding.stand_in(self, folder: Int) -> Int {
+  if @stand_ins.get(folder) is some(stand_in) { stand_in } else { -1 }
+}
+
+// The folders are in the same order, and only the folded ones' insides are missing.
+pub spec fn Folding.is_faithful(self) -> Bool {
+  @stand_ins.size == @whole.totals.freeable.size
+    and @stand_ins.size <= u32.max_value()
+    and (every j in 0..@stand_ins.size {
+      every i in 0..j { @stand_in(i) <= @stand_in(j) }
+    })
+    and (every folder in 0..@short.totals.freeable.size {
+      any inner in 0..@stand_ins.size { @stand_in(inner) == folder }
+    })
+    and every folder in 0..@stand_ins.size { @is_faithful_at(folder) }
+}
+
+pub spec fn Folding.is_faithful_at(self, folder: Int) -> Bool {
+  stand_in = @stand_in(folder)
+  freeable = @whole.totals.freeable.get(folder) else return false
+  short_freeable = @short.totals.freeable.get(stand_in) else return false
+  if is_folded(@short, stand_in) {
+    freeable <= short_freeable
+      and @short.credited.get(stand_in) == short_freeable
+      and every other in 0..@stand_ins.size {
+        @stand_in(other) == stand_in
+          or not (holds(@whole.outline.parents, folder, other)
+            or holds(@short.outline.parents, stand_in, @stand_in(other)))
+      }
+  } else {
+    freeable == short_freeable
+      and @whole.credited.get(folder) == @short.credited.get(stand_in)
+      and every other in 0..@stand_ins.size {
+        (@stand_in(other) == stand_in) == (other == folder)
+          and holds(@whole.outline.parents, folder, other)
+            == holds(@short.outline.parents, stand_in, @stand_in(other))
+      }
+  }
+}
+
+// The same folders are below `within` in the whole survey, and its stand-in in the short one.
+pub spec fn Folding.keeps_below(self, within: u32) -> Bool {
+  within < @stand_ins.size and every folder in 0..@stand_ins.size {
+    is_below(@whole, within, folder) == is_below(@short, @stand_ins[within], @stand_in(folder))
+  }
+}
+
+// If none of the best places is folded, they're the ones that a survey of every folder would give.
+pub proof fn folding_hides_no_better_place(
+  folding: Folding,
+  within: u32,
+  count: Size,
+  best: [u32],
+) {
+  require folding.is_faithful(), folding.keeps_below(within)
+  require are_best(best, folding.short, folding.stand_ins[within], count),
+    are_unfolded(best, folding.short)
+
+  spec same = best.map(place => folding.in_whole(place))
+  claim every i, place in best { folding.stand_in(same[i]) == place }
+  claim are_best(same, folding.whole, within, count)
+
+  prove every i, place in best {
+    folding.stand_in(same[i]) == place and is_place(folding.whole, within, same[i])
+  } by {
+    each_folder_is_in_the_whole(folding, place)
+    a_place_is_still_one(folding, within, same[i])
+  }
+
+  prove every i in 0..best.size {
+    every other in 0..folding.stand_ins.size {
+      if is_better(folding.short, best[i], folding.stand_in(other)) {
+        is_better(folding.whole, same[i], other)
+      }
+    }
+  } by {
+    a_lead_is_kept(folding, same[i])
+  }
+
+  prove every other: u32 {
+    if is_place(folding.whole, within, other) and not same.has(other) {
+      best.size == count and every i in 0..best.size { is_better(folding.whole, same[i], other) }
+    }
+  } by {
+    a_place_has_one_for_a_stand_in(folding, within, other)
+    prove folding.is_faithful_at(other)
+    prove every i in 0..best.size { best[i] != folding.stand_ins[other] }
   }
 }
 

@@ -10,6 +10,30 @@ test "unfolding every folder gives the plain survey" (sketch: Sketch, schedule: 
   expect unfolded(sample, surveyed, folded, walk.every_folder) == plain.survey_of(sample)
 }
 
+// The proof about folding starts from this, so it mustn't ask for more than real surveys give.
+fn folding_of(sketch: Sketch, depth: Few) -> Folding {
+  tested claim result.is_faithful()
+  tested claim every within in 0..result.stand_ins.size {
+    is_folded(result.short, result.stand_in(within)) or result.keeps_below(u32(within))
+  }
+
+  sample = sketch.sample()
+  whole = plain.survey_of(sample)
+  short = Survey.new(walk.walk(sample, threads: 1, scope: Scope.new("/", depth)))
+  paths = List.filled_by(short.slots.size, folder => places.at_number(sample, short, folder).path)
+  stand_ins = List.filled_by(whole.slots.size, folder => {
+    path = places.at_number(sample, whole, folder).path
+    u32(paths.find_last_where(outer => path.starts_with(outer)) else panic("it's in the root"))
+  })
+
+  Folding { whole, short, stand_ins }
+}
+
+test "a folded survey is faithful to the whole one" (sketch: Sketch, depth: Few) {
+  folding = folding_of(sketch, depth)
+  expect folding.short.totals.folders[0] == folding.stand_ins.size
+}
+
 type Few = Size where it <= 4
 
 // `focus` picks one of the tree's folders.
