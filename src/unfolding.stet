@@ -5,9 +5,10 @@
 part proofs/unfolding
 
 import parallel
-import ./outline { Outline, holds }
+import ./grafting { Graft }
+import ./outline { holds }
 import ./places
-import ./survey { Survey, Totals }
+import ./survey { Survey }
 import ./tidying { are_best, is_below, is_better, is_place, is_worth_tidying }
 import ./tree { Tree }
 import ./walk { Scope }
@@ -163,9 +164,6 @@ pub proof fn folding_hides_no_better_place(
   }
 }
 
-// The survey of a folded folder.
-data Graft { at: u32, inside: Survey }
-
 // The folders have to be in order. Those before the first keep their numbers.
 fn unfolded<T: Tree>(tree: T, survey: Survey, folders: [u32], scope: Scope) -> Survey {
   starts = folders.map(at => (at, places.at_number(tree, survey, at).folder))
@@ -173,48 +171,5 @@ fn unfolded<T: Tree>(tree: T, survey: Survey, folders: [u32], scope: Scope) -> S
     Graft { at, inside: Survey.new(walk.walk_alone(tree, folder, scope)) }
   })
 
-  var renumbered = List<u32>(), parents = List<u32>(), slots = List<Size>(), next = 0
-  for folder, parent in survey.outline.parents {
-    number = u32(parents.size)
-    renumbered.push(number)
-    parents.push(renumbered[parent])
-    slots.push(survey.slots[folder])
-    if grafts.get(next) is some(graft) and graft.at == folder {
-      for inner in graft.inside.outline.parents[1..] { parents.push(number + inner) }
-      slots.extend(graft.inside.slots[1..])
-      next += 1
-    }
-  }
-
-  outline = Outline.of(parents) else panic("an outline's leaves were replaced by outlines")
-  Survey {
-    widths: outline.widths(),
-    outline,
-    slots,
-    unreadable_folders: survey.unreadable_folders.map(folder => renumbered[folder]),
-    totals: Totals {
-      folders: spliced(survey, grafts, (from, folder) => from.totals.folders[folder]),
-      unreadable: spliced(survey, grafts, (from, folder) => from.totals.unreadable[folder]),
-      names: spliced(survey, grafts, (from, folder) => from.totals.names[folder]),
-      apparent: spliced(survey, grafts, (from, folder) => from.totals.apparent[folder]),
-      freeable: spliced(survey, grafts, (from, folder) => from.totals.freeable[folder]),
-    },
-    credited: spliced(survey, grafts, (from, folder) => from.credited[folder]),
-    by_owner: copy survey.by_owner,
-    held: survey.held,
-  }
-}
-
-// Returns a figure for each folder, with all of a graft's in place of its folder's.
-fn spliced(survey: Survey, grafts: [Graft], figure: fn(Survey, Int) -> Int) -> List<Int> {
-  var figures = List<Int>(), done = 0
-  figures.reserve_exact(survey.slots.size + grafts.sum(graft => graft.inside.slots.size - 1))
-  for graft in grafts {
-    for folder in done..graft.at { figures.push(figure(survey, folder)) }
-    for folder in 0..graft.inside.slots.size { figures.push(figure(graft.inside, folder)) }
-    done = graft.at + 1
-  }
-
-  for folder in done..survey.slots.size { figures.push(figure(survey, folder)) }
-  figures
+  grafting.grafted(survey, grafts)
 }
