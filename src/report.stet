@@ -149,11 +149,15 @@ fn Layout.size_width(self) -> Size {
 }
 
 fn Layout.size_cell(self, bytes: Int, is_incomplete: Bool) -> Text {
+  claim result.ends_with("+") == is_incomplete
+
   marked(if @in_bytes { "{bytes}" } else { with_unit(bytes) }, is_incomplete)
     .pad_start(@size_width())
 }
 
 fn marked(figure: Str, is_incomplete: Bool) -> Text {
+  claim result.starts_with(figure), result.ends_with("+") == is_incomplete
+
   figure + if is_incomplete { "+" } else { " " }
 }
 
@@ -161,10 +165,18 @@ fn counted(count: Int, noun: Str) -> Text {
   "{count.with_commas()} {noun}{if count == 1 { "" } else { "s" }}"
 }
 
-// It rounds down, so that it never promises more than there is.
 fn with_unit(bytes: Int) -> Text {
   if bytes < 1024 { return "{bytes} B" }
   power = (u64(bytes).bit_width() - 1) / 10
-  tenths = Int((i128(bytes) * 10) >> (10 * power))
+  tenths = tenths_of(bytes, 1 << (10 * power))
   "{tenths / 10}.{tenths % 10} {units[power - 1]}"
+}
+
+fn tenths_of(bytes: Int, unit: Int) -> Int {
+  require bytes >= 0, unit > 0
+
+  // It rounds down, so that it never promises more than there is.
+  claim result * unit <= 10 * bytes < (result + 1) * unit
+
+  Int(i128(bytes) * 10 / unit)
 }

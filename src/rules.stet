@@ -144,3 +144,15 @@ pub proof fn bundles_add_up(
     prove names_of(file, seen + more) == names_of(file, seen) + names_of(file, more)
   }
 }
+
+// A folder is never said to free a file that would outlast it, by a name that's elsewhere or that
+// wasn't seen.
+pub proof fn no_space_is_falsely_promised(
+  outer: Size,
+  parents: [u32],
+  file: BundledFile,
+  seen: [Located],
+) {
+  require names_of(file, seen).count(name => holds(parents, outer, name.folder)) < file.bundle.links
+  claim due_for(:freeable(outer), parents, file, seen) == 0
+}

@@ -77,7 +77,11 @@ pub fn Survey.is_folded(self, folder: Int) -> Bool {
   @widths[folder] == 1 and @totals.folders[folder] > 1
 }
 
-pub fn Survey.is_incomplete(self, folder: Int) -> Bool { @totals.unreadable[folder] > 0 }
+pub fn Survey.is_incomplete(self, folder: Int) -> Bool {
+  claim result == ((@totals.unreadable.get(folder) else 0) > 0)
+
+  @totals.unreadable[folder] > 0
+}
 
 pub fn Survey.grand_total(self) -> Usage {
   claim every unit: Unit { amount(result, unit) == total_of(@by_owner, unit) }

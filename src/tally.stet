@@ -56,13 +56,40 @@ pub spec fn Tally.has_same_unshared(self, other: Tally) -> Bool {
 
 pub fn Tally.new(owners: Size) -> Tally { Tally { by_owner: List.filled(owners, Holdings {}) } }
 
+// The files count once for their owner and for nobody else, and the visit's folder frees them. They
+// count as apparent once for each of their `links` names.
+spec fn Tally.has_counted(self, before: Tally, owner: Owner, files: Holdings, links: Int) -> Bool {
+  bytes = files.unshared.bytes + files.shared.bytes
+  @sums.freeable == before.sums.freeable + bytes
+    and @sums.apparent == before.sums.apparent + links * bytes
+    and @sums.names == before.sums.names + links * (files.unshared.files + files.shared.files)
+    and @sightings == before.sightings
+    and owner < @by_owner.size
+    and @by_owner.size == before.by_owner.size
+    and every anyone, has in @by_owner {
+      had = before.by_owner[anyone]
+      if anyone != owner {
+        has == had
+      } else {
+        every unit: Unit {
+          amount(has.unshared, unit) == amount(had.unshared, unit) + amount(files.unshared, unit)
+            and amount(has.shared, unit) == amount(had.shared, unit) + amount(files.shared, unit)
+        }
+      }
+    }
+}
+
 pub fn Tally.end_visit(edit self) -> Sums {
+  claim result == old @sums, @sums == Sums {}, @visit == old @visit + 1
+
   @visit += 1
   replace(edit @sums, Sums {})
 }
 
 // Adds files that have one name each.
 pub fn Tally.add_unshared(edit self, owner: Owner, files: Usage) {
+  claim @has_counted(old self, owner, Holdings { unshared: files }, 1)
+
   @add_names(files)
   @sums.freeable += files.bytes
   @by_owner[owner].unshared.add(files)
@@ -70,6 +97,8 @@ pub fn Tally.add_unshared(edit self, owner: Owner, files: Usage) {
 
 // Adds shared files along with all of their names, which this visit reads. They need no settling.
 pub fn Tally.add_enclosed(edit self, owner: Owner, files: Usage, links: Int) {
+  claim @has_counted(old self, owner, Holdings { shared: files }, links)
+
   @add_names(Usage { files: links * files.files, bytes: links * files.bytes })
   @sums.freeable += files.bytes
   @by_owner[owner].shared.add(files)
@@ -77,6 +106,15 @@ pub fn Tally.add_enclosed(edit self, owner: Owner, files: Usage, links: Int) {
 
 pub inline fn Tally.add_sighting(edit self, bundle: Bundle, start: Usage, end: Usage) {
   require start.files < end.files
+
+  // The names count now, and the files are left for their shard to count.
+  claim @sums.names == old @sums.names + end.files - start.files
+  claim @sums.apparent == old @sums.apparent + end.bytes - start.bytes
+  claim @sums.freeable == old @sums.freeable, @by_owner == old @by_owner
+  claim is_permutation(
+    @sightings.all(),
+    (old @sightings).all() + [Sighting { bundle, start, end, visit: @visit }],
+  )
 
   @add_names(end.minus(start))
   @sightings.add(Sighting { bundle, start, end, visit: @visit })
