@@ -452,10 +452,39 @@ inline fn Disk.read_album(
       @album_up_to(identity, scale, inside.trailing_zeros())
     }
 
-    tally.add_sighting(bundle, start, end)
+    proof a_mask_is_one_run(inside, first, span)
+    prove every k in 0..block_size {
+      @links_at(first + k) == Links { ..links, group_start: group_start + k }
+    } by {
+      an_album_is_a_row(self, first, links, first + k)
+    }
+
+    @sight_album(span, first, bundle, start, end, edit tally)
   }
 
   inside
+}
+
+inline fn Disk.sight_album(
+  self,
+  _span: Span,
+  _first: Int,
+  bundle: Bundle,
+  start: Usage,
+  end: Usage,
+  edit tally: Tally,
+) {
+  // The sighting is of just the names that are in the span, and it has their files right.
+  proved require is_block(_first) and every k in 0..block_size {
+    links = @links_at(_first + k)
+    (start.files <= k < end.files) == (_span.start <= _first + k < _span.end)
+      and links.identity() == bundle.identity + k
+      and links.places.count_ones() == bundle.links
+      and start.bytes == @album_bytes(bundle.identity, links.scale, start.files)
+      and end.bytes == @album_bytes(bundle.identity, links.scale, end.files)
+  }
+
+  tally.add_sighting(bundle, start, end)
 }
 
 // This is the only way for a shared file to skip the shards.

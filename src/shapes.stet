@@ -171,19 +171,36 @@ inline fn Round.may_have_lock(
   origin: Size,
   disk_names: NameCount,
 ) -> Bool {
-  shift = 32 - u32(disk_names | 1).bit_width()
   var found: u16 = 0
   for at in 0..count by 16 {
     var draws = [u32(0); 16]
     for k in 0..16 {
-      bits = product_of(state_at(@keys[at + k], origin + (@marks[at + k] >> 8)))
-      draws[k] = u32(bits >> 32) >> 1 >> shift
+      product = product_of(state_at(@keys[at + k], origin + (@marks[at + k] >> 8)))
+      draws[k] = lock_draw(product, disk_names)
     }
 
     found |= masks.bitmask_x16(k => draws[k] < @names[at + k])
   }
 
   found != 0
+}
+
+// A folder is locked if its plain draw is less than its number of names.
+inline fn lock_draw(product: u64, disk_names: NameCount) -> u32 {
+  claim result <= (product ^ (product >> 31)).mul_high(u64(disk_names))
+
+  width = u32(disk_names | 1).bit_width()
+  proof if disk_names > 0 {
+    spec bits = product ^ (product >> 31)
+    prove u32(product >> 32) >> 1 >> (32 - width) == bits.mul_high(u64(1) << (width - 1)) by {
+      cases width
+    }
+
+    prove u64(1) << (width - 1) <= disk_names
+    prove bits.mul_high(u64(1) << (width - 1)) <= bits.mul_high(u64(disk_names))
+  }
+
+  u32(product >> 32) >> 1 >> (32 - width)
 }
 
 inline fn Round.add_parents(self, count: RoundCount, edit parents: List<Parent>) {

@@ -171,3 +171,19 @@ proof fn neighbors_are_enclosed(disk: Disk, first: Name, links: Links, span: Spa
       + disk.neighbor_size(first, links, 2)
       + disk.neighbor_size(first, links, 3)
 }
+
+proof fn a_mask_is_one_run(inside: u32, first: Int, span: Span) {
+  require is_mask_of(inside, first, span)
+  claim every k in 0..block_size {
+    has_bit(inside, k) == (inside.trailing_zeros() <= k < block_size - inside.leading_zeros())
+  }
+
+  prove inside == 0
+    or (has_bit(inside, inside.trailing_zeros())
+      and has_bit(inside, block_size - 1 - inside.leading_zeros()))
+  prove every k in 0..block_size {
+    if has_bit(inside, k) {
+      inside.trailing_zeros() <= k < block_size - inside.leading_zeros()
+    }
+  }
+}
