@@ -130,3 +130,43 @@ test "a sum of the largest sizes doesn't wrap" {
   for _ in 0..128 { sum.add([[u32.max_value(); 16]; 2]) }
   expect sum.total() == 128 * block_size * Int(u32.max_value())
 }
+
+// Returns all the folders inside one, in order, whether they're behind a lock or not.
+fn Disk.folders_inside(self, folder: Folder) -> List<Folder> {
+  List
+    .filled_by(folder.subfolders, slot => @subfolder(folder, slot))
+    .flat_map(subfolder => List.filled(1, subfolder) + @folders_inside(subfolder))
+}
+
+test "a traced folder has the plain version's folders and topics" (
+  key: u64,
+  names: BatchNames,
+  first: u16,
+) {
+  disk = Disk.new(1, 0)
+  folder = grow(mix(key, 0), first, names, 0, :papers)
+  if folder.subfolders == 0 { return }
+
+  inside = disk.folders_inside(folder)
+  var reader = Reader {}
+  expect disk.trace_shape(edit reader, folder, heeds_locks: false, sets_scales: true) == inside.size
+  expect reader.scales[first % block_size..][..names]
+    == (List.filled(1, folder) + inside).flat_map(own => List.filled(own.files, own.topic.scale))
+}
+
+// If the disk's size is a power of two, the quick test for locks has no margin to hide a slip.
+test "tracing gives up on just the folders that have a lock inside" {
+  disk = Disk.new(1, 256)
+  var reader = Reader {}, locked = 0
+  for key in 0..2000 {
+    folder = grow(mix(0, key), 0, 100, 0, :papers)
+    if folder.subfolders == 0 { continue }
+
+    has_lock = disk.folders_inside(folder).any(inner => inner.is_locked)
+    traced = disk.trace_shape(edit reader, folder, heeds_locks: true, sets_scales: false)
+    expect (traced is none) == has_lock
+    locked += Int(has_lock)
+  }
+
+  expect 200 < locked < 1800
+}
