@@ -1,5 +1,6 @@
 // These tests run the real main on a simulated machine.
 import server/scenarios { CommandResult, run_command }
+import ./plain
 
 fn with_tool(scene: fn()) { scenarios.run(main, autostart: false, scene) }
 
@@ -35,6 +36,29 @@ test "the options choose the disk and what's shown of it" with scenarios {
 
     brief = run_command("-n 2000 --as-root -d 0 -t 0 -b /home/ann").stdout
     expect brief.count("/") == "/home/ann/".count("/") and not brief.contains("iB")
+  })
+}
+
+type Few = Size where it <= 3
+
+test "any folder's report is the plain survey's" (seed: u8, pick: u16, depth: Few, top: Few)
+    with scenarios {
+  disk = Disk.new(seed, 3000)
+  whole = plain.survey_of(disk)
+
+  // A folder with no subfolders would have nothing to unfold.
+  focus = places.at_number(disk, whole, whole.outline.parents[pick % whole.slots.size])
+  var expected = List<u8>()
+  report.write(
+    disk,
+    whole,
+    focus,
+    Layout { depth, top, in_bytes: true },
+    bytes => expected.extend(bytes),
+  )
+  with_tool(() => {
+    expect run_command("-n 3000 -s {seed} -b -d {depth} -t {top} {focus.path}")
+      == CommandResult { stdout: expected.utf8_lossy() }
   })
 }
 

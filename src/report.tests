@@ -1,4 +1,5 @@
-import ./samples { Sample, SampleFile }
+import ./listing
+import ./samples { Sample, SampleFile, Sketch }
 import ./walk
 
 fn report_of(sample: Sample, layout: Layout, path: Str = "/") -> Text {
@@ -79,6 +80,38 @@ test "ties keep the folders' own order, and a list that's cut says so" {
   paths = report.lines().filter_map(line => line.cut('/').1)
   expect paths == ["", "c/", "a/", "b/", "c/"]
   expect report.contains("Best places to tidy\n  none\n") and report.contains("  2 not listed\n")
+}
+
+type Few = Size where it <= 3
+
+test "any folder's report marks and lists what couldn't be read" (sketch: Sketch, top: Few) {
+  sample = sketch.sample()
+  var folders = List<Text>(), locked = List<Text>()
+  listing.each_item(sample, (path, item) => {
+    if item is not :file(_) { folders.push(path) }
+    if item is :unreadable { locked.push(path) }
+  })
+
+  for folder in folders {
+    inside = locked.filter(path => path.starts_with(folder))
+    var ending = if inside.is_empty() { "" } else { "\nUnreadable folders\n" }
+    for path in inside.first_items(top) { ending.add("  {path}\n") }
+    if inside.size > top { ending.add("  {inside.size - top} not listed\n") }
+    if not locked.is_empty() {
+      ending.add("\n+ is incomplete: unreadable folders may hold more.\n")
+    }
+
+    report = report_of(sample, Layout { depth: 0, top, in_bytes: true }, folder)
+    expect report.ends_with(ending) and report.contains("Unreadable") == not inside.is_empty()
+    row = report.lines().first_where(line => line.ends_with(" {folder}")) else panic("it has a row")
+    expect row.count("+") == if inside.is_empty() { 0 } else { 3 }
+  }
+}
+
+test "an empty file with a hidden name is still mentioned" {
+  sample = Sample.new([SampleFile { size: 0, folders: ["/a/", "/b/"] }], ["/b/"])
+  expect report_of(sample, Layout { depth: 0, top: 0, in_bytes: false })
+    .contains(" 0 B  not known to be freeable, in 1 file ")
 }
 
 test with_unit {

@@ -18,3 +18,9 @@ STET_MEMORY=100M "$PROGRAM" --names 50000000 > got 2> error || code=$?
 test "$code" = 1
 test ! -s got
 grep -q 'memory for at most' error
+
+# A report that can't be written isn't passed off as a success.
+code=0
+"$PROGRAM" --names 1000 > /dev/full 2> error || code=$?
+test "$code" = 3
+grep -q 'output was lost' error
