@@ -100,7 +100,6 @@ inline fn Disk.read_mask(
   origin = span.origin()
   (simple_blocks, other_blocks) = @sort_blocks(span, base, proof_only(reading))
   var simple = simple_blocks, others = other_blocks, sum = SizeSum {}, linked_names = 0
-  prove sum.has_at_most(0) and sum.value() == 0
   for done in 0..simple.count_ones() {
     // This shows that the sum cannot overflow, so that it needs no guard.
     invariant every k in 0..16 { sum.upper[k] <= done * 0x2_0000 }
@@ -125,7 +124,6 @@ inline fn Disk.read_mask(
       == simple_bytes + reading.in_blocks(base, other_blocks, :unshared_bytes)
     invariant linked_names + reading.in_blocks(base, others, :linked_names)
       == reading.in_blocks(base, other_blocks, :linked_names)
-    invariant tally.has_same_unshared(old tally)
 
     first = take_block(edit others, base)
     inside = span.mask_at(first)
@@ -231,8 +229,6 @@ inline fn Disk.linked_blocks(self, base: Int) -> u64 {
 
   var products = [[u64(0); 16]; 4], own_places = [[u32(0); 16]; 4], linked: u64 = 0
   for row in 0..4 {
-    invariant @has_started(16 * row, base, products, own_places)
-
     for k in 0..16 {
       invariant @has_started(16 * row + k, base, products, own_places)
 
@@ -241,17 +237,11 @@ inline fn Disk.linked_blocks(self, base: Int) -> u64 {
       products[row][k] = first_product(state_at(~@key, (first & ~(u32(7) <<% shift)) >> 5))
       own_places[row][k] = u32(1) << Int(first >> shift & 7) | nearby_places[k]
       prove first == base + block_size * (16 * row + k) and first >> 5 & 7 == k % 8
-      prove shift == shift_for(@spool_start, k % 8)
-      prove nearby_places[k] == if shift < 8 { 255 } else { 0 }
       proof a_lane_is_right(self, first, shift, products[row][k], own_places[row][k])
     }
   }
 
   for row in 0..4 {
-    invariant every block in 0..16 * row {
-      has_bit(linked, block) or @has_no_links(base + block_size * block)
-    }
-
     var others = [u32(0); 16]
     for k in 0..16 {
       invariant every lane in 0..k {
@@ -325,7 +315,6 @@ inline fn Disk.read_linked(
 // Returns none if the end of the site cuts through the block's groups, so that they aren't alike.
 inline fn Disk.links_of(self, first: Int) -> Links? {
   claim if is_block(first) and result is some(links) { @is_alike(first, links) } by {
-    prove result == @links_at(first)
     a_block_is_alike(self, first)
   }
 
@@ -341,7 +330,6 @@ inline fn Disk.links_of(self, first: Int) -> Links? {
   proof if is_block(first) {
     prove bits == choice_for(@key, group_start >> 5)
     more_room_adds_no_places(bits, room, shift)
-    prove places == places_for(bits, room, shift)
   }
 
   Links { shift, group_start, places, scale: u8(topic_scales[Int(bits >> 24 & 7)]) }

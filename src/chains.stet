@@ -40,18 +40,12 @@ pub fn Chains.new(seen: [Located]) -> Chains {
     }
 
     invariant every first in firsts { first < at and is_first(seen, first) }
-    invariant every j in 0..firsts.size {
-      every i in 0..j { firsts[i] < firsts[j] }
-    }
 
     invariant every i in 0..at {
       firsts.map(first => identity_at(seen, first)).has(identity_at(seen, i))
     }
 
     slot = find_slot(located.sighting.bundle.identity, table, bits, seen)
-    prove every i in 0..at {
-      (identity_at(seen, i) == identity_at(seen, at)) == (slots[i] == slot)
-    }
 
     if table[slot] == 0 { firsts.push(u32(at)) } else { next[table[slot] - 1] = u32(at) }
     table[slot] = u32(at + 1)
@@ -93,7 +87,7 @@ inline fn find_slot(identity: u64, table: [u32], bits: TableBits, seen: [Located
 
   var slot = home_slot(identity, bits)
   while table[slot] != 0 and seen[table[slot] - 1].sighting.bundle.identity != identity {
-    invariant 0 <= slot < table.size
+    // Every slot that it has passed is some other bundle's.
     invariant every other in 0..table.size {
       if is_on_the_way(home_slot(identity, bits), other, slot) {
         is_taken(table[other], identity, seen)

@@ -175,14 +175,10 @@ pub proof fn order_changes_no_figure(one: Surveyed, other: Surveyed, files: List
   }
 
   order_changes_no_number(one.hauls, one.numbering, other.hauls, other.numbering)
-  prove one.numbering.outline == other.numbering.outline
   the_same_work_adds_up_the_same(one, other, files)
   prove one.survey.counts_each_file_once(files, one.hauls, one.numbering)
   prove other.survey.counts_each_file_once(files, other.hauls, other.numbering)
-  prove amount(one.survey.held, :files) == amount(other.survey.held, :files)
-  prove amount(one.survey.held, :bytes) == amount(other.survey.held, :bytes)
   prove every owner, has in one.survey.by_owner { has == other.survey.by_owner[owner] } by {
     prove amount(has.shared, :files) == amount(other.survey.by_owner[owner].shared, :files)
-    prove amount(has.shared, :bytes) == amount(other.survey.by_owner[owner].shared, :bytes)
   }
 }

@@ -118,9 +118,7 @@ fn grafted_shape(survey: Survey, grafts: [Graft]) -> (List<u32>, List<Size>, Lis
       slots.size == parents.size
     invariant renumbered.size == folder,
       every earlier, number in renumbered { number == moved(earlier, grafts) }
-    invariant are_in_place(parents, slots, survey, grafts, folder)
 
-    proof the_next_folder_moves_past_it(next, folder, grafts)
     number = u32(parents.size)
     renumbered.push(number)
     parents.push(renumbered[parent])
@@ -159,7 +157,6 @@ fn spliced(survey: Survey, grafts: [Graft], column: Column) -> List<Int> {
     invariant is_next(next, folder, grafts), figures.size == moved(folder, grafts)
     invariant are_spliced(figures, survey, grafts, column, folder)
 
-    proof the_next_folder_moves_past_it(next, folder, grafts)
     if grafts.get(next) is some(graft) and graft.at == folder {
       figures.extend(figures_in(graft.inside, column)[..graft.inside.outline.parents.size])
       next += 1
@@ -227,19 +224,4 @@ spec fn are_rising(grafts: [Graft]) -> Bool {
 // `next` is the position of the first graft that isn't before the folder.
 spec fn is_next(next: Int, folder: Int, grafts: [Graft]) -> Bool {
   0 <= next <= grafts.size and every i, graft in grafts { (graft.at < folder) == (i < next) }
-}
-
-proof fn the_next_folder_moves_past_it(next: Int, folder: Int, grafts: [Graft]) {
-  require are_rising(grafts), is_next(next, folder, grafts)
-  claim moved(folder + 1, grafts)
-    == moved(folder, grafts)
-      + if grafts.get(next) is some(graft) and graft.at == folder {
-        graft.inside.outline.parents.size
-      } else {
-        1
-      }
-
-  if grafts.size > 0 {
-    the_next_folder_moves_past_it(min(next, grafts.size - 1), folder, grafts[..grafts.size - 1])
-  }
 }

@@ -110,8 +110,6 @@ fn Numbering.check_places(self, hauls: [Haul]) -> Bool {
 
   var is_used = List.filled(@slots.size, false)
   for job, haul in hauls {
-    invariant @is_checked_before(job, 0, is_used, hauls)
-
     for index, found in haul.found {
       invariant @is_checked_before(job, index, is_used, hauls)
 
@@ -126,7 +124,6 @@ fn Numbering.check_places(self, hauls: [Haul]) -> Bool {
       }
 
       if not is_in_place or is_used[folder] { return false }
-      prove found_at(hauls, id) is not none and @number(id) == folder
       is_used[folder] = true
     }
   }
@@ -141,13 +138,10 @@ pub fn Numbering.unreadable(self, hauls: [Haul]) -> List<u32> {
 
   var unreadable = List<u32>()
   for job, haul in hauls {
-    invariant @lists_unreadable_before(job, 0, unreadable, hauls)
-
     for index, found in haul.found {
       invariant @lists_unreadable_before(job, index, unreadable, hauls)
 
       id = FolderId { job: u32(job), index: u32(index) }
-      prove found_at(hauls, id) == found
       if found.is_unreadable { unreadable.push(@number_of(id)) }
     }
   }
@@ -237,7 +231,6 @@ pub proof fn order_changes_no_number(
   }
 
   has_every_route(one, first, other, second)
-  has_every_route(other, second, one, first)
   same_routes(first, second, first.slots.size)
   same_routes(second, first, second.slots.size)
 }

@@ -108,7 +108,6 @@ pub fn Outline.widths(self) -> List<Int> {
 
   var widths = List.filled(@parents.size, 1)
   @roll_up(edit widths)
-  prove every outer, width in widths { width == width_of(@parents, outer) }
   prove every outer in 0..widths.size {
     every inner: Int {
       holds(@parents, outer, inner) == (outer <= inner < outer + widths[outer])

@@ -135,14 +135,6 @@ pub proof fn bundles_add_up(
 
   claim due(figure, parents, files, seen + more)
     == due(figure, parents, files, seen) + due(figure, parents, files, more)
-
-  prove every file in files {
-    due_for(figure, parents, file, seen + more)
-      == due_for(figure, parents, file, seen) + due_for(figure, parents, file, more)
-  } by {
-    prove names_of(file, seen).size == 0 or names_of(file, more).size == 0
-    prove names_of(file, seen + more) == names_of(file, seen) + names_of(file, more)
-  }
 }
 
 // A folder is never said to free a file that would outlast it, by a name that's elsewhere or that

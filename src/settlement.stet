@@ -64,19 +64,16 @@ pub fn Settlement.new(seen: [Located], outline: Outline, owners: Size) -> Settle
   chains = Chains.new(seen)
   spec parents = outline.parents
   spec identities = chains.identities(seen)
-  prove settlement.settles([], parents)
   for done, first in chains.firsts {
-    invariant settlement.by_owner.size == owners
+    // So far, it's the settlement of just the bundles that are done.
     invariant settlement.settles(in_bundles(seen, identities[..done]), parents)
 
     spec before = settlement
     chains.gather(seen, first, edit group)
     settlement.add_bundle(edit group, outline)
     proof one_more_bundle(before, settlement, parents, seen, identities[..done], identities[done])
-    prove identities[..done + 1] == identities[..done] + [identities[done]]
   }
 
-  prove in_bundles(seen, identities) == seen
   settlement.drop_empty_credits()
   settlement
 }
@@ -138,8 +135,6 @@ fn Settlement.add_uneven(edit self, group: [Located], outline: Outline) {
   var covering = List<Located>(), next = 0, start = Usage {}
   prove every files: List<BundledFile>, figure: Figure {
     due_before(0, figure, parents, files, group) == 0
-  } by {
-    nothing_is_due_at_first(figure, parents, files, group)
   }
 
   while next < group.size or not covering.is_empty() {
@@ -153,7 +148,6 @@ fn Settlement.add_uneven(edit self, group: [Located], outline: Outline) {
 
     spec reached = start.files
     if covering.is_empty() { start = group[next].sighting.start }
-    prove if are_runs(group) { is_swept(group, next, start.files, covering) }
     prove every files: List<BundledFile>, figure: Figure {
       if describe(group, files) {
         due_before(start.files, figure, parents, files, group)
@@ -239,11 +233,6 @@ fn Settlement.add_run(edit self, run: Usage, covering: [Located], outline: Outli
 
   @by_owner[file.owner].add(run)
   if file.credited_folder(outline) is some(folder) {
-    prove every outer: Int {
-      holds(outline.parents, outer, folder)
-        == counts_for(:freeable(outer), outline.parents, bundle, covering)
-    }
-
     @credit(folder, file.size)
   } else {
     @held.add(run)

@@ -192,12 +192,9 @@ inline fn lock_draw(product: u64, disk_names: NameCount) -> u32 {
   width = u32(disk_names | 1).bit_width()
   proof if disk_names > 0 {
     spec bits = product ^ (product >> 31)
-    prove u32(product >> 32) >> 1 >> (32 - width) == bits.mul_high(u64(1) << (width - 1)) by {
-      cases width
-    }
+    prove u32(product >> 32) >> 1 >> (32 - width) == bits.mul_high(u64(1) << (width - 1))
 
     prove u64(1) << (width - 1) <= disk_names
-    prove bits.mul_high(u64(1) << (width - 1)) <= bits.mul_high(u64(disk_names))
   }
 
   u32(product >> 32) >> 1 >> (32 - width)

@@ -107,7 +107,6 @@ inline fn block_sizes(key: u64, first: Int, scales: [u8], chosen: u32) -> [[u32;
 
       size = size_from(products[row][k], scales[16 * row + k])
       prove size == size_at(key, first + 16 * row + k, scales[16 * row + k])
-      prove (chosen & u32(1) << (16 * row + k) != 0) == has_bit(chosen, 16 * row + k)
       sizes[row][k] = if chosen & u32(1) << (16 * row + k) != 0 { size } else { 0 }
     }
   }
@@ -139,8 +138,6 @@ inline fn SizeSum.total(self) -> Int {
 
   var total = 0
   for k in 0..16 {
-    invariant total == range_list(0, k).sum(lane => @lane(lane))
-
     total += (Int(@upper[k]) << 16) + Int(@wrapped[k] -% (@upper[k] <<% 16))
   }
 
@@ -155,6 +152,4 @@ spec fn size_at(key: u64, identity: Int, scale: u8) -> Int {
 
 pub proof fn bulk_sizes_are_the_plain_ones(disk: Disk, identity: Size, topic: Topic) {
   claim disk.size_of(identity, topic) == size_at(disk.key, identity, topic.scale)
-
-  mixing_is_in_pieces(disk.key, identity)
 }

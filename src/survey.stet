@@ -165,11 +165,6 @@ fn add_visits(hauls: [Haul], visited: [List<u32>], numbering: Numbering) -> Tota
   }
 
   for job, haul in hauls {
-    invariant every outer: Int, column: Column {
-      own.inside(outer, column, numbering.outline.parents)
-        == read_inside(outer, column, hauls[..job], numbering)
-    }
-
     for index, visit in haul.visits {
       invariant every outer: Int, column: Column {
         own.inside(outer, column, numbering.outline.parents)
@@ -205,13 +200,7 @@ fn add_credits(edit credited: [Int], settlements: [Settlement]) {
         + settled(settlements, :freeable(outer), parents)
   }
 
-  for shard, settlement in settlements {
-    invariant every parents: List<u32>, outer: Int {
-      total_inside(parents, credited, outer)
-        == total_inside(parents, old credited, outer)
-          + settled(settlements[..shard], :freeable(outer), parents)
-    }
-
+  for settlement in settlements {
     spec before = credited
     for at, credit in settlement.credits {
       invariant every parents: List<u32>, outer: Int {
@@ -231,14 +220,7 @@ fn add_marks(edit marks: [Int], folders: [u32]) {
     total_inside(parents, marks, outer) == folders.count(inner => holds(parents, outer, inner))
   }
 
-  for at, folder in folders {
-    invariant every parents: List<u32>, outer: Int {
-      total_inside(parents, marks, outer)
-        == folders[..at].count(inner => holds(parents, outer, inner))
-    }
-
-    add_to(edit marks, folder, 1)
-  }
+  for folder in folders { add_to(edit marks, folder, 1) }
 }
 
 fn held_in(settlements: [Settlement]) -> Usage {
@@ -298,12 +280,6 @@ fn add_holdings(edit by_owner: [Holdings], more: [Holdings]) {
   for at, has in more {
     invariant every unit: Unit {
       total_of(by_owner, unit) == total_of(old by_owner, unit) + total_of(more[..at], unit)
-    }
-
-    invariant every owner: Int, is_shared: Bool, unit: Unit {
-      holding(by_owner, owner, is_shared, unit)
-        == holding(old by_owner, owner, is_shared, unit)
-          + holding(more[..at], owner, is_shared, unit)
     }
 
     by_owner[at].add(has)

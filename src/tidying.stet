@@ -52,17 +52,10 @@ pub fn best_places(survey: Survey, within: u32, count: Size) -> List<u32> {
   claim are_best(result, survey, within, count)
 
   var places = outermost(survey.outline, worth_tidying(survey, within))
-  prove every folder: u32 { places.has(folder) == is_place(survey, within, folder) }
   places.sort_by_int(place => -survey.totals.freeable[place])
   prove are_best(places, survey, within, max(places.size, count))
-  proof the_first_are_best(places, survey, within, max(places.size, count), count)
   places.truncate(count)
   places
-}
-
-pub proof fn the_first_are_best(best: [u32], survey: Survey, within: u32, count: Int, fewer: Int) {
-  require are_best(best, survey, within, count), 0 <= fewer <= count
-  claim are_best(best[..min(fewer, best.size)], survey, within, fewer)
 }
 
 spec fn are_rising(folders: [u32]) -> Bool {
@@ -86,7 +79,6 @@ fn worth_tidying(survey: Survey, within: u32) -> List<u32> {
 
   var folders = List<u32>()
   for folder in within + 1..survey.end_of(within) {
-    invariant are_rising(folders)
     invariant every other: u32 {
       folders.has(other) == (within < other < folder and is_worth_tidying(survey, other))
     }
@@ -106,8 +98,6 @@ fn outermost(shape: Outline, folders: [u32]) -> List<u32> {
     result.has(folder)
       == (folders.has(folder)
         and every outer in folders { outer == folder or not holds(shape.parents, outer, folder) })
-  } by {
-    just_the_outermost(shape.parents, folders, result, folder)
   }
 
   var kept = List<u32>()
@@ -118,17 +108,13 @@ fn outermost(shape: Outline, folders: [u32]) -> List<u32> {
 
     // If an earlier one held this folder, it would hold the latest too.
     if kept.last() is some(latest) {
-      if shape.lowest_holding(latest, folder) == latest {
-        prove holds(shape.parents, latest, folder)
-        continue
-      }
+      if shape.lowest_holding(latest, folder) == latest { continue }
 
       prove every earlier in kept { not holds(shape.parents, earlier, folder) } by {
         outline.holds_all_between(shape.parents, earlier, latest, folder)
       }
     }
 
-    prove holds(shape.parents, folder, folder)
     kept.push(folder)
   }
 
@@ -142,21 +128,6 @@ spec fn cover(parents: [u32], kept: [u32], folders: [u32]) -> Bool {
   }
 }
 
-proof fn just_the_outermost(parents: [u32], folders: [u32], kept: [u32], folder: u32) {
-  require are_apart(parents, kept), cover(parents, kept, folders)
-  claim kept.has(folder)
-    == (folders.has(folder)
-      and every outer in folders { outer == folder or not holds(parents, outer, folder) })
-
-  prove every outer: u32, middle: u32 {
-    if holds(parents, outer, middle) and holds(parents, middle, folder) {
-      holds(parents, outer, folder)
-    }
-  } by {
-    outline.holding_is_transitive(parents, outer, middle, folder)
-  }
-}
-
 pub proof fn only_one_list_is_best(
   one: [u32],
   other: [u32],
@@ -166,30 +137,4 @@ pub proof fn only_one_list_is_best(
 ) {
   require are_best(one, survey, within, count), are_best(other, survey, within, count)
   claim one == other
-
-  start_the_same(one, other, survey, within, count, one.size)
-  start_the_same(other, one, survey, within, count, other.size)
-}
-
-proof fn start_the_same(
-  one: [u32],
-  other: [u32],
-  survey: Survey,
-  within: u32,
-  count: Int,
-  end: Int,
-) {
-  require are_best(one, survey, within, count),
-    are_best(other, survey, within, count),
-    0 <= end <= one.size
-  claim end <= other.size and every i in 0..end { one[i] == other[i] }
-
-  if end > 0 {
-    start_the_same(one, other, survey, within, count, end - 1)
-    prove every i in 0..end - 1 { other[i] != one[end - 1] }
-    prove end <= other.size
-    prove every i in 0..end - 1 { one[i] != other[end - 1] }
-    prove not is_better(survey, one[end - 1], other[end - 1])
-    prove not is_better(survey, other[end - 1], one[end - 1])
-  }
 }

@@ -33,7 +33,6 @@ pub fn unfold_best_places<T: Tree>(tree: T, edit survey: Survey, within: u32, co
 
     if not has_folded_inside(survey, within) { return }
     best = tidying.best_places(survey, within, contenders)
-    proof tidying.the_first_are_best(best, survey, within, contenders, count)
     if not best.first_items(count).any(place => survey.is_folded(place)) {
       prove every chosen: List<u32> {
         if are_best(chosen, survey, within, count) { are_unfolded(chosen, survey) }
@@ -140,17 +139,15 @@ pub proof fn folding_hides_no_better_place(
     folding.stand_in(same[i]) == place and is_place(folding.whole, within, same[i])
   } by {
     each_folder_is_in_the_whole(folding, place)
-    a_place_is_still_one(folding, within, same[i])
   }
 
+  // A place that beats a folded folder beats all that are inside it, even in a tie.
   prove every i in 0..best.size {
     every other in 0..folding.stand_ins.size {
       if is_better(folding.short, best[i], folding.stand_in(other)) {
         is_better(folding.whole, same[i], other)
       }
     }
-  } by {
-    a_lead_is_kept(folding, same[i])
   }
 
   prove every other: u32 {
@@ -159,8 +156,6 @@ pub proof fn folding_hides_no_better_place(
     }
   } by {
     a_place_has_one_for_a_stand_in(folding, within, other)
-    prove folding.is_faithful_at(other)
-    prove every i in 0..best.size { best[i] != folding.stand_ins[other] }
   }
 }
 

@@ -372,9 +372,6 @@ inline fn discover_all<T: Tree>(
     invariant notes.found
       == old notes.found
         + subfolders[at..].reversed().map(later => as_found(tree, later, parent.id))
-    invariant every spot: Spot<T.Folder> {
-      notes.accounts_for(spot) == (old notes).accounts_for(spot)
-    }
 
     level = scope.level_below(parent.level, () => tree.name(parent.folder, subfolder.slot))
     discover(tree, subfolder, parent.id, level, edit notes)

@@ -14,7 +14,6 @@ proof fn a_file_is_between_its_ends(disk: Disk, name: Name, span: Span) {
     if disk.are_one_file(name, other) { span.start <= other < span.end }
   } by {
     a_file_has_just_its_places(disk, name, other)
-    places_are_in_order(links.shift, links.places.trailing_zeros(), other >> links.shift & 7)
     places_are_in_order(links.shift, other >> links.shift & 7, 7 - links.places.leading_zeros())
   }
 }
@@ -86,8 +85,6 @@ proof fn neighbors_are_in_the_block(disk: Disk, first: Name, links: Links, k: La
 
   groups_follow_on(first, first + k, links.shift)
   a_name_is_in_its_group(first + k, links.shift)
-  prove own.shift == links.shift and (links.shift == 0 or links.shift == 2)
-  prove (first + k) >> links.shift & 7 == place_in_block(k, links.shift)
 }
 
 // The size of the file in one of a block's four groups.
@@ -129,7 +126,6 @@ proof fn neighbors_are_enclosed(disk: Disk, first: Name, links: Links, span: Spa
   claim disk.starting_in(first, :bytes)
     == range_list(0, 4).sum(group => disk.neighbor_size(first, links, group))
 
-  ends_are_places(links.places)
   prove every name in first..first + block_size {
     if disk.is_linked(name) { disk.is_enclosed(name, span) }
   } by {
@@ -181,9 +177,4 @@ proof fn a_mask_is_one_run(inside: u32, first: Int, span: Span) {
   prove inside == 0
     or (has_bit(inside, inside.trailing_zeros())
       and has_bit(inside, block_size - 1 - inside.leading_zeros()))
-  prove every k in 0..block_size {
-    if has_bit(inside, k) {
-      inside.trailing_zeros() <= k < block_size - inside.leading_zeros()
-    }
-  }
 }

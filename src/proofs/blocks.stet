@@ -221,7 +221,6 @@ proof fn no_link_is_missed(disk: Disk, first: Name) {
   } by {
     spec links = disk.links_at(name)
     groups_follow_on(first, name, links.shift)
-    prove has_bit(own_places_of(first, links.shift), name >> links.shift & 7)
     a_link_is_noticed(
       choice_for(disk.key, links.group_start >> 5),
       disk.spool_start - links.group_start,
@@ -263,7 +262,7 @@ proof fn a_lane_is_right(disk: Disk, first: u32, shift: Shift, product: u64, own
   prove first & ~(u32(7) <<% shift) == group_of(first, shift) by bits
   prove own_places == own_places_of(first, shift)
 
-  mixing_is_in_pieces(~disk.key, group_of(first, shift) >> 5)
   prove second_product(product) == product_at(~disk.key, group_of(first, shift) >> 5)
+
   no_link_is_missed(disk, first)
 }

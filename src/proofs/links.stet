@@ -111,8 +111,6 @@ pub proof fn a_file_has_just_its_places(disk: Disk, name: Name, other: Name) {
 
   claim every place in 0..8 {
     if has_bit(links.places, place) { disk.are_one_file(name, links.name_at(place)) }
-  } by {
-    each_place_is_a_name(disk, name, place)
   }
 
   claim if disk.are_one_file(name, other) {
@@ -123,8 +121,6 @@ pub proof fn a_file_has_just_its_places(disk: Disk, name: Name, other: Name) {
 
   if disk.are_one_file(name, other) {
     ends_are_places(links.places)
-    ends_are_places(disk.links_at(other).places)
-    each_place_is_a_name(disk, name, links.places.trailing_zeros())
     each_place_is_a_name(disk, other, disk.links_at(other).places.trailing_zeros())
     a_name_is_in_its_group(other, links.shift)
   }

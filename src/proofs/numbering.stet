@@ -48,15 +48,6 @@ proof fn routes_are_kept(numbering: Numbering, hauls: [Haul], id: FolderId) {
   }
 }
 
-// A route is its parent's route, and then its slot.
-proof fn last_steps_match(first: Numbering, folder: Int, second: Numbering, twin: Int) {
-  require first.is_in_slot_order(), second.is_in_slot_order()
-  require 0 < folder < first.slots.size, 0 <= twin < second.slots.size
-  require first.route(folder) == second.route(twin)
-  claim twin > 0, first.slots[folder] == second.slots[twin]
-  claim first.route(first.outline.parents[folder]) == second.route(second.outline.parents[twin])
-}
-
 proof fn routes_differ(numbering: Numbering, folder: Int, other: Int) {
   require numbering.is_in_slot_order()
   require 0 <= folder < numbering.slots.size, 0 <= other < numbering.slots.size
@@ -64,7 +55,6 @@ proof fn routes_differ(numbering: Numbering, folder: Int, other: Int) {
   claim if numbering.route(folder) == numbering.route(other) { folder == other }
 
   if folder > 0 and numbering.route(folder) == numbering.route(other) {
-    last_steps_match(numbering, folder, numbering, other)
     routes_differ(numbering, numbering.outline.parents[folder], numbering.outline.parents[other])
   }
 }
@@ -108,7 +98,6 @@ proof fn same_parent_and_slot(first: Numbering, second: Numbering, folder: Int) 
   claim first.outline.parents[folder] == second.outline.parents[folder],
     first.slots[folder] == second.slots[folder]
 
-  last_steps_match(first, folder, second, folder)
   routes_differ(first, first.outline.parents[folder], second.outline.parents[folder])
 }
 
@@ -125,9 +114,7 @@ proof fn is_put_off(first: Numbering, folder: Int, second: Numbering, twin: Int)
 
   spec parent = first.outline.parents[folder]
   if twin < folder { routes_differ(first, folder, twin) }
-  last_steps_match(first, folder, second, twin)
   routes_differ(second, parent, second.outline.parents[twin])
-  prove holds(second.outline.parents, parent, twin)
   holds_all_between(second.outline.parents, parent, folder, twin)
 }
 

@@ -88,11 +88,6 @@ proof fn a_sweep_finds_a_run(
     covering.filter(name => name.sighting.end.files > end.files),
   )
 
-  prove start < end.files
-  prove covering_at(start, group[next..]).is_empty()
-  prove covering_at(start, group[..next]) == covering
-  prove group == group[..next] + group[next..]
-
   what_has_ended_stays_ended(group[..next], start, end.files)
 }
 
@@ -126,9 +121,7 @@ proof fn an_even_bundle_is_one_run(
       0
     }
 
-  prove describes(group[0], files)
   prove covering_at(first.start.files, group) == group
-  nothing_is_due_at_first(figure, parents, files, group)
   a_gap_is_due_nothing(0, first.start.files, figure, parents, files, group)
   a_run_gets_its_due(first.start, first.end, first.bundle.identity, figure, parents, files, group)
   all_is_due_at_last(first.end.files, figure, parents, files, group)
@@ -143,18 +136,6 @@ spec fn is_uncut(start: Int, end: Int, group: [Located]) -> Bool {
   start <= end and every name in group {
     not start < name.sighting.start.files < end and not start < name.sighting.end.files < end
   }
-}
-
-proof fn a_run_has_the_same_names(
-  file: BundledFile,
-  identity: u64,
-  start: Int,
-  end: Int,
-  group: [Located],
-) {
-  require is_group(group, identity), is_uncut(start, end, group), start <= file.position < end
-  claim names_of(file, group)
-    == if file.bundle.identity == identity { covering_at(start, group) } else { [] }
 }
 
 proof fn amounts_add_up(unit: Unit, identity: u64, start: Int, end: Int, files: [BundledFile]) {
@@ -187,9 +168,6 @@ proof fn a_run_counts_together(
 
   if files.last() is some(file) {
     a_run_counts_together(start, end, bundle, figure, parents, files[..files.size - 1], group)
-    if start <= file.position < end {
-      a_run_has_the_same_names(file, bundle.identity, start, end, group)
-    }
   }
 }
 
@@ -215,8 +193,6 @@ proof fn a_run_gets_its_due(
     }
 
   if covering.size > 0 {
-    prove group.has(covering[0])
-    prove describes(covering[0], files)
     a_run_counts_together(
       start.files,
       end.files,
@@ -247,19 +223,6 @@ proof fn a_gap_is_due_nothing(
 
   claim due_before(end, figure, parents, files, group)
     == due_before(start, figure, parents, files, group)
-
-  prove every file in files {
-    if start <= file.position < end { names_of(file, group).size == 0 }
-  }
-}
-
-proof fn nothing_is_due_at_first(
-  figure: Figure,
-  parents: [u32],
-  files: [BundledFile],
-  group: [Located],
-) {
-  claim due_before(0, figure, parents, files, group) == 0
 }
 
 proof fn all_is_due_at_last(
@@ -271,10 +234,6 @@ proof fn all_is_due_at_last(
 ) {
   require every name in group { name.sighting.end.files <= end }
   claim due_before(end, figure, parents, files, group) == due(figure, parents, files, group)
-
-  prove every file in files {
-    if end <= file.position { names_of(file, group).size == 0 }
-  }
 }
 
 spec fn in_bundles(seen: [Located], identities: [Int]) -> [Located] {
@@ -296,13 +255,11 @@ proof fn one_more_bundle(
   spec earlier = in_bundles(seen, done)
   spec group = in_bundle(seen, identity)
   spec both = in_bundles(seen, done + [identity])
-  prove is_permutation(both, earlier + group)
   prove every files: List<BundledFile>, figure: Figure {
     if describe(both, files) {
       after.figure(figure, parents) == due(figure, parents, files, both)
     }
   } by {
-    prove describe(earlier, files), describe(group, files)
     rules.order_changes_nothing(figure, parents, files, both, earlier + group)
     rules.bundles_add_up(figure, parents, files, earlier, group)
   }

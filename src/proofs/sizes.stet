@@ -20,18 +20,8 @@ spec fn product_at(key: u64, number: Int) -> u64 {
   product_of(key +% (u64.wrap(number) +% 1) *% golden)
 }
 
-proof fn mixing_is_in_pieces(key: u64, number: Size) {
-  claim mix(key, number) == product_at(key, number) ^ (product_at(key, number) >> 31)
-}
-
 proof fn states_go_up_in_steps(key: u64, first: Int, k: Lane32) {
   claim state_at(key, first) +% u64(k) *% golden == key +% (u64.wrap(first + k) +% 1) *% golden
-}
-
-proof fn a_lane_adds_up(wrapped: u32, upper: u32, one: u32, other: u32, new_upper: u32) {
-  require new_upper == upper + (one >> 16) + (other >> 16), wrapped -% (upper <<% 16) <= 0xfffe_0000
-  claim (wrapped +% one +% other) -% (new_upper <<% 16)
-    == (wrapped -% (upper <<% 16)) + one % 0x1_0000 + other % 0x1_0000 by bits
 }
 
 proof fn lanes_add_up(before: SizeSum, after: SizeSum, sizes: [[u32; 16]; 2], blocks: Int) {
@@ -42,12 +32,6 @@ proof fn lanes_add_up(before: SizeSum, after: SizeSum, sizes: [[u32; 16]; 2], bl
   }
 
   claim after.has_at_most(blocks + 1), after.value() == before.value() + block_total(sizes)
-
-  prove every k in 0..16 {
-    after.lower(k) == before.lower(k) + sizes[0][k] % 0x1_0000 + sizes[1][k] % 0x1_0000
-  } by {
-    a_lane_adds_up(before.wrapped[k], before.upper[k], sizes[0][k], sizes[1][k], after.upper[k])
-  }
 
   prove every k in 0..16 { after.lane(k) == before.lane(k) + sizes[0][k] + sizes[1][k] }
 

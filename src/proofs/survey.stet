@@ -104,7 +104,6 @@ proof fn the_same_work_adds_up_the_same(one: Surveyed, other: Surveyed, files: [
       == read_inside(outer, column, other.hauls, other.numbering)
   } by {
     visits_add_up(outer, column, one.hauls, one.numbering)
-    visits_add_up(outer, column, other.hauls, other.numbering)
   }
 
   claim every figure: Figure {
@@ -135,6 +134,4 @@ proof fn marks_follow_from_the_unreadable(one: Surveyed, other: Surveyed, folder
 
   require 0 <= folder < min(one.survey.slots.size, other.survey.slots.size)
   claim if one.survey.totals.unreadable[folder] > 0 { other.survey.totals.unreadable[folder] > 0 }
-
-  prove every inner in one.survey.unreadable_folders { other.survey.unreadable_folders.has(inner) }
 }
