@@ -9,6 +9,7 @@
 part reading
 part shapes
 part sizes
+part blocks
 part albums
 part snapshots
 part proofs/sizes

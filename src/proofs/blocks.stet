@@ -1,25 +1,6 @@
 // Why reading a span in blocks, which masks choose, counts each of its unshared files once.
 part of made_up
 
-// What `read_blocks` was asked to read.
-spec data Reading { disk: Disk, span: Span, scales: List<u8> }
-
-// It starts from all of the span's names, and takes off the linked ones.
-type Count = linked_names | unshared_bytes
-
-spec fn Reading.at(self, name: Int, count: Count) -> Int {
-  opaque
-  if not @span.start <= name < @span.end { return 0 }
-  if @disk.is_linked(name) { return Int(count is :linked_names) }
-  scale = @scales.get(name - @span.start / block_size * block_size) else 0
-  if count is :unshared_bytes { size_at(@disk.key, name, scale) } else { 0 }
-}
-
-spec fn Reading.between(self, start: Int, end: Int, count: Count) -> Int {
-  opaque
-  range_list(start, end).sum(name => @at(name, count))
-}
-
 spec fn Reading.in_block(self, first: Int, count: Count) -> Int {
   opaque
   range_list(0, block_size).sum(k => @at(first + k, count))
