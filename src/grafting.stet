@@ -150,21 +150,22 @@ fn spliced(survey: Survey, grafts: [Graft], column: Column) -> List<Int> {
   proved require are_rising(grafts)
   claim are_spliced(result, survey, grafts, column, survey.outline.parents.size)
 
-  var figures = List<Int>(), next = 0
+  var figures = List<Int>(), done = 0
   figures.reserve_exact(survey.slots.size + grafts.sum(graft => graft.inside.slots.size - 1))
-  own = figures_in(survey, column)
-  for folder in 0..survey.outline.parents.size {
-    invariant is_next(next, folder, grafts), figures.size == moved(folder, grafts)
-    invariant are_spliced(figures, survey, grafts, column, folder)
+  own = figures_in(survey, column)[..survey.outline.parents.size]
+  for next, graft in grafts {
+    invariant done >= 0, is_next(next, done, grafts), figures.size == moved(done, grafts)
+    invariant are_spliced(figures, survey, grafts, column, done)
 
-    if grafts.get(next) is some(graft) and graft.at == folder {
-      figures.extend(figures_in(graft.inside, column)[..graft.inside.outline.parents.size])
-      next += 1
-    } else {
-      figures.push(own[folder])
-    }
+    proof a_run_moves_together(done, graft.at, grafts)
+    figures.extend(own[done..graft.at])
+    prove are_spliced(figures, survey, grafts, column, graft.at)
+    figures.extend(figures_in(graft.inside, column)[..graft.inside.outline.parents.size])
+    done = graft.at + 1
   }
 
+  proof a_run_moves_together(done, own.size, grafts)
+  figures.extend(own[done..])
   figures
 }
 
@@ -224,4 +225,11 @@ spec fn are_rising(grafts: [Graft]) -> Bool {
 // `next` is the position of the first graft that isn't before the folder.
 spec fn is_next(next: Int, folder: Int, grafts: [Graft]) -> Bool {
   0 <= next <= grafts.size and every i, graft in grafts { (graft.at < folder) == (i < next) }
+}
+
+proof fn a_run_moves_together(start: Int, end: Int, grafts: [Graft]) {
+  require every graft in grafts { not start <= graft.at < end }
+  claim every folder in start..end + 1 {
+    moved(folder, grafts) == moved(start, grafts) + folder - start
+  }
 }

@@ -247,23 +247,35 @@ fn holdings(hauls: [Haul], settlements: [Settlement]) -> List<Holdings> {
   for shard, settlement in settlements {
     invariant are_holdings_of(by_owner, hauls, settlements[..shard])
 
-    add_holdings(edit by_owner, shared_holdings(settlement))
+    add_settled(edit by_owner, settlement)
   }
 
   by_owner
 }
 
-fn shared_holdings(settlement: Settlement) -> List<Holdings> {
+fn add_settled(edit by_owner: [Holdings], settlement: Settlement) {
+  require settlement.by_owner.size == by_owner.size
   claim every unit: Unit, parents: List<u32> {
-    total_of(result, unit) == settlement.figure(:total(unit), parents)
+    total_of(by_owner, unit)
+      == total_of(old by_owner, unit) + settlement.figure(:total(unit), parents)
   }
 
   claim every unit: Unit, parents: List<u32>, owner: Int {
-    holding(result, owner, false, unit) == 0
-      and holding(result, owner, true, unit) == settlement.figure(:owned(owner, unit), parents)
+    holding(by_owner, owner, false, unit) == holding(old by_owner, owner, false, unit)
+      and holding(by_owner, owner, true, unit)
+        == holding(old by_owner, owner, true, unit)
+          + settlement.figure(:owned(owner, unit), parents)
   }
 
-  settlement.by_owner.map(shared => Holdings { shared })
+  for at, usage in settlement.by_owner {
+    invariant every unit: Unit {
+      total_of(by_owner, unit)
+        == total_of(old by_owner, unit)
+          + settlement.by_owner[..at].sum(earlier => amount(earlier, unit))
+    }
+
+    by_owner[at].shared.add(usage)
+  }
 }
 
 fn add_holdings(edit by_owner: [Holdings], more: [Holdings]) {
