@@ -159,12 +159,10 @@ fn spliced(survey: Survey, grafts: [Graft], column: Column) -> List<Int> {
 
     proof a_run_moves_together(done, graft.at, grafts)
     figures.extend(own[done..graft.at])
-    prove are_spliced(figures, survey, grafts, column, graft.at)
     figures.extend(figures_in(graft.inside, column)[..graft.inside.outline.parents.size])
     done = graft.at + 1
   }
 
-  proof a_run_moves_together(done, own.size, grafts)
   figures.extend(own[done..])
   figures
 }

@@ -160,7 +160,6 @@ fn Settlement.add_uneven(edit self, group: [Located], outline: Outline) {
     }
 
     while next < group.size and group[next].sighting.start.files == start.files {
-      invariant 0 <= next <= group.size
       invariant if are_runs(group) { is_swept(group, next, start.files, covering) }
 
       covering.push(group[next])

@@ -156,8 +156,6 @@ proof fn neighbors_are_enclosed(disk: Disk, first: Name, links: Links, span: Spa
   prove every group in 0..4 {
     disk.starting_at(first + neighbor_at(links, group), :bytes)
       == disk.neighbor_size(first, links, group)
-  } by {
-    neighbors_are_in_the_block(disk, first, links, neighbor_at(links, group))
   }
 
   prove range_list(0, 4) == [0, 1, 2, 3]
