@@ -17,6 +17,7 @@
 ## Other rules
 - A folder takes no space of its own, and a file takes exactly its size. There are no symbolic links.
 - If any folder is unreadable, every owner's figures are marked, since it could hold anybody's files.
+- "Not known to be freeable" only counts files that also have a name which was seen, so it's never marked.
 - An unreadable folder isn't an error, so the exit code is still 0.
 - Rows that tie stay in the disk's own order, which for folders is that of `--list`.
 - The folder that's being reported on is never offered as a place to tidy, and nor is one that frees nothing.

@@ -61,11 +61,12 @@ It exits with 1 if FOLDER can't be found or the disk won't fit in memory, 2 for 
 | In src/ | What it does |
 |-|-|
 | tree, made_up, listing | What a walk may ask of a tree, and a disk that works out any entry from a seed |
-| reading, shapes, sizes, albums, snapshots | Parts of made_up that read the same folders and files in bulk, with vectors |
+| reading, shapes, sizes, blocks, albums, snapshots | Parts of made_up that read the same folders and files in bulk, with vectors |
 | walk, tally | A thread reads up to about a million entries, and then deals its subfolders and slices of giant folders to idle threads |
 | numbering, outline | Number the folders so that each is followed by all that's inside it, whatever order they were found in |
-| shards, settlement, shared_file, survey | Gather each shared file's names in one of 128 shards, credit it to the lowest folder that has them all, and add up |
-| tidying, unfolding, places, report | Choose the places to tidy, and print |
+| shards, chains, settlement, shared_file, survey | Gather each shared file's names in one of 128 shards, credit it to the lowest folder that has them all, and add up |
+| tidying, unfolding, grafting, places, report | Choose the places to tidy, and print |
+| rules, figures, proofs/ | What the figures have to be, in the words that the claims use, and the lemmas |
 
 Two things keep it small:
 - **Folding.** Every folder is visited, but a small one that won't be shown in detail keeps only its totals. It's read again if it may hold one of the best places to tidy.
@@ -74,14 +75,48 @@ Two things keep it small:
 On four cores with AVX-512, the usual report on 400 million names takes about 0.14 s and 14 MB, and twice as long with only AVX2. A large `--depth` or `--top` keeps more folders, and takes up to 16 bytes a name. A disk is refused unless the machine has 17 bytes of memory for each name.
 
 ## What's proved, and what's tested
-Proved, for every tree:
-- Given the folders that a shared file's names were seen in, in any order, its shard credits it to the lowest folder that holds them all. A folded folder stands for all that are inside it. The file is credited to none exactly when some of its names weren't seen.
-- Rolling up gives each folder exactly the sum of its own amount and those of all the folders inside it.
-- No place to tidy is inside another.
+Each stage has its own proof, and no one claim runs from the disk to the printed report. The proofs are about runs that finish without a panic.
 
-Checked on every run: the folders are numbered in the order that those proofs rely on, and no file in a shard is seen under more names than it says it has.
+### Proved
+**The walk.** However jobs overlap, dealing out slices loses no entry and repeats none. Each subfolder in a slice is recorded, and is flagged exactly when it can't be opened.
+- *Where it stops:* it's about the walk's record of which slices it has visited. That a visit reads just that slice's files is only tested, and so is which folders may be folded.
 
-The rest is only tested. That includes that the walk reads each entry once, that a file's names are gathered together, that bundles are split in the right places, that a file which skips the shards has all of its names in that visit, that reading in bulk and folding change no figure, that each file counts once, that the right totals are marked as incomplete, which places are chosen, and that the walk's order changes nothing.
+**Reading the homes, the site and the spool in bulk.**
+- It finds exactly the names that the plain entries link. Each other name counts as one file, with the plain size for its topic, and the wrapping sums are exact.
+- A linked file has just as many names as it says.
+- A file that skips the shards has all of its names in that visit, and is counted only at its lowest name, with its own size. No other code may add a shared file that way.
+- An album that goes to a shard is sighted with the right files, sizes and number of names.
+- *Where it stops:* each name's topic and owner, the folders inside a folded one, and all reading of the backups but its sums and sizes are only tested. So is that a folded folder has no lock inside, apart from the arithmetic of the quick test for one.
+
+**Shared files.** Packing and sharding lose no sighting and repeat none. Then, through grouping, cutting bundles and merging credits:
+- Each file that was sighted counts once in the grand total, and once for its owner.
+- A folder frees it exactly when all of its names were seen inside that folder. If one wasn't seen, it's freeable from nowhere.
+- *Where it stops:* this supposes that the sightings are true of some list of files, and a file in that list has one bundle. That real walks' sightings are like that is only tested.
+
+**The survey's figures.**
+- Each folder's names, apparent size and freeable size, each owner's figures and the grand total are exactly what the visits counted, plus what the shared files are due. A folded folder stands for all that are inside it.
+- A folder is incomplete exactly when the walk flagged it, or one inside it.
+- Two walks that find the same folders number them the same. If they make the same visits and sightings, in any order, they have the same totals, owners' figures and marks.
+- *Where it stops:* that walks on different numbers of threads do make the same visits is only tested, by comparing their reports.
+
+**Places to tidy.**
+- They're the best in the survey by the rule above, in order, and none is inside another.
+- Unfolding keeps every other folder's figures and marks, and the owners'. It doesn't stop while one of the best places is folded.
+- If none is, they're the places that a survey of every folder would give, even in a tie.
+- *Where it stops:* the last supposes that the two surveys agree outside the folded folders, and that a folded folder is credited with all that it frees, which is no less than any folder inside it does. That's only tested.
+
+**Printing.** A cell ends in `+` exactly when it's given as incomplete, and tenths of a unit are rounded down. Which figure and mark go in which cell, and the rest of the text, are only tested.
+
+### Checked on every run
+If one of these fails, the program panics before it prints anything.
+- Each job is finished once.
+- Each folder has a number of its own, under its parent and in the disk's order.
+- Outside the backups, each range of names that's read in bulk comes to just that many, including those of files that skip the shards.
+- In a shard, a file's names agree about its owner and their number, and there are no more than it says.
+- A folder that's unfolded has the totals that it had when it was folded.
+
+### Tested
 - Generated trees are walked in shuffled orders, and compared with a plain version that works on paths. So are their reports, with folding, and parts of made-up disks of up to 4 billion names.
 - Each of their folders is deleted, locks or not, to see that it frees what was promised.
+- The command's report on a generated folder is compared with the plain version's. So are the folders, topics and locks inside a folded one.
 - Scripts in test/ run the built program on real threads. One compares reports on 50 million names from 1 to 16 threads, and the other works out every folder's and owner's figures again from a listing of a million, and compares a folded report with one that has every folder.
