@@ -84,9 +84,9 @@ Each stage has its own proof, and no one claim runs from the disk to the printed
 **Reading the homes, the site and the spool in bulk.**
 - It finds exactly the names that the plain entries link. Each other name counts as one file, with the plain size for its topic, and the wrapping sums are exact.
 - A linked file has just as many names as it says.
-- A file that skips the shards has all of its names in that visit, and is counted only at its lowest name, with its own size. No other code may add a shared file that way.
+- A file that skips the shards has all of its names in that visit, and is counted only at its lowest name, with its own size. No other code may call `Tally.add_enclosed`.
 - An album that goes to a shard is sighted with the right files, sizes and number of names.
-- *Where it stops:* each name's topic and owner, the folders inside a folded one, and all reading of the backups but its sums and sizes are only tested. So is that a folded folder has no lock inside, apart from the arithmetic of the quick test for one.
+- *Where it stops:* each name's topic and owner, the folders inside a folded one, and all reading of the backups are only tested. So is that a folded folder has no lock inside, apart from the arithmetic of the quick test for one. That no linked name is then dropped is checked by counting.
 
 **Shared files.** Packing and sharding lose no sighting and repeat none. Then, through grouping, cutting bundles and merging credits:
 - Each file that was sighted counts once in the grand total, and once for its owner.
