@@ -12,12 +12,24 @@ done
 "$PROGRAM" --names 50000000 --as-root > got
 grep -q '^Walked 50,000,000 names' got
 
-# A disk that won't fit in memory is refused at once.
-code=0
-STET_MEMORY=100M "$PROGRAM" --names 50000000 > got 2> error || code=$?
-test "$code" = 1
-test ! -s got
-grep -q 'memory for at most' error
+# The usual report takes under 10 MB, so a small machine gets the same one.
+STET_MEMORY=100M "$PROGRAM" --names 50000000 --as-root > small
+cmp got small
+
+expect_refusal() {
+  limit=$1
+  shift
+  code=0
+  STET_MEMORY=$limit "$PROGRAM" "$@" > got 2> error || code=$?
+  test "$code" = 1
+  test ! -s got
+  grep -q 'memory for at most' error
+}
+
+# These were measured to take 600 MB, 23 MB and 27 MB.
+expect_refusal 100M --names 50000000 --depth 1000
+expect_refusal 17M --names 1000000 --as-root --bytes --top 1000000 --depth 1000
+expect_refusal 17M --names 1000000 --as-root --bytes --top 1000000
 
 # A report that can't be written isn't passed off as a success.
 code=0
