@@ -1,0 +1,62 @@
+#!/usr/bin/env python3
+"""Measures what drawn reports really take, and compares that with when the built program refuses
+them. Memory depends on the machine, so this is run by hand. It needs GNU time.
+
+    stet build && PROGRAM=tmp/main slow/memory.py
+"""
+import os
+import random
+import subprocess
+import sys
+
+MB = 1 << 20
+LOWEST_LIMIT = 16 * MB  # The runtime takes no lower one.
+
+
+def run(options, limit):
+    """Returns whether the report was printed, and the most bytes that the run held."""
+    done = subprocess.run(
+        ["time", "--format", "%M", os.environ["PROGRAM"], *options],
+        env={**os.environ, "STET_MEMORY": f"{limit // MB}M"},
+        stdout=subprocess.DEVNULL,
+        stderr=subprocess.PIPE,
+        text=True,
+    )
+    assert done.returncode == 0 or "memory for at most" in done.stderr, done.stderr
+    return done.returncode == 0, int(done.stderr.split()[-1]) * 1024
+
+
+def draw(rng):
+    """Returns the options of a report that takes less than 2 GB."""
+    names = int(10 ** rng.uniform(5, 9.6))
+    is_small = names < 50_000_000
+    depth = rng.choice([0, 2, 5, 7, 8] + [1000] * 3 * is_small)
+    top = rng.choice([0, 10, 100, 500] + [10_000, 10**9, 10**9] * is_small)
+    flags = [flag for flag in ["--as-root", "--bytes"] if rng.random() < 0.5]
+    folder = rng.choice(["/", "/", "/", "/backups", "/site"])
+    return f"-n {names} -s {rng.randrange(1000)} -d {depth} -t {top} {folder}".split() + flags
+
+
+def fault_of(options):
+    is_printed, peak = run(options, 4096 * MB)
+    if not is_printed:
+        return "refused with 4 GB"
+    if not run(options, 8 * peak + 32 * MB)[0]:
+        return f"refused with eight times the {peak // MB} MB that it takes"
+    if peak > LOWEST_LIMIT and run(options, peak)[0]:
+        return f"let through with less than the {peak / MB:.1f} MB that it takes"
+
+    # A refusal is no use if the system would have killed the run first.
+    limit = max(peak // 4, 32 * MB)
+    if run(options, limit)[1] > limit:
+        return f"over a limit of {limit // MB} MB"
+
+
+rng, faults = random.Random(1), 0
+for _ in range(200):
+    options = draw(rng)
+    if fault := fault_of(options):
+        print(*options, f"was {fault}")
+        faults += 1
+
+sys.exit(f"{faults} of 200 reports were misjudged" if faults else 0)
