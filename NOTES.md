@@ -4,7 +4,6 @@
 - **Does a folder's apparent size count a file once for each name?** It does here, as a file manager would show it. `du` counts it once.
 - **Who pays for a shared file?** Its owner pays for all of it, once, even if other people have names for it. It could be split among them instead.
 - **What makes a place good to tidy?** Ranking by freeable size alone would list /home, a home and its largest subfolder, which are the same bytes three times. So a place is a folder that frees at least twice as much as deleting its subfolders one at a time would, and isn't inside another such folder.
-- **Should a shallow report be refused for lack of memory?** Any report is, unless there are 17 bytes for each name. Only one with a very large `--depth` or `--top` needs that much, and the usual one on 4 billion names would fit in about 120 MB.
 
 ## Rules that must always hold
 1. Each file counts once in the grand total, and once for its owner, however many names it has.
@@ -24,4 +23,5 @@
 - FOLDER always starts at the root, and extra slashes are ignored. `.` and `..` have no special meaning.
 - `--list` takes no FOLDER, and ignores the options that shape the report.
 - `--threads` only lowers the number of threads, which is otherwise one for each core.
+- A report is refused once an estimate of what it keeps is over the memory limit, which is the machine's, the container's or `STET_MEMORY`. The estimate is on the high side, doesn't depend on the threads, and ignores what other programs are using.
 - `--names` is at most 4 billion, so that folders can be numbered in 32 bits. It includes the names behind locks.

@@ -55,7 +55,7 @@ Unreadable folders
 
 With a FOLDER, the summary and the owners are still for the whole disk. `--list` prints a line for each entry, with tabs between its kind and path, and a file's identity, number of names, size and owner.
 
-It exits with 1 if FOLDER can't be found or the disk won't fit in memory, 2 for a bad option, and 3 if output was lost.
+It exits with 1 if FOLDER can't be found or the report won't fit in memory, 2 for a bad option, and 3 if output was lost.
 
 ## How it works
 | In src/ | What it does |
@@ -66,13 +66,14 @@ It exits with 1 if FOLDER can't be found or the disk won't fit in memory, 2 for 
 | numbering, outline | Number the folders so that each is followed by all that's inside it, whatever order they were found in |
 | shards, chains, settlement, shared_file, survey | Gather each shared file's names in one of 128 shards, credit it to the lowest folder that has them all, and add up |
 | tidying, unfolding, grafting, places, report | Choose the places to tidy, and print |
+| memory | What each job and folder is taken to need |
 | rules, figures, proofs/ | What the figures have to be, in the words that the claims use, and the lemmas |
 
 Two things keep it small:
 - **Folding.** Every folder is visited, but a small one that won't be shown in detail keeps only its totals. It's read again if it may hold one of the best places to tidy.
 - **Bundles.** Files that were linked together, such as an album, go through their shard as one, and are split only where their names fall in different folders. A file whose names are all read in one visit needs no shard.
 
-On four cores with AVX-512, the usual report on 400 million names takes about 0.14 s and 14 MB, and twice as long with only AVX2. A large `--depth` or `--top` keeps more folders, and takes up to 16 bytes a name. A disk is refused unless the machine has 17 bytes of memory for each name.
+On four cores with AVX-512, the usual report on 400 million names takes about 0.14 s and 14 MB, and twice as long with only AVX2. A large `--depth` or `--top` keeps more folders, and takes up to about 14 bytes a name on a large disk. The walk and the unfolding add up what they keep, and give up before that's more than the machine has.
 
 ## What's proved, and what's tested
 Each stage has its own proof, and no one claim runs from the disk to the printed report. The proofs are about runs that finish without a panic.
@@ -120,3 +121,4 @@ If one of these fails, the program panics before it prints anything.
 - Each of their folders is deleted, locks or not, to see that it frees what was promised.
 - The command's report on a generated folder is compared with the plain version's. So are the folders, topics and locks inside a folded one.
 - Scripts in test/ run the built program on real threads. One compares reports on 50 million names from 1 to 16 threads, and the other works out every folder's and owner's figures again from a listing of a million, and compares a folded report with one that has every folder.
+- slow/memory.py, which is run by hand, compares the refusals with the memory that 200 reports really take.

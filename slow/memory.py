@@ -22,7 +22,7 @@ def run(options, limit):
         stderr=subprocess.PIPE,
         text=True,
     )
-    assert done.returncode == 0 or "memory for at most" in done.stderr, done.stderr
+    assert done.returncode == 0 or "not enough memory" in done.stderr, done.stderr
     return done.returncode == 0, int(done.stderr.split()[-1]) * 1024
 
 

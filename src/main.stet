@@ -8,6 +8,7 @@ import io
 import runtime
 import ./listing
 import ./made_up { Disk, NameCount }
+import ./memory
 import ./places
 import ./report { Layout }
 import ./survey { Survey }
@@ -44,27 +45,17 @@ Options is cli.Cli {
   threads as "-j --threads"
 }
 
-// Walks of 50 million to a billion names were measured to peak at 14 to 16 bytes a name.
-const memory_per_name = 17
-
-data TooLarge { most_names: Int }
-
-// Without this, a walk would take all of the machine's memory before the system killed it.
-fn check_memory(names: NameCount, limit: Int?) {
-  most_names = (limit else return) / memory_per_name
-  if names > most_names { fail TooLarge { most_names } }
-}
-
 fn write_report(edit disk: Disk, options: Options, add: fn([u8]) fails io.Error) {
-  check_memory(options.names, runtime.read(:memory_limit))
+  room = memory.room_within(runtime.read(:memory_limit))
   if options.threads is some(threads) { cores.at_most(threads) }
   disk.measure_backups()
 
   path = options.folder else "/"
   scope = Scope.new(path, options.depth)
-  var surveyed = Survey.new(walk.walk(disk, cores.count(), scope, walk.stint_for(options.names)))
+  stint = walk.stint_for(options.names)
+  var surveyed = Survey.new(walk.walk(disk, cores.count(), scope, stint, room))
   focus = places.at_path(disk, surveyed, path)
-  unfolding.unfold_best_places(disk, edit surveyed, u32(focus.number), options.top)
+  unfolding.unfold_best_places(disk, edit surveyed, u32(focus.number), options.top, room)
   layout = Layout { depth: options.depth, top: options.top, in_bytes: options.bytes }
   report.write(disk, surveyed, focus, layout, add)
 }
@@ -79,7 +70,8 @@ fn main() -> u8 {
       places.NotFound(:missing) => io.report(1, "whodu: the disk has no such folder")
       places.NotFound(:behind_lock(path)) =>
         io.report(1, "whodu: {path} can't be read without --as-root")
-      TooLarge(large) => io.report(1, "whodu: there's memory for at most {large.most_names} names")
+      memory.TooLarge(_) =>
+        io.report(1, "whodu: not enough memory, so try a smaller --depth, --top or --names")
       io.Error(reason) => io.report(3, "whodu: output was lost: {reason}")
     }
   }

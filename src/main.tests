@@ -81,9 +81,3 @@ test "a folder that's missing or behind a lock is an error" with scenarios {
       == CommandResult { exit_code: 1, stderr: "whodu: {locked} can't be read without --as-root\n" }
   })
 }
-
-test "a disk is refused only if it's known not to fit in memory" {
-  expect check_memory(100, 1700) succeeds
-  expect check_memory(101, 1700) fails TooLarge { most_names: 100 }
-  expect check_memory(4_000_000_000, none) succeeds
-}

@@ -25,7 +25,8 @@ pub fn write<T: Tree, E>(
   write_folders(tree, survey, focus, layout, add)
   add("\nOwners\n{owner_table(tree.owners(), survey, layout)}")
   if layout.top > 0 {
-    add("\nBest places to tidy\n{tidying_table(tree, survey, focus, layout)}")
+    add("\nBest places to tidy\n")
+    write_places(tree, survey, focus, layout, add)
   }
 
   if survey.is_incomplete(focus.number) {
@@ -95,16 +96,18 @@ fn owner_table(owners: [Text], survey: Survey, layout: Layout) -> Text {
   text
 }
 
-fn tidying_table<T: Tree>(tree: T, survey: Survey, focus: Place<T.Folder>, layout: Layout) -> Text {
+fn write_places<T: Tree, E>(
+  tree: T,
+  survey: Survey,
+  focus: Place<T.Folder>,
+  layout: Layout,
+  add: fn([u8]) fails E,
+) {
   best = tidying.best_places(survey, u32(focus.number), layout.top)
-  if best.is_empty() { return "  none\n" }
-
-  var text = layout.folder_heading()
+  add(if best.is_empty() { "  none\n" } else { layout.folder_heading() })
   for number in best {
-    text.add(layout.folder_row(survey, number, places.at_number(tree, survey, number).path))
+    add(layout.folder_row(survey, number, places.at_number(tree, survey, number).path))
   }
-
-  text
 }
 
 fn unreadable_list<T: Tree>(

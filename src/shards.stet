@@ -1,6 +1,7 @@
 // Sorts the names of shared files into shards by their bundle's identity. All of a file's names
 // land in one shard, whichever threads saw them, so each shard can be settled by itself with no
 // lock.
+import ./memory
 import ./tally { Bundle, Sighting, Usage }
 
 // With hundreds of millions of names, one shard's sightings then fit in a core's own cache.
@@ -90,6 +91,8 @@ pub fn Sharded.new(unsorted: Unsorted) -> Sharded {
     all: proof_only(unsorted.all()),
   }
 }
+
+pub fn Sharded.memory(self) -> Int { memory.for_job(@packed.items.size, @others.items.size) }
 
 pub inline fn Sharded.each_in(self, shard: Int, visit: fn(Sighting)) {
   for small in @packed.in_shard(shard) { visit(small.unpacked()) }

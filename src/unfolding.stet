@@ -6,6 +6,7 @@ part proofs/unfolding
 
 import parallel
 import ./grafting { Graft }
+import ./memory
 import ./outline { holds }
 import ./places
 import ./survey { Survey }
@@ -15,11 +16,17 @@ import ./walk { Scope }
 
 // A folded folder is credited with all that it frees, so it ranks at least as high as any place
 // inside it would. So the best places are exact once none of them is folded, as
-// `folding_hides_no_better_place` shows.
-pub fn unfold_best_places<T: Tree>(tree: T, edit survey: Survey, within: u32, count: Size) {
+// `folding_hides_no_better_place` shows. It fails if they need more than `room` bytes.
+pub fn unfold_best_places<T: Tree>(
+  tree: T,
+  edit survey: Survey,
+  within: u32,
+  count: Size,
+  room: Int = memory.unlimited,
+) {
   require not survey.is_folded(within)
   claim every best: List<u32> {
-    if are_best(best, survey, within, count) { are_unfolded(best, survey) }
+    if succeeds and are_best(best, survey, within, count) { are_unfolded(best, survey) }
   }
 
   // A few levels are usually enough, unless a great many places were asked for.
@@ -44,7 +51,7 @@ pub fn unfold_best_places<T: Tree>(tree: T, edit survey: Survey, within: u32, co
     }
 
     folded = best.filter(place => survey.is_folded(place)).sorted()
-    survey = unfolded(tree, survey, folded, scope)
+    survey = unfolded(tree, survey, folded, scope, room)
     contenders = max(count, best.size * 5 / 4 + 1)
   }
 }
@@ -159,12 +166,22 @@ pub proof fn folding_hides_no_better_place(
   }
 }
 
+// There's no telling how large a graft is until it's made, so they're counted after this many.
+const grafts_at_once = 64
+
 // The folders have to be in order. Those before the first keep their numbers.
-fn unfolded<T: Tree>(tree: T, survey: Survey, folders: [u32], scope: Scope) -> Survey {
-  starts = folders.map(at => (at, places.at_number(tree, survey, at).folder))
-  grafts = parallel.map(starts, ((at, folder)) => {
-    Graft { at, inside: Survey.new(walk.walk_alone(tree, folder, scope)) }
-  })
+fn unfolded<T: Tree>(tree: T, survey: Survey, folders: [u32], scope: Scope, room: Int) -> Survey {
+  var grafts = List<Graft>(), kept: Int = survey.slots.size
+  for batch in folders.chunks(grafts_at_once) {
+    more = parallel.map(batch, at => {
+      folder = places.at_number(tree, survey, at).folder
+      Graft { at, inside: Survey.new(walk.walk_alone(tree, folder, scope)) }
+    })
+
+    kept += more.sum(graft => graft.inside.slots.size - 1)
+    if memory.for_folders(kept) > room { fail memory.TooLarge {} }
+    grafts.append(more)
+  }
 
   grafting.grafted(survey, grafts)
 }

@@ -7,13 +7,14 @@ test "unfolding every folder gives the plain survey" (sketch: Sketch, schedule: 
   sample = sketch.sample()
   surveyed = Survey.new(samples.walk_shuffled(sample, schedule, Scope.new("/", 0)))
   folded = List.filled_by(surveyed.slots.size, i => u32(i)).filter(i => surveyed.is_folded(i))
-  expect unfolded(sample, surveyed, folded, walk.every_folder) == plain.survey_of(sample)
+  expect unfolded(sample, surveyed, folded, walk.every_folder, memory.unlimited)
+    == plain.survey_of(sample)
 }
 
 // The proof about folding starts from this, so it mustn't ask for more than real surveys give.
 fn folding_of(sketch: Sketch, depth: Few) -> Folding {
-  tested claim result.is_faithful()
-  tested claim every within in 0..result.stand_ins.size {
+  tested claim succeeds and result.is_faithful()
+  tested claim succeeds and every within in 0..result.stand_ins.size {
     is_folded(result.short, result.stand_in(within)) or result.keeps_below(u32(within))
   }
 
@@ -86,4 +87,13 @@ test "a folder is unfolded only if it may hold one of the best places, or tie wi
   [best] = tidying.best_places(surveyed, 0, 1) else panic("one was asked for")
   expect places.at_number(sample, surveyed, best).path == "/a/x/"
   expect surveyed.is_folded(places.at_path(sample, surveyed, "/c").number)
+}
+
+test "unfolding fails just if the folders need more room than there is" {
+  sample = Sample.new(List.filled_by(150, i => SampleFile { size: 1, folders: ["/{i}/x/"] }))
+  var surveyed = Survey.new(walk.walk(sample, threads: 1, scope: Scope.new("/", 0)))
+  room = memory.for_folders(301)
+  expect unfold_best_places(sample, edit surveyed, 0, 150, room - 1) fails memory.TooLarge {}
+  unfold_best_places(sample, edit surveyed, 0, 150, room)
+  expect surveyed == plain.survey_of(sample)
 }

@@ -7,6 +7,7 @@
 // A small folder whose subfolders won't be shown is read whole, in one visit. It's then *folded*:
 // the folders inside it are counted, but get no ids, and their files count for it.
 import parallel
+import ./memory
 import ./shards { Sharded }
 import ./tally { Holdings, Sums, Tally }
 import ./tree { Slots, Subfolder, Tree }
@@ -72,6 +73,9 @@ pub data Haul {
   by_owner: List<Holdings>,
 }
 
+// The bytes that it will take to keep this, survey it and report on it.
+fn Haul.memory(self) -> Int { memory.for_folders(@found.size) + @sightings.memory() }
+
 // A Haul while its job is running, and the work that it has left.
 data Notes<F> {
   job: u32,
@@ -126,6 +130,7 @@ pub type Agenda<F: Plain> {
   waiting: List<List<Stretch<F>>>,
   next_job: u32,
   hauls: List<Haul>,
+  memory: Int = 0,  // That of the finished jobs' hauls.
   taken: ProofOnly<List<List<Stretch<F>>>> = proof_only([]),
   finished: ProofOnly<List<List<Stretch<F>>>> = proof_only([]),
   history: ProofOnly<History<F>>,
@@ -137,22 +142,25 @@ pub type Agenda<F: Plain> {
       == spot.times_in_all(@waiting) + spot.times_in_all(@taken) - spot.times_in_all(@finished)
   }
 
-// Returns the hauls in order of their jobs' numbers.
+// Returns the hauls in order of their jobs' numbers. It stops early, and fails, once they need more
+// than `room` bytes.
 pub fn walk<T: Tree>(
   tree: T,
   threads: Int,
   scope: Scope = every_folder,
   stint: Stint = shortest_stint,
+  room: Int = memory.unlimited,
 ) -> List<Haul> {
-  parallel
-    .work_through(
-      begin(tree, tree.root()),
-      at_once: threads,
-      next: (edit agenda) => agenda.take_job(),
-      run: (take job) => run_job(tree, job, scope, stint),
-      finish: (edit agenda, take outcome) => agenda.finish(outcome),
-    )
-    .into_hauls()
+  done = parallel.work_through(
+    begin(tree, tree.root()),
+    at_once: threads,
+    next: (edit agenda) => if agenda.memory > room { none } else { agenda.take_job() },
+    run: (take job) => run_job(tree, job, scope, stint),
+    finish: (edit agenda, take outcome) => agenda.finish(outcome),
+  )
+
+  if done.memory > room { fail memory.TooLarge {} }
+  done.into_hauls()
 }
 
 // Walks one folder as if it were the root, on this thread.
@@ -204,6 +212,7 @@ pub fn Agenda.finish<F: Plain>(edit self, take outcome: Outcome<F>) {
     }
   )
 
+  @memory += outcome.haul.memory()
   @waiting.append(take outcome.leftovers)
   @hauls.push(take outcome.haul)
 }

@@ -1,5 +1,6 @@
 import ./listing
 import ./samples { Sample, SampleFile, Schedule, Sketch }
+import ./survey { Survey }
 
 test "every entry is read once, in any order" (sketch: Sketch, schedule: Schedule) {
   sample = sketch.sample()
@@ -52,4 +53,19 @@ test "a giant folder is cut into slices for other threads" {
 test "subfolders are handed to other threads" {
   sample = Sample.new([SampleFile { size: 1, folders: ["/a/", "/b/"] }])
   expect jobs_after_one_stint(sample, 2) == 2
+}
+
+test "a walk fails just if it needs more room than there is" (
+  sketch: Sketch,
+  schedule: Schedule,
+  folds: Bool,
+) {
+  sample = sketch.sample()
+  scope = if folds { Scope.new("/", 1) } else { every_folder }
+
+  // The order of the walk doesn't change what it needs.
+  hauls = samples.walk_shuffled(sample, schedule, scope)
+  room = hauls[1..].sum(haul => haul.memory())
+  expect Survey.new(walk(sample, 4, scope, schedule.stint, room)) == Survey.new(hauls)
+  expect walk(sample, 4, scope, schedule.stint, room - 1) fails memory.TooLarge {}
 }

@@ -23,7 +23,7 @@ expect_refusal() {
   STET_MEMORY=$limit "$PROGRAM" "$@" > got 2> error || code=$?
   test "$code" = 1
   test ! -s got
-  grep -q 'memory for at most' error
+  grep -q 'not enough memory' error
 }
 
 # These were measured to take 600 MB, 23 MB and 27 MB.

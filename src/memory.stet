@@ -1,0 +1,25 @@
+// Works out the memory that a report takes, so that it can be refused before the system kills it.
+//
+// These figures are measured at a run's peak, with some to spare. slow/memory.py checks them.
+
+const bytes_at_start = 10 << 20
+const bytes_per_job = 4096
+const bytes_per_folder = 240
+const bytes_per_packed_sighting = 24
+const bytes_per_other_sighting = 80
+
+pub data TooLarge {}
+
+pub const unlimited = Int.max_value()
+
+// Returns the bytes that are left for jobs and folders. `limit` is none if it isn't known.
+pub fn room_within(limit: Int?) -> Int { (limit else return unlimited) - bytes_at_start }
+
+// Those inside a folded folder take none, and so shouldn't be counted.
+pub fn for_folders(count: Int) -> Int { count * bytes_per_folder }
+
+pub fn for_job(packed_sightings: Size, other_sightings: Size) -> Int {
+  bytes_per_job
+    + packed_sightings * bytes_per_packed_sighting
+    + other_sightings * bytes_per_other_sighting
+}

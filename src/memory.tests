@@ -1,0 +1,1 @@
+expect room_within(none) == unlimited
