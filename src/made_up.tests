@@ -1,5 +1,6 @@
 import ./listing { Item }
 import ./plain
+import ./shards
 import ./survey { Survey }
 import ./walk { Scope }
 
@@ -169,4 +170,17 @@ test "tracing gives up on just the folders that have a lock inside" {
   }
 
   expect 200 < locked < 1800
+}
+
+fn shared_sightings(disk: Disk, span: Span) -> Int {
+  var reader = Reader {}, tally = Tally.new(disk.owners().size), sightings = 0
+  disk.read_files(edit reader, disk.root(), span, edit tally)
+  sharded = shards.Sharded.new(tally.sightings)
+  for shard in 0..shards.shard_count { sharded.each_in(shard, _ => sightings += 1) }
+  sightings
+}
+
+test "albums are sighted whole on a disk whose size isn't round" {
+  disk = Disk.new(1, each(2_000_000_000, 2_000_000_100))
+  expect 0 < shared_sightings(disk, Span { start: 0, end: 1000 * block_size }) < 200
 }
