@@ -60,6 +60,13 @@ inline fn Disk.links_of(self, first: Int) -> Links? {
     a_block_is_alike(self, first)
   }
 
+  // Reading singly is slow, so that's only for the few copies of the block that the site ends in.
+  claim if is_block(first) and first < @spool_start and result is none {
+    any place in 0..8 {
+      0 < @spool_start - @links_at(first).name_at(place) < block_size
+    }
+  }
+
   shift = Int(@link_shifts[first >> 5 & 7] & 31)
   group_start = first & ~(7 << shift)
   room = @spool_start - group_start
