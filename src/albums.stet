@@ -70,8 +70,11 @@ inline fn Disk.links_of(self, first: Int) -> Links? {
   shift = Int(@link_shifts[first >> 5 & 7] & 31)
   group_start = first & ~(7 << shift)
   room = @spool_start - group_start
-  is_copy_cut = shift >= 8 and 0 < room & ((1 << shift) - 1) < block_size
-  if room < block_size or is_copy_cut { return none }
+  is_copy_cut = shift >= 8 and room >> shift < 8 and 0 < room & ((1 << shift) - 1) < block_size
+  if room < block_size or is_copy_cut {
+    proof if is_block(first) and room > 0 { the_site_ends_in_a_copy(self, first) }
+    return none
+  }
 
   bits = mix(~@key, group_start >> 5)
   on_disk = bits_below(((room - 1) >> shift) + 1)

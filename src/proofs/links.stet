@@ -147,10 +147,28 @@ proof fn groups_follow_on(first: Name, name: Name, shift: Shift) {
   }
 }
 
+// The room ends partway through one of a block's eight copies.
+spec fn ends_in_a_copy(room: Int, shift: Shift) -> Bool {
+  room >> shift < 8 and 0 < room & ((1 << shift) - 1) < block_size
+}
+
+proof fn the_site_ends_in_a_copy(disk: Disk, first: Name) {
+  spec links = disk.links_at(first)
+  spec room = disk.spool_start - links.group_start
+
+  require room > 0, room < block_size or ends_in_a_copy(room, links.shift)
+
+  claim any place in 0..8 { 0 < disk.spool_start - links.name_at(place) < block_size }
+
+  spec place = if room < block_size { 0 } else { room >> links.shift }
+  prove 0 <= place < 8 and 0 < room - (place << links.shift) < block_size by bits
+  prove 0 < disk.spool_start - links.name_at(place) < block_size
+}
+
 proof fn less_room_keeps_the_places(choice: u64, room: Name, shift: Shift, less: Lane32) {
   require is_shift(shift), room >= block_size
   require if shift >= 8 {
-    not 0 < room & ((1 << shift) - 1) < block_size
+    not ends_in_a_copy(room, shift)
   } else {
     less < block_size - (7 << shift)
   }
@@ -166,7 +184,7 @@ proof fn a_block_is_alike(disk: Disk, first: Name) {
 
   require is_block(first),
     room >= block_size,
-    links.shift < 8 or not 0 < room & ((1 << links.shift) - 1) < block_size
+    links.shift < 8 or not ends_in_a_copy(room, links.shift)
 
   claim disk.is_alike(first, links)
 
