@@ -108,6 +108,22 @@ test "a part of any disk reads the same in bulk" (seed: u64, names: NameCount, p
   expect_plain_totals(Disk.new(seed, names).around(Int(mix(pick, 0) % u64(names)), 2000))
 }
 
+test "a shared file at the edge of a home has the same owner in bulk" {
+  var albums_at_an_edge = 0
+  for seed in 0..300 {
+    disk = Disk.new(u64(seed), 100_000 + seed, ignores_locks: true)
+    for end in disk.home_ends {
+      for name in end - 1..=end {
+        file = disk.linked_file(name) else continue
+        expect_plain_totals(disk.around(name, 100))
+        albums_at_an_edge += Int(file.identity == end and end % block_size == 0)
+      }
+    }
+  }
+
+  expect albums_at_an_edge > 3
+}
+
 test "a large batch of the largest disk reads the same in bulk" {
   disk = Disk.new(3, 4_000_000_000)
   number = each(5_000_000, disk.spool_start - 1, disk.backups_start - 1, 3_999_999_999)
@@ -170,6 +186,24 @@ test "tracing gives up on just the folders that have a lock inside" {
   }
 
   expect 200 < locked < 1800
+}
+
+// A large folder takes several rounds, and a lock's draw depends on all the bits of its first name.
+test "tracing finds the locks in a folder of any size, anywhere on a disk" {
+  names = each(1 << 8, 1 << 12, max_batch)
+  disk = Disk.new(1, 8 * names)
+  var reader = Reader {}, locked = 0
+  for key in 0..60 {
+    folder = grow(mix(0, key), Int(mix(1, key) % 4_000_000_000), names, 0, :papers)
+    if folder.subfolders == 0 { continue }
+
+    has_lock = disk.folders_inside(folder).any(inner => inner.is_locked)
+    traced = disk.trace_shape(edit reader, folder, heeds_locks: true, sets_scales: false)
+    expect (traced is none) == has_lock
+    locked += Int(has_lock)
+  }
+
+  expect 5 < locked < 55
 }
 
 fn shared_sightings(disk: Disk, span: Span) -> Int {
