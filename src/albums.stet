@@ -224,6 +224,8 @@ inline fn Disk.sight_album(
       and end.bytes == @album_bytes(bundle.identity, links.scale, end.files)
   }
 
+  claim tally.has_sighted(old tally, bundle, start, end)
+
   tally.add_sighting(bundle, start, end)
 }
 
@@ -242,6 +244,8 @@ inline fn Disk.add_enclosed(
   // Each file is counted at its lowest name, and so just once.
   proved require files.files == @starting_in(_first, :files),
     files.bytes == @starting_in(_first, :bytes)
+
+  claim tally.has_counted(old tally, owner, Holdings { shared: files }, links)
 
   tally.add_enclosed(owner, files, links)
 }

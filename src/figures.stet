@@ -8,6 +8,7 @@ spec fn Survey.is_right_for(self, hauls: [Haul], numbering: Numbering) -> Bool {
     and @slots == numbering.slots
     and @has_right_marks(hauls, numbering)
     and @has_right_names(hauls, numbering)
+    and @has_right_credits()
     and every files: List<BundledFile> {
       if describe(sighted(hauls, numbering), files) {
         @frees_what_is_due(files, hauls, numbering)
@@ -38,6 +39,14 @@ spec fn Survey.has_right_names(self, hauls: [Haul], numbering: Numbering) -> Boo
         and @totals.folders[outer]
           == width_of(@outline.parents, outer) + read_inside(outer, :folded, hauls, numbering)
     }
+}
+
+// A folder frees its own credit and those of the folders inside it. So its credit is just what it
+// frees beyond its subfolders, which the places to tidy are chosen by.
+spec fn Survey.has_right_credits(self) -> Bool {
+  @credited.size == @slots.size and every outer in 0..@slots.size {
+    @totals.freeable.get(outer) == total_inside(@outline.parents, @credited, outer)
+  }
 }
 
 spec fn Survey.frees_what_is_due(

@@ -58,7 +58,13 @@ pub fn Tally.new(owners: Size) -> Tally { Tally { by_owner: List.filled(owners, 
 
 // The files count once for their owner and for nobody else, and the visit's folder frees them. They
 // count as apparent once for each of their `links` names.
-spec fn Tally.has_counted(self, before: Tally, owner: Owner, files: Holdings, links: Int) -> Bool {
+pub spec fn Tally.has_counted(
+  self,
+  before: Tally,
+  owner: Owner,
+  files: Holdings,
+  links: Int,
+) -> Bool {
   bytes = files.unshared.bytes + files.shared.bytes
   @sums.freeable == before.sums.freeable + bytes
     and @sums.apparent == before.sums.apparent + links * bytes
@@ -77,6 +83,24 @@ spec fn Tally.has_counted(self, before: Tally, owner: Owner, files: Holdings, li
         }
       }
     }
+}
+
+// The names count now, and the files are left for their shard to count.
+pub spec fn Tally.has_sighted(
+  self,
+  before: Tally,
+  bundle: Bundle,
+  start: Usage,
+  end: Usage,
+) -> Bool {
+  @sums.names == before.sums.names + end.files - start.files
+    and @sums.apparent == before.sums.apparent + end.bytes - start.bytes
+    and @sums.freeable == before.sums.freeable
+    and @by_owner == before.by_owner
+    and is_permutation(
+      @sightings.all(),
+      before.sightings.all() + [Sighting { bundle, start, end, visit: @visit }],
+    )
 }
 
 pub fn Tally.end_visit(edit self) -> Sums {
@@ -106,15 +130,7 @@ pub fn Tally.add_enclosed(edit self, owner: Owner, files: Usage, links: Int) {
 
 pub inline fn Tally.add_sighting(edit self, bundle: Bundle, start: Usage, end: Usage) {
   require start.files < end.files
-
-  // The names count now, and the files are left for their shard to count.
-  claim @sums.names == old @sums.names + end.files - start.files
-  claim @sums.apparent == old @sums.apparent + end.bytes - start.bytes
-  claim @sums.freeable == old @sums.freeable, @by_owner == old @by_owner
-  claim is_permutation(
-    @sightings.all(),
-    (old @sightings).all() + [Sighting { bundle, start, end, visit: @visit }],
-  )
+  claim @has_sighted(old self, bundle, start, end)
 
   @add_names(end.minus(start))
   @sightings.add(Sighting { bundle, start, end, visit: @visit })

@@ -29,6 +29,8 @@ pub fn unfold_best_places<T: Tree>(
     if succeeds and are_best(best, survey, within, count) { are_unfolded(best, survey) }
   }
 
+  claim survey.by_owner == old survey.by_owner, survey.held == old survey.held
+
   // A few levels are usually enough, unless a great many places were asked for.
   wants_few = count < survey.totals.folders[within] / 200
   scope = if wants_few { Scope.new("/", depth: 3) } else { walk.every_folder }
@@ -171,6 +173,10 @@ const grafts_at_once = 64
 
 // The folders have to be in order. Those before the first keep their numbers.
 fn unfolded<T: Tree>(tree: T, survey: Survey, folders: [u32], scope: Scope, room: Int) -> Survey {
+  claim if succeeds {
+    result.by_owner == survey.by_owner and result.held == survey.held
+  }
+
   var grafts = List<Graft>(), kept: Int = survey.slots.size
   for batch in folders.chunks(grafts_at_once) {
     more = parallel.map(batch, at => {

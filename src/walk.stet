@@ -252,8 +252,7 @@ pub fn run_job<T: Tree>(
     end = min(stretch.end, stretch.start + entries_left)
     if end < stretch.end { notes.pending.push(Stretch { ..stretch, start: end }) }
     entries_left -= end - stretch.start
-    visit_slots(tree, Stretch { ..stretch, end }, edit reader, edit notes, edit subfolders)
-    discover_all(tree, subfolders, stretch, scope, edit notes)
+    visit_slots(tree, Stretch { ..stretch, end }, scope, edit reader, edit notes, edit subfolders)
   }
 
   Outcome {
@@ -307,10 +306,11 @@ inline fn visit_whole<T: Tree>(
   entries
 }
 
-// Replaces `subfolders` with those in the stretch.
+// Reads the stretch's files, and records its subfolders. `subfolders` is only a buffer.
 inline fn visit_slots<T: Tree>(
   tree: T,
   stretch: Stretch<T.Folder>,
+  scope: Scope,
   edit reader: T.Reader,
   edit notes: Notes<T.Folder>,
   edit subfolders: List<Subfolder<T.Folder>>,
@@ -318,10 +318,9 @@ inline fn visit_slots<T: Tree>(
   proved require notes.tally.visit == notes.visits.size
   claim notes.has_visited(stretch, old notes)
   claim every slot in stretch.start..stretch.end {
-    if tree.entry(stretch.folder, slot) returns :folder(folder) {
-      any subfolder in subfolders {
-        subfolder.slot == slot and identical(subfolder.folder, folder)
-      }
+    if tree.entry(stretch.folder, slot) returns :folder(folder)
+        and tree.open(folder) returns entries {
+      notes.found.has(Found { parent: stretch.id, slot, is_unreadable: entries is none })
     }
   }
 
@@ -329,6 +328,24 @@ inline fn visit_slots<T: Tree>(
   subfolders.clear()
   tree.read_slots(edit reader, Slots { folder, start, end }, edit notes.tally, edit subfolders)
   notes.end_visit(stretch, folded: 0)
+  prove every slot in start..end {
+    if tree.entry(folder, slot) returns :folder(inner) {
+      any subfolder in subfolders {
+        subfolder.slot == slot and identical(subfolder.folder, inner)
+      }
+    }
+  }
+
+  discover_all(tree, subfolders, stretch, scope, edit notes)
+  prove every subfolder in subfolders {
+    if tree.open(subfolder.folder) returns entries {
+      notes.found.has(Found {
+        parent: stretch.id,
+        slot: subfolder.slot,
+        is_unreadable: entries is none,
+      })
+    }
+  }
 }
 
 fn new_notes<T: Tree>(tree: T, take job: Job<T.Folder>) -> Notes<T.Folder> {
