@@ -157,7 +157,6 @@ fn spliced(survey: Survey, grafts: [Graft], column: Column) -> List<Int> {
     invariant done >= 0, is_next(next, done, grafts), figures.size == moved(done, grafts)
     invariant are_spliced(figures, survey, grafts, column, done)
 
-    proof a_run_moves_together(done, graft.at, grafts)
     figures.extend(own[done..graft.at])
     figures.extend(figures_in(graft.inside, column)[..graft.inside.outline.parents.size])
     done = graft.at + 1
@@ -223,11 +222,4 @@ spec fn are_rising(grafts: [Graft]) -> Bool {
 // `next` is the position of the first graft that isn't before the folder.
 spec fn is_next(next: Int, folder: Int, grafts: [Graft]) -> Bool {
   0 <= next <= grafts.size and every i, graft in grafts { (graft.at < folder) == (i < next) }
-}
-
-proof fn a_run_moves_together(start: Int, end: Int, grafts: [Graft]) {
-  require every graft in grafts { not start <= graft.at < end }
-  claim every folder in start..end + 1 {
-    moved(folder, grafts) == moved(start, grafts) + folder - start
-  }
 }

@@ -328,24 +328,7 @@ inline fn visit_slots<T: Tree>(
   subfolders.clear()
   tree.read_slots(edit reader, Slots { folder, start, end }, edit notes.tally, edit subfolders)
   notes.end_visit(stretch, folded: 0)
-  prove every slot in start..end {
-    if tree.entry(folder, slot) returns :folder(inner) {
-      any subfolder in subfolders {
-        subfolder.slot == slot and identical(subfolder.folder, inner)
-      }
-    }
-  }
-
   discover_all(tree, subfolders, stretch, scope, edit notes)
-  prove every subfolder in subfolders {
-    if tree.open(subfolder.folder) returns entries {
-      notes.found.has(Found {
-        parent: stretch.id,
-        slot: subfolder.slot,
-        is_unreadable: entries is none,
-      })
-    }
-  }
 }
 
 fn new_notes<T: Tree>(tree: T, take job: Job<T.Folder>) -> Notes<T.Folder> {

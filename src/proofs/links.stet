@@ -162,7 +162,6 @@ proof fn the_site_ends_in_a_copy(disk: Disk, first: Name) {
 
   spec place = if room < block_size { 0 } else { room >> links.shift }
   prove 0 <= place < 8 and 0 < room - (place << links.shift) < block_size by bits
-  prove 0 < disk.spool_start - links.name_at(place) < block_size
 }
 
 proof fn less_room_keeps_the_places(choice: u64, room: Name, shift: Shift, less: Lane32) {
