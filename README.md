@@ -55,7 +55,7 @@ Unreadable folders
 
 With a FOLDER, the summary and the owners are still for the whole disk. `--list` prints a line for each entry, with tabs between its kind and path, and a file's identity, number of names, size and owner.
 
-It exits with 1 if FOLDER can't be found or the report won't fit in memory, 2 for a bad option, and 3 if output was lost.
+It exits with 1 if FOLDER can't be found or the report won't fit in memory, 2 for a bad option, and 3 if output was lost. A closed pipe, as with `| head`, ends it quietly with 141.
 
 ## How it works
 | In src/ | What it does |
@@ -79,15 +79,16 @@ On four cores with AVX-512, the usual report on 400 million names takes about 0.
 Each stage has its own proof, and no one claim runs from the disk to the printed report. The proofs are about runs that finish without a panic.
 
 ### Proved
-**The walk.** However jobs overlap, dealing out slices loses no entry and repeats none. Each subfolder in a slice is recorded, and is flagged exactly when it can't be opened.
-- *Where it stops:* it's about the walk's record of which slices it has visited. That a visit reads just that slice's files is only tested, and so is which folders may be folded.
+**The walk.** However jobs overlap, dealing out slices loses no entry and repeats none. Unless its folder is folded, each subfolder in a slice is recorded, and is flagged exactly when it can't be opened.
+- *Where it stops:* it's about the walk's record of which slices it has visited. That a visit reads just that slice's files is only tested, and so is which folders may be folded. That the work is spread over the cores, and that `--threads` limits them, is only checked by hand.
 
 **Reading the homes, the site and the spool in bulk.**
 - It finds exactly the names that the plain entries link. Each other name counts as one file, with the plain size for its topic, and the wrapping sums are exact.
 - A linked file has just as many names as it says.
 - A file that skips the shards has all of its names in that visit, and is counted only at its lowest name, with its own size. No other code may call `Tally.add_enclosed`.
-- An album that goes to a shard is sighted with the right files, sizes and number of names.
-- *Where it stops:* each name's topic and owner, the folders inside a folded one, and all reading of the backups are only tested. So is that a folded folder has no lock inside, apart from the arithmetic of the quick test for one. That no linked name is then dropped is checked by counting.
+- An album that goes to a shard as a bundle is sighted with the right files, sizes and number of names.
+- The end of the site only breaks up the albums that it could cut through.
+- *Where it stops:* each name's topic and owner, the sightings of files that are read one at a time, the folders inside a folded one, and all reading of the backups are only tested. So is that a folded folder has no lock inside, apart from the arithmetic of the quick test for one. That no linked name is then dropped is checked by counting.
 
 **Shared files.** Packing and sharding lose no sighting and repeat none. Then, through grouping, cutting bundles and merging credits:
 - Each file that was sighted counts once in the grand total, and once for its owner.
@@ -96,13 +97,14 @@ Each stage has its own proof, and no one claim runs from the disk to the printed
 
 **The survey's figures.**
 - Each folder's names, apparent size and freeable size, each owner's figures and the grand total are exactly what the visits counted, plus what the shared files are due. A folded folder stands for all that are inside it.
+- What a folder frees beyond its subfolders, which the places to tidy are chosen by, agrees with those figures.
 - A folder is incomplete exactly when the walk flagged it, or one inside it.
 - Two walks that find the same folders number them the same. If they make the same visits and sightings, in any order, they have the same totals, owners' figures and marks.
 - *Where it stops:* that walks on different numbers of threads do make the same visits is only tested, by comparing their reports.
 
 **Places to tidy.**
 - They're the best in the survey by the rule above, in order, and none is inside another.
-- Unfolding keeps every other folder's figures and marks, and the owners'. It doesn't stop while one of the best places is folded.
+- Putting an unfolded folder in its place keeps every other folder's figures and marks. Unfolding keeps the owners' figures, and unless it's refused for memory, it doesn't stop while one of the best places is folded.
 - If none is, they're the places that a survey of every folder would give, even in a tie.
 - *Where it stops:* the last supposes that the two surveys agree outside the folded folders, and that a folded folder is credited with all that it frees, which is no less than any folder inside it does. That's only tested.
 
