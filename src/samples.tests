@@ -109,7 +109,7 @@ pub type SomeOwner = Owner where it <= 2
 pub data SketchedFile { size: u32, owner: SomeOwner, first: Route, others: Routes }
 pub data Sketch { files: List<SketchedFile>, locked: Routes }
 
-fn path_of(route: Route) -> Text { "/" + route.map(branch => "{branch.name}/").join("") }
+pub fn path_of(route: Route) -> Text { "/" + route.map(branch => "{branch.name}/").join("") }
 
 pub fn Sketch.sample(self) -> Sample {
   files = @files.map(file => SampleFile {

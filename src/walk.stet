@@ -6,6 +6,9 @@
 //
 // A small folder whose subfolders won't be shown is read whole, in one visit. It's then *folded*:
 // the folders inside it are counted, but get no ids, and their files count for it.
+//
+// A job stays in one of the scope's zones. It has one set of owners' figures for all of its visits,
+// and so a plan can take all of those or none.
 import parallel
 import ./memory
 import ./shards { Sharded }
@@ -23,29 +26,56 @@ const longest_stint = 1 << 20
 // Each job leaves some lists behind, so a large tree gets longer stints rather than more of them.
 pub fn stint_for(names: Size) -> Stint { (names / 512).clamp(shortest_stint, longest_stint) }
 
-// The folders that mustn't be folded. They're those on a route from the root, the one that it ends
-// at, and those inside that one that are fewer than `depth` levels below it.
-pub type Scope { route: List<Text>, depth: Int }
+// The folders that mustn't be folded. They're those on some routes from the root, and those that
+// are near enough below one. The first zone is the root's.
+pub type Scope { zones: List<Zone> }
 
-pub const every_folder = Scope { route: [], depth: Int.max_value() }
-
-pub fn Scope.new(path: Str, depth: Size) -> Scope {
-  Scope {
-    route: path.split('/').filter(name => not name.is_empty()).map(name => Text(name)),
-    depth,
-  }
-}
+// A folder on a route, with all that's inside it apart from the zones of its subfolders, which are
+// in `inner` by name. Its folders are in the scope if they're fewer than `depth` levels below it.
+data Zone { level: Size, depth: Int = 0, inner: Map<Text, u32> = Map() }
 
 // A folder's level is how far it is below the root, or none if it's outside the scope.
-fn Scope.level_below(self, parent: Size?, name: fn() -> Text) -> Size? {
-  level = (try parent) + 1
-  is_inside = if level <= @route.size {
-    name() == @route[level - 1]
-  } else {
-    level - @route.size < @depth
+data Position { zone: u32, level: Size? }
+
+pub const every_folder = Scope { zones: [Zone { level: 0, depth: Int.max_value() }] }
+
+// Has the route to one folder, and those that are fewer than `depth` levels below that one.
+pub fn Scope.new(path: Str, depth: Size) -> Scope {
+  var scope = Scope { zones: [Zone { level: 0 }] }
+  end = scope.add_route(path)
+  scope.zones[end].depth = depth
+  scope
+}
+
+// Has the route to each folder, and those that are fewer than `depth` levels below the root.
+pub fn Scope.of_routes(paths: [Text], depth: Size) -> Scope {
+  var scope = Scope.new("/", depth)
+  for path in paths { _ = scope.add_route(path) }
+  scope
+}
+
+// Returns the zone that it ends at.
+fn Scope.add_route(edit self, path: Str) -> u32 {
+  var at: u32 = 0
+  for name in path.split('/') {
+    if name.is_empty() { continue }
+    Zone { level, depth, .. } = @zones[at]
+    unused = u32(@zones.size)
+    at = @zones[at].inner.get_or_insert(name, unused)
+    if at == unused { @zones.push(Zone { level: level + 1, depth: depth - 1 }) }
   }
 
-  if is_inside { level } else { none }
+  at
+}
+
+fn Scope.position_below(self, parent: Position, name: fn() -> Text) -> Position {
+  level = (parent.level else return parent) + 1
+  zone = @zones[parent.zone]
+  if level == zone.level + 1 and zone.inner.get(name()) is some(inner) {
+    return Position { zone: inner, level }
+  }
+
+  Position { ..parent, level: if level - zone.level < zone.depth { level } else { none } }
 }
 
 // A position in one job's `found`. A folder's id is always greater than its parent's, but otherwise
@@ -87,10 +117,10 @@ data Notes<F> {
 }
 
 // Some of a folder's slots. It's never empty.
-data Stretch<F> { folder: F, id: FolderId, level: Size?, start: Size, end: Size }
+data Stretch<F> { folder: F, id: FolderId, position: Position, start: Size, end: Size }
 
 // One slot of a folder.
-spec data Spot<F> { folder: F, id: FolderId, level: Size?, slot: Int }
+spec data Spot<F> { folder: F, id: FolderId, position: Position, slot: Int }
 
 // `opened` has all the slots of each folder that was found, and `visited` has those that were read.
 spec data History<F> { opened: List<Stretch<F>>, visited: List<Stretch<F>> }
@@ -99,7 +129,7 @@ spec fn Spot.times_in<F: Plain>(self, stretches: [Stretch<F>]) -> Int {
   stretches.count(stretch => {
     identical(stretch.folder, @folder)
       and stretch.id == @id
-      and stretch.level == @level
+      and stretch.position == @position
       and stretch.start <= @slot < stretch.end
   })
 }
@@ -178,7 +208,8 @@ pub fn begin<T: Tree>(tree: T, root: T.Folder) -> Agenda<T.Folder> {
     == [Found { parent: root_id, slot: 0, is_unreadable: tree.open(root) is none }]
 
   var notes = new_notes(tree, Job<T.Folder> { number: 0, stretches: [] })
-  discover(tree, Subfolder { slot: 0, folder: root }, root_id, 0, edit notes)
+  position = Position { zone: 0, level: 0 }
+  discover(tree, Subfolder { slot: 0, folder: root }, root_id, position, edit notes)
   Agenda {
     waiting: [copy notes.pending],
     next_job: 1,
@@ -240,7 +271,8 @@ pub fn run_job<T: Tree>(
   given: ProofOnly<List<Stretch<T.Folder>>> = proof_only(job.stretches)
   var notes = new_notes(tree, job), entries_left: Int = stint
   var reader = tree.new_reader(), subfolders = List<Subfolder<T.Folder>>()
-  while entries_left > 0 and notes.pending.pop() is some(stretch) {
+  zone = notes.next_zone()
+  while entries_left > 0 and notes.next_zone() == zone and notes.pending.pop() is some(stretch) {
     invariant every spot: Spot<T.Folder> { notes.accounts_for(spot) == spot.times_in(given) }
     invariant notes.tally.visit == notes.visits.size
 
@@ -262,6 +294,8 @@ pub fn run_job<T: Tree>(
     haul: notes.into_haul(),
   }
 }
+
+fn Notes.next_zone<F: Plain>(self) -> u32? { @pending.last()?.position.zone }
 
 // How often the job has read a slot or kept it for later, other than because it found it itself.
 spec fn Notes.accounts_for<F: Plain>(self, spot: Spot<F>) -> Int {
@@ -290,7 +324,7 @@ inline fn visit_whole<T: Tree>(
 
   // A folder isn't folded if its subfolders will be shown, or if another job has some of its slots.
   claim if result is not none {
-    stretch.level is none
+    stretch.position.level is none
       and stretch.start == 0
       and tree.open(stretch.folder) == stretch.end
       and notes.has_visited(stretch, old notes)
@@ -298,8 +332,8 @@ inline fn visit_whole<T: Tree>(
     identical(notes, old notes)
   }
 
-  Stretch { folder, level, start, end, .. } = stretch
-  if level is not none or start != 0 or tree.open(folder) != end { return none }
+  Stretch { folder, position, start, end, .. } = stretch
+  if position.level is not none or start != 0 or tree.open(folder) != end { return none }
   folded = try tree.read_whole(edit reader, folder, edit notes.tally)
   entries = notes.tally.sums.names + folded
   notes.end_visit(stretch, folded)
@@ -382,8 +416,8 @@ inline fn discover_all<T: Tree>(
       == old notes.found
         + subfolders[at..].reversed().map(later => as_found(tree, later, parent.id))
 
-    level = scope.level_below(parent.level, () => tree.name(parent.folder, subfolder.slot))
-    discover(tree, subfolder, parent.id, level, edit notes)
+    position = scope.position_below(parent.position, () => tree.name(parent.folder, subfolder.slot))
+    discover(tree, subfolder, parent.id, position, edit notes)
   }
 }
 
@@ -396,7 +430,7 @@ fn discover<T: Tree>(
   tree: T,
   subfolder: Subfolder<T.Folder>,
   parent: FolderId,
-  level: Size?,
+  position: Position,
   edit notes: Notes<T.Folder>,
 ) {
   claim notes.found == old notes.found + [as_found(tree, subfolder, parent)]
@@ -404,7 +438,7 @@ fn discover<T: Tree>(
   // All of its slots are left to be read, under its new id.
   claim every spot: Spot<T.Folder> {
     is_its_own = identical(spot.folder, subfolder.folder)
-      and spot.level == level
+      and spot.position == position
       and spot.id.job == notes.job
       and spot.id.index == old notes.found.size
       and 0 <= spot.slot < (tree.open(subfolder.folder) else 0)
@@ -417,7 +451,7 @@ fn discover<T: Tree>(
   entries = tree.open(folder)
   notes.found.push(Found { parent, slot, is_unreadable: entries is none })
   if entries is some(end) and end > 0 {
-    whole = Stretch { folder, id, level, start: 0, end }
+    whole = Stretch { folder, id, position, start: 0, end }
     notes.pending.push(whole)
     notes.history = proof_only(History { ..notes.history, opened: notes.history.opened + [whole] })
   }

@@ -1,5 +1,7 @@
 import ./listing
-import ./samples { Sample, SampleFile, Schedule, Sketch }
+import ./numbering { Numbering }
+import ./places
+import ./samples { Routes, Sample, SampleFile, Schedule, Sketch }
 import ./survey { Survey }
 
 test "every entry is read once, in any order" (sketch: Sketch, schedule: Schedule) {
@@ -68,4 +70,32 @@ test "a walk fails just if it needs more room than there is" (
   room = hauls[1..].sum(haul => haul.memory())
   expect Survey.new(walk(sample, 4, scope, schedule.stint, room)) == Survey.new(hauls)
   expect walk(sample, 4, scope, schedule.stint, room - 1) fails memory.TooLarge {}
+}
+
+test "a scope can have several routes, as well as the top levels" {
+  folders: List<Text> = ["/a/b/c/d/e/", "/a/c/d/", "/b/c/d/e/", "/c/d/e/"]
+  sample = Sample.new([SampleFile { size: 1, folders }])
+  surveyed = Survey.new(walk(sample, 1, Scope.of_routes(["/a/b/c", "b//c/", "/a", "/z"], 2)))
+  paths = List.filled_by(surveyed.slots.size, at => places.at_number(sample, surveyed, at).path)
+  expect paths.join(" ") == "/ /a/ /a/b/ /a/b/c/ /a/b/c/d/ /a/c/ /b/ /b/c/ /b/c/d/ /c/ /c/d/"
+}
+
+test "a job is wholly inside or outside each route's folder" (
+  sketch: Sketch,
+  routes: Routes,
+  schedule: Schedule,
+) {
+  sample = sketch.sample()
+  ends = routes.map(samples.path_of)
+  hauls = samples.walk_shuffled(sample, schedule, Scope.of_routes(ends, 0))
+  (surveyed, numbers) = (Survey.new(hauls), Numbering.new(hauls))
+  for haul in hauls {
+    paths = haul.visits.map(
+      visit => places.at_number(sample, surveyed, numbers.number_of(visit.folder)).path
+    )
+    for end in ends {
+      inside = paths.count(path => path.starts_with(end))
+      expect inside == 0 or inside == paths.size
+    }
+  }
 }
