@@ -1,15 +1,10 @@
 // Puts the sightings in one shard together, to count each shared file once and credit it to a
 // folder.
-part proofs/settlement
-
-import ./chains { Chains, in_bundle }
 import ./outline { Outline, holds }
-import ./rules {
-  BundledFile, Figure, Unit, amount, amount_in, counts_for, describe, describes, due, due_for,
-  is_cut, names_of,
-}
+import ./rules { BundledFile, Figure, amount, counts_for, describe, due }
+import ./runs { Ledger }
 import ./shared_file { SharedFile }
-import ./tally { Bundle, Sighting, Usage }
+import ./tally { Sighting, Usage }
 
 pub data Credit { folder: u32, bytes: Size }
 
@@ -60,20 +55,7 @@ pub fn Settlement.new(seen: [Located], outline: Outline, owners: Size) -> Settle
     by_owner: List.filled(owners, Usage {}),
   }
 
-  var group = List<Located>()
-  chains = Chains.new(seen)
-  spec parents = outline.parents
-  spec identities = chains.identities(seen)
-  for done, first in chains.firsts {
-    // So far, it's the settlement of just the bundles that are done.
-    invariant settlement.settles(in_bundles(seen, identities[..done]), parents)
-
-    spec before = settlement
-    chains.gather(seen, first, edit group)
-    settlement.add_bundle(edit group, outline)
-    proof one_more_bundle(before, settlement, parents, seen, identities[..done], identities[done])
-  }
-
+  runs.enter_all(edit settlement, seen, outline)
   settlement.drop_empty_credits()
   settlement
 }
@@ -88,121 +70,16 @@ fn Settlement.drop_empty_credits(edit self) {
   @credits.shrink_to_fit()
 }
 
-// Takes all the sightings of one bundle.
-inline fn Settlement.add_bundle(edit self, edit group: [Located], outline: Outline) {
-  claim adds_what_is_due(old self, self, outline.parents, old group)
+Settlement is Ledger {
+  spec fn owner_count(self) -> Int { @by_owner.size }
 
-  Sighting { bundle, start, end, .. } = group[0].sighting
-  if group.any(other => other.sighting.bundle != bundle) {
-    panic("a file's names disagree about it")
+  spec fn keeps(self, _figure: Figure) -> Bool { true }
+
+  spec fn entered(self, figure: Figure, parents: [u32]) -> Int { @figure(figure, parents) }
+
+  inline fn enter(edit self, run: Usage, covering: [Located], outline: Outline) {
+    @add_run(run, covering, outline)
   }
-
-  if group.all(other => other.sighting.start == start and other.sighting.end == end) {
-    @add_run(end.minus(start), group, outline)
-    prove every files: List<BundledFile>, figure: Figure {
-      if describe(group, files) {
-        @figure(figure, outline.parents)
-          == (old self).figure(figure, outline.parents) + due(figure, outline.parents, files, group)
-      }
-    } by {
-      an_even_bundle_is_one_run(figure, outline.parents, files, group)
-    }
-  } else {
-    group.sort_by(located => located.sighting.start.files)
-    @add_uneven(group, outline)
-    prove every files: List<BundledFile>, figure: Figure {
-      due(figure, outline.parents, files, group) == due(figure, outline.parents, files, old group)
-    } by {
-      rules.order_changes_nothing(figure, outline.parents, files, group, old group)
-    }
-  }
-}
-
-// Adds a bundle whose sightings start and end in different places, as they do if it's divided
-// between two folders. It's cut at all of those places, and each piece is a run.
-fn Settlement.add_uneven(edit self, group: [Located], outline: Outline) {
-  proved require group.size > 0 and is_group(group, group[0].sighting.bundle.identity)
-  proved require every j in 0..group.size {
-    every i in 0..j {
-      group[i].sighting.start.files <= group[j].sighting.start.files
-    }
-  }
-
-  claim adds_what_is_due(old self, self, outline.parents, group)
-
-  spec identity = group[0].sighting.bundle.identity
-  spec parents = outline.parents
-  var covering = List<Located>(), next = 0, start = Usage {}
-  prove every files: List<BundledFile>, figure: Figure {
-    due_before(0, figure, parents, files, group) == 0
-  }
-
-  while next < group.size or not covering.is_empty() {
-    invariant 0 <= next <= group.size, @by_owner.size == old @by_owner.size
-    invariant if are_runs(group) { is_swept(group, next, start.files, covering) }
-    invariant every files: List<BundledFile> {
-      if describe(group, files) { is_cut(start, identity, files) }
-    }
-
-    invariant adds_up_to(start.files, old self, self, parents, group)
-
-    spec reached = start.files
-    if covering.is_empty() { start = group[next].sighting.start }
-    prove every files: List<BundledFile>, figure: Figure {
-      if describe(group, files) {
-        due_before(start.files, figure, parents, files, group)
-          == due_before(reached, figure, parents, files, group)
-      }
-    } by {
-      if covering.is_empty() {
-        a_gap_is_due_nothing(reached, start.files, figure, parents, files, group)
-      }
-    }
-
-    while next < group.size and group[next].sighting.start.files == start.files {
-      invariant if are_runs(group) { is_swept(group, next, start.files, covering) }
-
-      covering.push(group[next])
-      next += 1
-    }
-
-    end = next_cut(covering, group[next..])
-    proof if are_runs(group) { a_sweep_finds_a_run(group, next, start.files, end, covering) }
-    spec before = self
-    @add_run(end.minus(start), covering, outline)
-    prove every files: List<BundledFile>, figure: Figure {
-      if describe(group, files) {
-        @figure(figure, parents) - before.figure(figure, parents)
-          == due_before(end.files, figure, parents, files, group)
-            - due_before(start.files, figure, parents, files, group)
-      }
-    } by {
-      a_run_gets_its_due(start, end, identity, figure, parents, files, group)
-    }
-
-    covering.retain(located => located.sighting.end.files > end.files)
-    start = end
-  }
-
-  prove every files: List<BundledFile>, figure: Figure {
-    if describe(group, files) {
-      due_before(start.files, figure, parents, files, group) == due(figure, parents, files, group)
-    }
-  } by {
-    all_is_due_at_last(start.files, figure, parents, files, group)
-  }
-}
-
-// Returns the first place where one of the covering sightings ends, or the next one starts.
-inline fn next_cut(covering: [Located], later: [Located]) -> Usage {
-  claim is_next_cut(result, covering, later)
-
-  var end = if later.first() is some(next) { next.sighting.start } else { covering[0].sighting.end }
-  for located in covering {
-    if located.sighting.end.files < end.files { end = located.sighting.end }
-  }
-
-  end
 }
 
 // Adds files that each have a name in every one of the sightings, so that they count as one file.

@@ -1,5 +1,5 @@
 // Why settling a run of files at once gives what each of them is due.
-part of settlement
+part of runs
 
 // They're all sightings of one bundle.
 spec fn is_group(group: [Located], identity: u64) -> Bool {
@@ -18,31 +18,17 @@ spec fn due_before(
   files.sum(file => if file.position < end { due_for(figure, parents, file, group) } else { 0 })
 }
 
-spec fn adds_what_is_due(
-  before: Settlement,
-  after: Settlement,
-  parents: [u32],
-  group: [Located],
-) -> Bool {
-  after.by_owner.size == before.by_owner.size and every files: List<BundledFile>, figure: Figure {
-    if describe(group, files) {
-      after.figure(figure, parents)
-        == before.figure(figure, parents) + due(figure, parents, files, group)
-    }
-  }
-}
-
-spec fn adds_up_to(
+spec fn adds_up_to<L: Ledger>(
   end: Int,
-  before: Settlement,
-  after: Settlement,
+  before: L,
+  after: L,
   parents: [u32],
   group: [Located],
 ) -> Bool {
   every files: List<BundledFile>, figure: Figure {
-    if describe(group, files) {
-      after.figure(figure, parents)
-        == before.figure(figure, parents) + due_before(end, figure, parents, files, group)
+    if before.keeps(figure) and describe(group, files) {
+      after.entered(figure, parents)
+        == before.entered(figure, parents) + due_before(end, figure, parents, files, group)
     }
   }
 }
@@ -240,24 +226,26 @@ spec fn in_bundles(seen: [Located], identities: [Int]) -> [Located] {
   seen.filter(name => identities.has(name.sighting.bundle.identity))
 }
 
-proof fn one_more_bundle(
-  before: Settlement,
-  after: Settlement,
+proof fn one_more_bundle<L: Ledger>(
+  first: L,
+  before: L,
+  after: L,
   parents: [u32],
   seen: [Located],
   done: [Int],
   identity: Int,
 ) {
-  require not done.has(identity), before.settles(in_bundles(seen, done), parents)
+  require not done.has(identity), adds_what_is_due(first, before, parents, in_bundles(seen, done))
   require adds_what_is_due(before, after, parents, in_bundle(seen, identity))
-  claim after.settles(in_bundles(seen, done + [identity]), parents)
+  claim adds_what_is_due(first, after, parents, in_bundles(seen, done + [identity]))
 
   spec earlier = in_bundles(seen, done)
   spec group = in_bundle(seen, identity)
   spec both = in_bundles(seen, done + [identity])
   prove every files: List<BundledFile>, figure: Figure {
-    if describe(both, files) {
-      after.figure(figure, parents) == due(figure, parents, files, both)
+    if first.keeps(figure) and describe(both, files) {
+      after.entered(figure, parents)
+        == first.entered(figure, parents) + due(figure, parents, files, both)
     }
   } by {
     rules.order_changes_nothing(figure, parents, files, both, earlier + group)
