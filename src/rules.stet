@@ -2,6 +2,7 @@
 //
 // A walk never has a list of those files, only sightings of runs of them. So its claims are about
 // every list of files that the sightings `describe`.
+import ./fates { Fate }
 import ./outline { holds }
 import ./settlement { Located }
 import ./tally { Bundle, Usage }
@@ -18,11 +19,27 @@ pub spec fn amount(usage: Usage, unit: Unit) -> Int {
   }
 }
 
-pub type Figure = total(Unit) | owned(owner: Int, Unit) | freeable(folder: Int) | held(Unit)
+pub type Figure =
+  | total(Unit)
+  | owned(owner: Int, Unit)
+  | freeable(folder: Int)
+  | held(Unit)
+  | planned(Effect, Unit, fates: List<Fate>)
+
+// What a plan may do to a file.
+pub type Effect =
+  | freed_by(step: u32)
+  | freed_for(owner: Int)
+  | still_used
+  | unknown
+  | held_by(holder: u32)
+  | alone_in(holder: u32)
+
+pub spec fn Figure.is_in_report(self) -> Bool { self is not :planned(_, _, _) }
 
 pub spec fn Figure.unit(self) -> Unit {
   match self {
-    :total(unit) | :owned(_, unit) | :held(unit) => unit
+    :total(unit) | :owned(_, unit) | :held(unit) | :planned(_, unit, _) => unit
     :freeable(_) => :bytes
   }
 }
@@ -35,7 +52,31 @@ pub spec fn counts_for(figure: Figure, parents: [u32], bundle: Bundle, names: [L
     :freeable(outer) => names.size == bundle.links
       and every name in names { holds(parents, outer, name.folder) }
     :held(_) => names.size != bundle.links
+    :planned(effect, _, fates) => has_effect(effect, fates, bundle, names)
   }
+}
+
+// `fates` has what a plan does in each folder.
+pub spec fn has_effect(effect: Effect, fates: [Fate], bundle: Bundle, names: [Located]) -> Bool {
+  is_all_seen = names.size == bundle.links
+  loses_one = any name in names { fate_of(name, fates) is :removed(_) }
+  keeps_one = any name in names { fate_of(name, fates) is :stays(_) }
+  loses_one and match effect {
+    :freed_by(step) => is_all_seen
+      and (any name in names { fate_of(name, fates) == :removed(step) })
+      and every name in names { fate_of(name, fates) is :removed(other) and other <= step }
+    :freed_for(owner) => is_all_seen and not keeps_one and bundle.owner == owner
+    :still_used => keeps_one
+    :unknown => not is_all_seen and not keeps_one
+    :held_by(holder) => any name in names { fate_of(name, fates) == :stays(holder) }
+    :alone_in(holder) => is_all_seen and keeps_one and every name in names {
+      if fate_of(name, fates) is :stays(other) { other == holder }
+    }
+  }
+}
+
+pub spec fn fate_of(name: Located, fates: [Fate]) -> Fate {
+  fates.get(name.folder) else :stays(name.folder)
 }
 
 // Each file that counts for the figure does so once, however many names it has.

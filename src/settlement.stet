@@ -22,6 +22,7 @@ pub spec fn Settlement.figure(self, figure: Figure, parents: [u32]) -> Int {
     :owned(owner, unit) => if @by_owner.get(owner) is some(usage) { amount(usage, unit) } else { 0 }
     :freeable(outer) => credited_inside(parents, @credits, outer)
     :held(unit) => amount(@held, unit)
+    :planned(_, _, _) => 0
   }
 }
 
@@ -41,7 +42,7 @@ pub data Located { sighting: Sighting, folder: u32 }
 pub spec fn Settlement.settles(self, seen: [Located], parents: [u32]) -> Bool {
   opaque
   every files: List<BundledFile>, figure: Figure {
-    if describe(seen, files) {
+    if figure.is_in_report() and describe(seen, files) {
       @figure(figure, parents) == due(figure, parents, files, seen)
     }
   }
@@ -73,7 +74,7 @@ fn Settlement.drop_empty_credits(edit self) {
 Settlement is Ledger {
   spec fn owner_count(self) -> Int { @by_owner.size }
 
-  spec fn keeps(self, _figure: Figure) -> Bool { true }
+  spec fn keeps(self, figure: Figure) -> Bool { figure.is_in_report() }
 
   spec fn entered(self, figure: Figure, parents: [u32]) -> Int { @figure(figure, parents) }
 

@@ -97,7 +97,7 @@ fn settle_shards(hauls: [Haul], visited: [List<u32>], numbering: Numbering) -> L
   spec seen = sighted(hauls, numbering)
   spec parents = numbering.outline.parents
   claim every files: List<BundledFile>, figure: Figure {
-    if describe(seen, files) {
+    if figure.is_in_report() and describe(seen, files) {
       settled(result, figure, parents) == due(figure, parents, files, seen)
     }
   } by {

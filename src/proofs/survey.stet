@@ -57,7 +57,7 @@ proof fn shards_add_up(
   spec seen = sighted(hauls, numbering)
   spec parents = numbering.outline.parents
 
-  require describe(seen, files)
+  require figure.is_in_report(), describe(seen, files)
   require every shard, settlement in settlements {
     settlement.settles(in_shard(seen, shard), parents)
   }
