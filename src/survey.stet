@@ -41,7 +41,7 @@ pub fn Survey.new(hauls: [Haul]) -> Survey {
   claim result.is_right_for(hauls, Numbering.new(hauls))
 
   numbering = Numbering.new(hauls)
-  visited = parallel.map(hauls, haul => haul.visits.map(visit => numbering.number_of(visit.folder)))
+  visited = folders_visited(hauls, numbering)
   settlements = settle_shards(hauls, visited, numbering)
   var own = add_visits(hauls, visited, numbering)
   add_credits(edit own.freeable, settlements)
@@ -91,7 +91,13 @@ pub fn Survey.grand_total(self) -> Usage {
   total
 }
 
-// `visited` has the number of the folder for each of each job's visits.
+// Returns the number of the folder for each of each job's visits.
+pub fn folders_visited(hauls: [Haul], numbering: Numbering) -> List<List<u32>> {
+  claim are_numbered(result, hauls, numbering)
+
+  parallel.map(hauls, haul => haul.visits.map(visit => numbering.number_of(visit.folder)))
+}
+
 fn settle_shards(hauls: [Haul], visited: [List<u32>], numbering: Numbering) -> List<Settlement> {
   proved require are_numbered(visited, hauls, numbering)
   spec seen = sighted(hauls, numbering)
@@ -112,10 +118,27 @@ fn settle(hauls: [Haul], visited: [List<u32>], numbering: Numbering, shard: Shar
     result.settles(in_shard(sighted(hauls, numbering), shard), numbering.outline.parents)
   }
 
+  Settlement.new(
+    sighted_in(hauls, visited, numbering, shard),
+    numbering.outline,
+    owner_count(hauls),
+  )
+}
+
+pub fn sighted_in(
+  hauls: [Haul],
+  visited: [List<u32>],
+  _numbering: Numbering,
+  shard: Shard,
+) -> List<Located> {
+  claim if are_numbered(visited, hauls, _numbering) {
+    result == in_shard(sighted(hauls, _numbering), shard)
+  }
+
   var seen = List<Located>()
   for job, haul in hauls {
-    invariant if are_numbered(visited, hauls, numbering) {
-      seen == in_shard(sighted(hauls[..job], numbering), shard)
+    invariant if are_numbered(visited, hauls, _numbering) {
+      seen == in_shard(sighted(hauls[..job], _numbering), shard)
     }
 
     // A job has only a few sightings in each shard, so most of the time would go in waiting for
@@ -126,7 +149,7 @@ fn settle(hauls: [Haul], visited: [List<u32>], numbering: Numbering, shard: Shar
     proof locating_keeps_the_shard(haul.sightings.all, visited[job], shard)
   }
 
-  Settlement.new(seen, numbering.outline, owner_count(hauls))
+  seen
 }
 
 // Adds one job's sightings in a shard. `folders` has the folder for each of its visits.
@@ -143,7 +166,7 @@ inline fn locate(sightings: Sharded, shard: Shard, folders: [u32], edit seen: Li
   }))
 }
 
-fn owner_count(hauls: [Haul]) -> Size { hauls[0].by_owner.size }
+pub fn owner_count(hauls: [Haul]) -> Size { hauls[0].by_owner.size }
 
 // Returns each folder's own figures, without those of the folders inside it.
 fn add_visits(hauls: [Haul], visited: [List<u32>], numbering: Numbering) -> Totals {
@@ -278,7 +301,7 @@ fn add_settled(edit by_owner: [Holdings], settlement: Settlement) {
   }
 }
 
-fn add_holdings(edit by_owner: [Holdings], more: [Holdings]) {
+pub fn add_holdings(edit by_owner: [Holdings], more: [Holdings]) {
   require more.size == by_owner.size
   claim every unit: Unit {
     total_of(by_owner, unit) == total_of(old by_owner, unit) + total_of(more, unit)
