@@ -8,7 +8,7 @@ import ./settlement { Located }
 import ./tally { Usage }
 
 // The still-used files that have a name left in one holder, and those that have none elsewhere.
-pub data Hold { files: Usage = Usage {}, alone: Usage = Usage {} }
+pub data Hold { all: Usage = Usage {}, alone: Usage = Usage {} }
 
 pub data Effects {
   freed_by_step: List<Usage>,
@@ -24,7 +24,7 @@ pub spec fn Effects.usage(self, effect: Effect) -> Usage {
     :freed_for(owner) => @freed_by_owner.get(owner) else Usage {}
     :still_used => @still_used
     :unknown => @unknown
-    :held_by(holder) => (@by_holder.get(holder) else Hold {}).files
+    :held_by(holder) => (@by_holder.get(holder) else Hold {}).all
     :alone_in(holder) => (@by_holder.get(holder) else Hold {}).alone
   }
 }
@@ -73,7 +73,7 @@ pub fn Effects.add(edit self, more: Effects) {
   @unknown.add(more.unknown)
   for holder, extra in more.by_holder {
     edit hold = @by_holder.get_or_insert(holder, Hold {})
-    hold.files.add(extra.files)
+    hold.all.add(extra.all)
     hold.alone.add(extra.alone)
   }
 }
@@ -146,7 +146,7 @@ fn add_holds(
     if names[..at].any(earlier => fates[earlier.folder] == fate) { continue }
 
     edit hold = by_holder.get_or_insert(holder, Hold {})
-    hold.files.add(run)
+    hold.all.add(run)
     if is_all_seen
         and names.all(other => fates[other.folder] is :removed(_) or fates[other.folder] == fate) {
       hold.alone.add(run)

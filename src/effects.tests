@@ -27,12 +27,12 @@ test "a file with a name that wasn't seen isn't freed" {
 
 test "a holder counts a file once, and has it alone only if all of its names were seen" {
   links: u16 = each(3, 4)
-  hold = Hold { files: file, alone: if links == 3 { file } else { Usage {} } }
+  hold = Hold { all: file, alone: if links == 3 { file } else { Usage {} } }
   expect effects_on(links, [3, 1, 4])
     == Effects { ..no_effects, still_used: file, by_holder: Map.of_pairs([(3, hold)]) }
 }
 
 test "neither of a file's two holders has it alone" {
-  hold = Hold { files: file }
+  hold = Hold { all: file }
   expect effects_on(3, [0, 1, 4]).by_holder == Map.of_pairs([(0, hold), (3, hold)])
 }

@@ -68,6 +68,9 @@ pub fn Plan.new(hauls: [Haul], surveyed: Survey, choice: Choice) -> Plan {
 
 pub fn Plan.is_incomplete(self) -> Bool { @complete_steps < @steps.size }
 
+// Whether more files than `still_used` may lose a name and keep another.
+pub fn Plan.may_use_more(self) -> Bool { @is_incomplete() or @unknown.files > 0 }
+
 pub fn Plan.freed(self) -> Usage {
   var freed = Usage {}
   for owner in @freed_by_owner { freed.add(owner.total()) }
@@ -132,6 +135,6 @@ fn ranked(by_holder: Map<u32, Hold>, surveyed: Survey) -> List<Holder> {
     is_incomplete: surveyed.is_incomplete(folder),
   })
 
-  holders.sort_by(holder => (-holder.hold.files.bytes, holder.folder))
+  holders.sort_by(holder => (-holder.hold.all.bytes, holder.folder))
   holders
 }

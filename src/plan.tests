@@ -60,7 +60,7 @@ fn plain_plan<T: Tree>(tree: T, request: Request) -> Plan {
     holders = Set.of(left.map(folder => request.holder_for(folder)))
     for holder in holders {
       edit hold = holds.get_or_insert(holder, Hold {})
-      hold.files.add(usage)
+      hold.all.add(usage)
       if holders.size == 1 and folders.size == file.links { hold.alone.add(usage) }
     }
   }
@@ -77,7 +77,7 @@ fn plain_plan<T: Tree>(tree: T, request: Request) -> Plan {
     freed_by_owner,
     still_used,
     unknown,
-    holders: in_order.sorted_by(holder => -holder.hold.files.bytes),
+    holders: in_order.sorted_by(holder => -holder.hold.all.bytes),
     unreadable_folders: unreadable
       .filter(path => request.step_for(path) is not none)
       .map(path => number_in(paths, path)),

@@ -1,6 +1,11 @@
 // Writes a survey out for people to read.
+part plan_report
+
+import ./effects { Hold }
 import ./places { Place }
-import ./survey { Survey }
+import ./plan { Plan }
+import ./survey { Survey, Totals }
+import ./tally { Holdings }
 import ./tidying
 import ./tree { Tree }
 
@@ -11,6 +16,8 @@ pub data Layout {
 }
 
 const units: List<Text> = ["KiB", "MiB", "GiB", "TiB", "PiB", "EiB"]
+const empty_table = "  none\n"
+const closing_note = "\n+ is incomplete: unreadable folders may hold more.\n"
 
 // The summary and the owners are for the whole tree, and the rest is for the folder `focus`.
 pub fn write<T: Tree, E>(
@@ -30,12 +37,13 @@ pub fn write<T: Tree, E>(
   }
 
   if survey.is_incomplete(focus.number) {
-    add("\nUnreadable folders\n{unreadable_list(tree, survey, focus, layout)}")
+    inside = survey.unreadable_folders.filter(
+      number => focus.number <= number < survey.end_of(focus.number)
+    )
+    add(unreadable_list(tree, survey, inside, layout))
   }
 
-  if survey.is_incomplete(0) {
-    add("\n+ is incomplete: unreadable folders may hold more.\n")
-  }
+  if survey.is_incomplete(0) { add(closing_note) }
 }
 
 fn summary(survey: Survey, layout: Layout) -> Text {
@@ -79,21 +87,15 @@ fn owner_table(owners: [Text], survey: Survey, layout: Layout) -> Text {
   // An unreadable folder may have anybody's files.
   is_incomplete = survey.is_incomplete(0)
   var text = layout.row("used ", "shared ", "files ", "owner")
-  for owner in List
-      .filled_by(owners.size, i => i)
-      .sorted_by(i => -survey.by_owner[i].total().bytes) {
-    holdings = survey.by_owner[owner]
-    text.add(
-      layout.row(
-        layout.size_cell(holdings.total().bytes, is_incomplete),
-        layout.size_cell(holdings.shared.bytes, is_incomplete),
-        marked(holdings.total().files.with_commas(), is_incomplete),
-        owners[owner],
-      )
-    )
+  for owner in most_first(survey.by_owner) {
+    text.add(layout.owner_row(survey.by_owner[owner], is_incomplete, owners[owner]))
   }
 
   text
+}
+
+fn most_first(by_owner: [Holdings]) -> List<Int> {
+  List.filled_by(by_owner.size, owner => owner).sorted_by(owner => -by_owner[owner].total().bytes)
 }
 
 fn write_places<T: Tree, E>(
@@ -104,41 +106,50 @@ fn write_places<T: Tree, E>(
   add: fn([u8]) fails E,
 ) {
   best = tidying.best_places(survey, u32(focus.number), layout.top)
-  add(if best.is_empty() { "  none\n" } else { layout.folder_heading() })
+  add(if best.is_empty() { empty_table } else { layout.folder_heading() })
   for number in best {
     add(layout.folder_row(survey, number, places.at_number(tree, survey, number).path))
   }
 }
 
-fn unreadable_list<T: Tree>(
-  tree: T,
-  survey: Survey,
-  focus: Place<T.Folder>,
-  layout: Layout,
-) -> Text {
-  inside =
-    survey.unreadable_folders.filter(number => focus.number <= number < survey.end_of(focus.number))
-  var text = ""
-  for number in inside.first_items(layout.top) {
+fn unreadable_list<T: Tree>(tree: T, survey: Survey, folders: [u32], layout: Layout) -> Text {
+  var text = "\nUnreadable folders\n"
+  for number in folders.first_items(layout.top) {
     text.add("  {places.at_number(tree, survey, number).path}\n")
   }
 
-  if inside.size > layout.top {
-    text.add("  {(inside.size - layout.top).with_commas()} not listed\n")
-  }
+  text + layout.not_listed(folders.size)
+}
 
-  text
+fn Layout.not_listed(self, rows: Size) -> Text {
+  if rows > @top { "  {(rows - @top).with_commas()} not listed\n" } else { "" }
 }
 
 fn Layout.folder_heading(self) -> Text { @row("freeable ", "apparent ", "names ", "folder") }
 
 fn Layout.folder_row(self, survey: Survey, number: Int, path: Str) -> Text {
-  is_incomplete = survey.is_incomplete(number)
+  Totals { freeable, apparent, names, .. } = survey.totals
+  @figure_row(freeable[number], apparent[number], names[number], survey.is_incomplete(number), path)
+}
+
+fn Layout.owner_row(self, holdings: Holdings, is_incomplete: Bool, owner: Str) -> Text {
+  total = holdings.total()
+  @figure_row(total.bytes, holdings.shared.bytes, total.files, is_incomplete, owner)
+}
+
+fn Layout.figure_row(
+  self,
+  first_size: Int,
+  second_size: Int,
+  count: Int,
+  is_incomplete: Bool,
+  label: Str,
+) -> Text {
   @row(
-    @size_cell(survey.totals.freeable[number], is_incomplete),
-    @size_cell(survey.totals.apparent[number], is_incomplete),
-    marked(survey.totals.names[number].with_commas(), is_incomplete),
-    path,
+    @size_cell(first_size, is_incomplete),
+    @size_cell(second_size, is_incomplete),
+    marked(count.with_commas(), is_incomplete),
+    label,
   )
 }
 

@@ -1,4 +1,5 @@
 import ./listing
+import ./plan { Request }
 import ./samples { Sample, SampleFile, Sketch }
 import ./walk
 
@@ -122,4 +123,63 @@ test with_unit {
   1_048_575                 => "1023.9 KiB"
   1_048_576                 => "1.0 MiB"
   9_223_372_036_854_775_807 => "7.9 EiB"
+}
+
+fn plan_of(sample: Sample, deleted: [Text], kept: [Text], top: Size) -> Text {
+  request = Request { deleted, kept, depth: 1 }
+  hauls = walk.walk(sample, 1, request.scope())
+  surveyed = Survey.new(hauls)
+  planned = Plan.new(hauls, surveyed, request.choice(sample, surveyed))
+  var output = List<u8>()
+  layout = Layout { depth: 1, top, in_bytes: false }
+  write_plan(sample, surveyed, planned, layout, bytes => output.extend(bytes))
+  output.into_text_lossy()
+}
+
+test "a whole plan, with ties and an empty file" {
+  sample = Sample.new([
+    SampleFile { size: 5, owner: 2, folders: ["/a/", "/b/"] },
+    SampleFile { size: 5, owner: 1, folders: ["/b/"] },
+    SampleFile { size: 0, folders: ["/b/"] },
+    SampleFile { size: 9, folders: ["/a/", "/z/", "/y/x/", "/"] },
+  ])
+
+  expect plan_of(sample, ["/b", "/a"], [], 2) == """
+    If these folders were deleted
+            10 B  freed, in 3 files
+             9 B  still used, by 1 file with a name that stays
+
+    Steps
+           frees        so far          names  folder
+             5 B           5 B              3  /b/
+             5 B          10 B              2  /a/
+
+    Owners
+           freed        shared          files  owner
+             5 B           0 B              1  bo
+             5 B           5 B              1  chidi
+             0 B           0 B              1  ann
+
+    Held by
+           holds         alone          files  folder
+             9 B           0 B              1  /
+             9 B           0 B              1  /z/
+      1 not listed
+
+    """
+}
+
+test "a file that isn't known to be freed marks just the still-used line" {
+  sample = Sample.new([SampleFile { size: 9, folders: ["/a/", "/b/"] }], ["/b/"])
+  text = plan_of(sample, ["/"], ["/b"], 10)
+  expect text.contains("0 B+ still used") and text.contains("9 B  not known")
+  expect text.count("+") == 2 and text.ends_with(closing_note) and not text.contains("Unreadable")
+}
+
+test "an incomplete holder brings on the closing note only if it's listed" {
+  sample = Sample.new([SampleFile { size: 9, folders: ["/a/", "/b/", "/c/"] }], ["/c/d/"])
+  expect not plan_of(sample, ["/a"], [], each(0, 1)).contains("+")
+
+  text = plan_of(sample, ["/a"], [], 2)
+  expect text.count("+") == 4 and text.ends_with("1+ /c/\n" + closing_note)
 }
