@@ -1,7 +1,8 @@
 // whodu [OPTIONS] [FOLDER]
 //
 // Makes up a community server's disk, walks it on several threads, and reports who is using it and
-// what deleting each folder would free.
+// what deleting each folder would free. With --delete, it shows what deleting several together
+// would.
 import cli
 import cores
 import io
@@ -10,6 +11,7 @@ import ./listing
 import ./made_up { Disk, NameCount }
 import ./memory
 import ./places
+import ./plan { Plan, Request }
 import ./report { Layout }
 import ./survey { Survey }
 import ./tally
@@ -23,17 +25,25 @@ claim never uses tally.Tally.add_enclosed except [made_up.Disk.add_enclosed]
 type ThreadCount = Int where 1 <= it <= 256
 
 // Shows who is using a made-up disk, and what deleting each folder would free.
+// With --delete, shows a plan instead: what deleting those folders, in order, would free together.
+// A file is freed only if all of its names are seen and removed. If one stays, "Held by" says
+// where. A + marks a figure that unreadable folders leave incomplete. Nothing is really deleted.
 data Options {
-  folder: Text?,                  // the folder to report on, such as /home/ann
+  folder: Text?,  // the folder to report on, such as /home/ann
   names: NameCount = 20_000_000,  // how many file names the disk has
-  seed: u64 = 1,                  // which disk to make up
-  as_root: Bool,                  // read the locked folders too
-  depth: Size = 2,                // how many levels of subfolders to show
-  top: Size = 10,                 // how many places to tidy, and unreadable folders, to list
-  bytes: Bool,                    // show exact sizes
-  threads: ThreadCount?,          // the most threads to use, if not one for each core
-  list: Bool,                     // print every entry of the disk, in place of the report
-} where folder is none or not list, "--list is for the whole disk, and takes no FOLDER"
+  seed: u64 = 1,  // which disk to make up
+  as_root: Bool,  // read the locked folders too
+  depth: Size = 2,  // how many levels of subfolders to show, or how deep a plan's holders are
+  top: Size = 10,  // how many places to tidy, holders and unreadable folders to list
+  bytes: Bool,  // show exact sizes
+  threads: ThreadCount?,  // the most threads to use, if not one for each core
+  list: Bool,  // print every entry of the disk, in place of the report
+  delete: List<Text>,  // a folder to delete, as the plan's next step
+  keep: List<Text>,  // a folder that no step removes anything from
+}
+  where folder is none or not list, "--list is for the whole disk, and takes no FOLDER",
+    keep.is_empty() or not delete.is_empty(), "--keep needs a --delete",
+    delete.is_empty() or (folder is none and not list), "--delete can't go with FOLDER or --list"
 
 Options is cli.Cli {
   folder as "FOLDER"
@@ -43,31 +53,52 @@ Options is cli.Cli {
   top as "-t --top"
   bytes as "-b --bytes"
   threads as "-j --threads"
+  delete as "--delete FOLDER"
+  keep as "--keep FOLDER"
 }
 
-fn write_report(edit disk: Disk, options: Options, add: fn([u8]) fails io.Error) {
+fn write_output(edit disk: Disk, options: Options, add: fn([u8]) fails io.Error) {
+  if options.list { return listing.write(disk, add) }
+
   room = memory.room_within(runtime.read(:memory_limit))
   if options.threads is some(threads) { cores.at_most(threads) }
   disk.measure_backups()
+  if options.delete.is_empty() {
+    write_report(disk, options, room, add)
+  } else {
+    write_plan(disk, options, room, add)
+  }
+}
 
+fn Options.layout(self) -> Layout { Layout { depth: @depth, top: @top, in_bytes: @bytes } }
+
+fn write_report(disk: Disk, options: Options, room: Int, add: fn([u8]) fails io.Error) {
   path = options.folder else "/"
   scope = Scope.new(path, options.depth)
   stint = walk.stint_for(options.names)
   var surveyed = Survey.new(walk.walk(disk, cores.count(), scope, stint, room))
   focus = places.at_path(disk, surveyed, path)
   unfolding.unfold_best_places(disk, edit surveyed, u32(focus.number), options.top, room)
-  layout = Layout { depth: options.depth, top: options.top, in_bytes: options.bytes }
-  report.write(disk, surveyed, focus, layout, add)
+  report.write(disk, surveyed, focus, options.layout(), add)
+}
+
+fn write_plan(disk: Disk, options: Options, room: Int, add: fn([u8]) fails io.Error) {
+  request = Request { deleted: options.delete, kept: options.keep, depth: options.depth }
+  stint = walk.stint_for(options.names)
+  hauls = walk.walk(disk, cores.count(), request.scope(), stint, room)
+  surveyed = Survey.new(hauls)
+  planned = Plan.new(hauls, surveyed, request.choice(disk, surveyed))
+  report.write_plan(disk, surveyed, planned, options.layout(), add)
 }
 
 fn main() -> u8 {
   options = cli.read<Options>("whodu") catch e { return cli.report(e) }
   var disk = Disk.new(options.seed, options.names, ignores_locks: options.as_root)
-  io.with_stdout(add => {
-    if options.list { listing.write(disk, add) } else { write_report(edit disk, options, add) }
-  }) catch e {
+  io.with_stdout(add => write_output(edit disk, options, add)) catch e {
     return match e {
-      places.NotFound(:missing) => io.report(1, "whodu: the disk has no such folder")
+      places.NotFound(:missing(_)) if options.delete.is_empty() =>
+        io.report(1, "whodu: the disk has no such folder")
+      places.NotFound(:missing(path)) => io.report(1, "whodu: the disk has no such folder: {path}")
       places.NotFound(:behind_lock(path)) =>
         io.report(1, "whodu: {path} can't be read without --as-root")
       memory.TooLarge(_) =>

@@ -81,3 +81,194 @@ test "a folder that's missing or behind a lock is an error" with scenarios {
       == CommandResult { exit_code: 1, stderr: "whodu: {locked} can't be read without --as-root\n" }
   })
 }
+
+fn expect_plan(options: Str, folders: Str, expected: Str) {
+  with_tool(() => {
+    expect run_command("{options} {folders}") == CommandResult { stdout: "{expected}\n" }
+  })
+}
+
+test "three days of backups free more together" with scenarios {
+  folders = "--delete /backups/day-1 --delete /backups/day-2 --delete /backups/day-3"
+  expected = """
+    If these folders were deleted
+           6138616718  freed, in 3,760 files
+          12872392622  still used, by 18,762 files with a name that stays
+
+    Steps
+                frees             so far          names  folder
+            606099278          606099278         20,000  /backups/day-1/
+            596282275         1202381553         20,000  /backups/day-2/
+           4936235165         6138616718         20,000  /backups/day-3/
+
+    Owners
+                freed             shared          files  owner
+           6138616718         5486025293          3,760  backup
+
+    Held by
+                holds              alone          files  folder
+          12872392622         1145621704         18,762  /backups/day-4/
+          11726770918                  0         17,556  /backups/day-5/
+          10995635403                  0         16,458  /backups/day-6/
+          10596857953                  0         15,395  /backups/day-7/
+    """
+  expect_plan("-n 1000000 --as-root -b", folders, expected)
+}
+
+test "steps may nest or repeat, and keeping wins" with scenarios {
+  folders = "--delete /backups/day-1 --delete /backups --delete backups//day-2/"
+    + " --delete /backups/day-7 --keep /backups/day-7"
+  expected = """
+    If these folders were deleted
+         4.3 GiB+ freed, in 1,523 files
+         3.2 GiB+ still used, by 3,642 files with a name that stays
+         4.5 MiB  not known to be freed, in 88 files with a name that wasn't seen
+
+    Steps
+           frees        so far          names  folder
+       306.0 MiB     306.0 MiB          4,000  /backups/day-1/
+         4.0 GiB+      4.3 GiB+        19,868+ /backups/
+             0 B+      4.3 GiB+             0+ /backups/day-2/
+             0 B+      4.3 GiB+             0+ /backups/day-7/
+
+    Owners
+           freed        shared          files  owner
+         4.3 GiB+      3.9 GiB+         1,523+ backup
+
+    Held by
+           holds         alone          files  folder
+         3.2 GiB+      3.2 GiB+         3,642+ /backups/day-7/
+
+    Unreadable folders
+      /backups/day-6/papers-2/code-4/
+
+    + is incomplete: unreadable folders may hold more.
+    """
+  expect_plan("-n 200000 -s 6", folders, expected)
+}
+
+test "two homes free their owners' files, apart from a kept folder's" with scenarios {
+  folders = "--delete /home/jun --delete /home/dara --keep /home/jun/music-7"
+  expected = """
+    If these folders were deleted
+          24310867899  freed, in 23,968 files
+           1767561661  still used, by 1,568 files with a name that stays
+
+    Steps
+                frees             so far          names  folder
+          13414131120        13414131120         14,792  /home/jun/
+          10896736779        24310867899         11,727  /home/dara/
+
+    Owners
+                freed             shared          files  owner
+          13414131120          287175552         13,268  jun
+          10896736779          220095065         10,700  dara
+
+    Held by
+                holds              alone          files  folder
+            777598473          679144969            128  /site/mail-6/
+            427794432          148328448             64  /site/code-7/
+            411231808           22883648            320  /home/kofi/
+            213098296          118427272            224  /home/hana/
+      10 not listed
+    """
+  expect_plan("-n 200000 -b -t 4", folders, expected)
+}
+
+test "--depth and --top choose the holders" with scenarios {
+  folders = "--delete /site --delete /home/ann"
+  expected = """
+    If these folders were deleted
+          16568681961  freed, in 20,590 files
+           1449757761  still used, by 608 files with a name that stays
+
+    Steps
+                frees             so far          names  folder
+          14789895009        14789895009         20,000  /site/
+           1778786952        16568681961          2,062  /home/ann/
+
+    Owners
+                freed             shared          files  owner
+          14789895009          245371218         18,724  web
+           1778786952           19682773          1,866  ann
+
+    Held by
+                holds              alone          files  folder
+            770650112          672196608             64  /home/jun/papers-2/video-3/
+            279465984                  0             32  /home/jun/music-3/music-9/
+            279465984                  0             32  /home/kofi/papers-3/cache-5/
+      29 not listed
+    """
+  expect_plan("-n 200000 -b -d 4 -t 3 -j 2", folders, expected)
+}
+
+test "an unreadable folder can be a step" with scenarios {
+  folders = "--delete /home/farah/photos-1/maps-2"
+  expected = """
+    If these folders were deleted
+             0 B+ freed, in 0 files
+             0 B+ still used, by 0 files with a name that stays
+
+    Steps
+           frees        so far          names  folder
+             0 B+          0 B+             0+ /home/farah/photos-1/maps-2/
+
+    Owners
+      none
+
+    Held by
+      none
+
+    Unreadable folders
+      /home/farah/photos-1/maps-2/
+
+    + is incomplete: unreadable folders may hold more.
+    """
+  expect_plan("-n 200000", folders, expected)
+}
+
+test "--top 0 leaves out the holders" with scenarios {
+  folders = "--delete /spool"
+  expected = """
+    If these folders were deleted
+       204.6 MiB  freed, in 20,000 files
+             0 B  still used, by 0 files with a name that stays
+
+    Steps
+           frees        so far          names  folder
+       204.6 MiB     204.6 MiB         20,000  /spool/
+
+    Owners
+           freed        shared          files  owner
+       204.6 MiB           0 B         20,000  mail
+    """
+  expect_plan("-n 200000 -t 0", folders, expected)
+}
+
+test "a plan names a path that's missing, or the lock that it's behind" with scenarios {
+  start = "-n 200000 --delete /backups {each("--delete", "--keep")}"
+  locked = "/home/farah/photos-1/maps-2/"
+  with_tool(() => {
+    expect run_command("{start} /backups/day-8") == CommandResult {
+      exit_code: 1,
+      stderr: "whodu: the disk has no such folder: /backups/day-8\n",
+    }
+
+    expect run_command("{start} {locked}inside")
+      == CommandResult { exit_code: 1, stderr: "whodu: {locked} can't be read without --as-root\n" }
+  })
+}
+
+test "--keep needs --delete, and neither goes with FOLDER or --list" with scenarios {
+  arguments = each(
+    "--keep /backups/day-7",
+    "--keep /site /home",
+    "--keep /site --list",
+    "--delete /site /home",
+    "--delete /site --list",
+  )
+  with_tool(() => {
+    refused = run_command("-n 200000 {arguments}")
+    expect refused.exit_code == 2 and refused.stdout == "" and refused.stderr.contains("--delete")
+  })
+}

@@ -6,7 +6,7 @@ import ./tree { Tree }
 // The path ends with a slash.
 pub data Place<F> { number: Int, folder: F, path: Text }
 
-pub type NotFound = missing | behind_lock(Text)
+pub type NotFound = missing(Text) | behind_lock(Text)
 
 pub fn subfolders<T: Tree>(
   tree: T,
@@ -35,7 +35,7 @@ pub fn at_path<T: Tree>(tree: T, survey: Survey, path: Str) -> Place<T.Folder> {
     if tree.open(place.folder) is none { fail NotFound.behind_lock(place.path) }
     wanted = "{place.path}{name}/"
     place = subfolders(tree, survey, place).first_where(subfolder => subfolder.path == wanted)
-      else fail NotFound.missing
+      else fail NotFound.missing(path)
   }
 
   place

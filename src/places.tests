@@ -17,6 +17,7 @@ test "a path may be loosely spelled, missing or behind a lock" {
   sample = Sample.new([SampleFile { size: 1, folders: ["/a/b/", "/c/d/"] }], ["/c/"])
   surveyed = Survey.new(walk.walk(sample, threads: 1))
   expect at_path(sample, surveyed, each("a/b", "//a//b/")).path == "/a/b/"
-  expect at_path(sample, surveyed, each("/b", "/a/b/file-0-0")) fails :missing
+  absent: Text = each("/b", "/a/b/file-0-0")
+  expect at_path(sample, surveyed, absent) fails :missing(named) and named == absent
   expect at_path(sample, surveyed, "/c/d") fails :behind_lock("/c/")
 }
