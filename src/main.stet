@@ -85,7 +85,8 @@ fn write_report(disk: Disk, options: Options, room: Int, add: fn([u8]) fails io.
 fn write_plan(disk: Disk, options: Options, room: Int, add: fn([u8]) fails io.Error) {
   request = Request { deleted: options.delete, kept: options.keep, depth: options.depth }
   stint = walk.stint_for(options.names)
-  hauls = walk.walk(disk, cores.count(), request.scope(), stint, room)
+  walk_room = memory.room_for_plan(room, options.delete + options.keep)
+  hauls = walk.walk(disk, cores.count(), request.scope(), stint, walk_room)
   surveyed = Survey.new(hauls)
   planned = Plan.new(hauls, surveyed, request.choice(disk, surveyed))
   report.write_plan(disk, surveyed, planned, options.layout(), add)

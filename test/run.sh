@@ -31,6 +31,11 @@ expect_refusal 100M --names 50000000 --depth 1000
 expect_refusal 17M --names 1000000 --as-root --bytes --top 1000000 --depth 1000
 expect_refusal 17M --names 1000000 --as-root --bytes --top 1000000
 
+# A plan is judged in the same way. These take 8 MB, 750 MB and 25 MB.
+STET_MEMORY=100M "$PROGRAM" --names 50000000 --delete /home/ann > got
+expect_refusal 100M --names 50000000 --delete /home/ann --depth 1000
+expect_refusal 17M --names 1000 $(yes -- --delete=/ | head -n 50000)
+
 # A report that can't be written isn't passed off as a success.
 code=0
 "$PROGRAM" --names 1000 > /dev/full 2> error || code=$?
