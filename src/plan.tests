@@ -2,7 +2,7 @@ import random
 import ./listing
 import ./made_up { Disk }
 import ./plain
-import ./samples { Routes, Sample, SampleFile, Schedule, Sketch }
+import ./samples { Schedule, Sketch, draw_request, folders_of }
 import ./tree { File }
 
 fn Request.step_for(self, folder: Str) -> Int? {
@@ -12,12 +12,6 @@ fn Request.step_for(self, folder: Str) -> Int? {
 
 fn Request.holder_for(self, folder: Str) -> Text {
   folder.trim_suffix("/").split('/').list().first_items(@depth + 1).join("/") + "/"
-}
-
-fn folders_of<T: Tree>(tree: T) -> List<Text> {
-  var paths = List<Text>()
-  listing.each_item(tree, (path, item) => if item is not :file(_) { paths.push(path) })
-  paths
 }
 
 fn number_in(paths: [Text], path: Str) -> u32 {
@@ -100,17 +94,6 @@ fn planned<T: Tree>(tree: T, request: Request, schedule: Schedule) -> Plan {
   plan
 }
 
-// It favors folders near the root, so that they often nest or repeat.
-fn draw_request<T: Tree>(tree: T, seed: u64) -> Request {
-  var rng = random.new(seed)
-  paths = folders_of(tree).sorted_by(path => path.count("/"))
-  Request {
-    deleted: List.filled_by(1 + rng.below(5), _ => paths[rng.below(1 + rng.below(paths.size))]),
-    kept: List.filled_by(rng.below(4), _ => paths[rng.below(paths.size)]),
-    depth: rng.below(6),
-  }
-}
-
 test "any plan for a small tree is the plain one" (sketch: Sketch, seed: u64, schedule: Schedule) {
   sample = sketch.sample()
   request = draw_request(sample, seed)
@@ -149,4 +132,29 @@ test "one folder frees what the report says" (sketch: Sketch, pick: u16, schedul
   expect plan.freed().bytes == whole.totals.freeable[folder]
   expect plan.steps[0].frees == whole.totals.freeable[folder]
   expect plan.is_incomplete() == whole.is_incomplete(folder)
+}
+
+// This looks behind the locks, and carries out the steps to see which files go.
+test "the steps free what was promised, or more once they're marked" (
+  sketch: Sketch,
+  seed: u64,
+  schedule: Schedule,
+) {
+  sample = sketch.sample()
+  request = draw_request(sample, seed)
+  plan = planned(sample, request, schedule)
+  var files = copy sample.files, promised = 0
+  for step, deleted in request.deleted {
+    for edit file in files {
+      file.folders.retain(
+        path => not path.starts_with(deleted) or request.kept.any(kept => path.starts_with(kept))
+      )
+    }
+
+    freed = files.filter(file => file.folders.is_empty()).sum(file => file.size)
+    promised += plan.steps[step].frees
+    expect promised == freed or (step >= plan.complete_steps and promised < freed)
+  }
+
+  expect plan.freed().bytes == promised
 }

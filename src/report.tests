@@ -125,13 +125,13 @@ test with_unit {
   9_223_372_036_854_775_807 => "7.9 EiB"
 }
 
-fn plan_of(sample: Sample, deleted: [Text], kept: [Text], top: Size) -> Text {
-  request = Request { deleted, kept, depth: 1 }
+fn plan_of(sample: Sample, deleted: [Text], kept: [Text], top: Size, depth: Size = 1) -> Text {
+  request = Request { deleted, kept, depth }
   hauls = walk.walk(sample, 1, request.scope())
   surveyed = Survey.new(hauls)
   planned = Plan.new(hauls, surveyed, request.choice(sample, surveyed))
   var output = List<u8>()
-  layout = Layout { depth: 1, top, in_bytes: false }
+  layout = Layout { depth, top, in_bytes: false }
   write_plan(sample, surveyed, planned, layout, bytes => output.extend(bytes))
   output.into_text_lossy()
 }
@@ -182,4 +182,17 @@ test "an incomplete holder brings on the closing note only if it's listed" {
 
   text = plan_of(sample, ["/a"], [], 2)
   expect text.count("+") == 4 and text.ends_with("1+ /c/\n" + closing_note)
+}
+
+test "a plan's unmarked lines are the same with the locks taken off" (sketch: Sketch, seed: u64) {
+  // The sizes are small, so that rounding can't hide a difference.
+  files = sketch.sample().files.map(file => SampleFile { ..file, size: 1 + file.size % 4 })
+  sample = Sample.new(files, sketch.locked.map(samples.path_of))
+  Request { deleted, kept, depth } = samples.draw_request(sample, seed)
+  exact = plan_of(sample.unlocked(), deleted, kept, 1000, depth)
+  seen = plan_of(sample, deleted, kept, 1000, depth)
+  for line in seen.cut_text("Unreadable folders").0.lines() {
+    if line.contains("+") or line.contains("not known") or line == "  none" { continue }
+    expect exact.lines().has(line)
+  }
 }

@@ -1,5 +1,7 @@
-// Small trees for tests, and walks of them in any order.
+// Small trees for tests, walks of them in any order, and plans for them.
 import random
+import ./listing
+import ./plan { Request }
 import ./tally { Tally }
 import ./tree { Entry, File, Owner, Slots, Subfolder, Tree }
 import ./walk { Haul, Job, Scope, Stint }
@@ -38,6 +40,11 @@ pub fn Sample.new(files: [SampleFile], locked: [Text] = []) -> Sample {
   }
 
   sample
+}
+
+pub fn Sample.unlocked(take self) -> Sample {
+  for edit listed in @listed { listed.is_locked = false }
+  self
 }
 
 fn Sample.make_folders(edit self, path: Str) -> Int {
@@ -142,5 +149,22 @@ pub fn walk_shuffled<T: Tree>(
       job = running.swap_remove(rng.below(running.size))
       agenda.finish(walk.run_job(tree, job, scope, schedule.stint))
     }
+  }
+}
+
+pub fn folders_of<T: Tree>(tree: T) -> List<Text> {
+  var paths = List<Text>()
+  listing.each_item(tree, (path, item) => if item is not :file(_) { paths.push(path) })
+  paths
+}
+
+// It favors folders near the root, so that they often nest or repeat.
+pub fn draw_request<T: Tree>(tree: T, seed: u64) -> Request {
+  var rng = random.new(seed)
+  paths = folders_of(tree).sorted_by(path => path.count("/"))
+  Request {
+    deleted: List.filled_by(1 + rng.below(5), _ => paths[rng.below(1 + rng.below(paths.size))]),
+    kept: List.filled_by(rng.below(4), _ => paths[rng.below(paths.size)]),
+    depth: rng.below(6),
   }
 }

@@ -1,8 +1,9 @@
 #!/usr/bin/env python3
 """Works out every folder's and owner's figures from the listing, and compares them with the report
 that the built program, $PROGRAM, makes on real threads. The disk is large enough that its mail
-spool is cut into slices."""
+spool is cut into slices. It does the same for some plans."""
 import os
+import random
 import subprocess
 from collections import Counter, defaultdict
 
@@ -25,7 +26,7 @@ def row(figures, is_incomplete, label):
     return [f"{figure}{'+' if is_incomplete else ''}" for figure in figures] + [label]
 
 
-folders, incomplete, paths_by_file = [], set(), defaultdict(list)
+folders, unreadable, incomplete, paths_by_file = [], [], set(), defaultdict(list)
 for line in run("--list").splitlines():
     kind, path, *file = line.split("\t")
     if kind == "file":
@@ -33,6 +34,7 @@ for line in run("--list").splitlines():
     else:
         folders.append(path)
     if kind == "unreadable":
+        unreadable.append(path)
         incomplete.update(folders_above(path))
 
 names, apparent, freeable, used, shared, files = (Counter() for _ in range(6))
@@ -61,3 +63,54 @@ for top in ["10", "200", "5000"]:
     assert rows(shallow, "Folders") == [r for r in rows(report, "Folders") if r[3].count("/") <= 3]
     assert shallow.split("\nFolders\n")[0] == deep.split("\nFolders\n")[0]
     assert shallow.split("\nOwners\n")[1] == deep.split("\nOwners\n")[1]
+
+
+def check_plan(deleted, kept, depth):
+    step_of = {
+        folder: step
+        for step, outer in reversed(list(enumerate(deleted)))
+        for folder in folders
+        if folder.startswith(outer) and not folder.startswith(tuple(kept))
+    }
+    frees, removed = Counter(), Counter()
+    owners, holders = defaultdict(lambda: [0, 0, 0]), defaultdict(lambda: [0, 0, 0])
+    for (_, links, size, owner), paths in paths_by_file.items():
+        homes = [path[: path.rindex("/") + 1] for path in paths]
+        steps = [step_of[home] for home in homes if home in step_of]
+        if not steps:
+            continue
+        links, size = int(links), int(size)
+        removed.update(steps)
+        if len(steps) == links:
+            frees[max(steps)] += size
+            add_file(owners[owner], size, links > 1)
+        left = {folders_above(home)[: depth + 1][-1] for home in homes if home not in step_of}
+        for holder in left:
+            add_file(holders[holder], size, len(left) == 1 and len(paths) == links)
+
+    locks = [step_of[folder] for folder in unreadable if folder in step_of]
+    options = [f"--delete={folder}" for folder in deleted] + [f"--keep={folder}" for folder in kept]
+    plan = run("--bytes", "--top", "1000000", "--depth", str(depth), *options)
+    so_far, expected = 0, []
+    for step, folder in enumerate(deleted):
+        so_far += frees[step]
+        is_marked = any(lock <= step for lock in locks)
+        expected.append(row([frees[step], so_far, removed[step]], is_marked, folder))
+    assert rows(plan, "Steps") == sorted(expected)
+    assert rows(plan, "Owners") == sorted(row(owners[o], bool(locks), o) for o in owners)
+    assert rows(plan, "Held by") == sorted(
+        row(holders[h], bool(locks) or h in incomplete, h) for h in holders
+    )
+
+
+def add_file(figures, size, is_in_second_column):
+    figures[0] += size
+    figures[1] += size if is_in_second_column else 0
+    figures[2] += 1
+
+
+# Drawing by size picks folders at every depth, including inside those that a report would fold.
+rng = random.Random(1)
+for depth in [0, 2, 4, 1000]:
+    chosen = rng.choices(folders[1:], [names[folder] for folder in folders[1:]], k=16)
+    check_plan(chosen[:11] + ["/backups/day-2/"], chosen[11:], depth)

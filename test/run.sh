@@ -16,6 +16,25 @@ grep -q '^Walked 50,000,000 names' got
 STET_MEMORY=100M "$PROGRAM" --names 50000000 --as-root > small
 cmp got small
 
+# A plan of a dozen folders is the same on any threads.
+plan="--bytes --keep /backups/day-7 --keep /home/bo --delete /backups"
+for member in ann bo chidi dara eli farah gus hana jun; do
+  plan="$plan --delete /home/$member"
+done
+"$PROGRAM" --names 50000000 $plan --depth 5 --threads 1 > expected
+STET_CORES=16 "$PROGRAM" --names 50000000 $plan --depth 5 > got
+cmp expected got
+
+# On the largest disk it takes 120 MB, about as a report does.
+STET_MEMORY=500M "$PROGRAM" --names 4000000000 $plan --as-root > got
+grep -q ' 480,000,000  /backups/$' got
+
+# One folder frees what its row says.
+"$PROGRAM" --names 50000000 --bytes | awk '$4 == "/home/jun/" { print $1 }' > expected
+"$PROGRAM" --names 50000000 --bytes --delete /home/jun | awk '$2 == "freed," { print $1 }' > got
+test -s got
+cmp expected got
+
 expect_refusal() {
   limit=$1
   shift
