@@ -24,9 +24,13 @@ pub spec fn Effects.usage(self, effect: Effect) -> Usage {
     :freed_for(owner) => @freed_by_owner.get(owner) else Usage {}
     :still_used => @still_used
     :unknown => @unknown
-    :held_by(holder) => (@by_holder.get(holder) else Hold {}).all
-    :alone_in(holder) => (@by_holder.get(holder) else Hold {}).alone
+    :held_by(holder) => hold_of(@by_holder, holder).all
+    :alone_in(holder) => hold_of(@by_holder, holder).alone
   }
+}
+
+pub spec fn hold_of(by_holder: Map<u32, Hold>, holder: u32) -> Hold {
+  by_holder.get(holder) else Hold {}
 }
 
 // Each file that was seen counts once for each effect that it has, and for no other.
@@ -67,15 +71,39 @@ pub fn Effects.add(edit self, more: Effects) {
       == amount((old self).usage(effect), unit) + amount(more.usage(effect), unit)
   }
 
-  for step, freed in more.freed_by_step { @freed_by_step[step].add(freed) }
-  for owner, freed in more.freed_by_owner { @freed_by_owner[owner].add(freed) }
+  add_each(edit @freed_by_step, more.freed_by_step)
+  add_each(edit @freed_by_owner, more.freed_by_owner)
   @still_used.add(more.still_used)
   @unknown.add(more.unknown)
-  for holder, extra in more.by_holder {
-    edit hold = @by_holder.get_or_insert(holder, Hold {})
-    hold.all.add(extra.all)
-    hold.alone.add(extra.alone)
+  merge_holds(edit @by_holder, more.by_holder)
+}
+
+fn add_each(edit totals: [Usage], more: [Usage]) {
+  require more.size == totals.size
+  claim every at, total in totals { is_sum(total, (old totals)[at], more[at]) }
+
+  for at, usage in more { totals[at].add(usage) }
+}
+
+fn merge_holds(edit by_holder: Map<u32, Hold>, more: Map<u32, Hold>) {
+  claim every holder: u32 {
+    hold_of(by_holder, holder).is_sum_of(hold_of(old by_holder, holder), hold_of(more, holder))
   }
+
+  for holder, extra in more {
+    invariant every other: u32 {
+      added = if _rest.has(other) { Hold {} } else { hold_of(more, other) }
+      hold_of(by_holder, other).is_sum_of(hold_of(old by_holder, other), added)
+    }
+
+    add_hold(edit by_holder, holder, extra)
+  }
+}
+
+fn add_hold(edit by_holder: Map<u32, Hold>, holder: u32, more: Hold) {
+  edit hold = by_holder.get_or_insert(holder, Hold {})
+  hold.all.add(more.all)
+  hold.alone.add(more.alone)
 }
 
 type PlanLedger { fates: [Fate], effects: Effects }
@@ -115,6 +143,12 @@ fn Effects.add_run(edit self, run: Usage, names: [Located], fates: [Fate]) {
   if names.any(name => fates[name.folder] is :stays(_)) {
     @still_used.add(run)
     add_holds(edit @by_holder, run, names, fates, is_all_seen)
+    prove every holder: u32 {
+      added = hold_due(holder, run, names, names.size, fates, is_all_seen)
+      added.all == (if has_effect(:held_by(holder), fates, bundle, names) { run } else { Usage {} })
+        and added.alone
+          == if has_effect(:alone_in(holder), fates, bundle, names) { run } else { Usage {} }
+    }
   } else if is_all_seen {
     @freed_by_step[step].add(run)
     @freed_by_owner[bundle.owner].add(run)
@@ -125,8 +159,12 @@ fn Effects.add_run(edit self, run: Usage, names: [Located], fates: [Fate]) {
 
 // Returns the last step that removes one of the names, if any does.
 fn last_step(names: [Located], fates: [Fate]) -> u32? {
+  claim is_last_step(result, names, fates)
+
   var last: u32? = none
-  for name in names {
+  for at, name in names {
+    invariant is_last_step(last, names[..at], fates)
+
     if fates[name.folder] is :removed(step) { last = max(step, last else step) }
   }
 
@@ -140,16 +178,67 @@ fn add_holds(
   fates: [Fate],
   is_all_seen: Bool,
 ) {
+  claim every holder: u32 {
+    added = hold_due(holder, run, names, names.size, fates, is_all_seen)
+    hold_of(by_holder, holder).is_sum_of(hold_of(old by_holder, holder), added)
+  }
+
   for at, name in names {
+    invariant every other: u32 {
+      added = hold_due(other, run, names, at, fates, is_all_seen)
+      hold_of(by_holder, other).is_sum_of(hold_of(old by_holder, other), added)
+    }
+
     fate = fates[name.folder]
     :stays(holder) = fate else continue
     if names[..at].any(earlier => fates[earlier.folder] == fate) { continue }
 
-    edit hold = by_holder.get_or_insert(holder, Hold {})
-    hold.all.add(run)
-    if is_all_seen
-        and names.all(other => fates[other.folder] is :removed(_) or fates[other.folder] == fate) {
-      hold.alone.add(run)
+    is_alone = is_all_seen
+      and not names.any(other => fates[other.folder] is :stays(elsewhere) and elsewhere != holder)
+    add_hold(edit by_holder, holder, Hold {
+      all: run,
+      alone: if is_alone { run } else { Usage {} },
+    })
+  }
+}
+
+// The rest of this file is for proofs.
+
+spec fn is_sum(total: Usage, one: Usage, other: Usage) -> Bool {
+  total.files == one.files + other.files and total.bytes == one.bytes + other.bytes
+}
+
+spec fn Hold.is_sum_of(self, one: Hold, other: Hold) -> Bool {
+  is_sum(@all, one.all, other.all) and is_sum(@alone, one.alone, other.alone)
+}
+
+spec fn is_last_step(last: u32?, names: [Located], fates: [Fate]) -> Bool {
+  (every name in names { name.folder < fates.size })
+    and (if last is some(step) {
+      any name in names { fate_of(name, fates) == :removed(step) }
+    })
+    and every name in names {
+      if fate_of(name, fates) is :removed(other) { last is some(step) and other <= step }
     }
+}
+
+// What a holder has of a run, once the first `done` of its names have been looked at.
+spec fn hold_due(
+  holder: u32,
+  run: Usage,
+  names: [Located],
+  done: Int,
+  fates: [Fate],
+  is_all_seen: Bool,
+) -> Hold {
+  is_held = any at in 0..min(done, names.size) { fate_of(names[at], fates) == :stays(holder) }
+  is_alone = is_all_seen and every name in names {
+    if fate_of(name, fates) is :stays(other) { other == holder }
+  }
+
+  if is_held {
+    Hold { all: run, alone: if is_alone { run } else { Usage {} } }
+  } else {
+    Hold {}
   }
 }

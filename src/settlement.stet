@@ -87,13 +87,15 @@ Settlement is Ledger {
 fn Settlement.add_run(edit self, run: Usage, covering: [Located], outline: Outline) {
   claim covering.size > 0, @by_owner.size == old @by_owner.size
   claim every figure: Figure {
-    @figure(figure, outline.parents)
-      == (old self).figure(figure, outline.parents)
-        + if counts_for(figure, outline.parents, covering[0].sighting.bundle, covering) {
-          amount(run, figure.unit())
-        } else {
-          0
-        }
+    if figure.is_in_report() {
+      @figure(figure, outline.parents)
+        == (old self).figure(figure, outline.parents)
+          + if counts_for(figure, outline.parents, covering[0].sighting.bundle, covering) {
+            amount(run, figure.unit())
+          } else {
+            0
+          }
+    }
   }
 
   // It panics if they have more names than they say.
