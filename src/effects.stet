@@ -35,6 +35,7 @@ pub spec fn hold_of(by_holder: Map<u32, Hold>, holder: u32) -> Hold {
 
 // Each file that was seen counts once for each effect that it has, and for no other.
 pub spec fn Effects.are_due(self, seen: [Located], parents: [u32], fates: List<Fate>) -> Bool {
+  opaque
   every files: List<BundledFile>, effect: Effect, unit: Unit {
     if describe(seen, files) {
       amount(@usage(effect), unit) == due(:planned(effect, unit, fates), parents, files, seen)

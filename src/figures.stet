@@ -83,13 +83,13 @@ spec fn Survey.counts_each_file_once(
   }
 }
 
-spec fn total_of(by_owner: [Holdings], unit: Unit) -> Int {
+pub spec fn total_of(by_owner: [Holdings], unit: Unit) -> Int {
   by_owner.sum(has => amount(has.unshared, unit) + amount(has.shared, unit))
 }
 
-type Column = folded | names | apparent | freeable
+pub type Column = folded | names | apparent | freeable
 
-spec fn figure_of(visit: Visit, column: Column) -> Int {
+pub spec fn figure_of(visit: Visit, column: Column) -> Int {
   match column {
     :folded => visit.folded
     :names => visit.sums.names
@@ -114,11 +114,11 @@ spec fn visited_inside(outer: Int, column: Column, visits: [Visit], numbering: N
 }
 
 // Every sighting that the walk made, with the folder of the visit that made it.
-spec fn sighted(hauls: [Haul], numbering: Numbering) -> [Located] {
+pub spec fn sighted(hauls: [Haul], numbering: Numbering) -> [Located] {
   hauls.flat_map(haul => located(haul.sightings.all, folders_of(haul, numbering)))
 }
 
-spec fn folders_of(haul: Haul, numbering: Numbering) -> [u32] {
+pub spec fn folders_of(haul: Haul, numbering: Numbering) -> [u32] {
   haul.visits.map(visit => numbering.number(visit.folder))
 }
 
@@ -131,7 +131,7 @@ spec fn tallied(hauls: [Haul], owner: Int, is_shared: Bool, unit: Unit) -> Int {
   hauls.sum(haul => holding(haul.by_owner, owner, is_shared, unit))
 }
 
-spec fn holding(by_owner: [Holdings], owner: Int, is_shared: Bool, unit: Unit) -> Int {
+pub spec fn holding(by_owner: [Holdings], owner: Int, is_shared: Bool, unit: Unit) -> Int {
   has = by_owner.get(owner) else return 0
   amount(if is_shared { has.shared } else { has.unshared }, unit)
 }

@@ -1,14 +1,21 @@
 // Works out what deleting several folders, one after another, would free.
+part plan_figures, proofs/plan
+
 import parallel
 import ./effects { Effects, Hold }
 import ./fates { Choice, Fate }
 import ./numbering { Numbering }
 import ./places
+import ./rules { BundledFile, Effect, Figure, Unit, amount, describe, due }
+import ./settlement { Located }
 import ./shards { shard_count }
-import ./survey { Survey }
+import ./survey {
+  Column, Survey, are_numbered, before_shard, figure_of, folders_of, holding, in_shard, sighted,
+  total_of,
+}
 import ./tally { Holdings, Usage }
 import ./tree { Tree }
-import ./walk { Haul, Scope }
+import ./walk { Haul, Scope, Visit }
 
 // The paths that were asked for, and how far below the root the holders are.
 pub data Request { deleted: List<Text>, kept: List<Text>, depth: Size }
@@ -39,6 +46,18 @@ pub data Plan {
 
 // The hauls have to be from a walk with the request's scope, and `surveyed` is their survey.
 pub fn Plan.new(hauls: [Haul], surveyed: Survey, choice: Choice) -> Plan {
+  spec walked = Walked {
+    hauls,
+    numbering: Numbering.new(hauls),
+    fates: choice.fates(Numbering.new(hauls).outline),
+  }
+
+  claim result.steps.map(step => step.folder) == choice.deleted
+  claim result.has_right_figures(walked), are_ranked(result.holders, surveyed)
+  claim every step in 0..result.steps.size {
+    (step >= result.complete_steps) == any_is_gone(surveyed.unreadable_folders, walked.fates, step)
+  }
+
   numbering = Numbering.new(hauls)
   visited = survey.folders_visited(hauls, numbering)
   fates = choice.fates(numbering.outline)
@@ -49,13 +68,11 @@ pub fn Plan.new(hauls: [Haul], surveyed: Survey, choice: Choice) -> Plan {
     frees: shared.freed_by_step[step].bytes,
   })
 
+  add_visits(edit steps, hauls, numbering, fates)
   var freed_by_owner = shared.freed_by_owner.map(freed => Holdings { shared: freed })
-  for job, haul in hauls {
-    add_visits(edit steps, haul, visited[job], fates)
-    if are_removed(visited[job], fates) { survey.add_holdings(edit freed_by_owner, haul.by_owner) }
-  }
-
-  Plan {
+  spec sighted_by_owner = freed_by_owner
+  add_tallies(edit freed_by_owner, hauls, visited, numbering, fates)
+  plan = Plan {
     complete_steps: first_to_remove(surveyed.unreadable_folders, fates, steps.size),
     steps,
     freed_by_owner,
@@ -64,6 +81,9 @@ pub fn Plan.new(hauls: [Haul], surveyed: Survey, choice: Choice) -> Plan {
     holders: ranked(shared.by_holder, surveyed),
     unreadable_folders: surveyed.unreadable_folders.filter(folder => fates[folder] is :removed(_)),
   }
+
+  proof the_parts_add_up(plan, shared, sighted_by_owner, walked)
+  plan
 }
 
 pub fn Plan.is_incomplete(self) -> Bool { @complete_steps < @steps.size }
@@ -72,6 +92,8 @@ pub fn Plan.is_incomplete(self) -> Bool { @complete_steps < @steps.size }
 pub fn Plan.may_use_more(self) -> Bool { @is_incomplete() or @unknown.files > 0 }
 
 pub fn Plan.freed(self) -> Usage {
+  claim every unit: Unit { amount(result, unit) == total_of(@freed_by_owner, unit) }
+
   var freed = Usage {}
   for owner in @freed_by_owner { freed.add(owner.total()) }
   freed
@@ -87,32 +109,87 @@ fn shared_effects(
   fates: [Fate],
   steps: Size,
 ) -> Effects {
+  proved require are_numbered(visited, hauls, numbering)
+  spec all = sighted(hauls, numbering)
+  spec parents = numbering.outline.parents
+  claim result.are_due(all, parents, fates)
+
   owners = survey.owner_count(hauls)
   var total = Effects.empty(steps, owners)
+  prove before_shard(all, 0).is_empty()
   for round in 0..shard_count / shards_at_once {
+    invariant total.are_due(before_shard(all, round * shards_at_once), parents, fates)
+
+    first = round * shards_at_once
     batch = parallel.filled_by(shards_at_once, at => {
-      seen = survey.sighted_in(hauls, visited, numbering, round * shards_at_once + at)
+      seen = survey.sighted_in(hauls, visited, numbering, first + at)
       Effects.new(seen, numbering.outline, fates, steps, owners)
     })
 
-    for more in batch { total.add(more) }
+    prove every at, more in batch { more.are_due(in_shard(all, first + at), parents, fates) }
+    for at, more in batch {
+      invariant total.are_due(before_shard(all, first + at), parents, fates)
+
+      spec before = total
+      total.add(more)
+      proof one_more_shard(before, more, total, all, first + at, parents, fates)
+    }
   }
 
+  prove before_shard(all, shard_count) == all
   total
 }
 
-// Adds the names that a job read, and the files that needed no shard. `folders` has the folder for
-// each of its visits.
-fn add_visits(edit steps: [Step], haul: Haul, folders: [u32], fates: [Fate]) {
-  for index, visit in haul.visits {
-    :removed(step) = fates[folders[index]] else continue
-    steps[step].frees += visit.sums.freeable
-    steps[step].names += visit.sums.names
+// Adds the names that each step removes, and the files among them that needed no shard.
+fn add_visits(edit steps: [Step], hauls: [Haul], numbering: Numbering, fates: [Fate]) {
+  spec walked = Walked { hauls, numbering, fates }
+  claim every at, step in steps {
+    step.folder == (old steps)[at].folder
+      and step.frees == (old steps)[at].frees + walked.removed_by(at, :freeable)
+      and step.names == (old steps)[at].names + walked.removed_by(at, :names)
+  }
+
+  for job, haul in hauls {
+    invariant has_added(steps, old steps, Walked { ..walked, hauls: hauls[..job] }, [])
+
+    for index, visit in haul.visits {
+      invariant has_added(
+        steps,
+        old steps,
+        Walked { ..walked, hauls: hauls[..job] },
+        haul.visits[..index],
+      )
+
+      :removed(step) = fates[numbering.number_of(visit.folder)] else continue
+      steps[step].frees += visit.sums.freeable
+      steps[step].names += visit.sums.names
+    }
+  }
+}
+
+// Adds the same files for their owners.
+fn add_tallies(
+  edit by_owner: [Holdings],
+  hauls: [Haul],
+  visited: [List<u32>],
+  _numbering: Numbering,
+  fates: [Fate],
+) {
+  proved require are_numbered(visited, hauls, _numbering)
+  spec walked = Walked { hauls, numbering: _numbering, fates }
+  claim has_tallied(by_owner, old by_owner, walked)
+
+  for job, haul in hauls {
+    invariant has_tallied(by_owner, old by_owner, Walked { ..walked, hauls: hauls[..job] })
+
+    if are_removed(visited[job], fates) { survey.add_holdings(edit by_owner, haul.by_owner) }
   }
 }
 
 // Takes the folders that one job visited.
 fn are_removed(folders: [u32], fates: [Fate]) -> Bool {
+  claim result == all_go(folders, fates)
+
   if folders.all(folder => fates[folder] is :removed(_)) { return true }
   if folders.all(folder => fates[folder] is :stays(_)) { return false }
   panic("a job read both names that go and names that stay")
@@ -120,6 +197,8 @@ fn are_removed(folders: [u32], fates: [Fate]) -> Bool {
 
 // Returns the first step that removes one of the folders, or `steps` if none does.
 fn first_to_remove(folders: [u32], fates: [Fate], steps: Size) -> Size {
+  claim every step in 0..steps { (step >= result) == any_is_gone(folders, fates, step) }
+
   var first = steps
   for folder in folders {
     if fates[folder] is :removed(step) { first = min(first, step) }
@@ -129,6 +208,9 @@ fn first_to_remove(folders: [u32], fates: [Fate], steps: Size) -> Size {
 }
 
 fn ranked(by_holder: Map<u32, Hold>, surveyed: Survey) -> List<Holder> {
+  claim result.size == by_holder.size, are_ranked(result, surveyed)
+  claim every holder in result { by_holder.get(holder.folder) == holder.hold }
+
   var holders = by_holder.map((folder, hold) => Holder {
     folder,
     hold,

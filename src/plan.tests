@@ -2,7 +2,7 @@ import random
 import ./listing
 import ./made_up { Disk }
 import ./plain
-import ./samples { Schedule, Sketch, draw_request, folders_of }
+import ./samples { Schedule, Sketch, draw_request, folder_paths }
 import ./tree { File }
 
 fn Request.step_for(self, folder: Str) -> Int? {
@@ -82,7 +82,7 @@ fn plain_plan<T: Tree>(tree: T, request: Request) -> Plan {
 fn planned<T: Tree>(tree: T, request: Request, schedule: Schedule) -> Plan {
   hauls = samples.walk_shuffled(tree, schedule, request.scope())
   surveyed = Survey.new(hauls)
-  paths = folders_of(tree)
+  paths = folder_paths(tree)
   numbers = List.filled_by(
     surveyed.slots.size,
     folder => number_in(paths, places.at_number(tree, surveyed, folder).path),
@@ -126,7 +126,7 @@ test "reordering the steps changes nothing else" (sketch: Sketch, seed: u64, sch
 
 test "one folder frees what the report says" (sketch: Sketch, pick: u16, schedule: Schedule) {
   sample = sketch.sample()
-  (paths, whole) = (folders_of(sample), plain.survey_of(sample))
+  (paths, whole) = (folder_paths(sample), plain.survey_of(sample))
   folder = pick % paths.size
   plan = planned(sample, Request { deleted: [paths[folder]], kept: [], depth: 2 }, schedule)
   expect plan.freed().bytes == whole.totals.freeable[folder]

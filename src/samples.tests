@@ -152,7 +152,7 @@ pub fn walk_shuffled<T: Tree>(
   }
 }
 
-pub fn folders_of<T: Tree>(tree: T) -> List<Text> {
+pub fn folder_paths<T: Tree>(tree: T) -> List<Text> {
   var paths = List<Text>()
   listing.each_item(tree, (path, item) => if item is not :file(_) { paths.push(path) })
   paths
@@ -161,7 +161,7 @@ pub fn folders_of<T: Tree>(tree: T) -> List<Text> {
 // It favors folders near the root, so that they often nest or repeat.
 pub fn draw_request<T: Tree>(tree: T, seed: u64) -> Request {
   var rng = random.new(seed)
-  paths = folders_of(tree).sorted_by(path => path.count("/"))
+  paths = folder_paths(tree).sorted_by(path => path.count("/"))
   Request {
     deleted: List.filled_by(1 + rng.below(5), _ => paths[rng.below(1 + rng.below(paths.size))]),
     kept: List.filled_by(rng.below(4), _ => paths[rng.below(paths.size)]),

@@ -1,7 +1,7 @@
 // How the parts of a survey add up.
 part of survey
 
-spec fn are_numbered(visited: [List<u32>], hauls: [Haul], numbering: Numbering) -> Bool {
+pub spec fn are_numbered(visited: [List<u32>], hauls: [Haul], numbering: Numbering) -> Bool {
   visited.size == hauls.size
     and every job, haul in hauls { visited[job] == folders_of(haul, numbering) }
 }
@@ -34,11 +34,11 @@ spec fn are_holdings_of(by_owner: [Holdings], hauls: [Haul], settlements: [Settl
   }
 }
 
-spec fn in_shard(seen: [Located], shard: Int) -> [Located] {
+pub spec fn in_shard(seen: [Located], shard: Int) -> [Located] {
   seen.filter(name => shard_of(name.sighting.bundle.identity) == shard)
 }
 
-spec fn before_shard(seen: [Located], shard: Int) -> [Located] {
+pub spec fn before_shard(seen: [Located], shard: Int) -> [Located] {
   seen.filter(name => shard_of(name.sighting.bundle.identity) < shard)
 }
 
