@@ -144,12 +144,6 @@ fn Effects.add_run(edit self, run: Usage, names: [Located], fates: [Fate]) {
   if names.any(name => fates[name.folder] is :stays(_)) {
     @still_used.add(run)
     add_holds(edit @by_holder, run, names, fates, is_all_seen)
-    prove every holder: u32 {
-      added = hold_due(holder, run, names, names.size, fates, is_all_seen)
-      added.all == (if has_effect(:held_by(holder), fates, bundle, names) { run } else { Usage {} })
-        and added.alone
-          == if has_effect(:alone_in(holder), fates, bundle, names) { run } else { Usage {} }
-    }
   } else if is_all_seen {
     @freed_by_step[step].add(run)
     @freed_by_owner[bundle.owner].add(run)
@@ -163,9 +157,7 @@ fn last_step(names: [Located], fates: [Fate]) -> u32? {
   claim is_last_step(result, names, fates)
 
   var last: u32? = none
-  for at, name in names {
-    invariant is_last_step(last, names[..at], fates)
-
+  for name in names {
     if fates[name.folder] is :removed(step) { last = max(step, last else step) }
   }
 

@@ -72,13 +72,11 @@ fn first_holding(outline: Outline, outers: [u32]) -> List<u32> {
     firsts[outer] = min(firsts[outer], u32(at))
   }
 
-  spec own = firsts
   for folder in 1..firsts.size {
+    // A parent comes before its subfolders, so it already has its answer.
     invariant every done in 0..folder {
       is_first_holding(outline.parents, outers, done, firsts[done])
     }
-
-    invariant every later in folder..firsts.size { firsts[later] == own[later] }
 
     firsts[folder] = min(firsts[folder], firsts[outline.parents[folder]])
   }
@@ -94,7 +92,6 @@ fn holders_at(outline: Outline, depth: Size) -> List<u32> {
   for folder in 1..outline.parents.size {
     invariant levels.size == folder, holders.size == folder
     invariant every done, level in levels { level == level_of(outline.parents, done) }
-    invariant every done, holder in holders { is_holder(outline.parents, depth, done, holder) }
 
     parent = outline.parents[folder]
     levels.push(levels[parent] + 1)

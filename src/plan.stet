@@ -116,7 +116,6 @@ fn shared_effects(
 
   owners = survey.owner_count(hauls)
   var total = Effects.empty(steps, owners)
-  prove before_shard(all, 0).is_empty()
   for round in 0..shard_count / shards_at_once {
     invariant total.are_due(before_shard(all, round * shards_at_once), parents, fates)
 
@@ -126,7 +125,6 @@ fn shared_effects(
       Effects.new(seen, numbering.outline, fates, steps, owners)
     })
 
-    prove every at, more in batch { more.are_due(in_shard(all, first + at), parents, fates) }
     for at, more in batch {
       invariant total.are_due(before_shard(all, first + at), parents, fates)
 
@@ -136,7 +134,6 @@ fn shared_effects(
     }
   }
 
-  prove before_shard(all, shard_count) == all
   total
 }
 

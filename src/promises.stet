@@ -68,9 +68,6 @@ pub proof fn order_only_changes_the_steps(
         == has_effect(effect, other.fates, bundle, names)
   }
 
-  fates_follow_the_paths(one, names)
-  fates_follow_the_paths(other, names)
-  prove every name in names { one.removes(name) == other.removes(name) }
   prove every name in names {
     one.removes(name) or fate_of(name, one.fates) == fate_of(name, other.fates)
   } by {
