@@ -9,6 +9,7 @@ Makes up a community server's disk, walks it on every core, and shows who is usi
     ./whodu -n 50000000 --seed 7     # another disk
     ./whodu --as-root                # read the locked folders too
     ./whodu -n 300 --list            # every entry of a small disk
+    ./whodu --delete /home/ann --delete /home/bo   # what they'd free together
     ./whodu --help
 
 ## The report
@@ -55,7 +56,46 @@ Unreadable folders
 
 With a FOLDER, the summary and the owners are still for the whole disk. `--list` prints a line for each entry, with tabs between its kind and path, and a file's identity, number of names, size and owner.
 
-It exits with 1 if FOLDER can't be found or the report won't fit in memory, 2 for a bad option, and 3 if output was lost. A closed pipe, as with `| head`, ends it quietly with 141.
+## Plans
+Folders that share files free more together than their rows add up to. With `--delete`, it prints a plan in place of the report. Nothing is really deleted.
+
+    ./whodu -n 200000 -s 6 --delete /backups/day-1 --delete /backups --keep /backups/day-7
+```
+If these folders were deleted
+     4.3 GiB+ freed, in 1,523 files
+     3.2 GiB+ still used, by 3,642 files with a name that stays
+     4.5 MiB  not known to be freed, in 88 files with a name that wasn't seen
+
+Steps
+       frees        so far          names  folder
+   306.0 MiB     306.0 MiB          4,000  /backups/day-1/
+     4.0 GiB+      4.3 GiB+        19,868+ /backups/
+
+Owners
+       freed        shared          files  owner
+     4.3 GiB+      3.9 GiB+         1,523+ backup
+
+Held by
+       holds         alone          files  folder
+     3.2 GiB+      3.2 GiB+         3,642+ /backups/day-7/
+
+Unreadable folders
+  /backups/day-6/papers-2/code-4/
+
++ is incomplete: unreadable folders may hold more.
+```
+Each `--delete` is a step, in the order given. It removes the names in its folder, except those that are already gone or are inside any `--keep` folder. Both options can be repeated, and steps may nest.
+- **The summary** counts each file that's seen to lose a name, once. It's *freed* if all of its names were seen and removed, *still used* if one that was seen stays, and otherwise *not known to be freed*.
+- **Steps** has the bytes whose last name each step removes, their running total, and how many names it removes. Reordering the steps changes only this table.
+- **Owners** has the freed files.
+- **Held by** shows where the still-used files have names left. A name counts for the folder that holds it `--depth` levels below the root, or for its own if that's shallower. A file counts once in each such folder, and **alone** is the part with no name left anywhere else, seen or unseen. It lists the `--top` that hold the most, and `--top 0` leaves it out.
+- **Unreadable folders** has just those that the plan deletes.
+- **`+`** marks the first step that deletes an unreadable folder, and all later ones, along with the freed and still-used lines, the owners and the holders. It also marks a holder that's itself incomplete, and the still-used line if any file is not known to be freed.
+
+`--keep` needs a `--delete`, and neither goes with FOLDER or `--list`.
+
+## Exit codes
+It exits with 1 if a folder is missing or behind a lock, or the report or plan won't fit in memory, 2 for a bad option, and 3 if output was lost. A closed pipe, as with `| head`, ends it quietly with 141.
 
 ## How it works
 | In src/ | What it does |
@@ -64,16 +104,17 @@ It exits with 1 if FOLDER can't be found or the report won't fit in memory, 2 fo
 | reading, shapes, sizes, blocks, albums, snapshots | Parts of made_up that read the same folders and files in bulk, with vectors |
 | walk, tally | A thread reads up to about a million entries, and then deals its subfolders and slices of giant folders to idle threads |
 | numbering, outline | Number the folders so that each is followed by all that's inside it, whatever order they were found in |
-| shards, chains, settlement, shared_file, survey | Gather each shared file's names in one of 128 shards, credit it to the lowest folder that has them all, and add up |
+| shards, chains, runs, settlement, shared_file, survey | Gather each shared file's names in one of 128 shards, credit it to the lowest folder that has them all, and add up |
 | tidying, unfolding, grafting, places, report | Choose the places to tidy, and print |
+| fates, effects, plan, plan_report | Find the step that removes each folder's names, go through the shards again to see which files that frees, and print the plan |
 | memory | What each job and folder is taken to need |
-| rules, figures, proofs/ | What the figures have to be, in the words that the claims use, and the lemmas |
+| rules, figures, plan_figures, promises, proofs/ | What the figures have to be, in the words that the claims use, and the lemmas |
 
 Two things keep it small:
 - **Folding.** Every folder is visited, but a small one that won't be shown in detail keeps only its totals. It's read again if it may hold one of the best places to tidy.
 - **Bundles.** Files that were linked together, such as an album, go through their shard as one, and are split only where their names fall in different folders. A file whose names are all read in one visit needs no shard.
 
-On four cores with AVX-512, the usual report on 400 million names takes about 0.14 s and 14 MB, and twice as long with only AVX2. A large `--depth` or `--top` keeps more folders, and takes up to about 14 bytes a name on a large disk. The walk and the unfolding add up what they keep, and give up before that's more than the machine has.
+On four cores with AVX-512, the usual report on 400 million names takes about 0.14 s and 14 MB, and twice as long with only AVX2. A large `--depth` or `--top` keeps more folders, and takes up to about 14 bytes a name on a large disk. The walk and the unfolding add up what they keep, and give up before that's more than the machine has. A plan of a dozen folders takes up to about a fifth more time and memory than the usual report.
 
 ## What's proved, and what's tested
 Each stage has its own proof, and no one claim runs from the disk to the printed report. The proofs are about runs that finish without a panic.
@@ -108,6 +149,14 @@ Each stage has its own proof, and no one claim runs from the disk to the printed
 - If none is, they're the places that a survey of every folder would give, even in a tie.
 - *Where it stops:* the last supposes that the two surveys agree outside the folded folders, and that a folded folder is credited with all that it frees, which is no less than any folder inside it does. That's only tested.
 
+**Plans.**
+- A folder's names are removed by the first step that holds it, unless a kept folder holds it too.
+- A sighted file is freed exactly when all of its names were seen and removed, and then for one step and for its owner. Each one that loses a name counts once, as freed, still used or not known.
+- Each step's and owner's figures are what the visits counted in the folders that go, plus what the sighted files are due. Each holder has its own figures right, and they're in order.
+- Reordering the steps changes nothing about a sighted file but which step frees it. One step, with nothing kept, frees it exactly when the report says that its folder does.
+- A step is incomplete exactly when it, or an earlier one, deletes a folder that the survey has as unreadable.
+- *Where it stops:* this supposes the same of the sightings as above. Finding the folders from their paths is only tested. So is that no folded folder hides one of them or a holder, that no holder is missing or repeated, which unreadable folders are listed, and that a figure without `+` is exact.
+
 **Printing.** A cell ends in `+` exactly when it's given as incomplete, and tenths of a unit are rounded down. Which figure and mark go in which cell, and the rest of the text, are only tested.
 
 ### Checked on every run
@@ -117,10 +166,12 @@ If one of these fails, the program panics before it prints anything.
 - Outside the backups, each range of names that's read in bulk comes to just that many, including those of files that skip the shards.
 - In a shard, a file's names agree about its owner and their number, and there are no more than it says.
 - A folder that's unfolded has the totals that it had when it was folded.
+- In a plan, the names that one job read either all go or all stay.
 
 ### Tested
 - Generated trees are walked in shuffled orders, and compared with a plain version that works on paths. So are their reports, with folding, and parts of made-up disks of up to 4 billion names.
 - Each of their folders is deleted, locks or not, to see that it frees what was promised.
 - The command's report on a generated folder is compared with the plain version's. So are the folders, topics and locks inside a folded one.
-- Scripts in test/ run the built program on real threads. One compares reports on 50 million names from 1 to 16 threads, and the other works out every folder's and owner's figures again from a listing of a million, and compares a folded report with one that has every folder.
-- slow/memory.py, which is run by hand, compares the refusals with the memory that 200 reports really take.
+- Plans for generated trees and disks are compared with a plain version too. They're also carried out behind the locks, to see that they free what was promised, and that their unmarked lines are exact.
+- Scripts in test/ run the built program on real threads. One compares reports on 50 million names from 1 to 16 threads, and the other works out every folder's and owner's figures again from a listing of a million, and compares a folded report with one that has every folder. Both check plans too, and one runs a plan on the largest disk.
+- slow/memory.py, which is run by hand, compares the refusals with the memory that 200 reports and 100 plans really take.
