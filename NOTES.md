@@ -1,7 +1,7 @@
 # Notes
 
 ## Open questions
-None.
+1. **What should `--tidy` do with a place that holds a kept folder,** as `/backups/` does with `--keep /backups/day-7`? The ticket only leaves out kept folders and those inside them. But deleting that place would delete the kept folder, and sparing the kept folder would free less than the row says, against rule 3. So for now it's left out too, and the next best place moves up. Its other subfolders aren't offered in its stead. The alternatives are to offer those, or to list it with a smaller figure and a warning.
 
 ## Rules that must always hold
 1. Each file counts once in the grand total, and once for its owner, however many names it has.
@@ -14,6 +14,8 @@ None.
 8. Reordering a plan's steps changes only its Steps table, and threads change nothing.
 9. Deleting one folder, and keeping nothing, frees just what its row in the report says.
 10. In a plan too, a figure without `+` is exact.
+11. `--tidy` never offers a kept folder, one inside it, or one that holds it. So deleting what it lists removes no name from a kept folder, and frees what the rows say.
+12. With nothing kept, `--tidy` lists just the places that the report does.
 
 ## Other rules
 - A shared file's owner pays for all of it, even if other people have names for it.
@@ -26,9 +28,11 @@ None.
 - FOLDER always starts at the root, for `--delete` and `--keep` too, and extra slashes are ignored. `.` and `..` have no special meaning.
 - `--list` takes no FOLDER, and ignores the options that shape the report.
 - `--threads` only lowers the number of threads, which is otherwise one for each core.
-- A report or a plan is refused once an estimate of what it keeps is over the memory limit, which is the machine's, the container's or `STET_MEMORY`. The estimate is on the high side, doesn't depend on the threads, and ignores what other programs are using.
+- A report, a list or a plan is refused once an estimate of what it keeps is over the memory limit, which is the machine's, the container's or `STET_MEMORY`. The estimate is on the high side, doesn't depend on the threads, and ignores what other programs are using.
 - `--names` is at most 4 billion, so that folders can be numbered in 32 bits. It includes the names behind locks.
 - A plan deletes an unreadable folder if that is, or is inside, a step's folder, and neither is nor is inside a kept one. An unreadable folder can itself be deleted or kept.
 - A holder is incomplete if its row in the report would be, even one above `--depth` that only counts the names directly in it.
 - Holders are found from the names that were seen, so "not listed" only counts those, and is never marked. One that isn't listed doesn't bring on the closing note.
 - If several of a plan's paths are bad, the first `--delete` among them is named, or else the first `--keep`. A missing path is named as it was typed.
+- With `--tidy`, a bad FOLDER is refused first, and a missing one isn't named, as in the report. Then the first bad `--keep` is named. They're refused even with `--top 0`.
+- A list is judged for memory as a report at the usual depth is, whatever `--depth` says, along with the routes to its kept folders.
