@@ -2,7 +2,7 @@
 //
 // Makes up a community server's disk, walks it on several threads, and reports who is using it and
 // what deleting each folder would free. With --delete, it shows what deleting several together
-// would.
+// would, and with --tidy, just the best places to tidy.
 import cli
 import cores
 import io
@@ -24,24 +24,30 @@ claim never uses tally.Tally.add_enclosed except [made_up.Disk.add_enclosed]
 // The runtime has at most this many.
 type ThreadCount = Int where 1 <= it <= 256
 
+const usual_depth = 2
+
 // Shows who is using a made-up disk, and what deleting each folder would free.
 // With --delete, shows a plan instead: what deleting those folders, in order, would free together.
 // A file is freed only if all of its names are seen and removed. If one stays, "Held by" says
 // where. A + marks a figure that unreadable folders leave incomplete. Nothing is really deleted.
+// With --tidy, shows just the best places to tidy.
 data Options {
-  folder: Text?,  // the folder to report on, such as /home/ann
+  folder: Text?,                  // the folder to report on, such as /home/ann
   names: NameCount = 20_000_000,  // how many file names the disk has
-  seed: u64 = 1,  // which disk to make up
-  as_root: Bool,  // read the locked folders too
-  depth: Size = 2,  // how many levels of subfolders to show, or how deep a plan's holders are
-  top: Size = 10,  // how many places to tidy, holders and unreadable folders to list
-  bytes: Bool,  // show exact sizes
+  seed: u64 = 1,                  // which disk to make up
+  as_root: Bool,                  // read the locked folders too
+  // how many levels of subfolders to show, or how deep a plan's holders are
+  depth: Size = usual_depth,
+  top: Size = 10,         // how many places to tidy, holders and unreadable folders to list
+  bytes: Bool,            // show exact sizes
   threads: ThreadCount?,  // the most threads to use, if not one for each core
-  list: Bool,  // print every entry of the disk, in place of the report
-  delete: List<Text>,  // a folder to delete, as the plan's next step
-  keep: List<Text>,  // a folder that no step removes anything from
+  list: Bool,             // print every entry of the disk, in place of the report
+  tidy: Bool,             // print only the best places to tidy
+  delete: List<Text>,     // a folder to delete, as the plan's next step
+  keep: List<Text>,       // a folder that no step removes anything from
 }
-  where folder is none or not list, "--list is for the whole disk, and takes no FOLDER",
+  where not tidy or (delete.is_empty() and not list), "--tidy can't go with --delete or --list",
+    folder is none or not list, "--list is for the whole disk, and takes no FOLDER",
     keep.is_empty() or not delete.is_empty(), "--keep needs a --delete",
     delete.is_empty() or (folder is none and not list), "--delete can't go with FOLDER or --list"
 
@@ -72,14 +78,19 @@ fn write_output(edit disk: Disk, options: Options, add: fn([u8]) fails io.Error)
 
 fn Options.layout(self) -> Layout { Layout { depth: @depth, top: @top, in_bytes: @bytes } }
 
+// With --tidy, it writes only the list of places, which no depth changes.
 fn write_report(disk: Disk, options: Options, room: Int, add: fn([u8]) fails io.Error) {
   path = options.folder else "/"
-  scope = Scope.new(path, options.depth)
+  scope = Scope.new(path, if options.tidy { usual_depth } else { options.depth })
   stint = walk.stint_for(options.names)
   var surveyed = Survey.new(walk.walk(disk, cores.count(), scope, stint, room))
   focus = places.at_path(disk, surveyed, path)
   unfolding.unfold_best_places(disk, edit surveyed, u32(focus.number), options.top, room)
-  report.write(disk, surveyed, focus, options.layout(), add)
+  if options.tidy {
+    report.write_list(disk, surveyed, focus, options.layout(), add)
+  } else {
+    report.write(disk, surveyed, focus, options.layout(), add)
+  }
 }
 
 fn write_plan(disk: Disk, options: Options, room: Int, add: fn([u8]) fails io.Error) {

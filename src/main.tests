@@ -272,3 +272,52 @@ test "--keep needs --delete, and neither goes with FOLDER or --list" with scenar
     expect refused.exit_code == 2 and refused.stdout == "" and refused.stderr.contains("--delete")
   })
 }
+
+fn expect_list(arguments: Str, expected: Str) {
+  with_tool(() => {
+    expect run_command("--tidy {arguments}") == CommandResult { stdout: "{expected}\n" }
+  })
+}
+
+test "--tidy prints just the places, and the note if one of them is marked" with scenarios {
+  expected = """
+    Best places to tidy
+        freeable      apparent          names  folder
+         7.7 GiB+     34.1 GiB+        27,775+ /backups/
+         3.6 GiB       3.6 GiB             15  /home/eli/video-2/video-1/video-4/video-6/
+         3.6 GiB       3.6 GiB             11  /home/kofi/video-3/video-4/maps-2/video-3/cache-3/video-3/video-7/
+
+    + is incomplete: unreadable folders may hold more.
+    """
+  expect_list("-n 200000 -s 6 -t 3", expected)
+}
+
+test "with nothing kept, the list is the report's table" (seed: u8, pick: u16, depth: Few, top: Few)
+    with scenarios {
+  disk = Disk.new(seed, 3000)
+  whole = plain.survey_of(disk)
+  focus = places.at_number(disk, whole, whole.outline.parents[pick % whole.slots.size])
+  arguments = "-n 3000 -s {seed} -d {depth} -t {top} {focus.path}"
+  with_tool(() => {
+    report = run_command(arguments).stdout
+    var expected = ""
+    if report.cut_text("\nBest places to tidy\n").1 is some(rest) {
+      expected = "Best places to tidy\n{rest.cut_text("\n\n").0.trim_suffix("\n")}\n"
+    }
+
+    if expected.contains("+") {
+      expected.add("\n+ is incomplete: unreadable folders may hold more.\n")
+    }
+
+    expect run_command("--tidy {arguments}") == CommandResult { stdout: expected }
+  })
+}
+
+test "--tidy goes with neither --delete nor --list" with scenarios {
+  other = each("--delete /spool", "--list", "--delete /spool /home", "--list /home")
+  with_tool(() => {
+    refused = run_command("-n 200000 --tidy {other}")
+    expect refused.exit_code == 2 and refused.stdout == ""
+    expect refused.stderr.contains("--tidy") and refused.stderr.contains(other.cut(' ').0)
+  })
+}

@@ -32,8 +32,9 @@ pub fn write<T: Tree, E>(
   write_folders(tree, survey, focus, layout, add)
   add("\nOwners\n{owner_table(tree.owners(), survey, layout)}")
   if layout.top > 0 {
-    add("\nBest places to tidy\n")
-    write_places(tree, survey, focus, layout, add)
+    best = tidying.best_places(survey, u32(focus.number), layout.top)
+    add("\n")
+    write_places(tree, survey, best, layout, add)
   }
 
   if survey.is_incomplete(focus.number) {
@@ -44,6 +45,21 @@ pub fn write<T: Tree, E>(
   }
 
   if survey.is_incomplete(0) { add(closing_note) }
+}
+
+// Writes only the best places to tidy in `focus`.
+pub fn write_list<T: Tree, E>(
+  tree: T,
+  survey: Survey,
+  focus: Place<T.Folder>,
+  layout: Layout,
+  add: fn([u8]) fails E,
+) {
+  if layout.top == 0 { return }
+
+  best = tidying.best_places(survey, u32(focus.number), layout.top)
+  write_places(tree, survey, best, layout, add)
+  if best.any(place => survey.is_incomplete(place)) { add(closing_note) }
 }
 
 fn summary(survey: Survey, layout: Layout) -> Text {
@@ -101,11 +117,11 @@ fn most_first(by_owner: [Holdings]) -> List<Int> {
 fn write_places<T: Tree, E>(
   tree: T,
   survey: Survey,
-  focus: Place<T.Folder>,
+  best: [u32],
   layout: Layout,
   add: fn([u8]) fails E,
 ) {
-  best = tidying.best_places(survey, u32(focus.number), layout.top)
+  add("Best places to tidy\n")
   add(if best.is_empty() { empty_table } else { layout.folder_heading() })
   for number in best {
     add(layout.folder_row(survey, number, places.at_number(tree, survey, number).path))
