@@ -13,6 +13,13 @@ pub spec fn holds(parents: [u32], outer: Int, inner: Int) -> Bool {
   outer == inner or (has_parent(parents, inner) and holds(parents, outer, parents[inner]))
 }
 
+// Whether the folder holds one of `others`, or is inside one.
+pub spec fn overlaps(parents: [u32], others: [u32], folder: Int) -> Bool {
+  any other in others {
+    holds(parents, folder, other) or holds(parents, other, folder)
+  }
+}
+
 spec fn has_parent(parents: [u32], folder: Int) -> Bool {
   0 < folder < parents.size and parents[folder] < folder
 }
@@ -65,6 +72,27 @@ pub fn Outline.lowest_holding(self, first: u32, last: u32) -> u32 {
   }
 
   u32(climb(@parents, last, first))
+}
+
+pub fn Outline.overlapping(self, others: [u32]) -> List<Bool> {
+  claim result.size == @parents.size
+  claim every folder, answer in result { answer == overlaps(@parents, others, folder) }
+
+  var is_inside = List.filled(@parents.size, false), holds_one = copy is_inside
+  for other in others {
+    is_inside[other] = true
+    holds_one[other] = true
+  }
+
+  for folder in 1..@parents.size {
+    if is_inside[@parents[folder]] { is_inside[folder] = true }
+  }
+
+  for folder in reverse 1..@parents.size {
+    if holds_one[folder] { holds_one[@parents[folder]] = true }
+  }
+
+  List.filled_by(@parents.size, folder => is_inside[folder] or holds_one[folder])
 }
 
 // Takes an amount for each folder, and adds to it those of all the folders inside it.

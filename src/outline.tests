@@ -8,6 +8,12 @@ test "the lowest folder that holds two others" {
   expect example().lowest_holding(5, 5) == 5
 }
 
+test "a folder overlaps those above it and those inside it" {
+  expect example().overlapping([]) == [false, false, false, false, false, false]
+  expect example().overlapping([1]) == [true, true, true, true, false, false]
+  expect example().overlapping([5, 2, 5]) == [true, true, true, false, true, true]
+}
+
 test "amounts roll up to the root" {
   var amounts = [1, 10, 100, 1000, 10_000, 100_000]
   example().roll_up(edit amounts)

@@ -41,6 +41,11 @@ pub fn at_path<T: Tree>(tree: T, survey: Survey, path: Str) -> Place<T.Folder> {
   place
 }
 
+// It fails for the first path that isn't found.
+pub fn numbers_of<T: Tree>(tree: T, survey: Survey, paths: [Text]) -> List<u32> {
+  paths.map(path => u32(at_path(tree, survey, path).number))
+}
+
 fn step_down<T: Tree>(
   tree: T,
   survey: Survey,

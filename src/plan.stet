@@ -24,8 +24,8 @@ pub data Request { deleted: List<Text>, kept: List<Text>, depth: Size }
 pub fn Request.scope(self) -> Scope { Scope.of_routes(@deleted + @kept, @depth) }
 
 pub fn Request.choice<T: Tree>(self, tree: T, surveyed: Survey) -> Choice {
-  deleted = @deleted.map(path => u32(places.at_path(tree, surveyed, path).number))
-  kept = @kept.map(path => u32(places.at_path(tree, surveyed, path).number))
+  deleted = places.numbers_of(tree, surveyed, @deleted)
+  kept = places.numbers_of(tree, surveyed, @kept)
   Choice { deleted, kept, depth: @depth }
 }
 

@@ -4,7 +4,10 @@
 // the same thing three times. So a place has to be where the bytes really are: most of what it
 // frees can't be had from its subfolders. That finds a folder of large files, and also a set of
 // snapshots that free little one at a time.
-import ./outline { Outline, holds }
+//
+// A place that overlaps a kept folder is passed over, even if it only holds one. Deleting it would
+// delete that too, and sparing that would free less than the place's figure.
+import ./outline { Outline, holds, overlaps }
 import ./survey { Survey }
 
 pub spec fn is_worth_tidying(survey: Survey, folder: Int) -> Bool {
@@ -26,6 +29,11 @@ pub spec fn is_place(survey: Survey, within: u32, folder: Int) -> Bool {
     }
 }
 
+// It's a place, and doesn't hold a kept folder or lie inside one.
+pub spec fn is_offered(survey: Survey, within: u32, kept: [u32], folder: Int) -> Bool {
+  is_place(survey, within, folder) and not overlaps(survey.outline.parents, kept, folder)
+}
+
 // It frees more, or it frees as much and comes first.
 pub spec fn is_better(survey: Survey, folder: Int, other: Int) -> Bool {
   freed = survey.totals.freeable.get(folder) else 0
@@ -33,27 +41,33 @@ pub spec fn is_better(survey: Survey, folder: Int, other: Int) -> Bool {
   freed > other_freed or (freed == other_freed and folder < other)
 }
 
-// These are the best places, in order. There are `count` of them, unless there are no more.
-pub spec fn are_best(best: [u32], survey: Survey, within: u32, count: Int) -> Bool {
+// These are the best places on offer, in order. There are `count` of them, unless there are no
+// more.
+pub spec fn are_best(best: [u32], survey: Survey, within: u32, count: Int, kept: [u32]) -> Bool {
   best.size <= count
-    and (every place in best { is_place(survey, within, place) })
+    and (every place in best { is_offered(survey, within, kept, place) })
     and (every j in 0..best.size {
       every i in 0..j { is_better(survey, best[i], best[j]) }
     })
     and every other: u32 {
-      if is_place(survey, within, other) and not best.has(other) {
+      if is_offered(survey, within, kept, other) and not best.has(other) {
         best.size == count and every place in best { is_better(survey, place, other) }
       }
     }
 }
 
-pub fn best_places(survey: Survey, within: u32, count: Size) -> List<u32> {
+pub fn best_places(survey: Survey, within: u32, count: Size, kept: [u32] = []) -> List<u32> {
   claim result.size <= count, are_apart(survey.outline.parents, result)
-  claim are_best(result, survey, within, count)
+  claim are_best(result, survey, within, count, kept)
 
   var places = outermost(survey.outline, worth_tidying(survey, within))
+  if not kept.is_empty() {
+    overlaps_kept = survey.outline.overlapping(kept)
+    places.retain(place => not overlaps_kept[place])
+  }
+
   places.sort_by_int(place => -survey.totals.freeable[place])
-  prove are_best(places, survey, within, max(places.size, count))
+  prove are_best(places, survey, within, max(places.size, count), kept)
   places.truncate(count)
   places
 }
@@ -134,7 +148,8 @@ pub proof fn only_one_list_is_best(
   survey: Survey,
   within: u32,
   count: Int,
+  kept: [u32],
 ) {
-  require are_best(one, survey, within, count), are_best(other, survey, within, count)
+  require are_best(one, survey, within, count, kept), are_best(other, survey, within, count, kept)
   claim one == other
 }

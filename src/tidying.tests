@@ -1,11 +1,18 @@
 import ./listing
 import ./places
+import ./plan { Plan, Request }
 import ./samples { Sample, SampleFile, Sketch }
 import ./walk
 
-fn best_paths(sample: Sample, within: Str = "/", count: Size = 1000) -> List<Text> {
+fn best_paths(
+  sample: Sample,
+  within: Str = "/",
+  count: Size = 1000,
+  kept: [Text] = [],
+) -> List<Text> {
   surveyed = Survey.new(walk.walk(sample, threads: 1))
-  best = best_places(surveyed, u32(places.at_path(sample, surveyed, within).number), count)
+  focus = places.at_path(sample, surveyed, within)
+  best = best_places(surveyed, u32(focus.number), count, places.numbers_of(sample, surveyed, kept))
   best.map(number => places.at_number(sample, surveyed, number).path)
 }
 
@@ -39,6 +46,37 @@ test "the places match a plain version, and what they free adds up" (sketch: Ske
   expect freed_by(sample, best) >= best.sum(folder => freed_by(sample, [folder]))
 }
 
+type Few = Size where it <= 4
+
+test "keeping only passes over the places that overlap a kept folder" (
+  sketch: Sketch,
+  seed: u64,
+  count: Few,
+) {
+  sample = sketch.sample()
+  kept = samples.draw_request(sample, seed).kept
+  offered = best_paths(sample)
+    .filter(place => not kept.any(folder => place.starts_with(folder) or folder.starts_with(place)))
+
+  expect best_paths(sample, "/", count, kept) == offered.first_items(count)
+}
+
+test "a plan that spares the kept folders frees all that each place promises" (
+  sketch: Sketch,
+  seed: u64,
+) {
+  sample = sketch.sample()
+  kept = samples.draw_request(sample, seed).kept
+  hauls = walk.walk(sample, threads: 1, stint: 1)
+  surveyed = Survey.new(hauls)
+  for place in best_paths(sample, kept: kept) {
+    choice = Request { deleted: [place], kept, depth: 0 }.choice(sample, surveyed)
+    [step] = Plan.new(hauls, surveyed, choice).steps else panic("it has one step")
+    expect step.frees == surveyed.totals.freeable[step.folder]
+    expect step.names == surveyed.totals.names[step.folder]
+  }
+}
+
 fn server() -> Sample {
   Sample.new([
     SampleFile { size: 10, folders: ["/home/ann/"] },
@@ -61,4 +99,11 @@ test "it names where the bytes are, and snapshots as a set" {
 test "it can look inside one folder" {
   expect best_paths(server(), "/backups") == ["/backups/2/"]
   expect best_paths(server(), "/home/ann/video") == []
+}
+
+test "the next best places move up, past those that are kept, are inside one or hold one" {
+  kept: List<Text> = ["/home/ann", each("/backups", "/backups/1", "/backups/2"), "/home/ann/video"]
+  expect best_paths(server(), "/", 2, kept) == ["/home/bo/mail/", "/home/bo/cache/"]
+  expect best_paths(server(), "/backups", kept: ["/backups/1", "/home"]) == ["/backups/2/"]
+  expect best_paths(server(), "/home/bo", kept: [each("/", "/home", "/home/bo")]) == []
 }

@@ -26,7 +26,7 @@ pub fn unfold_best_places<T: Tree>(
 ) {
   require not survey.is_folded(within)
   claim every best: List<u32> {
-    if succeeds and are_best(best, survey, within, count) { are_unfolded(best, survey) }
+    if succeeds and are_best(best, survey, within, count, []) { are_unfolded(best, survey) }
   }
 
   claim survey.by_owner == old survey.by_owner, survey.held == old survey.held
@@ -44,9 +44,16 @@ pub fn unfold_best_places<T: Tree>(
     best = tidying.best_places(survey, within, contenders)
     if not best.first_items(count).any(place => survey.is_folded(place)) {
       prove every chosen: List<u32> {
-        if are_best(chosen, survey, within, count) { are_unfolded(chosen, survey) }
+        if are_best(chosen, survey, within, count, []) { are_unfolded(chosen, survey) }
       } by {
-        tidying.only_one_list_is_best(chosen, best[..min(count, best.size)], survey, within, count)
+        tidying.only_one_list_is_best(
+          chosen,
+          best[..min(count, best.size)],
+          survey,
+          within,
+          count,
+          [],
+        )
       }
 
       return
@@ -137,12 +144,12 @@ pub proof fn folding_hides_no_better_place(
   best: [u32],
 ) {
   require folding.is_faithful(), folding.keeps_below(within)
-  require are_best(best, folding.short, folding.stand_ins[within], count),
+  require are_best(best, folding.short, folding.stand_ins[within], count, []),
     are_unfolded(best, folding.short)
 
   spec same = best.map(place => folding.in_whole(place))
   claim every i, place in best { folding.stand_in(same[i]) == place }
-  claim are_best(same, folding.whole, within, count)
+  claim are_best(same, folding.whole, within, count, [])
 
   prove every i, place in best {
     folding.stand_in(same[i]) == place and is_place(folding.whole, within, same[i])
