@@ -28,7 +28,8 @@ spec fn moved(folder: Int, grafts: [Graft]) -> Int {
     + grafts.sum(graft => if graft.at < folder { graft.inside.outline.parents.size - 1 } else { 0 })
 }
 
-pub fn grafted(survey: Survey, grafts: [Graft]) -> Survey {
+// The folders in `followed` are given their new numbers.
+pub fn grafted(survey: Survey, grafts: [Graft], edit followed: [u32]) -> Survey {
   claim result.by_owner == survey.by_owner,
     result.held == survey.held,
     result.outline.has_widths(result.widths)
@@ -54,6 +55,8 @@ pub fn grafted(survey: Survey, grafts: [Graft]) -> Survey {
     result.unreadable_folders[i] == moved(folder, grafts)
   }
 
+  claim every i, folder in followed { folder == moved((old followed)[i], grafts) }
+
   if not grafts.all(graft => graft.agrees_with(survey)) {
     panic("a folder's totals changed when it was read again")
   }
@@ -62,6 +65,7 @@ pub fn grafted(survey: Survey, grafts: [Graft]) -> Survey {
 
   (parents, slots, renumbered) = grafted_shape(survey, grafts)
   outline = Outline.of(parents) else panic("an outline's leaves were replaced by outlines")
+  for edit folder in followed { folder = renumbered[folder] }
   Survey {
     widths: outline.widths(),
     outline,

@@ -30,7 +30,8 @@ const usual_depth = 2
 // With --delete, shows a plan instead: what deleting those folders, in order, would free together.
 // A file is freed only if all of its names are seen and removed. If one stays, "Held by" says
 // where. A + marks a figure that unreadable folders leave incomplete. Nothing is really deleted.
-// With --tidy, shows just the best places to tidy.
+// With --tidy, shows just the best places to tidy. A place is passed over if it's a --keep folder,
+// is inside one or holds one, and the next best moves up.
 data Options {
   folder: Text?,                  // the folder to report on, such as /home/ann
   names: NameCount = 20_000_000,  // how many file names the disk has
@@ -44,11 +45,11 @@ data Options {
   list: Bool,             // print every entry of the disk, in place of the report
   tidy: Bool,             // print only the best places to tidy
   delete: List<Text>,     // a folder to delete, as the plan's next step
-  keep: List<Text>,       // a folder that no step removes anything from
+  keep: List<Text>,       // a folder that no step removes anything from, and --tidy doesn't offer
 }
   where not tidy or (delete.is_empty() and not list), "--tidy can't go with --delete or --list",
+    keep.is_empty() or tidy or not delete.is_empty(), "--keep needs a --delete or --tidy",
     folder is none or not list, "--list is for the whole disk, and takes no FOLDER",
-    keep.is_empty() or not delete.is_empty(), "--keep needs a --delete",
     delete.is_empty() or (folder is none and not list), "--delete can't go with FOLDER or --list"
 
 Options is cli.Cli {
@@ -81,13 +82,17 @@ fn Options.layout(self) -> Layout { Layout { depth: @depth, top: @top, in_bytes:
 // With --tidy, it writes only the list of places, which no depth changes.
 fn write_report(disk: Disk, options: Options, room: Int, add: fn([u8]) fails io.Error) {
   path = options.folder else "/"
-  scope = Scope.new(path, if options.tidy { usual_depth } else { options.depth })
+  depth = if options.tidy { usual_depth } else { options.depth }
+  room_left = memory.room_after_routes(room, options.keep)
+  scope = Scope.new(path, depth).with_routes(options.keep)
   stint = walk.stint_for(options.names)
-  var surveyed = Survey.new(walk.walk(disk, cores.count(), scope, stint, room))
+  var surveyed = Survey.new(walk.walk(disk, cores.count(), scope, stint, room_left))
   focus = places.at_path(disk, surveyed, path)
-  unfolding.unfold_best_places(disk, edit surveyed, u32(focus.number), options.top, room)
+  var kept = places.numbers_of(disk, surveyed, options.keep)
+  within = u32(focus.number)
+  unfolding.unfold_best_places(disk, edit surveyed, within, options.top, edit kept, room_left)
   if options.tidy {
-    report.write_list(disk, surveyed, focus, options.layout(), add)
+    report.write_list(disk, surveyed, focus, kept, options.layout(), add)
   } else {
     report.write(disk, surveyed, focus, options.layout(), add)
   }
@@ -108,7 +113,7 @@ fn main() -> u8 {
   var disk = Disk.new(options.seed, options.names, ignores_locks: options.as_root)
   io.with_stdout(add => write_output(edit disk, options, add)) catch e {
     return match e {
-      places.NotFound(:missing(_)) if options.delete.is_empty() =>
+      places.NotFound(:missing(path)) if options.folder == path =>
         io.report(1, "whodu: the disk has no such folder")
       places.NotFound(:missing(path)) => io.report(1, "whodu: the disk has no such folder: {path}")
       places.NotFound(:behind_lock(path)) =>

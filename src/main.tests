@@ -259,7 +259,8 @@ test "a plan names a path that's missing, or the lock that it's behind" with sce
   })
 }
 
-test "--keep needs --delete, and neither goes with FOLDER or --list" with scenarios {
+test "without --tidy, --keep needs --delete, and neither goes with FOLDER or --list"
+    with scenarios {
   arguments = each(
     "--keep /backups/day-7",
     "--keep /site /home",
@@ -319,5 +320,92 @@ test "--tidy goes with neither --delete nor --list" with scenarios {
     refused = run_command("-n 200000 --tidy {other}")
     expect refused.exit_code == 2 and refused.stdout == ""
     expect refused.stderr.contains("--tidy") and refused.stderr.contains(other.cut(' ').0)
+  })
+}
+
+test "the next best places move up, and unmarked ones bring no note" with scenarios {
+  expected = """
+    Best places to tidy
+        freeable      apparent          names  folder
+         3.6 GiB       3.6 GiB             15  /home/eli/video-2/video-1/video-4/video-6/
+         3.6 GiB       3.6 GiB             11  /home/kofi/video-3/video-4/maps-2/video-3/cache-3/video-3/video-7/
+         3.1 GiB       3.1 GiB             48  /home/ivo/papers-1/video-7/video-1/video-8/
+    """
+  expect_list("-n 200000 -s 6 -t 3 --keep /backups --keep /spool", expected)
+}
+
+test "kept folders may nest, be loosely spelled, or be a place" with scenarios {
+  arguments = "-n 200000 -b -t 4 -j 2 --keep /home/kofi --keep home//jun/ --keep /home/jun/music-7"
+    + " --keep /home/dara/papers-6/mail-4/music-3/music-2/video-2/video-1"
+  expected = """
+    Best places to tidy
+             freeable           apparent          names  folder
+           2572543917        11941555119         28,000  /backups/
+           1727985664         1727985664              9  /home/gus/papers-4/papers-4/papers-1/papers-5/video-5/
+            939796480          939796480             22  /home/hana/papers-6/papers-5/papers-4/video-4/
+            935090688          935090688             16  /home/farah/photos-1/photos-6/music-8/
+    """
+  expect_list(arguments, expected)
+}
+
+test "a list can be for one folder, with kept ones inside it or outside" with scenarios {
+  expected = """
+    Best places to tidy
+        freeable      apparent          names  folder
+       507.3 MiB     507.3 MiB             22  /home/dara/maps-3/maps-5/video-2/
+       280.3 MiB     280.3 MiB             12  /home/dara/papers-2/video-3/video-5/
+       272.0 MiB     272.0 MiB             29  /home/dara/papers-2/papers-6/video-2/
+    """
+  expect_list(
+    "-n 200000 --as-root /home/dara -t 3 --keep /home/dara/papers-6 --keep /site",
+    expected,
+  )
+}
+
+test "a list for a folder that's kept is empty" with scenarios {
+  expect_list("-n 200000 /home/ann --keep /home", "Best places to tidy\n  none")
+}
+
+test "a place that holds a kept folder isn't offered" with scenarios {
+  kept = each("/backups/day-7", "/backups/day-6/papers-2/code-4")  // The second is unreadable.
+  with_tool(() => {
+    listed = run_command("-n 200000 -s 6 --tidy --keep {kept}")
+    expect listed == run_command("-n 200000 -s 6 --tidy --keep /backups")
+    expect listed.exit_code == 0 and not listed.stdout.contains("/backups/")
+  })
+}
+
+test "a list refuses a bad FOLDER first, and then names a bad kept path" with scenarios {
+  start = "-n 200000 --tidy -t {each(0, 10)}"
+  locked = "/home/farah/photos-1/maps-2/"
+  with_tool(() => {
+    missing = CommandResult { exit_code: 1, stderr: "whodu: the disk has no such folder\n" }
+    expect run_command("{start} --keep {locked}inside /home/zed") == missing
+    expect run_command("{start} --keep /home/zed /home/zed") == missing
+
+    named = CommandResult {
+      exit_code: 1,
+      stderr: "whodu: the disk has no such folder: /home/zoe\n",
+    }
+
+    expect run_command("{start} --keep /home/zoe") == named
+    expect run_command("{start} /site --keep /site --keep /home/zoe --keep {locked}inside") == named
+
+    behind = CommandResult {
+      exit_code: 1,
+      stderr: "whodu: {locked} can't be read without --as-root\n",
+    }
+
+    expect run_command("{start} --keep {locked}inside") == behind
+    expect run_command("{start} --keep /home/zoe {locked}inside") == behind
+  })
+}
+
+test "--keep by itself names both options that it can go with" with scenarios {
+  rest = each("", "/home", "--list", "--list /home")
+  with_tool(() => {
+    refused = run_command("-n 200000 --keep /site {rest}")
+    expect refused.exit_code == 2 and refused.stdout == ""
+    expect refused.stderr.contains("--delete") and refused.stderr.contains("--tidy")
   })
 }

@@ -16,13 +16,16 @@ pub const unlimited = Int.max_value()
 // Returns the bytes that are left for jobs and folders. `limit` is none if it isn't known.
 pub fn room_within(limit: Int?) -> Int { (limit else return unlimited) - bytes_at_start }
 
-// Returns the part of `room` that a plan's walk may use. A plan takes up to a third more than a
-// report of the same walk, as well as its routes and steps.
-pub fn room_for_plan(room: Int, paths: [Text]) -> Int {
+// Returns what's left of `room` once the routes to some folders have been taken out.
+pub fn room_after_routes(room: Int, paths: [Text]) -> Int {
   left = room - paths.sum(path => path.split('/').count()) * bytes_per_path_part
   if left < 0 { fail TooLarge {} }
-  left / 4 * 3
+  left
 }
+
+// Returns the part of `room` that a plan's walk may use. A plan takes up to a third more than a
+// report of the same walk, as well as its routes and steps.
+pub fn room_for_plan(room: Int, paths: [Text]) -> Int { room_after_routes(room, paths) / 4 * 3 }
 
 // Those inside a folded folder take none, and so shouldn't be counted.
 pub fn for_folders(count: Int) -> Int { count * bytes_per_folder }

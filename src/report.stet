@@ -47,17 +47,18 @@ pub fn write<T: Tree, E>(
   if survey.is_incomplete(0) { add(closing_note) }
 }
 
-// Writes only the best places to tidy in `focus`.
+// Writes only the best places to tidy in `focus`, apart from those that overlap a kept folder.
 pub fn write_list<T: Tree, E>(
   tree: T,
   survey: Survey,
   focus: Place<T.Folder>,
+  kept: [u32],
   layout: Layout,
   add: fn([u8]) fails E,
 ) {
   if layout.top == 0 { return }
 
-  best = tidying.best_places(survey, u32(focus.number), layout.top)
+  best = tidying.best_places(survey, u32(focus.number), layout.top, kept)
   write_places(tree, survey, best, layout, add)
   if best.any(place => survey.is_incomplete(place)) { add(closing_note) }
 }

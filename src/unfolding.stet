@@ -17,16 +17,19 @@ import ./walk { Scope }
 // A folded folder is credited with all that it frees, so it ranks at least as high as any place
 // inside it would. So the best places are exact once none of them is folded, as
 // `folding_hides_no_better_place` shows. It fails if they need more than `room` bytes.
+//
+// The kept folders mustn't be folded, and are renumbered along with the survey.
 pub fn unfold_best_places<T: Tree>(
   tree: T,
   edit survey: Survey,
   within: u32,
   count: Size,
+  edit kept: [u32],
   room: Int = memory.unlimited,
 ) {
   require not survey.is_folded(within)
   claim every best: List<u32> {
-    if succeeds and are_best(best, survey, within, count, []) { are_unfolded(best, survey) }
+    if succeeds and are_best(best, survey, within, count, kept) { are_unfolded(best, survey) }
   }
 
   claim survey.by_owner == old survey.by_owner, survey.held == old survey.held
@@ -41,10 +44,10 @@ pub fn unfold_best_places<T: Tree>(
     invariant contenders >= count
 
     if not has_folded_inside(survey, within) { return }
-    best = tidying.best_places(survey, within, contenders)
+    best = tidying.best_places(survey, within, contenders, kept)
     if not best.first_items(count).any(place => survey.is_folded(place)) {
       prove every chosen: List<u32> {
-        if are_best(chosen, survey, within, count, []) { are_unfolded(chosen, survey) }
+        if are_best(chosen, survey, within, count, kept) { are_unfolded(chosen, survey) }
       } by {
         tidying.only_one_list_is_best(
           chosen,
@@ -52,7 +55,7 @@ pub fn unfold_best_places<T: Tree>(
           survey,
           within,
           count,
-          [],
+          kept,
         )
       }
 
@@ -60,7 +63,7 @@ pub fn unfold_best_places<T: Tree>(
     }
 
     folded = best.filter(place => survey.is_folded(place)).sorted()
-    survey = unfolded(tree, survey, folded, scope, room)
+    survey = unfolded(tree, survey, folded, edit kept, scope, room)
     contenders = max(count, best.size * 5 / 4 + 1)
   }
 }
@@ -179,7 +182,14 @@ pub proof fn folding_hides_no_better_place(
 const grafts_at_once = 64
 
 // The folders have to be in order. Those before the first keep their numbers.
-fn unfolded<T: Tree>(tree: T, survey: Survey, folders: [u32], scope: Scope, room: Int) -> Survey {
+fn unfolded<T: Tree>(
+  tree: T,
+  survey: Survey,
+  folders: [u32],
+  edit followed: [u32],
+  scope: Scope,
+  room: Int,
+) -> Survey {
   claim if succeeds {
     result.by_owner == survey.by_owner and result.held == survey.held
   }
@@ -196,5 +206,5 @@ fn unfolded<T: Tree>(tree: T, survey: Survey, folders: [u32], scope: Scope, room
     grafts.append(more)
   }
 
-  grafting.grafted(survey, grafts)
+  grafting.grafted(survey, grafts, edit followed)
 }

@@ -7,8 +7,12 @@ test "unfolding every folder gives the plain survey" (sketch: Sketch, schedule: 
   sample = sketch.sample()
   surveyed = Survey.new(samples.walk_shuffled(sample, schedule, Scope.new("/", 0)))
   folded = List.filled_by(surveyed.slots.size, i => u32(i)).filter(i => surveyed.is_folded(i))
-  expect unfolded(sample, surveyed, folded, walk.every_folder, memory.unlimited)
-    == plain.survey_of(sample)
+  numbers = List.filled_by(surveyed.slots.size, i => u32(i))
+  var followed = copy numbers
+  whole = unfolded(sample, surveyed, folded, edit followed, walk.every_folder, memory.unlimited)
+  expect whole == plain.survey_of(sample)
+  expect followed.map(number => places.at_number(sample, whole, number).path)
+    == numbers.map(number => places.at_number(sample, surveyed, number).path)
 }
 
 // The proof about folding starts from this, so it mustn't ask for more than real surveys give.
@@ -53,7 +57,8 @@ fn expect_plain_report<T: Tree>(tree: T, request: Request, schedule: Schedule) {
   for path in ["/", places.at_number(tree, whole, request.focus % whole.slots.size).path] {
     var surveyed = Survey.new(samples.walk_shuffled(tree, schedule, Scope.new(path, request.depth)))
     within = u32(places.at_path(tree, surveyed, path).number)
-    unfold_best_places(tree, edit surveyed, within, request.top)
+    var kept = List<u32>()
+    unfold_best_places(tree, edit surveyed, within, request.top, edit kept)
     expect report_of(tree, surveyed, path, request) == report_of(tree, whole, path, request)
   }
 }
@@ -83,17 +88,67 @@ test "a folder is unfolded only if it may hold one of the best places, or tie wi
   ])
 
   var surveyed = Survey.new(walk.walk(sample, threads: 1, scope: Scope.new("/", 1)))
-  unfold_best_places(sample, edit surveyed, 0, 1)
+  var kept = List<u32>()
+  unfold_best_places(sample, edit surveyed, 0, 1, edit kept)
   [best] = tidying.best_places(surveyed, 0, 1) else panic("one was asked for")
   expect places.at_number(sample, surveyed, best).path == "/a/x/"
   expect surveyed.is_folded(places.at_path(sample, surveyed, "/c").number)
 }
 
+test "folding never changes a list" (
+  sketch: Sketch,
+  request: Request,
+  seed: u64,
+  schedule: Schedule,
+) {
+  sample = sketch.sample()
+  whole = plain.survey_of(sample)
+  paths = samples.draw_request(sample, seed).kept
+  for path in ["/", places.at_number(sample, whole, request.focus % whole.slots.size).path] {
+    scope = Scope.new(path, request.depth).with_routes(paths)
+    var surveyed = Survey.new(samples.walk_shuffled(sample, schedule, scope))
+    var kept = places.numbers_of(sample, surveyed, paths)
+    within = u32(places.at_path(sample, surveyed, path).number)
+    unfold_best_places(sample, edit surveyed, within, request.top, edit kept)
+    expect list_of(sample, surveyed, path, kept, request.top)
+      == list_of(sample, whole, path, places.numbers_of(sample, whole, paths), request.top)
+  }
+}
+
+fn list_of(sample: Sample, surveyed: Survey, path: Str, kept: [u32], top: Size) -> Text {
+  layout = Layout { depth: 0, top, in_bytes: true }
+  var output = List<u8>()
+  focus = places.at_path(sample, surveyed, path)
+  report.write_list(sample, surveyed, focus, kept, layout, bytes => output.extend(bytes))
+  output.into_text_lossy()
+}
+
+test "nothing inside a kept folder is unfolded" {
+  sample = Sample.new([
+    SampleFile { size: 1, folders: ["/a/x/"] },
+    SampleFile { size: 60, folders: ["/b/x/y/"] },
+  ])
+
+  var surveyed = Survey.new(walk.walk(sample, threads: 1, scope: Scope.of_routes(["/b"], 0)))
+  var kept = places.numbers_of(sample, surveyed, ["/b"])
+  unfold_best_places(sample, edit surveyed, 0, 5, edit kept)
+  expect list_of(sample, surveyed, "/", kept, 5).ends_with(" /a/x/\n")
+  expect surveyed.is_folded(places.at_path(sample, surveyed, "/b/x").number)
+}
+
 test "unfolding fails just if the folders need more room than there is" {
   sample = Sample.new(List.filled_by(150, i => SampleFile { size: 1, folders: ["/{i}/x/"] }))
   var surveyed = Survey.new(walk.walk(sample, threads: 1, scope: Scope.new("/", 0)))
+  var kept = List<u32>()
   room = memory.for_folders(301)
-  expect unfold_best_places(sample, edit surveyed, 0, 150, room - 1) fails memory.TooLarge {}
-  unfold_best_places(sample, edit surveyed, 0, 150, room)
+  expect unfold_best_places(
+    sample,
+    edit surveyed,
+    0,
+    150,
+    edit kept,
+    room - 1,
+  ) fails memory.TooLarge {}
+  unfold_best_places(sample, edit surveyed, 0, 150, edit kept, room)
   expect surveyed == plain.survey_of(sample)
 }

@@ -49,9 +49,12 @@ pub fn Scope.new(path: Str, depth: Size) -> Scope {
 
 // Has the route to each folder, and those that are fewer than `depth` levels below the root.
 pub fn Scope.of_routes(paths: [Text], depth: Size) -> Scope {
-  var scope = Scope.new("/", depth)
-  for path in paths { _ = scope.add_route(path) }
-  scope
+  Scope.new("/", depth).with_routes(paths)
+}
+
+pub fn Scope.with_routes(take self, paths: [Text]) -> Scope {
+  for path in paths { _ = @add_route(path) }
+  self
 }
 
 // Returns the zone that it ends at.
