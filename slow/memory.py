@@ -1,6 +1,6 @@
 #!/usr/bin/env python3
-"""Measures what drawn reports and plans take, and compares that with when the built program refuses
-them. Memory depends on the machine, so this is run by hand. It needs GNU time.
+"""Measures what drawn reports, plans and lists take, and compares that with when the built program
+refuses them. Memory depends on the machine, so this is run by hand. It needs GNU time.
 
     stet build && PROGRAM=tmp/main slow/memory.py
 """
@@ -37,15 +37,27 @@ def draw(rng):
     return f"-n {names} -s {rng.randrange(1000)} -d {depth} -t {top} {folder}".split() + flags
 
 
+def draw_folders(rng, options):
+    """Returns the folders that are a few levels deep on the options' disk."""
+    command = [os.environ["PROGRAM"], *options[:4], "-t", "0", "-d", rng.choice("22356")]
+    report = subprocess.run(command, check=True, capture_output=True, text=True).stdout
+    return [word for word in report.split() if word.startswith("/")]
+
+
 def draw_plan(rng):
     """Returns the options of a plan, which may have thousands of steps."""
     options = [word for word in draw(rng) if not word.startswith("/")]
-    command = [os.environ["PROGRAM"], *options[:4], "-t", "0", "-d", rng.choice("22356")]
-    report = subprocess.run(command, check=True, capture_output=True, text=True).stdout
-    folders = [word for word in report.split() if word.startswith("/")]
+    folders = draw_folders(rng, options)
     steps = rng.choice([1, 3, 12, 12, 20_000])
     options += [f"--delete={folder}" for folder in rng.choices(folders, k=steps)]
     return options + [f"--keep={folder}" for folder in rng.choices(folders, k=steps // 10)]
+
+
+def draw_list(rng):
+    """Returns the options of a list, which may have thousands of kept folders."""
+    options = draw(rng)
+    kept = rng.choices(draw_folders(rng, options), k=rng.choice([0, 1, 12, 12, 20_000]))
+    return options + ["--tidy"] + [f"--keep={folder}" for folder in kept]
 
 
 def fault_of(options):
@@ -64,10 +76,10 @@ def fault_of(options):
 
 
 rng, faults = random.Random(1), 0
-for make in [draw] * 200 + [draw_plan] * 100:
+for make in [draw] * 200 + [draw_plan] * 100 + [draw_list] * 100:
     options = make(rng)
     if fault := fault_of(options):
         print(*options[:24], f"was {fault}")
         faults += 1
 
-sys.exit(f"{faults} of 300 runs were misjudged" if faults else 0)
+sys.exit(f"{faults} of 400 runs were misjudged" if faults else 0)

@@ -1,7 +1,7 @@
 #!/usr/bin/env python3
 """Works out every folder's and owner's figures from the listing, and compares them with the report
 that the built program, $PROGRAM, makes on real threads. The disk is large enough that its mail
-spool is cut into slices. It does the same for some plans."""
+spool is cut into slices. It does the same for some lists and plans."""
 import os
 import random
 import subprocess
@@ -63,6 +63,39 @@ for top in ["10", "200", "5000"]:
     assert rows(shallow, "Folders") == [r for r in rows(report, "Folders") if r[3].count("/") <= 3]
     assert shallow.split("\nFolders\n")[0] == deep.split("\nFolders\n")[0]
     assert shallow.split("\nOwners\n")[1] == deep.split("\nOwners\n")[1]
+
+
+from_subfolders = Counter()
+for folder in folders[1:]:
+    from_subfolders[folders_above(folder)[-2]] += freeable[folder]
+worthy = {f for f in folders if freeable[f] > 0 and freeable[f] >= 2 * from_subfolders[f]}
+
+
+def places_in(within):
+    levels = within.count("/")
+    inside = [f for f in folders if f.startswith(within) and f != within and f in worthy]
+    outermost = [f for f in inside if worthy.isdisjoint(folders_above(f)[levels:-1])]
+    return sorted(outermost, key=lambda f: -freeable[f])
+
+
+def check_list(within, kept, top):
+    above = {outer for folder in kept for outer in folders_above(folder)}
+    offered = [f for f in places_in(within) if f not in above and not f.startswith(tuple(kept))]
+    listed = run("--tidy", "--bytes", "--top", str(top), within, *(f"--keep={f}" for f in kept))
+    table, *note = listed.split("\n\n")
+    assert [line.replace(",", "").split() for line in table.splitlines()[2:]] == [
+        row([freeable[f], apparent[f], names[f]], f in incomplete, f) for f in offered[:top]
+    ]
+    assert bool(note) == any(f in incomplete for f in offered[:top])
+
+
+# The kept folders are at, above and inside the best places, and so in those that a report folds.
+rng = random.Random(1)
+for within, top in [("/", 10), ("/", 5000), ("/home/jun/", 200), ("/backups/", 10)]:
+    check_list(within, [], top)
+    best = places_in(within)[:30]
+    around = [f for f in folders if f.startswith(tuple(best)) or best[0].startswith(f)]
+    check_list(within, rng.choices(best, k=5) + rng.choices(around[3:], k=10) + ["/site/"], top)
 
 
 def check_plan(deleted, kept, depth):

@@ -35,6 +35,16 @@ grep -q ' 480,000,000  /backups/$' got
 test -s got
 cmp expected got
 
+# A list is the same on any threads.
+list="--tidy --bytes --top 100 --keep /backups/day-7 --keep /home/jun --keep /spool"
+"$PROGRAM" --names 50000000 $list --threads 1 > expected
+STET_CORES=16 "$PROGRAM" --names 50000000 $list > got
+cmp expected got
+
+# On the largest disk it takes what a report does, at any --depth.
+STET_MEMORY=500M "$PROGRAM" --names 4000000000 $list --depth 1000 > got
+test "$(grep -c /$ got)" = 100
+
 expect_refusal() {
   limit=$1
   shift
@@ -54,6 +64,10 @@ expect_refusal 17M --names 1000000 --as-root --bytes --top 1000000
 STET_MEMORY=100M "$PROGRAM" --names 50000000 --delete /home/ann > got
 expect_refusal 100M --names 50000000 --delete /home/ann --depth 1000
 expect_refusal 17M --names 1000 $(yes -- --delete=/ | head -n 50000)
+
+# So is a list.
+expect_refusal 17M --names 1000000 --as-root --bytes --top 1000000 --tidy --keep /spool
+expect_refusal 17M --names 1000 --tidy $(yes -- --keep=/ | head -n 50000)
 
 # A report that can't be written isn't passed off as a success.
 code=0
