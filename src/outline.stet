@@ -79,17 +79,52 @@ pub fn Outline.overlapping(self, others: [u32]) -> List<Bool> {
   claim every folder, answer in result { answer == overlaps(@parents, others, folder) }
 
   var is_inside = List.filled(@parents.size, false), holds_one = copy is_inside
-  for other in others {
+  for at, other in others {
+    invariant every folder in 0..@parents.size {
+      holds_one[folder] == is_inside[folder]
+        and is_inside[folder] == any done in others[..at] { done == folder }
+    }
+
     is_inside[other] = true
     holds_one[other] = true
   }
 
   for folder in 1..@parents.size {
+    invariant every done in 0..folder {
+      is_inside[done] == any other in others { holds(@parents, other, done) }
+    }
+
+    invariant every later in folder..@parents.size { is_inside[later] == holds_one[later] }
+
     if is_inside[@parents[folder]] { is_inside[folder] = true }
   }
 
   for folder in reverse 1..@parents.size {
+    // A folder is marked once one of the others has climbed as far as it.
+    invariant every outer in 0..@parents.size {
+      holds_one[outer]
+        == any other in others { climbed(@parents, other, max(outer, folder - 1)) == outer }
+    }
+
     if holds_one[folder] { holds_one[@parents[folder]] = true }
+    prove every other in others {
+      climbed(@parents, other, folder - 1)
+        == if climbed(@parents, other, folder) == folder {
+          @parents[folder]
+        } else {
+          climbed(@parents, other, folder)
+        }
+    } by {
+      climbed_one_more(@parents, other, folder)
+    }
+  }
+
+  prove every outer in 0..@parents.size {
+    every other in others {
+      holds(@parents, outer, other) == (climbed(@parents, other, outer) == outer)
+    }
+  } by {
+    holds_if_climbed_to(@parents, outer, other)
   }
 
   List.filled_by(@parents.size, folder => is_inside[folder] or holds_one[folder])
@@ -216,6 +251,15 @@ pub proof fn holding_is_transitive(parents: [u32], outer: Int, middle: Int, inne
   if middle != inner {
     holding_is_transitive(parents, outer, middle, parents[inner])
   }
+}
+
+pub proof fn holders_are_nested(parents: [u32], one: Int, other: Int, inner: Int) {
+  decreases max(inner, 0)
+  claim if holds(parents, one, inner) and holds(parents, other, inner) {
+    holds(parents, one, other) or holds(parents, other, one)
+  }
+
+  if has_parent(parents, inner) { holders_are_nested(parents, one, other, parents[inner]) }
 }
 
 pub proof fn holds_all_between(parents: [u32], outer: Int, between: Int, last: Int) {

@@ -60,6 +60,18 @@ pub fn best_places(survey: Survey, within: u32, count: Size, kept: [u32] = []) -
   claim result.size <= count, are_apart(survey.outline.parents, result)
   claim are_best(result, survey, within, count, kept)
 
+  // Deleting them all removes nothing from a kept folder.
+  claim every place in result {
+    every spared in kept {
+      every folder: Int {
+        not (holds(survey.outline.parents, place, folder)
+          and holds(survey.outline.parents, spared, folder))
+      }
+    }
+  } by {
+    outline.holders_are_nested(survey.outline.parents, place, spared, folder)
+  }
+
   var places = outermost(survey.outline, worth_tidying(survey, within))
   if not kept.is_empty() {
     overlaps_kept = survey.outline.overlapping(kept)

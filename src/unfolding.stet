@@ -7,10 +7,10 @@ part proofs/unfolding
 import parallel
 import ./grafting { Graft }
 import ./memory
-import ./outline { holds }
+import ./outline { holds, overlaps }
 import ./places
 import ./survey { Survey }
-import ./tidying { are_best, is_below, is_better, is_place, is_worth_tidying }
+import ./tidying { are_best, is_below, is_better, is_offered, is_place, is_worth_tidying }
 import ./tree { Tree }
 import ./walk { Scope }
 
@@ -18,7 +18,7 @@ import ./walk { Scope }
 // inside it would. So the best places are exact once none of them is folded, as
 // `folding_hides_no_better_place` shows. It fails if they need more than `room` bytes.
 //
-// The kept folders mustn't be folded, and are renumbered along with the survey.
+// The kept folders are renumbered along with the survey.
 pub fn unfold_best_places<T: Tree>(
   tree: T,
   edit survey: Survey,
@@ -139,23 +139,44 @@ pub spec fn Folding.keeps_below(self, within: u32) -> Bool {
   }
 }
 
-// If none of the best places is folded, they're the ones that a survey of every folder would give.
+// None of these folders of the whole survey is folded in the short one, or inside one that is.
+pub spec fn Folding.shows_all(self, folders: [u32]) -> Bool {
+  every folder in folders {
+    folder < @stand_ins.size and not is_folded(@short, @stand_in(folder))
+  }
+}
+
+pub spec fn Folding.in_short(self, folders: [u32]) -> [u32] {
+  folders.map(folder => @stand_ins.get(folder) else 0)
+}
+
+// If none of the best places or the kept folders is folded, the places are the ones that a survey
+// of every folder would give. `kept` is numbered as in the whole survey.
 pub proof fn folding_hides_no_better_place(
   folding: Folding,
   within: u32,
   count: Size,
+  kept: [u32],
   best: [u32],
 ) {
   require folding.is_faithful(), folding.keeps_below(within)
-  require are_best(best, folding.short, folding.stand_ins[within], count, []),
+  require folding.shows_all(kept)
+  require are_best(best, folding.short, folding.stand_ins[within], count, folding.in_short(kept)),
     are_unfolded(best, folding.short)
 
   spec same = best.map(place => folding.in_whole(place))
   claim every i, place in best { folding.stand_in(same[i]) == place }
-  claim are_best(same, folding.whole, within, count, [])
+  claim are_best(same, folding.whole, within, count, kept)
+
+  prove every folder in 0..folding.stand_ins.size {
+    overlaps(folding.whole.outline.parents, kept, folder)
+      == overlaps(folding.short.outline.parents, folding.in_short(kept), folding.stand_in(folder))
+  } by {
+    folding_keeps_overlaps(folding, kept, folder)
+  }
 
   prove every i, place in best {
-    folding.stand_in(same[i]) == place and is_place(folding.whole, within, same[i])
+    folding.stand_in(same[i]) == place and is_offered(folding.whole, within, kept, same[i])
   } by {
     each_folder_is_in_the_whole(folding, place)
   }
@@ -170,7 +191,7 @@ pub proof fn folding_hides_no_better_place(
   }
 
   prove every other: u32 {
-    if is_place(folding.whole, within, other) and not same.has(other) {
+    if is_offered(folding.whole, within, kept, other) and not same.has(other) {
       best.size == count and every i in 0..best.size { is_better(folding.whole, same[i], other) }
     }
   } by {
