@@ -168,13 +168,6 @@ pub proof fn folding_hides_no_better_place(
   claim every i, place in best { folding.stand_in(same[i]) == place }
   claim are_best(same, folding.whole, within, count, kept)
 
-  prove every folder in 0..folding.stand_ins.size {
-    overlaps(folding.whole.outline.parents, kept, folder)
-      == overlaps(folding.short.outline.parents, folding.in_short(kept), folding.stand_in(folder))
-  } by {
-    folding_keeps_overlaps(folding, kept, folder)
-  }
-
   prove every i, place in best {
     folding.stand_in(same[i]) == place and is_offered(folding.whole, within, kept, same[i])
   } by {

@@ -17,13 +17,3 @@ proof fn a_place_has_one_for_a_stand_in(folding: Folding, within: u32, folder: u
     is_place(folding.whole, within, folder)
   claim is_place(folding.short, folding.stand_ins[within], folding.stand_in(folder))
 }
-
-proof fn folding_keeps_overlaps(folding: Folding, kept: [u32], folder: Int) {
-  require folding.is_faithful(), folding.shows_all(kept), 0 <= folder < folding.stand_ins.size
-  claim overlaps(folding.whole.outline.parents, kept, folder)
-    == overlaps(folding.short.outline.parents, folding.in_short(kept), folding.stand_in(folder))
-
-  prove every i, other in kept { folding.in_short(kept)[i] == folding.stand_in(other) }
-  prove folding.is_faithful_at(folder)
-  prove every other in kept { folding.is_faithful_at(other) }
-}
