@@ -168,3 +168,10 @@ pub fn draw_request<T: Tree>(tree: T, seed: u64) -> Request {
     depth: rng.below(6),
   }
 }
+
+// A few folders together, and each by itself.
+pub fn ways_to_keep<T: Tree>(tree: T, seed: u64) -> List<List<Text>> {
+  var ways: List<List<Text>> = [draw_request(tree, seed).kept]
+  for folder in folder_paths(tree) { ways.push([folder]) }
+  ways
+}

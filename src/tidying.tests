@@ -1,6 +1,7 @@
+import ./fates { Choice }
 import ./listing
 import ./places
-import ./plan { Plan, Request }
+import ./plan { Plan }
 import ./samples { Sample, SampleFile, Sketch }
 import ./walk
 
@@ -46,19 +47,17 @@ test "the places match a plain version, and what they free adds up" (sketch: Ske
   expect freed_by(sample, best) >= best.sum(folder => freed_by(sample, [folder]))
 }
 
-type Few = Size where it <= 4
-
-test "keeping only passes over the places that overlap a kept folder" (
-  sketch: Sketch,
-  seed: u64,
-  count: Few,
-) {
+test "keeping only passes over the places that overlap a kept folder" (sketch: Sketch, seed: u64) {
   sample = sketch.sample()
-  kept = samples.draw_request(sample, seed).kept
-  offered = best_paths(sample)
-    .filter(place => not kept.any(folder => place.starts_with(folder) or folder.starts_with(place)))
+  all = best_paths(sample)
+  for kept in samples.ways_to_keep(sample, seed) {
+    offered = all.filter(
+      place => not kept.any(folder => place.starts_with(folder) or folder.starts_with(place))
+    )
 
-  expect best_paths(sample, "/", count, kept) == offered.first_items(count)
+    expect best_paths(sample, kept: kept) == offered
+    expect best_paths(sample, "/", 2, kept) == offered.first_items(2)
+  }
 }
 
 test "a plan that spares the kept folders frees all that each place promises" (
@@ -66,14 +65,15 @@ test "a plan that spares the kept folders frees all that each place promises" (
   seed: u64,
 ) {
   sample = sketch.sample()
-  kept = samples.draw_request(sample, seed).kept
   hauls = walk.walk(sample, threads: 1, stint: 1)
   surveyed = Survey.new(hauls)
-  for place in best_paths(sample, kept: kept) {
-    choice = Request { deleted: [place], kept, depth: 0 }.choice(sample, surveyed)
-    [step] = Plan.new(hauls, surveyed, choice).steps else panic("it has one step")
-    expect step.frees == surveyed.totals.freeable[step.folder]
-    expect step.names == surveyed.totals.names[step.folder]
+  for kept in samples.ways_to_keep(sample, seed) {
+    spared = places.numbers_of(sample, surveyed, kept)
+    for place in best_places(surveyed, 0, 2, spared) {
+      plan = Plan.new(hauls, surveyed, Choice { deleted: [place], kept: spared, depth: 0 })
+      expect plan.steps[0].frees == surveyed.totals.freeable[place]
+      expect plan.steps[0].names == surveyed.totals.names[place]
+    }
   }
 }
 

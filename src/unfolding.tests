@@ -103,15 +103,16 @@ test "folding never changes a list" (
 ) {
   sample = sketch.sample()
   whole = plain.survey_of(sample)
-  paths = samples.draw_request(sample, seed).kept
   for path in ["/", places.at_number(sample, whole, request.focus % whole.slots.size).path] {
-    scope = Scope.new(path, request.depth).with_routes(paths)
-    var surveyed = Survey.new(samples.walk_shuffled(sample, schedule, scope))
-    var kept = places.numbers_of(sample, surveyed, paths)
-    within = u32(places.at_path(sample, surveyed, path).number)
-    unfold_best_places(sample, edit surveyed, within, request.top, edit kept)
-    expect list_of(sample, surveyed, path, kept, request.top)
-      == list_of(sample, whole, path, places.numbers_of(sample, whole, paths), request.top)
+    for paths in samples.ways_to_keep(sample, seed) {
+      scope = Scope.new(path, request.depth).with_routes(paths)
+      var surveyed = Survey.new(samples.walk_shuffled(sample, schedule, scope))
+      var kept = places.numbers_of(sample, surveyed, paths)
+      within = u32(places.at_path(sample, surveyed, path).number)
+      unfold_best_places(sample, edit surveyed, within, request.top, edit kept)
+      expect list_of(sample, surveyed, path, kept, request.top)
+        == list_of(sample, whole, path, places.numbers_of(sample, whole, paths), request.top)
+    }
   }
 }
 
