@@ -9,6 +9,7 @@ Makes up a community server's disk, walks it on every core, and shows who is usi
     ./whodu -n 50000000 --seed 7     # another disk
     ./whodu --as-root                # read the locked folders too
     ./whodu -n 300 --list            # every entry of a small disk
+    ./whodu --tidy --keep /backups   # just the places to tidy, without the backups
     ./whodu --delete /home/ann --delete /home/bo   # what they'd free together
     ./whodu --help
 
@@ -56,6 +57,23 @@ Unreadable folders
 
 With a FOLDER, the summary and the owners are still for the whole disk. `--list` prints a line for each entry, with tabs between its kind and path, and a file's identity, number of names, size and owner.
 
+## A list to pass around
+`--tidy` prints only the best places to tidy. Add a `--keep` for each folder that nobody should delete.
+
+    ./whodu -n 200000 -s 6 --tidy --top 3 --keep /backups --keep /spool
+```
+Best places to tidy
+    freeable      apparent          names  folder
+     3.6 GiB       3.6 GiB             15  /home/eli/video-2/video-1/video-4/video-6/
+     3.6 GiB       3.6 GiB             11  /home/kofi/video-3/video-4/maps-2/video-3/cache-3/video-3/video-7/
+     3.1 GiB       3.1 GiB             48  /home/ivo/papers-1/video-7/video-1/video-8/
+```
+- **A place is passed over** if it's a kept folder, is inside one or holds one, and the next best moves up. So `--keep /backups/day-7` takes `/backups/` off the list, since deleting that would delete day 7 too. To look inside such a place, give it as FOLDER, or make a plan.
+- Kept folders may repeat, nest or lie outside FOLDER. With none, the places are the report's.
+- The note about `+` follows only if a listed row is marked. An empty table says "none", and `--top 0` prints nothing.
+
+FOLDER and the other options work as in the report, except that `--depth` changes nothing. `--tidy` doesn't go with `--delete` or `--list`.
+
 ## Plans
 Folders that share files free more together than their rows add up to. With `--delete`, it prints a plan in place of the report. Nothing is really deleted.
 
@@ -92,10 +110,10 @@ Each `--delete` is a step, in the order given. It removes the names in its folde
 - **Unreadable folders** has just those that the plan deletes.
 - **`+`** marks the first step that deletes an unreadable folder, and all later ones, along with the freed and still-used lines, the owners and the holders. It also marks a holder that's itself incomplete, and the still-used line if any file is not known to be freed.
 
-`--keep` needs a `--delete`, and neither goes with FOLDER or `--list`.
+`--delete` doesn't go with FOLDER or `--list`, and `--keep` needs a `--delete` or `--tidy`.
 
 ## Exit codes
-It exits with 1 if a folder is missing or behind a lock, or the report or plan won't fit in memory, 2 for a bad option, and 3 if output was lost. A closed pipe, as with `| head`, ends it quietly with 141.
+It exits with 1 if a folder is missing or behind a lock, or the report, list or plan won't fit in memory, 2 for a bad option, and 3 if output was lost. A closed pipe, as with `| head`, ends it quietly with 141.
 
 ## How it works
 | In src/ | What it does |
@@ -114,7 +132,7 @@ Two things keep it small:
 - **Folding.** Every folder is visited, but a small one that won't be shown in detail keeps only its totals. It's read again if it may hold one of the best places to tidy.
 - **Bundles.** Files that were linked together, such as an album, go through their shard as one, and are split only where their names fall in different folders. A file whose names are all read in one visit needs no shard.
 
-On four cores with AVX-512, the usual report on 400 million names takes about 0.14 s and 14 MB, and twice as long with only AVX2. A large `--depth` or `--top` keeps more folders, and takes up to about 14 bytes a name on a large disk. The walk and the unfolding add up what they keep, and give up before that's more than the machine has. A plan of a dozen folders takes up to about a fifth more time and memory than the usual report.
+On four cores with AVX-512, the usual report on 400 million names takes about 0.14 s and 14 MB, and twice as long with only AVX2. A large `--depth` or `--top` keeps more folders, and takes up to about 14 bytes a name on a large disk. The walk and the unfolding add up what they keep, and give up before that's more than the machine has. A plan of a dozen folders takes up to about a fifth more time and memory than the usual report. A list takes about what the report does. But if thousands of the best places are kept one by one, it has to look as far down as a `--top` of thousands would.
 
 ## What's proved, and what's tested
 Each stage has its own proof, and no one claim runs from the disk to the printed report. The proofs are about runs that finish without a panic.
@@ -145,9 +163,10 @@ Each stage has its own proof, and no one claim runs from the disk to the printed
 
 **Places to tidy.**
 - They're the best in the survey by the rule above, in order, and none is inside another.
-- Putting an unfolded folder in its place keeps every other folder's figures and marks. Unfolding keeps the owners' figures, and unless it's refused for memory, it doesn't stop while one of the best places is folded.
+- Just those that are a kept folder, are inside one or hold one are passed over. So no folder is inside both a listed place and a kept folder.
+- Putting an unfolded folder in its place keeps every other folder's figures and marks, and gives the kept folders their new numbers. Unfolding keeps the owners' figures, and unless it's refused for memory, it doesn't stop while one of the best places is folded.
 - If none is, they're the places that a survey of every folder would give, even in a tie.
-- *Where it stops:* the last supposes that the two surveys agree outside the folded folders, and that a folded folder is credited with all that it frees, which is no less than any folder inside it does. That's only tested.
+- *Where it stops:* the last supposes that the two surveys agree outside the folded folders, that no kept folder is folded or inside one that is, and that a folded folder is credited with all that it frees, which is no less than any folder inside it does. That's only tested. So are finding the kept folders from their paths, and passing their numbers on from one stage to the next.
 
 **Plans.**
 - A folder's names are removed by the first step that holds it, unless a kept folder holds it too.
@@ -172,6 +191,7 @@ If one of these fails, the program panics before it prints anything.
 - Generated trees are walked in shuffled orders, and compared with a plain version that works on paths. So are their reports, with folding, and parts of made-up disks of up to 4 billion names.
 - Each of their folders is deleted, locks or not, to see that it frees what was promised.
 - The command's report on a generated folder is compared with the plain version's. So are the folders, topics and locks inside a folded one.
+- Lists for generated trees, with each folder kept in turn, are compared with the report's places, with and without folding. A plan that spares the kept folders has to free all that a listed place promises.
 - Plans for generated trees and disks are compared with a plain version too. They're also carried out behind the locks, to see that they free what was promised, and that their unmarked lines are exact.
-- Scripts in test/ run the built program on real threads. One compares reports on 50 million names from 1 to 16 threads, and the other works out every folder's and owner's figures again from a listing of a million, and compares a folded report with one that has every folder. Both check plans too, and one runs a plan on the largest disk.
-- slow/memory.py, which is run by hand, compares the refusals with the memory that 200 reports and 100 plans really take.
+- Scripts in test/ run the built program on real threads. One compares reports on 50 million names from 1 to 16 threads, and the other works out every folder's and owner's figures again from a listing of a million, and compares a folded report with one that has every folder. Both check lists and plans too, and one runs each on the largest disk.
+- slow/memory.py, which is run by hand, compares the refusals with the memory that 200 reports, 100 plans and 100 lists really take.
