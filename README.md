@@ -132,60 +132,61 @@ Two things keep it small:
 - **Folding.** Every folder is visited, but a small one that won't be shown in detail keeps only its totals. It's read again if it may hold one of the best places to tidy.
 - **Bundles.** Files that were linked together, such as an album, go through their shard as one, and are split only where their names fall in different folders. A file whose names are all read in one visit needs no shard.
 
-On four cores with AVX-512, the usual report on 400 million names takes about 0.14 s and 14 MB, and twice as long with only AVX2. A large `--depth` or `--top` keeps more folders, and takes up to about 14 bytes a name on a large disk. The walk and the unfolding add up what they keep, and give up before that's more than the machine has. A plan of a dozen folders takes up to about a fifth more time and memory than the usual report. A list takes about what the report does. But if thousands of the best places are kept one by one, it has to look as far down as a `--top` of thousands would.
+On four cores with AVX-512, the usual report on 400 million names takes about 0.14 s and 14 MB, and twice as long with only AVX2. A large `--depth` or `--top` keeps more folders, and takes up to about 14 bytes a name on a large disk. The walk and the unfolding add up what they keep, and give up before that's more than the machine has. A plan of a dozen folders takes up to about a fifth more time and memory than the usual report. A list takes about what the report does, but each of the best places that's kept makes it look further down, as a larger `--top` would. On 400 million names, keeping the best 100 takes five times as long and ten times the memory.
 
 ## What's proved, and what's tested
-Each stage has its own proof, and no one claim runs from the disk to the printed report. The proofs are about runs that finish without a panic.
+Each stage has its own proof, about runs that finish without a panic. No proof runs all the way from the disk to the printed page.
+
+The rules speak of two kinds of file. A **local** file is counted as soon as it's read, because it has one name, or all of its names are read together. Most files are local. Any other is **scattered**: the walk notes each name that it sees, and the file is counted afterwards.
+
+Three things that many of the rules rely on are only tested:
+- **That the walk's counts and notes are true of the disk.** Only the parts under "Reading the disk" are proved. The later rules start from what the walk brought back.
+- **Paths.** The proofs know folders by number. They don't cover finding the folder that you typed, passing its number from stage to stage, or printing the right path on a row.
+- **That folding hides nothing that's needed,** such as a lock, a row, a holder, or a folder that you delete or keep.
 
 ### Proved
-**The walk.** However jobs overlap, dealing out slices loses no entry and repeats none. Unless its folder is folded, each subfolder in a slice is recorded, and is flagged exactly when it can't be opened.
-- *Where it stops:* it's about the walk's record of which slices it has visited. That a visit reads just that slice's files is only tested, and so is which folders may be folded. That the work is spread over the cores, and that `--threads` limits them, is only checked by hand.
+**Reading the disk.**
+- Sharing the work among threads loses no part of a folder and repeats none.
+- Outside folded folders, each subfolder is recorded, and is called unreadable exactly when it can't be opened.
+- In the homes, the site and the spool, reading names in bulk finds the same shared ones as reading them singly. Each other name counts as one file, and their sizes add up exactly.
+- There, a shared file has just as many names as it says. It's only treated as local if they're all read together, and then it isn't counted twice. An album that's noted as a bundle has the right files, sizes and number of names.
+- *Only tested:* all reading of the backups, that a thread reads just the files that it was given, each file's owner, each file's kind (which sets its size), the notes on files that aren't read as an album, and the count of folders inside a folded one. That the work is spread over the cores, and that `--threads` limits them, is only checked by hand.
 
-**Reading the homes, the site and the spool in bulk.**
-- It finds exactly the names that the plain entries link. Each other name counts as one file, with the plain size for its topic, and the wrapping sums are exact.
-- A linked file has just as many names as it says.
-- A file that skips the shards has all of its names in that visit, and is counted only at its lowest name, with its own size. No other code may call `Tally.add_enclosed`.
-- An album that goes to a shard as a bundle is sighted with the right files, sizes and number of names.
-- The end of the site only breaks up the albums that it could cut through.
-- *Where it stops:* each name's topic and owner, the sightings of files that are read one at a time, the folders inside a folded one, and all reading of the backups are only tested. So is that a folded folder has no lock inside, apart from the arithmetic of the quick test for one. That no linked name is then dropped is checked by counting.
-
-**Shared files.** Packing and sharding lose no sighting and repeat none. Then, through grouping, cutting bundles and merging credits:
-- Each file that was sighted counts once in the grand total, and once for its owner.
-- A folder frees it exactly when all of its names were seen inside that folder. If one wasn't seen, it's freeable from nowhere.
-- *Where it stops:* this supposes that the sightings are true of some list of files, and a file in that list has one bundle. That real walks' sightings are like that is only tested.
-
-**The survey's figures.**
-- Each folder's names, apparent size and freeable size, each owner's figures and the grand total are exactly what the visits counted, plus what the shared files are due. A folded folder stands for all that are inside it.
-- What a folder frees beyond its subfolders, which the places to tidy are chosen by, agrees with those figures.
-- A folder is incomplete exactly when the walk flagged it, or one inside it.
-- Two walks that find the same folders number them the same. If they make the same visits and sightings, in any order, they have the same totals, owners' figures and marks.
-- *Where it stops:* that walks on different numbers of threads do make the same visits is only tested, by comparing their reports.
+**The report's figures.**
+- Each scattered file counts once in the grand total, and once for its owner.
+- A folder frees a scattered file exactly when all of its names were seen inside that folder. If one wasn't seen, no folder frees it.
+- Adding up loses nothing and repeats nothing. The figures for each folder, each owner and the whole disk are what the walk counted, plus their scattered files.
+- A folder is incomplete exactly when it, or one inside it, was found to be unreadable.
+- Doing the same pieces of work in another order changes no total, owner's figure or mark.
+- *Only tested:* that the pieces are the same on any number of threads, and so that the report is.
 
 **Places to tidy.**
-- They're the best in the survey by the rule above, in order, and none is inside another.
-- Just those that are a kept folder, are inside one or hold one are passed over. So no folder is inside both a listed place and a kept folder.
-- Putting an unfolded folder in its place keeps every other folder's figures and marks, and gives the kept folders their new numbers. Unfolding keeps the owners' figures, and unless it's refused for memory, it doesn't stop while one of the best places is folded.
-- If none is, they're the places that a survey of every folder would give, even in a tie.
-- *Where it stops:* the last supposes that the two surveys agree outside the folded folders, that no kept folder is folded or inside one that is, and that a folded folder is credited with all that it frees, which is no less than any folder inside it does. That's only tested. So are finding the kept folders from their paths, and passing their numbers on from one stage to the next.
+- They're the best by the rule under "The report", in order, and none is inside another.
+- A place is passed over exactly when it's a kept folder, is inside one or holds one. So deleting a listed place removes nothing from a kept folder.
+- The search goes on until none of the best places is folded, unless it's refused for memory. Putting an unfolded folder back changes no other folder's figures or marks, and no owner's.
+- Folding then hides no better place, even in a tie, provided that it changes no folder's figures, and that a folded folder is ranked by all that it frees, so that nothing inside it ranks higher.
+- *Only tested:* those two conditions.
 
 **Plans.**
 - A folder's names are removed by the first step that holds it, unless a kept folder holds it too.
-- A sighted file is freed exactly when all of its names were seen and removed, and then for one step and for its owner. Each one that loses a name counts once, as freed, still used or not known.
-- Each step's and owner's figures are what the visits counted in the folders that go, plus what the sighted files are due. Each holder has its own figures right, and they're in order.
-- Reordering the steps changes nothing about a sighted file but which step frees it. One step, with nothing kept, frees it exactly when the report says that its folder does.
-- A step is incomplete exactly when it, or an earlier one, deletes a folder that the survey has as unreadable.
-- *Where it stops:* this supposes the same of the sightings as above. Finding the folders from their paths is only tested. So is that no folded folder hides one of them or a holder, that no holder is missing or repeated, which unreadable folders are listed, and that a figure without `+` is exact.
+- A scattered file is freed exactly when all of its names were seen and removed, and then for one step and for its owner. Each one that loses a name counts once, as freed, still used or not known.
+- What each step and each owner frees is the local files that go, plus the scattered files that are freed. Each holder's figures are right, and the holders are in order.
+- Reordering the steps changes nothing about a scattered file but which step frees it. Deleting one folder, with nothing kept, frees it exactly when the report says so.
+- A step is incomplete exactly when it, or an earlier one, deletes a folder that was found to be unreadable.
+- *Only tested:* that whole plans, with their local files, agree when reordered and agree with the report. So are the "so far" column, that no holder is missing or repeated, which unreadable folders are listed, and that a figure without `+` is exact.
 
-**Printing.** A cell ends in `+` exactly when it's given as incomplete, and tenths of a unit are rounded down. Which figure and mark go in which cell, and the rest of the text, are only tested.
+**Printing.**
+- A figure ends in `+` exactly when it's handed over as incomplete, and tenths of a unit are rounded down.
+- *Only tested:* which figure and mark go where, the choice of unit, and the rest of the text.
 
 ### Checked on every run
 If one of these fails, the program panics before it prints anything.
-- Each job is finished once.
+- Each piece of work is finished once.
 - Each folder has a number of its own, under its parent and in the disk's order.
-- Outside the backups, each range of names that's read in bulk comes to just that many, including those of files that skip the shards.
-- In a shard, a file's names agree about its owner and their number, and there are no more than it says.
+- Outside the backups, reading in bulk counts just as many names as it was given.
+- A scattered file's names agree about its owner and about how many names it has, and no more than that are seen.
 - A folder that's unfolded has the totals that it had when it was folded.
-- In a plan, the names that one job read either all go or all stay.
+- In a plan, the names in one piece of work either all go or all stay. The owners' figures rely on that.
 
 ### Tested
 - Generated trees are walked in shuffled orders, and compared with a plain version that works on paths. So are their reports, with folding, and parts of made-up disks of up to 4 billion names.
