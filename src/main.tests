@@ -409,3 +409,24 @@ test "--keep by itself names both options that it can go with" with scenarios {
     expect refused.stderr.contains("--delete") and refused.stderr.contains("--tidy")
   })
 }
+
+fn expect_stray_path_refusal(result: CommandResult) {
+  message = "whodu: each kept folder needs its own --keep, and FOLDER can go first (see --help)\n"
+  expect result == CommandResult { exit_code: 2, stderr: message }
+}
+
+test "a second folder after one --keep isn't taken for FOLDER" with scenarios {
+  with_tool(() => {
+    expect_stray_path_refusal(run_command("-n 200000 --tidy --keep /home/ann /home/kofi"))
+  })
+}
+
+test "FOLDER may come after a kept path if an option is between them" with scenarios {
+  expected = """
+    Best places to tidy
+        freeable      apparent          names  folder
+         3.2 GiB       3.2 GiB             11  /home/kofi/photos-2/code-5/music-3/papers-2/music-2/video-2/
+         1.5 GiB       1.5 GiB             13  /home/kofi/papers-3/papers-6/papers-2/cache-2/video-3/
+    """
+  expect_list("-n 200000 --keep /home/ann -t 2 /home/kofi", expected)
+}
