@@ -35,4 +35,5 @@
 - Holders are found from the names that were seen, so "not listed" only counts those, and is never marked. One that isn't listed doesn't bring on the closing note.
 - If several of a plan's paths are bad, the first `--delete` among them is named, or else the first `--keep`. A missing path is named as it was typed.
 - With `--tidy`, a bad FOLDER is refused first, and a missing one isn't named, as in the report. Then the first bad `--keep` is named. They're refused even with `--top 0`.
+- With `--tidy`, a folder straight after a kept path gets the advice about `--keep` even if there are more folders, or FOLDER was already given. One after `--` is FOLDER.
 - A list is judged for memory as a report at the usual depth is, whatever `--depth` says, along with the routes to its kept folders.

@@ -72,7 +72,7 @@ Best places to tidy
 - Kept folders may repeat, nest or lie outside FOLDER. With none, the places are the report's.
 - The note about `+` follows only if a listed row is marked. An empty table says "none", and `--top 0` prints nothing.
 
-FOLDER and the other options work as in the report, except that `--depth` changes nothing. `--tidy` doesn't go with `--delete` or `--list`.
+FOLDER and the other options work as in the report, except that `--depth` changes nothing, and FOLDER can't come straight after a kept path. `--keep /home/ann /home/kofi` is refused, since it looks as if it keeps both. Give each its own `--keep`, or put FOLDER first. `--tidy` doesn't go with `--delete` or `--list`.
 
 ## Plans
 Folders that share files free more together than their rows add up to. With `--delete`, it prints a plan in place of the report. Nothing is really deleted.
@@ -125,6 +125,7 @@ It exits with 1 if a folder is missing or behind a lock, or the report, list or 
 | shards, chains, runs, settlement, shared_file, survey | Gather each shared file's names in one of 128 shards, credit it to the lowest folder that has them all, and add up |
 | tidying, unfolding, grafting, places, report | Choose the places to tidy, and print |
 | fates, effects, plan, plan_report | Find the step that removes each folder's names, go through the shards again to see which files that frees, and print the plan |
+| arguments | Spot a folder that comes straight after a kept path |
 | memory | What each job and folder is taken to need |
 | rules, figures, plan_figures, promises, proofs/ | What the figures have to be, in the words that the claims use, and the lemmas |
 

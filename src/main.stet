@@ -7,6 +7,7 @@ import cli
 import cores
 import io
 import runtime
+import ./arguments
 import ./listing
 import ./made_up { Disk, NameCount }
 import ./memory
@@ -32,6 +33,7 @@ const usual_depth = 2
 // where. A + marks a figure that unreadable folders leave incomplete. Nothing is really deleted.
 // With --tidy, shows just the best places to tidy. A place is passed over if it's a --keep folder,
 // is inside one or holds one, and the next best moves up.
+// Each kept folder needs its own --keep. FOLDER can't come straight after one, but can go first.
 data Options {
   folder: Text?,                  // the folder to report on, such as /home/ann
   names: NameCount = 20_000_000,  // how many file names the disk has
@@ -108,8 +110,22 @@ fn write_plan(disk: Disk, options: Options, room: Int, add: fn([u8]) fails io.Er
   report.write_plan(disk, surveyed, planned, options.layout(), add)
 }
 
+fn read_options() -> Options {
+  words = Env.args()
+  has_stray_folder = arguments.has_stray_folder(words.map(word => word[..]))
+  advice = cli.invalid("whodu", "each kept folder needs its own --keep, and FOLDER can go first")
+
+  // With a second stray folder, cli would only say that there are too many.
+  options = cli.read<Options>("whodu") catch e {
+    fail if has_stray_folder and e.reason is :too_many { advice } else { e }
+  }
+
+  if has_stray_folder { fail advice }
+  options
+}
+
 fn main() -> u8 {
-  options = cli.read<Options>("whodu") catch e { return cli.report(e) }
+  options = read_options() catch e { return cli.report(e) }
   var disk = Disk.new(options.seed, options.names, ignores_locks: options.as_root)
   io.with_stdout(add => write_output(edit disk, options, add)) catch e {
     return match e {

@@ -380,8 +380,8 @@ test "a list refuses a bad FOLDER first, and then names a bad kept path" with sc
   locked = "/home/farah/photos-1/maps-2/"
   with_tool(() => {
     missing = CommandResult { exit_code: 1, stderr: "whodu: the disk has no such folder\n" }
-    expect run_command("{start} --keep {locked}inside /home/zed") == missing
-    expect run_command("{start} --keep /home/zed /home/zed") == missing
+    expect run_command("/home/zed {start} --keep {locked}inside") == missing
+    expect run_command("/home/zed {start} --keep /home/zed") == missing
 
     named = CommandResult {
       exit_code: 1,
@@ -397,7 +397,7 @@ test "a list refuses a bad FOLDER first, and then names a bad kept path" with sc
     }
 
     expect run_command("{start} --keep {locked}inside") == behind
-    expect run_command("{start} --keep /home/zoe {locked}inside") == behind
+    expect run_command("{locked}inside {start} --keep /home/zoe") == behind
   })
 }
 
