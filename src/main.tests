@@ -245,6 +245,82 @@ test "--top 0 leaves out the holders" with scenarios {
   expect_plan("-n 200000 -t 0", folders, expected)
 }
 
+test "a plan says that files may be held behind a lock" with scenarios {
+  expected = """
+    If these folders were deleted
+         4.7 MiB  freed, in 7 files
+         2.0 GiB  still used, by 2,424 files with a name that stays
+
+    Steps
+           frees        so far          names  folder
+         4.7 MiB       4.7 MiB          2,431  /backups/day-4/papers-2/
+
+    Owners
+           freed        shared          files  owner
+         4.7 MiB           0 B              7  backup
+
+    Held by
+           holds         alone          files  folder
+         2.0 GiB       3.5 MiB          2,288  /backups/day-3/
+         1.9 GiB     338.1 KiB          2,311  /backups/day-5/
+         1.8 GiB           0 B          2,189  /backups/day-6/
+         1.8 GiB           0 B          2,009  /backups/day-1/
+         1.8 GiB           0 B          2,056  /backups/day-7/
+         1.9 GiB  may also be held elsewhere, in 2,142 files with a name that wasn't seen
+    """
+  expect_plan("-n 200000 -s 22", "--delete /backups/day-4/papers-2", expected)
+}
+
+test "root sees the holder that was behind the lock" with scenarios {
+  expected = """
+    If these folders were deleted
+         4.7 MiB  freed, in 7 files
+         2.0 GiB  still used, by 2,424 files with a name that stays
+
+    Steps
+           frees        so far          names  folder
+         4.7 MiB       4.7 MiB          2,431  /backups/day-4/papers-2/
+
+    Owners
+           freed        shared          files  owner
+         4.7 MiB           0 B              7  backup
+
+    Held by
+           holds         alone          files  folder
+         2.0 GiB       3.5 MiB          2,288  /backups/day-3/
+         1.9 GiB           0 B          2,142  /backups/day-2/
+      4 not listed
+    """
+  expect_plan("-n 200000 -s 22 --as-root -t 2", "--delete /backups/day-4/papers-2", expected)
+}
+
+test "a count of holders that may be short is marked" with scenarios {
+  expected = """
+    If these folders were deleted
+           2877187751  freed, in 2,625 files
+             10521948  still used, by 209 files with a name that stays
+
+    Steps
+                frees             so far          names  folder
+           2877187751         2877187751          2,902  /home/kofi/papers-2/cache-6/
+
+    Owners
+                freed             shared          files  owner
+           2877187751           12106564          2,625  kofi
+
+    Held by
+                holds              alone          files  folder
+              5310976                  0             32  /site/maps-7/maps-1/music-2/video-5/video-4/
+              4473760                  0             22  /home/lena/papers-2/video-2/maps-2/mail-4/
+              2239264            2239264             49  /home/lena/code-1/
+      14+ not listed
+              7920432  may also be held elsewhere, in 96 files with a name that wasn't seen
+
+    + is incomplete: unreadable folders may hold more.
+    """
+  expect_plan("-n 462672 -s 1973262 -d 6 -t 3 -b", "--delete /home/kofi/papers-2/cache-6", expected)
+}
+
 test "a plan names a path that's missing, or the lock that it's behind" with scenarios {
   start = "-n 200000 --delete /backups {each("--delete", "--keep")}"
   locked = "/home/farah/photos-1/maps-2/"
