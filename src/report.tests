@@ -1,3 +1,4 @@
+import random
 import ./listing
 import ./plan { Request }
 import ./samples { Sample, SampleFile, Sketch }
@@ -194,5 +195,43 @@ test "a plan's unmarked lines are the same with the locks taken off" (sketch: Sk
   for line in seen.cut_text("Unreadable folders").0.lines() {
     if line.contains("+") or line.contains("not known") or line == "  none" { continue }
     expect exact.lines().has(line)
+  }
+}
+
+const crowded_folders: List<Text> = ["/a/", "/a/x/", "/a/y/", "/b/", "/b/x/", "/c/", "/d/", "/e/"]
+
+// A Sketch seldom has a file with one name that goes, one that stays and one behind a lock.
+fn crowded_files(edit rng: random.Rng) -> List<SampleFile> {
+  List.filled_by(1 + rng.below(4), _ => SampleFile {
+    size: rng.below(4),
+    folders: List.filled_by(
+      1 + rng.below(6),
+      _ => crowded_folders[rng.below(crowded_folders.size)],
+    ),
+  })
+}
+
+test "a plan that warns of nothing is what root sees, and so is any unmarked line" (seed: u64) {
+  var rng = random.new(seed)
+  files = crowded_files(edit rng)
+  for lock in crowded_folders {
+    sample = Sample.new(files, [lock])
+    paths = samples.folder_paths(sample)
+    deleted: List<Text> = [paths[rng.below(paths.size)]]
+    kept = List.filled_by(rng.below(3), _ => paths[rng.below(paths.size)])
+    depth = rng.below(3)
+    in_full = plan_of(sample.unlocked(), deleted, kept, 1000, depth)
+    for top in [0, 1, 1000] {
+      exact = plan_of(sample.unlocked(), deleted, kept, top, depth)
+      seen = plan_of(sample, deleted, kept, top, depth)
+      expect seen == exact or seen.contains("+") or seen.contains("may also be held")
+      expect seen.contains("+") == seen.ends_with(closing_note)
+      for line in seen.cut_text("Unreadable folders").0.lines() {
+        if line.contains("+") or line.contains("wasn't seen") or line == "  none" { continue }
+
+        // A hidden holder may push a true row off root's table.
+        expect exact.lines().has(line) or in_full.lines().has(line)
+      }
+    }
   }
 }
