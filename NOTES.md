@@ -13,7 +13,7 @@
 7. A plan frees a file exactly when all of its names were seen and removed, and counts it once. Nothing with a name in a kept folder is freed.
 8. Reordering a plan's steps changes only its Steps table, and threads change nothing.
 9. Deleting one folder, and keeping nothing, frees just what its row in the report says.
-10. In a plan too, a figure without `+` is exact.
+10. In a plan too, a figure without `+` is exact. A plan with no `+` and no "may also be held" line is just what `--as-root` shows.
 11. `--tidy` never offers a kept folder, one inside it, or one that holds it. So deleting what it lists removes no name from a kept folder, and frees what the rows say.
 12. With nothing kept, `--tidy` lists just the places that the report does.
 
@@ -32,7 +32,8 @@
 - `--names` is at most 4 billion, so that folders can be numbered in 32 bits. It includes the names behind locks.
 - A plan deletes an unreadable folder if that is, or is inside, a step's folder, and neither is nor is inside a kept one. An unreadable folder can itself be deleted or kept.
 - A holder is incomplete if its row in the report would be, even one above `--depth` that only counts the names directly in it.
-- Holders are found from the names that were seen, so "not listed" only counts those, and is never marked. One that isn't listed doesn't bring on the closing note.
+- Holders are found from the names that were seen, so "not listed" only counts those. An incomplete holder that isn't listed doesn't bring on the closing note, and nor does the "may also be held" line by itself.
+- Under "Unreadable folders", "not listed" counts those that were found, and is never marked.
 - If several of a plan's paths are bad, the first `--delete` among them is named, or else the first `--keep`. A missing path is named as it was typed.
 - With `--tidy`, a bad FOLDER is refused first, and a missing one isn't named, as in the report. Then the first bad `--keep` is named. They're refused even with `--top 0`.
 - With `--tidy`, a folder straight after a kept path gets the advice about `--keep` even if there are more folders, or FOLDER was already given. One after `--` is FOLDER.

@@ -96,6 +96,7 @@ Owners
 Held by
        holds         alone          files  folder
      3.2 GiB+      3.2 GiB+         3,642+ /backups/day-7/
+    56.6 MiB  may also be held elsewhere, in 124 files with a name that wasn't seen
 
 Unreadable folders
   /backups/day-6/papers-2/code-4/
@@ -106,9 +107,9 @@ Each `--delete` is a step, in the order given. It removes the names in its folde
 - **The summary** counts each file that's seen to lose a name, once. It's *freed* if all of its names were seen and removed, *still used* if one that was seen stays, and otherwise *not known to be freed*.
 - **Steps** has the bytes whose last name each step removes, their running total, and how many names it removes. Reordering the steps changes only this table.
 - **Owners** has the freed files.
-- **Held by** shows where the still-used files have names left. A name counts for the folder that holds it `--depth` levels below the root, or for its own if that's shallower. A file counts once in each such folder, and **alone** is the part with no name left anywhere else, seen or unseen. It lists the `--top` that hold the most, and `--top 0` leaves it out.
+- **Held by** shows where the still-used files have names left. A name counts for the folder that holds it `--depth` levels below the root, or for its own if that's shallower. A file counts once in each such folder, and **alone** is the part with no name left anywhere else, seen or unseen. It lists the `--top` that hold the most, and `--top 0` leaves it out. It ends with the still-used files that *may also be held elsewhere*, if there are any. Each of those has a name that wasn't seen, and counts once. That line is never marked.
 - **Unreadable folders** has just those that the plan deletes.
-- **`+`** marks the first step that deletes an unreadable folder, and all later ones, along with the freed and still-used lines, the owners and the holders. It also marks a holder that's itself incomplete, and the still-used line if any file is not known to be freed.
+- **`+`** marks the first step that deletes an unreadable folder, and all later ones, along with the freed and still-used lines, the owners and the holders. It also marks a holder that's itself incomplete, and the still-used line if any file is not known to be freed. The count of holders, as in "7+ not listed", is marked if the still-used line is, or if any files may also be held elsewhere. A plan with no `+` and no such files is just what `--as-root` shows.
 
 `--delete` doesn't go with FOLDER or `--list`, and `--keep` needs a `--delete` or `--tidy`.
 

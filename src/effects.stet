@@ -16,6 +16,7 @@ pub data Effects {
   still_used: Usage = Usage {},
   unknown: Usage = Usage {},
   by_holder: Map<u32, Hold> = Map(),
+  held_unseen: Usage = Usage {},
 }
 
 pub spec fn Effects.usage(self, effect: Effect) -> Usage {
@@ -26,6 +27,7 @@ pub spec fn Effects.usage(self, effect: Effect) -> Usage {
     :unknown => @unknown
     :held_by(holder) => hold_of(@by_holder, holder).all
     :alone_in(holder) => hold_of(@by_holder, holder).alone
+    :held_unseen => @held_unseen
   }
 }
 
@@ -77,6 +79,7 @@ pub fn Effects.add(edit self, more: Effects) {
   @still_used.add(more.still_used)
   @unknown.add(more.unknown)
   merge_holds(edit @by_holder, more.by_holder)
+  @held_unseen.add(more.held_unseen)
 }
 
 fn add_each(edit totals: [Usage], more: [Usage]) {
@@ -144,6 +147,7 @@ fn Effects.add_run(edit self, run: Usage, names: [Located], fates: [Fate]) {
   if names.any(name => fates[name.folder] is :stays(_)) {
     @still_used.add(run)
     add_holds(edit @by_holder, run, names, fates, is_all_seen)
+    if not is_all_seen { @held_unseen.add(run) }
   } else if is_all_seen {
     @freed_by_step[step].add(run)
     @freed_by_owner[bundle.owner].add(run)

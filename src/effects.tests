@@ -28,8 +28,12 @@ test "a file with a name that wasn't seen isn't freed" {
 test "a holder counts a file once, and has it alone only if all of its names were seen" {
   links: u16 = each(3, 4)
   hold = Hold { all: file, alone: if links == 3 { file } else { Usage {} } }
-  expect effects_on(links, [3, 1, 4])
-    == Effects { ..no_effects, still_used: file, by_holder: Map.of_pairs([(3, hold)]) }
+  expect effects_on(links, [3, 1, 4]) == Effects {
+    ..no_effects,
+    still_used: file,
+    by_holder: Map.of_pairs([(3, hold)]),
+    held_unseen: if links == 3 { Usage {} } else { file },
+  }
 }
 
 test "neither of a file's two holders has it alone" {

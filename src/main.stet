@@ -30,7 +30,8 @@ const usual_depth = 2
 // Shows who is using a made-up disk, and what deleting each folder would free.
 // With --delete, shows a plan instead: what deleting those folders, in order, would free together.
 // A file is freed only if all of its names are seen and removed. If one stays, "Held by" says
-// where. A + marks a figure that unreadable folders leave incomplete. Nothing is really deleted.
+// where, and ends with the files that may also be held elsewhere, by a name that wasn't seen.
+// A + marks a figure that unreadable folders leave incomplete. Nothing is really deleted.
 // With --tidy, shows just the best places to tidy. A place is passed over if it's a --keep folder,
 // is inside one or holds one, and the next best moves up.
 // Each kept folder needs its own --keep. FOLDER can't come straight after one, but can go first.

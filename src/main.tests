@@ -138,6 +138,7 @@ test "steps may nest or repeat, and keeping wins" with scenarios {
     Held by
            holds         alone          files  folder
          3.2 GiB+      3.2 GiB+         3,642+ /backups/day-7/
+        56.6 MiB  may also be held elsewhere, in 124 files with a name that wasn't seen
 
     Unreadable folders
       /backups/day-6/papers-2/code-4/
@@ -170,7 +171,10 @@ test "two homes free their owners' files, apart from a kept folder's" with scena
             427794432          148328448             64  /site/code-7/
             411231808           22883648            320  /home/kofi/
             213098296          118427272            224  /home/hana/
-      10 not listed
+      10+ not listed
+               537172  may also be held elsewhere, in 64 files with a name that wasn't seen
+
+    + is incomplete: unreadable folders may hold more.
     """
   expect_plan("-n 200000 -b -t 4", folders, expected)
 }

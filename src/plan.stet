@@ -41,6 +41,7 @@ pub data Plan {
   still_used: Usage,
   unknown: Usage,
   holders: List<Holder>,          // The one that holds the most is first.
+  held_unseen: Usage,             // The still-used files that have a name which wasn't seen.
   unreadable_folders: List<u32>,  // Just those that it deletes.
 }
 
@@ -79,6 +80,7 @@ pub fn Plan.new(hauls: [Haul], surveyed: Survey, choice: Choice) -> Plan {
     still_used: shared.still_used,
     unknown: shared.unknown,
     holders: ranked(shared.by_holder, surveyed),
+    held_unseen: shared.held_unseen,
     unreadable_folders: surveyed.unreadable_folders.filter(folder => fates[folder] is :removed(_)),
   }
 
@@ -90,6 +92,8 @@ pub fn Plan.is_incomplete(self) -> Bool { @complete_steps < @steps.size }
 
 // Whether more files than `still_used` may lose a name and keep another.
 pub fn Plan.may_use_more(self) -> Bool { @is_incomplete() or @unknown.files > 0 }
+
+pub fn Plan.may_have_more_holders(self) -> Bool { @may_use_more() or @held_unseen.files > 0 }
 
 pub fn Plan.freed(self) -> Usage {
   claim every unit: Unit { amount(result, unit) == total_of(@freed_by_owner, unit) }

@@ -35,6 +35,7 @@ fn plain_plan<T: Tree>(tree: T, request: Request) -> Plan {
   var steps = request.deleted.map(path => Step { folder: number_in(paths, path) })
   var freed_by_owner = tree.owners().map(_ => Holdings {})
   var still_used = Usage {}, unknown = Usage {}, holds = Map<Text, Hold>()
+  var held_unseen = Usage {}
   for file, folders in homes {
     usage = Usage { files: 1, bytes: file.size }
     removals = folders.filter_map(folder => request.step_for(folder))
@@ -49,6 +50,7 @@ fn plain_plan<T: Tree>(tree: T, request: Request) -> Plan {
       unknown.add(usage)
     } else {
       still_used.add(usage)
+      if folders.size < file.links { held_unseen.add(usage) }
     }
 
     holders = Set.of(left.map(folder => request.holder_for(folder)))
@@ -72,6 +74,7 @@ fn plain_plan<T: Tree>(tree: T, request: Request) -> Plan {
     still_used,
     unknown,
     holders: in_order.sorted_by(holder => -holder.hold.all.bytes),
+    held_unseen,
     unreadable_folders: unreadable
       .filter(path => request.step_for(path) is not none)
       .map(path => number_in(paths, path)),

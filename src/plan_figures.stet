@@ -31,6 +31,7 @@ spec fn Plan.leaves_what_is_due(self, walked: Walked, files: [BundledFile]) -> B
   every unit: Unit {
     amount(@still_used, unit) == walked.due(:still_used, unit, files)
       and amount(@unknown, unit) == walked.due(:unknown, unit, files)
+      and amount(@held_unseen, unit) == walked.due(:held_unseen, unit, files)
       and every holder in @holders {
         amount(holder.hold.all, unit) == walked.due(:held_by(holder.folder), unit, files)
           and amount(holder.hold.alone, unit) == walked.due(:alone_in(holder.folder), unit, files)

@@ -21,9 +21,14 @@ pub fn write_plan<T: Tree, E>(
     add(unreadable_list(tree, survey, plan.unreadable_folders, layout))
   }
 
-  // Whenever anything but a holder is marked, so is the still-used line.
-  listed = plan.holders.first_items(layout.top)
-  if plan.may_use_more() or listed.any(holder => holder.is_incomplete) { add(closing_note) }
+  if has_mark(plan, layout) { add(closing_note) }
+}
+
+// Whenever anything outside "Held by" is marked, so is the still-used line.
+fn has_mark(plan: Plan, layout: Layout) -> Bool {
+  plan.may_use_more()
+    or plan.holders.first_items(layout.top).any(holder => holder.is_incomplete)
+    or (0 < layout.top < plan.holders.size and plan.may_have_more_holders())
 }
 
 fn plan_summary(plan: Plan, layout: Layout) -> Text {
@@ -87,5 +92,9 @@ fn write_holders<T: Tree, E>(
     add(layout.figure_row(all.bytes, alone.bytes, all.files, is_incomplete, path))
   }
 
-  add(layout.not_listed(plan.holders.size))
+  add(layout.not_listed(plan.holders.size, plan.may_have_more_holders()))
+  if plan.held_unseen.files > 0 {
+    add("{layout.size_cell(plan.held_unseen.bytes, false)} may also be held elsewhere, in ")
+    add("{counted(plan.held_unseen.files, "file")} with a name that wasn't seen\n")
+  }
 }

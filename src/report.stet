@@ -135,11 +135,13 @@ fn unreadable_list<T: Tree>(tree: T, survey: Survey, folders: [u32], layout: Lay
     text.add("  {places.at_number(tree, survey, number).path}\n")
   }
 
-  text + layout.not_listed(folders.size)
+  text + layout.not_listed(folders.size, false)
 }
 
-fn Layout.not_listed(self, rows: Size) -> Text {
-  if rows > @top { "  {(rows - @top).with_commas()} not listed\n" } else { "" }
+fn Layout.not_listed(self, rows: Size, is_incomplete: Bool) -> Text {
+  if rows <= @top { return "" }
+
+  "  {(rows - @top).with_commas()}{if is_incomplete { "+" } else { "" }} not listed\n"
 }
 
 fn Layout.folder_heading(self) -> Text { @row("freeable ", "apparent ", "names ", "folder") }

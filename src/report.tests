@@ -185,6 +185,20 @@ test "an incomplete holder brings on the closing note only if it's listed" {
   expect text.count("+") == 4 and text.ends_with("1+ /c/\n" + closing_note)
 }
 
+test "an empty file with two holders and a hidden name is mentioned once, after them" {
+  sample = Sample.new([SampleFile { size: 0, folders: ["/a/", "/b/", "/c/", "/d/"] }], ["/d/"])
+  line = "         0 B  may also be held elsewhere, in 1 file with a name that wasn't seen\n"
+  expect plan_of(sample, ["/a"], [], 2).ends_with("1  /c/\n" + line)
+  expect plan_of(sample, ["/a"], [], 1).ends_with("1  /b/\n  1+ not listed\n" + line + closing_note)
+  expect plan_of(sample, ["/a"], [], 0).ends_with("Owners\n  none\n")
+}
+
+test "a marked still-used line marks the count of holders, but not that of unreadable folders" {
+  sample = Sample.new([SampleFile { size: 9, folders: ["/a/", "/b/", "/c/"] }], ["/a/x/", "/a/y/"])
+  expect plan_of(sample, ["/a"], [], 1)
+    .ends_with("  1+ not listed\n\nUnreadable folders\n  /a/x/\n  1 not listed\n" + closing_note)
+}
+
 test "a plan's unmarked lines are the same with the locks taken off" (sketch: Sketch, seed: u64) {
   // The sizes are small, so that rounding can't hide a difference.
   files = sketch.sample().files.map(file => SampleFile { ..file, size: 1 + file.size % 4 })
@@ -193,7 +207,7 @@ test "a plan's unmarked lines are the same with the locks taken off" (sketch: Sk
   exact = plan_of(sample.unlocked(), deleted, kept, 1000, depth)
   seen = plan_of(sample, deleted, kept, 1000, depth)
   for line in seen.cut_text("Unreadable folders").0.lines() {
-    if line.contains("+") or line.contains("not known") or line == "  none" { continue }
+    if line.contains("+") or line.contains("wasn't seen") or line == "  none" { continue }
     expect exact.lines().has(line)
   }
 }

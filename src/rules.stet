@@ -34,6 +34,7 @@ pub type Effect =
   | unknown
   | held_by(holder: u32)
   | alone_in(holder: u32)
+  | held_unseen
 
 pub spec fn Figure.is_in_report(self) -> Bool { self is not :planned(_, _, _) }
 
@@ -72,6 +73,7 @@ pub spec fn has_effect(effect: Effect, fates: [Fate], bundle: Bundle, names: [Lo
     :alone_in(holder) => is_all_seen and keeps_one and every name in names {
       if fate_of(name, fates) is :stays(other) { other == holder }
     }
+    :held_unseen => keeps_one and not is_all_seen
   }
 }
 

@@ -26,6 +26,10 @@ def row(figures, is_incomplete, label):
     return [f"{figure}{'+' if is_incomplete else ''}" for figure in figures] + [label]
 
 
+def counted(count, noun):
+    return f"{count} {noun}{'' if count == 1 else 's'}"
+
+
 folders, unreadable, incomplete, paths_by_file = [], [], set(), defaultdict(list)
 for line in run("--list").splitlines():
     kind, path, *file = line.split("\t")
@@ -105,7 +109,7 @@ def check_plan(deleted, kept, depth):
         for folder in folders
         if folder.startswith(outer) and not folder.startswith(tuple(kept))
     }
-    frees, removed = Counter(), Counter()
+    frees, removed, held_unseen = Counter(), Counter(), []
     owners, holders = defaultdict(lambda: [0, 0, 0]), defaultdict(lambda: [0, 0, 0])
     for (_, links, size, owner), paths in paths_by_file.items():
         homes = [path[: path.rindex("/") + 1] for path in paths]
@@ -120,6 +124,8 @@ def check_plan(deleted, kept, depth):
         left = {folders_above(home)[: depth + 1][-1] for home in homes if home not in step_of}
         for holder in left:
             add_file(holders[holder], size, len(left) == 1 and len(paths) == links)
+        if left and len(paths) < links:
+            held_unseen.append(size)
 
     locks = [step_of[folder] for folder in unreadable if folder in step_of]
     options = [f"--delete={folder}" for folder in deleted] + [f"--keep={folder}" for folder in kept]
@@ -131,9 +137,12 @@ def check_plan(deleted, kept, depth):
         expected.append(row([frees[step], so_far, removed[step]], is_marked, folder))
     assert rows(plan, "Steps") == sorted(expected)
     assert rows(plan, "Owners") == sorted(row(owners[o], bool(locks), o) for o in owners)
-    assert rows(plan, "Held by") == sorted(
-        row(holders[h], bool(locks) or h in incomplete, h) for h in holders
-    )
+    held_by = [row(holders[h], bool(locks) or h in incomplete, h) for h in holders]
+    if held_unseen:
+        files = counted(len(held_unseen), "file")
+        line = f"{sum(held_unseen)} may also be held elsewhere in {files} with a name that wasn't seen"
+        held_by.append(line.split())
+    assert rows(plan, "Held by") == sorted(held_by)
 
 
 def add_file(figures, size, is_in_second_column):

@@ -64,6 +64,7 @@ proof fn the_parts_add_up(plan: Plan, shared: Effects, by_owner: [Holdings], wal
   require walked.fates.size <= 1 << 48
   require shared.are_due(seen, walked.numbering.outline.parents, walked.fates)
   require plan.still_used == shared.still_used, plan.unknown == shared.unknown
+  require plan.held_unseen == shared.held_unseen
   require every holder in plan.holders { shared.by_holder.get(holder.folder) == holder.hold }
   require every at, step in plan.steps {
     step.names == walked.removed_by(at, :names)
