@@ -173,9 +173,10 @@ Three things that many of the rules rely on are only tested:
 - A folder's names are removed by the first step that holds it, unless a kept folder holds it too.
 - A scattered file is freed exactly when all of its names were seen and removed, and then for one step and for its owner. Each one that loses a name counts once, as freed, still used or not known.
 - What each step and each owner frees is the local files that go, plus the scattered files that are freed. Each holder's figures are right, and the holders are in order.
+- "May also be held" counts each still-used file that has a name which wasn't seen, once. If the plan deletes no lock, a scattered file that's neither there nor "not known" counts for just the same figures as if all of its names had been seen.
 - Reordering the steps changes nothing about a scattered file but which step frees it. Deleting one folder, with nothing kept, frees it exactly when the report says so.
 - A step is incomplete exactly when it, or an earlier one, deletes a folder that was found to be unreadable.
-- *Only tested:* that whole plans, with their local files, agree when reordered and agree with the report. So are the "so far" column, that no holder is missing or repeated, which unreadable folders are listed, and that a figure without `+` is exact.
+- *Only tested:* that whole plans, with their local files, agree when reordered and agree with the report. So are the "so far" column, that no holder is missing or repeated, which unreadable folders are listed, that a figure without `+` is exact, and that a whole plan with no warning is what `--as-root` shows.
 
 **Printing.**
 - A figure ends in `+` exactly when it's handed over as incomplete, and tenths of a unit are rounded down.
@@ -195,6 +196,6 @@ If one of these fails, the program panics before it prints anything.
 - Each of their folders is deleted, locks or not, to see that it frees what was promised.
 - The command's report on a generated folder is compared with the plain version's. So are the folders, topics and locks inside a folded one.
 - Lists for generated trees, with each folder kept in turn, are compared with the report's places, with and without folding. A plan that spares the kept folders has to free all that a listed place promises.
-- Plans for generated trees and disks are compared with a plain version too. They're also carried out behind the locks, to see that they free what was promised, and that their unmarked lines are exact.
+- Plans for generated trees and disks are compared with a plain version too. They're also carried out behind the locks, to see that they free what was promised, that their unmarked lines are exact, and that one with no warning is the same with the locks off.
 - Scripts in test/ run the built program on real threads. One compares reports on 50 million names from 1 to 16 threads, and the other works out every folder's and owner's figures again from a listing of a million, and compares a folded report with one that has every folder. Both check lists and plans too, and one runs each on the largest disk.
 - slow/memory.py, which is run by hand, compares the refusals with the memory that 200 reports, 100 plans and 100 lists really take.

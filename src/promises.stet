@@ -53,6 +53,23 @@ pub proof fn it_counts_once(fates: [Fate], bundle: Bundle, names: [Located]) {
   }
 }
 
+// `hidden` has the rest of its names, which are behind locks that the plan doesn't delete. Root
+// would say just the same of it, unless the plan counts it as having a name that wasn't seen.
+pub proof fn a_lock_changes_nothing_without_a_warning(
+  fates: [Fate],
+  bundle: Bundle,
+  names: [Located],
+  hidden: [Located],
+) {
+  require names.size + hidden.size == bundle.links
+  require every name in hidden { fate_of(name, fates) is :stays(_) }
+  claim has_effect(:unknown, fates, bundle, names)
+    or has_effect(:held_unseen, fates, bundle, names)
+    or every effect: Effect {
+      has_effect(effect, fates, bundle, names) == has_effect(effect, fates, bundle, names + hidden)
+    }
+}
+
 pub proof fn order_only_changes_the_steps(
   one: Chosen,
   other: Chosen,
