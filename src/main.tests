@@ -446,6 +446,16 @@ test "a list for a folder that's kept is empty" with scenarios {
   expect_list("-n 200000 /home/ann --keep /home", "Best places to tidy\n  none")
 }
 
+test "a list for an unreadable folder doesn't just say none" with scenarios {
+  expected = """
+    Best places to tidy
+      none
+
+    Not searched: 1 unreadable folder.
+    """
+  expect_list("-n 200000 /home/farah/photos-1/maps-2", expected)
+}
+
 test "a place that holds a kept folder isn't offered" with scenarios {
   kept = each("/backups/day-7", "/backups/day-6/papers-2/code-4")  // The second is unreadable.
   with_tool(() => {
