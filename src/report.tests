@@ -249,3 +249,45 @@ test "a plan that warns of nothing is what root sees, and so is any unmarked lin
     }
   }
 }
+
+fn list_of(sample: Sample, path: Str, kept: [Text], top: Size) -> Text {
+  surveyed = Survey.new(walk.walk(sample, threads: 1))
+  focus = places.at_path(sample, surveyed, path)
+  numbers = places.numbers_of(sample, surveyed, kept)
+  var output = List<u8>()
+  layout = Layout { depth: 0, top, in_bytes: true }
+  write_list(sample, surveyed, focus, numbers, layout, bytes => output.extend(bytes))
+  output.into_text_lossy()
+}
+
+fn crowded_sample(seed: u64) -> Sample {
+  var rng = random.new(seed)
+  locked = crowded_folders.filter(_ => rng.below(5) == 0)
+  Sample.new(crowded_files(edit rng), locked)
+}
+
+test "a list counts the unreadable folders in FOLDER, apart from those in what's kept" (seed: u64) {
+  sample = crowded_sample(seed)
+  var locked = List<Text>()
+  listing.each_item(sample, (path, item) => if item is :unreadable { locked.push(path) })
+  for folder in samples.folder_paths(sample) {
+    for kept in samples.ways_to_keep(sample, seed) {
+      missed = locked.count(
+        path => path.starts_with(folder) and not kept.any(outer => path.starts_with(outer))
+      )
+
+      expected = "Not searched: {missed.with_noun("unreadable folder", "unreadable folders")}."
+      list = list_of(sample, folder, kept, 1)
+      expect list.lines().filter(line => line.contains("Not searched")).join("\n")
+        == if missed == 0 { "" } else { expected }
+    }
+  }
+}
+
+test "with nothing kept, a list that searched everything is what root sees" (seed: u64) {
+  sample = crowded_sample(seed)
+  for folder in samples.folder_paths(sample) {
+    list = list_of(sample, folder, [], 1000)
+    expect list.contains("Not searched") or list == list_of(sample.unlocked(), folder, [], 1000)
+  }
+}
