@@ -16,6 +16,7 @@
 10. In a plan too, a figure without `+` is exact. A plan with no `+` and no "may also be held" line is just what `--as-root` shows.
 11. `--tidy` never offers a kept folder, one inside it, or one that holds it. So deleting what it lists removes no name from a kept folder, and frees what the rows say.
 12. With nothing kept, `--tidy` lists just the places that the report does.
+13. Unless `--top` is 0, a list owns up to every unreadable folder in FOLDER, except those within what I kept.
 
 ## Other rules
 - A shared file's owner pays for all of it, even if other people have names for it.

@@ -368,6 +368,8 @@ test "--tidy prints just the places, and the note if one of them is marked" with
          3.6 GiB       3.6 GiB             15  /home/eli/video-2/video-1/video-4/video-6/
          3.6 GiB       3.6 GiB             11  /home/kofi/video-3/video-4/maps-2/video-3/cache-3/video-3/video-7/
 
+    Not searched: 6 unreadable folders.
+
     + is incomplete: unreadable folders may hold more.
     """
   expect_list("-n 200000 -s 6 -t 3", expected)
@@ -386,7 +388,13 @@ test "with nothing kept, the list is the report's table" (seed: u8, pick: u16, d
       expected = "Best places to tidy\n{rest.cut_text("\n\n").0.trim_suffix("\n")}\n"
     }
 
-    if expected.contains("+") {
+    is_marked = expected.contains("+")
+    locks = whole.totals.unreadable[focus.number]
+    if top > 0 and locks > 0 {
+      expected.add("\nNot searched: {locks} unreadable folder{if locks > 1 { "s" } else { "" }}.\n")
+    }
+
+    if is_marked {
       expected.add("\n+ is incomplete: unreadable folders may hold more.\n")
     }
 
@@ -410,6 +418,8 @@ test "the next best places move up, and unmarked ones bring no note" with scenar
          3.6 GiB       3.6 GiB             15  /home/eli/video-2/video-1/video-4/video-6/
          3.6 GiB       3.6 GiB             11  /home/kofi/video-3/video-4/maps-2/video-3/cache-3/video-3/video-7/
          3.1 GiB       3.1 GiB             48  /home/ivo/papers-1/video-7/video-1/video-8/
+
+    Not searched: 4 unreadable folders.
     """
   expect_list("-n 200000 -s 6 -t 3 --keep /backups --keep /spool", expected)
 }
@@ -424,6 +434,8 @@ test "kept folders may nest, be loosely spelled, or be a place" with scenarios {
            1727985664         1727985664              9  /home/gus/papers-4/papers-4/papers-1/papers-5/video-5/
             939796480          939796480             22  /home/hana/papers-6/papers-5/papers-4/video-4/
             935090688          935090688             16  /home/farah/photos-1/photos-6/music-8/
+
+    Not searched: 3 unreadable folders.
     """
   expect_list(arguments, expected)
 }
@@ -457,11 +469,14 @@ test "a list for an unreadable folder doesn't just say none" with scenarios {
 }
 
 test "a place that holds a kept folder isn't offered" with scenarios {
-  kept = each("/backups/day-7", "/backups/day-6/papers-2/code-4")  // The second is unreadable.
+  // The first holds one of the disk's six locks, and the second is another.
+  kept = each("/backups/day-7", "/backups/day-6/papers-2/code-4")
   with_tool(() => {
     listed = run_command("-n 200000 -s 6 --tidy --keep {kept}")
-    expect listed == run_command("-n 200000 -s 6 --tidy --keep /backups")
-    expect listed.exit_code == 0 and not listed.stdout.contains("/backups/")
+    without = run_command("-n 200000 -s 6 --tidy --keep /backups").stdout.cut_text("\n\n").0
+    expect listed == CommandResult { stdout: "{without}\n\nNot searched: 5 unreadable folders.\n" }
+
+    expect not without.contains("/backups/")
   })
 }
 

@@ -13,6 +13,11 @@ pub spec fn holds(parents: [u32], outer: Int, inner: Int) -> Bool {
   outer == inner or (has_parent(parents, inner) and holds(parents, outer, parents[inner]))
 }
 
+// Whether the folder is one of `others`, or is inside one.
+pub spec fn is_in_any(parents: [u32], others: [u32], folder: Int) -> Bool {
+  any other in others { holds(parents, other, folder) }
+}
+
 // Whether the folder holds one of `others`, or is inside one.
 pub spec fn overlaps(parents: [u32], others: [u32], folder: Int) -> Bool {
   any other in others {
@@ -74,31 +79,40 @@ pub fn Outline.lowest_holding(self, first: u32, last: u32) -> u32 {
   u32(climb(@parents, last, first))
 }
 
-pub fn Outline.overlapping(self, others: [u32]) -> List<Bool> {
+pub fn Outline.in_any(self, others: [u32]) -> List<Bool> {
   claim result.size == @parents.size
-  claim every folder, answer in result { answer == overlaps(@parents, others, folder) }
+  claim every folder, answer in result { answer == is_in_any(@parents, others, folder) }
 
-  var is_inside = List.filled(@parents.size, false), holds_one = copy is_inside
-  for at, other in others {
-    invariant every folder in 0..@parents.size {
-      holds_one[folder] == is_inside[folder]
-        and is_inside[folder] == any done in others[..at] { done == folder }
-    }
-
-    is_inside[other] = true
-    holds_one[other] = true
-  }
-
+  var is_inside = @among(others)
   for folder in 1..@parents.size {
-    invariant every done in 0..folder {
-      is_inside[done] == any other in others { holds(@parents, other, done) }
+    invariant every done in 0..folder { is_inside[done] == is_in_any(@parents, others, done) }
+    invariant every later in folder..@parents.size {
+      is_inside[later] == any other in others { other == later }
     }
-
-    invariant every later in folder..@parents.size { is_inside[later] == holds_one[later] }
 
     if is_inside[@parents[folder]] { is_inside[folder] = true }
   }
 
+  is_inside
+}
+
+fn Outline.among(self, others: [u32]) -> List<Bool> {
+  claim result.size == @parents.size
+  claim every folder, answer in result {
+    answer == any other in others { other == folder }
+  }
+
+  var is_one = List.filled(@parents.size, false)
+  for other in others { is_one[other] = true }
+  is_one
+}
+
+pub fn Outline.overlapping(self, others: [u32]) -> List<Bool> {
+  claim result.size == @parents.size
+  claim every folder, answer in result { answer == overlaps(@parents, others, folder) }
+
+  is_inside = @in_any(others)
+  var holds_one = @among(others)
   for folder in reverse 1..@parents.size {
     // A folder is marked once one of the others has climbed as far as it.
     invariant every outer in 0..@parents.size {

@@ -47,7 +47,8 @@ pub fn write<T: Tree, E>(
   if survey.is_incomplete(0) { add(closing_note) }
 }
 
-// Writes only the best places to tidy in `focus`, apart from those that overlap a kept folder.
+// Writes only the best places to tidy in `focus`, apart from those that overlap a kept folder, and
+// then what it left out.
 pub fn write_list<T: Tree, E>(
   tree: T,
   survey: Survey,
@@ -58,8 +59,15 @@ pub fn write_list<T: Tree, E>(
 ) {
   if layout.top == 0 { return }
 
-  best = tidying.best_places(survey, u32(focus.number), layout.top, kept)
+  within = u32(focus.number)
+  best = tidying.best_places(survey, within, layout.top, kept)
   write_places(tree, survey, best, layout, add)
+
+  unsearched = tidying.count_unsearched(survey, within, kept)
+  if unsearched > 0 {
+    add("\nNot searched: {counted(unsearched, "unreadable folder")}.\n")
+  }
+
   if best.any(place => survey.is_incomplete(place)) { add(closing_note) }
 }
 

@@ -7,7 +7,7 @@
 //
 // A place that overlaps a kept folder is passed over, even if it only holds one. Deleting it would
 // delete that too, and sparing that would free less than the place's figure.
-import ./outline { Outline, holds, overlaps }
+import ./outline { Outline, holds, is_in_any, overlaps }
 import ./survey { Survey }
 
 pub spec fn is_worth_tidying(survey: Survey, folder: Int) -> Bool {
@@ -82,6 +82,20 @@ pub fn best_places(survey: Survey, within: u32, count: Size, kept: [u32] = []) -
   prove are_best(places, survey, within, max(places.size, count), kept)
   places.truncate(count)
   places
+}
+
+// Counts the unreadable folders that may hide a place which would be on offer.
+pub fn count_unsearched(survey: Survey, within: u32, kept: [u32]) -> Int {
+  claim if survey.outline.has_widths(survey.widths) {
+    result == survey.unreadable_folders.count(folder => {
+      holds(survey.outline.parents, within, folder)
+        and not is_in_any(survey.outline.parents, kept, folder)
+    })
+  }
+
+  is_kept = survey.outline.in_any(kept)
+  end = survey.end_of(within)
+  survey.unreadable_folders.count(folder => within <= folder < end and not is_kept[folder])
 }
 
 spec fn are_rising(folders: [u32]) -> Bool {

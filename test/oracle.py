@@ -86,11 +86,16 @@ def check_list(within, kept, top):
     above = {outer for folder in kept for outer in folders_above(folder)}
     offered = [f for f in places_in(within) if f not in above and not f.startswith(tuple(kept))]
     listed = run("--tidy", "--bytes", "--top", str(top), within, *(f"--keep={f}" for f in kept))
-    table, *note = listed.split("\n\n")
+    table, *rest = listed.removesuffix("\n").split("\n\n")
     assert [line.replace(",", "").split() for line in table.splitlines()[2:]] == [
         row([freeable[f], apparent[f], names[f]], f in incomplete, f) for f in offered[:top]
     ]
-    assert bool(note) == any(f in incomplete for f in offered[:top])
+    expected = []
+    if locks := [f for f in unreadable if f.startswith(within) and not f.startswith(tuple(kept))]:
+        expected.append(f"Not searched: {counted(len(locks), 'unreadable folder')}.")
+    if any(f in incomplete for f in offered[:top]):
+        expected.append("+ is incomplete: unreadable folders may hold more.")
+    assert rest == expected
 
 
 # The kept folders are at, above and inside the best places, and so in those that a report folds.
