@@ -480,6 +480,42 @@ test "a place that holds a kept folder isn't offered" with scenarios {
   })
 }
 
+test "keeping one day doesn't hide all the backups without a word" with scenarios {
+  expected = """
+    Best places to tidy
+      none
+
+    Passed over for holding a kept folder
+      /backups/
+
+    Not searched: 1 unreadable folder.
+    """
+  expect_list(
+    "-n 200000 -s 6 --keep /backups/day-7 --keep /home --keep /site --keep /spool",
+    expected,
+  )
+}
+
+test "a place that's passed over is named once, unless it's kept itself" with scenarios {
+  arguments = "-n 200000 -t 2 --keep /home/jun/papers-6/papers-2/video-1/photos-2"
+    + " --keep /backups/day-7 --keep /backups/day-1 --keep /home/kofi/papers-3/cache-5/music-1"
+    + " --keep /home/kofi/papers-3/cache-5/music-1/video-2 --keep /home/ivo"
+    + " --keep /home/farah/photos-1/maps-2"
+  expected = """
+    Best places to tidy
+        freeable      apparent          names  folder
+         3.2 GiB       3.2 GiB             11  /home/kofi/photos-2/code-5/music-3/papers-2/music-2/video-2/
+         2.0 GiB       2.0 GiB             10  /home/jun/music-7/music-2/code-4/code-8/video-5/
+
+    Passed over for holding a kept folder
+      /backups/
+      /home/jun/papers-6/papers-2/video-1/
+
+    Not searched: 2 unreadable folders.
+    """
+  expect_list(arguments, expected)
+}
+
 test "a list refuses a bad FOLDER first, and then names a bad kept path" with scenarios {
   start = "-n 200000 --tidy -t {each(0, 10)}"
   locked = "/home/farah/photos-1/maps-2/"
