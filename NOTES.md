@@ -1,7 +1,7 @@
 # Notes
 
 ## Open questions
-1. **What should `--tidy` do with a place that holds a kept folder,** as `/backups/` does with `--keep /backups/day-7`? The ticket only leaves out kept folders and those inside them. But deleting that place would delete the kept folder, and sparing the kept folder would free less than the row says, against rule 3. So for now it's left out too, and the next best place moves up. Its other subfolders aren't offered in its stead. The alternatives are to offer those, or to list it with a smaller figure and a warning.
+None.
 
 ## Rules that must always hold
 1. Each file counts once in the grand total, and once for its owner, however many names it has.
@@ -16,7 +16,7 @@
 10. In a plan too, a figure without `+` is exact. A plan with no `+` and no "may also be held" line is just what `--as-root` shows.
 11. `--tidy` never offers a kept folder, one inside it, or one that holds it. So deleting what it lists removes no name from a kept folder, and frees what the rows say.
 12. With nothing kept, `--tidy` lists just the places that the report does.
-13. Unless `--top` is 0, a list owns up to every unreadable folder in FOLDER, except those within what I kept.
+13. Unless `--top` is 0, a list owns up to every place passed over and every unreadable folder in FOLDER, except those within what I kept.
 
 ## Other rules
 - A shared file's owner pays for all of it, even if other people have names for it.

@@ -70,10 +70,11 @@ Best places to tidy
 
 Not searched: 4 unreadable folders.
 ```
-- **A place is passed over** if it's a kept folder, is inside one or holds one, and the next best moves up. So `--keep /backups/day-7` takes `/backups/` off the list, since deleting that would delete day 7 too. To look inside such a place, give it as FOLDER, or make a plan.
+- **A place is passed over** if it's a kept folder, is inside one or holds one, and the next best moves up. So `--keep /backups/day-7` takes `/backups/` off the list, since deleting that would delete day 7 too. Its other subfolders aren't offered in its stead.
+- **Passed over for holding a kept folder** follows the table, if there are any such places, and names each one that isn't itself kept or inside a kept folder. They're in rank order, without figures, and `--top` doesn't limit them. To look inside one, give it as FOLDER, or make a plan.
 - **Not searched** counts the unreadable folders that are FOLDER or inside it, apart from those that are kept or inside a kept folder. They may hide better places. It's left out if there are none.
 - Kept folders may repeat, nest or lie outside FOLDER. With none, the places are the report's.
-- The note about `+` follows only if a listed row is marked. An empty table says "none", and `--top 0` prints nothing.
+- The note about `+` comes last, and only if a listed row is marked. An empty table says "none", and `--top 0` prints nothing.
 
 FOLDER and the other options work as in the report, except that `--depth` changes nothing, and FOLDER can't come straight after a kept path. `--keep /home/ann /home/kofi` is refused, since it looks as if it keeps both. Give each its own `--keep`, or put FOLDER first. `--tidy` doesn't go with `--delete` or `--list`.
 
@@ -168,10 +169,11 @@ Three things that many of the rules rely on are only tested:
 **Places to tidy.**
 - They're the best by the rule under "The report", in order, and none is inside another.
 - A place is passed over exactly when it's a kept folder, is inside one or holds one. So deleting a listed place removes nothing from a kept folder.
+- The places that are named as passed over are just those that hold a kept folder and aren't within one, each once and in rank order. So any other place that keeping takes off the list is within what's kept.
 - "Not searched" counts exactly the folders that were found to be unreadable, in FOLDER and outside what's kept.
 - The search goes on until none of the best places is folded, unless it's refused for memory. Putting an unfolded folder back changes no other folder's figures or marks, and no owner's.
 - Folding then hides no better place, even in a tie, provided that it changes no folder's figures, and that a folded folder is ranked by all that it frees, so that nothing inside it ranks higher.
-- *Only tested:* those two conditions.
+- *Only tested:* those two conditions, and that folding doesn't change which places are named as passed over.
 
 **Plans.**
 - A folder's names are removed by the first step that holds it, unless a kept folder holds it too.
@@ -199,7 +201,7 @@ If one of these fails, the program panics before it prints anything.
 - Generated trees are walked in shuffled orders, and compared with a plain version that works on paths. So are their reports, with folding, and parts of made-up disks of up to 4 billion names.
 - Each of their folders is deleted, locks or not, to see that it frees what was promised.
 - The command's report on a generated folder is compared with the plain version's. So are the folders, topics and locks inside a folded one.
-- Lists for generated trees, with each folder kept in turn, are compared with the report's places, with and without folding. A plan that spares the kept folders has to free all that a listed place promises. With nothing kept, a list that searched everything has to be the same with the locks off.
+- Lists for generated trees, with each folder kept in turn, are compared with the report's places, with and without folding. A plan that spares the kept folders has to free all that a listed place promises, and a place that drops out has to be named or be within what's kept. With nothing kept, a list that searched everything has to be the same with the locks off.
 - Plans for generated trees and disks are compared with a plain version too. They're also carried out behind the locks, to see that they free what was promised, that their unmarked lines are exact, and that one with no warning is the same with the locks off.
 - Scripts in test/ run the built program on real threads. One compares reports on 50 million names from 1 to 16 threads, and the other works out every folder's and owner's figures again from a listing of a million, and compares a folded report with one that has every folder. Both check lists and plans too, and one runs each on the largest disk.
 - slow/memory.py, which is run by hand, compares the refusals with the memory that 200 reports, 100 plans and 100 lists really take.

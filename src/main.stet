@@ -33,8 +33,8 @@ const usual_depth = 2
 // where, and ends with the files that may also be held elsewhere, by a name that wasn't seen.
 // A + marks a figure that unreadable folders leave incomplete. Nothing is really deleted.
 // With --tidy, shows just the best places to tidy. A place is passed over if it's a --keep folder,
-// is inside one or holds one, and the next best moves up. "Not searched" counts the unreadable
-// folders, apart from those in what's kept.
+// is inside one or holds one, and the next best moves up. Below the table, it names the places that
+// hold a kept folder, and counts the unreadable folders, apart from those within what's kept.
 // Each kept folder needs its own --keep. FOLDER can't come straight after one, but can go first.
 data Options {
   folder: Text?,                  // the folder to report on, such as /home/ann

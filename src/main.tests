@@ -474,8 +474,9 @@ test "a place that holds a kept folder isn't offered" with scenarios {
   with_tool(() => {
     listed = run_command("-n 200000 -s 6 --tidy --keep {kept}")
     without = run_command("-n 200000 -s 6 --tidy --keep /backups").stdout.cut_text("\n\n").0
-    expect listed == CommandResult { stdout: "{without}\n\nNot searched: 5 unreadable folders.\n" }
-
+    named = "Passed over for holding a kept folder\n  /backups/\n"
+    expect listed
+      == CommandResult { stdout: "{without}\n\n{named}\nNot searched: 5 unreadable folders.\n" }
     expect not without.contains("/backups/")
   })
 }

@@ -63,6 +63,10 @@ pub fn write_list<T: Tree, E>(
   best = tidying.best_places(survey, within, layout.top, kept)
   write_places(tree, survey, best, layout, add)
 
+  passed_over = tidying.passed_over(survey, within, kept)
+  if not passed_over.is_empty() { add("\nPassed over for holding a kept folder\n") }
+  for number in passed_over { add("  {places.at_number(tree, survey, number).path}\n") }
+
   unsearched = tidying.count_unsearched(survey, within, kept)
   if unsearched > 0 {
     add("\nNot searched: {counted(unsearched, "unreadable folder")}.\n")

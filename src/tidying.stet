@@ -84,6 +84,37 @@ pub fn best_places(survey: Survey, within: u32, count: Size, kept: [u32] = []) -
   places
 }
 
+// Returns the places that would be on offer if they didn't hold a kept folder, best first.
+pub fn passed_over(survey: Survey, within: u32, kept: [u32]) -> List<u32> {
+  spec parents = survey.outline.parents
+  claim every folder: u32 {
+    result.has(folder)
+      == (is_place(survey, within, folder)
+        and (any spared in kept { holds(parents, folder, spared) })
+        and not is_in_any(parents, kept, folder))
+  }
+
+  claim every j in 0..result.size {
+    every i in 0..j { is_better(survey, result[i], result[j]) }
+  }
+
+  // Keeping hides no place without a word, unless it's within what's kept.
+  claim every folder: u32 {
+    if is_place(survey, within, folder) and not is_offered(survey, within, kept, folder) {
+      result.has(folder) or is_in_any(parents, kept, folder)
+    }
+  }
+
+  if kept.is_empty() { return [] }
+
+  var places = outermost(survey.outline, worth_tidying(survey, within))
+  overlaps_kept = survey.outline.overlapping(kept)
+  is_kept = survey.outline.in_any(kept)
+  places.retain(place => overlaps_kept[place] and not is_kept[place])
+  places.sort_by_int(place => -survey.totals.freeable[place])
+  places
+}
+
 // Counts the unreadable folders that may hide a place which would be on offer.
 pub fn count_unsearched(survey: Survey, within: u32, kept: [u32]) -> Int {
   claim if survey.outline.has_widths(survey.widths) {

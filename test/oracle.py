@@ -84,13 +84,16 @@ def places_in(within):
 
 def check_list(within, kept, top):
     above = {outer for folder in kept for outer in folders_above(folder)}
-    offered = [f for f in places_in(within) if f not in above and not f.startswith(tuple(kept))]
+    not_kept = [f for f in places_in(within) if not f.startswith(tuple(kept))]
+    offered = [f for f in not_kept if f not in above]
     listed = run("--tidy", "--bytes", "--top", str(top), within, *(f"--keep={f}" for f in kept))
     table, *rest = listed.removesuffix("\n").split("\n\n")
     assert [line.replace(",", "").split() for line in table.splitlines()[2:]] == [
         row([freeable[f], apparent[f], names[f]], f in incomplete, f) for f in offered[:top]
     ]
     expected = []
+    if passed_over := [f for f in not_kept if f in above]:
+        expected.append("\n  ".join(["Passed over for holding a kept folder", *passed_over]))
     if locks := [f for f in unreadable if f.startswith(within) and not f.startswith(tuple(kept))]:
         expected.append(f"Not searched: {counted(len(locks), 'unreadable folder')}.")
     if any(f in incomplete for f in offered[:top]):

@@ -43,7 +43,8 @@ cmp expected got
 
 # On the largest disk it takes what a report does, at any --depth.
 STET_MEMORY=500M "$PROGRAM" --names 4000000000 $list --depth 1000 > got
-test "$(grep -c /$ got)" = 100
+test "$(grep -c '[0-9].* /.*/$' got)" = 100
+grep -qx '  /backups/' got
 
 expect_refusal() {
   limit=$1
