@@ -70,6 +70,15 @@ expect_refusal 17M --names 1000 $(yes -- --delete=/ | head -n 50000)
 expect_refusal 17M --names 1000000 --as-root --bytes --top 1000000 --tidy --keep /spool
 expect_refusal 17M --names 1000 --tidy $(yes -- --keep=/ | head -n 50000)
 
+# A list has advice of its own, since --depth changes nothing in it.
+expect_refusal 32M --names 200000000 --seed 257 --tidy --keep /home
+grep -qx 'whodu: not enough memory, so try a smaller --top or --names, or keep less' error
+STET_MEMORY=32M "$PROGRAM" --names 200000000 --seed 257 --tidy > got
+for kind in / --delete=/home/ann; do
+  expect_refusal 17M --names 1000000 --as-root --depth 1000 $kind
+  grep -qx 'whodu: not enough memory, so try a smaller --depth, --top or --names' error
+done
+
 # A report that can't be written isn't passed off as a success.
 code=0
 "$PROGRAM" --names 1000 > /dev/full 2> error || code=$?
