@@ -70,6 +70,26 @@ expect_refusal 17M --names 1000 $(yes -- --delete=/ | head -n 50000)
 expect_refusal 17M --names 1000000 --as-root --bytes --top 1000000 --tidy --keep /spool
 expect_refusal 17M --names 1000 --tidy $(yes -- --keep=/ | head -n 50000)
 
+# Takes some runs of one kind that are refused. Lowering any option that a refusal names has to be
+# enough for one of them.
+expect_useful_advice() {
+  for run in "$@"; do
+    expect_refusal 17M $run
+    for option in $(grep -o -- '--[a-z]*' error); do
+      is_useful=false
+      for other in "$@"; do
+        if STET_MEMORY=17M "$PROGRAM" $other $option 1 > got 2> error; then is_useful=true; fi
+      done
+      $is_useful || { echo "a smaller $option can't help with $run" >&2; exit 1; }
+    done
+  done
+}
+
+# Plans are left out, as they share the report's message though --top doesn't change their memory.
+disk="--names 1000000 --as-root"
+expect_useful_advice "$disk --top 1000000" "$disk --top 0 --depth 1000"
+expect_useful_advice "$disk --tidy --top 1000000" "$disk --tidy --top 1000000 --depth 1000 --keep /spool"
+
 # A list has advice of its own, since --depth changes nothing in it.
 expect_refusal 32M --names 200000000 --seed 257 --tidy --keep /home
 grep -qx 'whodu: not enough memory, so try a smaller --top or --names, or keep less' error
