@@ -138,7 +138,7 @@ Two things keep it small:
 - **Folding.** Every folder is visited, but a small one that won't be shown in detail keeps only its totals. It's read again if it may hold one of the best places to tidy.
 - **Bundles.** Files that were linked together, such as an album, go through their shard as one, and are split only where their names fall in different folders. A file whose names are all read in one visit needs no shard.
 
-On four cores with AVX-512, the usual report on 400 million names takes about 0.14 s and 14 MB, and twice as long with only AVX2. A large `--depth` or `--top` keeps more folders, and takes up to about 14 bytes a name on a large disk. The walk and the unfolding add up what they keep, and give up before that's more than the machine has. A plan of a dozen folders takes up to about a fifth more time and memory than the usual report. A list takes about what the report does, but each of the best places that's kept makes it look further down, as a larger `--top` would. On 400 million names, keeping the best 100 takes five times as long and ten times the memory.
+On four cores with AVX-512, the usual report on 400 million names takes about 0.14 s and 14 MB, and twice as long with only AVX2. A large `--depth` or `--top` keeps more folders, and takes up to about 14 bytes a name on a large disk. The walk and the unfolding add up what they keep, and give up before that's more than the machine has. A plan of a dozen folders takes up to about a fifth more time and memory than the usual report. A list takes about what the report does, but each of the best places that's kept makes it look further down, as a larger `--top` would. Keeping one large folder can take about three times the report's memory. On 400 million names, keeping the best 100 takes five times as long and ten times the memory.
 
 ## What's proved, and what's tested
 Each stage has its own proof, about runs that finish without a panic. No proof runs all the way from the disk to the printed page.

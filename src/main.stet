@@ -136,6 +136,8 @@ fn main() -> u8 {
       places.NotFound(:missing(path)) => io.report(1, "whodu: the disk has no such folder: {path}")
       places.NotFound(:behind_lock(path)) =>
         io.report(1, "whodu: {path} can't be read without --as-root")
+      memory.TooLarge(_) if options.tidy =>
+        io.report(1, "whodu: not enough memory, so try a smaller --top or --names, or keep less")
       memory.TooLarge(_) =>
         io.report(1, "whodu: not enough memory, so try a smaller --depth, --top or --names")
       io.Error(reason) => io.report(3, "whodu: output was lost: {reason}")
