@@ -130,6 +130,7 @@ fn shared_effects(
     })
 
     for at, more in batch {
+      // The total is right for the shards that have been merged so far.
       invariant total.are_due(before_shard(all, first + at), parents, fates)
 
       spec before = total
