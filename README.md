@@ -203,5 +203,6 @@ If one of these fails, the program panics before it prints anything.
 - The command's report on a generated folder is compared with the plain version's. So are the folders, topics and locks inside a folded one.
 - Lists for generated trees, with each folder kept in turn, are compared with the report's places, with and without folding. A plan that spares the kept folders has to free all that a listed place promises, and a place that drops out has to be named or be within what's kept. With nothing kept, a list that searched everything has to be the same with the locks off.
 - Plans for generated trees and disks are compared with a plain version too. They're also carried out behind the locks, to see that they free what was promised, that their unmarked lines are exact, and that one with no warning is the same with the locks off.
-- Scripts in test/ run the built program on real threads. One compares reports on 50 million names from 1 to 16 threads, and the other works out every folder's and owner's figures again from a listing of a million, and compares a folded report with one that has every folder. Both check lists and plans too, and one runs each on the largest disk.
+- FOLDER is tried at each place in generated command lines for lists. It has to be refused straight after a kept path, and mean the same everywhere else.
+- Scripts in test/ run the built program on real threads. One compares reports on 50 million names from 1 to 16 threads, and the other works out every folder's and owner's figures again from a listing of a million, and compares a folded report with one that has every folder. Both check lists and plans too, and one runs each on the largest disk. That one also follows the advice that refused reports and lists get, to see that it helps.
 - slow/memory.py, which is run by hand, compares the refusals with the memory that 200 reports, 100 plans and 100 lists really take.
