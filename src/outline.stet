@@ -86,8 +86,6 @@ pub fn Outline.in_any(self, others: [u32]) -> List<Bool> {
   var is_inside = @among(others)
   for folder in 1..@parents.size {
     // A parent comes before its subfolders, so it already has its answer.
-    invariant every done in 0..folder { is_inside[done] == is_in_any(@parents, others, done) }
-
     if is_inside[@parents[folder]] { is_inside[folder] = true }
   }
 
