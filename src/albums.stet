@@ -245,7 +245,7 @@ inline fn Disk.add_enclosed(
   proved require files.files == @starting_in(_first, :files),
     files.bytes == @starting_in(_first, :bytes)
 
-  claim tally.has_counted(old tally, owner, Holdings { shared: files }, links)
+  claim tally.has_counted(old tally, owner, OwnerTotals { shared: files }, links)
 
   tally.add_enclosed(owner, files, links)
 }

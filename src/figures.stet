@@ -70,7 +70,7 @@ spec fn Survey.counts_each_file_once(
 ) -> Bool {
   seen = sighted(hauls, numbering)
   hauls.size > 0 and @by_owner.size == hauls[0].by_owner.size and every unit: Unit {
-    amount(@held, unit) == due(:held(unit), @outline.parents, files, seen)
+    amount(@partly_seen, unit) == due(:partly_seen(unit), @outline.parents, files, seen)
       and total_of(@by_owner, unit)
         == hauls.sum(haul => total_of(haul.by_owner, unit))
           + due(:total(unit), @outline.parents, files, seen)
@@ -83,7 +83,7 @@ spec fn Survey.counts_each_file_once(
   }
 }
 
-pub spec fn total_of(by_owner: [Holdings], unit: Unit) -> Int {
+pub spec fn total_of(by_owner: [OwnerTotals], unit: Unit) -> Int {
   by_owner.sum(has => amount(has.unshared, unit) + amount(has.shared, unit))
 }
 
@@ -128,10 +128,10 @@ spec fn located(sightings: [Sighting], folders: [u32]) -> [Located] {
 
 // The files that the jobs counted for themselves, since they needed no shard.
 spec fn tallied(hauls: [Haul], owner: Int, is_shared: Bool, unit: Unit) -> Int {
-  hauls.sum(haul => holding(haul.by_owner, owner, is_shared, unit))
+  hauls.sum(haul => owned_by(haul.by_owner, owner, is_shared, unit))
 }
 
-pub spec fn holding(by_owner: [Holdings], owner: Int, is_shared: Bool, unit: Unit) -> Int {
+pub spec fn owned_by(by_owner: [OwnerTotals], owner: Int, is_shared: Bool, unit: Unit) -> Int {
   has = by_owner.get(owner) else return 0
   amount(if is_shared { has.shared } else { has.unshared }, unit)
 }
@@ -175,7 +175,8 @@ pub proof fn order_changes_no_figure(one: Surveyed, other: Surveyed, files: List
   claim one.survey.totals.names == other.survey.totals.names
   claim one.survey.totals.apparent == other.survey.totals.apparent
   claim one.survey.totals.freeable == other.survey.totals.freeable
-  claim one.survey.by_owner == other.survey.by_owner, one.survey.held == other.survey.held
+  claim one.survey.by_owner == other.survey.by_owner,
+    one.survey.partly_seen == other.survey.partly_seen
   claim every folder in 0..one.survey.slots.size {
     one.survey.is_incomplete(folder) == other.survey.is_incomplete(folder)
   } by {

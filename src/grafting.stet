@@ -31,7 +31,7 @@ spec fn moved(folder: Int, grafts: [Graft]) -> Int {
 // The folders in `followed` are given their new numbers.
 pub fn grafted(survey: Survey, grafts: [Graft], edit followed: [u32]) -> Survey {
   claim result.by_owner == survey.by_owner,
-    result.held == survey.held,
+    result.partly_seen == survey.partly_seen,
     result.outline.has_widths(result.widths)
 
   // Each folder keeps its totals, and each new one has those of its graft.
@@ -80,7 +80,7 @@ pub fn grafted(survey: Survey, grafts: [Graft], edit followed: [u32]) -> Survey 
     },
     credited: spliced(survey, grafts, :credited),
     by_owner: copy survey.by_owner,
-    held: survey.held,
+    partly_seen: survey.partly_seen,
   }
 }
 

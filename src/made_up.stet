@@ -19,7 +19,7 @@ part proofs/blocks
 
 import masks { Lane16, Lane32, Lane64 }
 import ./rules { Unit }
-import ./tally { Bundle, Holdings, Tally, Usage }
+import ./tally { Bundle, OwnerTotals, Tally, Usage }
 import ./tree { Entry, File, Owner, Slots, Subfolder, Tree }
 
 // The limit lets a walk number the folders in 32 bits.

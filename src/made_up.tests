@@ -100,7 +100,7 @@ fn expect_plain_totals(disk: Disk) {
   expect folded.totals.names[0] == expected.totals.names[0]
   expect folded.totals.apparent[0] == expected.totals.apparent[0]
   expect folded.totals.freeable[0] == expected.totals.freeable[0]
-  expect folded.by_owner == expected.by_owner and folded.held == expected.held
+  expect folded.by_owner == expected.by_owner and folded.partly_seen == expected.partly_seen
 }
 
 test "a part of any disk reads the same in bulk" (seed: u64, names: NameCount, pick: u64) {

@@ -263,13 +263,15 @@ pub proof fn holding_is_transitive(parents: [u32], outer: Int, middle: Int, inne
   }
 }
 
-pub proof fn holders_are_nested(parents: [u32], one: Int, other: Int, inner: Int) {
+pub proof fn outer_folders_are_nested(parents: [u32], one: Int, other: Int, inner: Int) {
   decreases max(inner, 0)
   claim if holds(parents, one, inner) and holds(parents, other, inner) {
     holds(parents, one, other) or holds(parents, other, one)
   }
 
-  if has_parent(parents, inner) { holders_are_nested(parents, one, other, parents[inner]) }
+  if has_parent(parents, inner) {
+    outer_folders_are_nested(parents, one, other, parents[inner])
+  }
 }
 
 pub proof fn holds_all_between(parents: [u32], outer: Int, between: Int, last: Int) {

@@ -3,7 +3,7 @@
 import ./listing
 import ./outline { Outline }
 import ./survey { Survey, Totals }
-import ./tally { Holdings, Usage }
+import ./tally { OwnerTotals, Usage }
 import ./tree { File, Tree }
 
 pub fn survey_of<T: Tree>(tree: T) -> Survey {
@@ -21,8 +21,8 @@ pub fn survey_of<T: Tree>(tree: T) -> Survey {
   list_subfolders(tree, tree.root(), edit parents, edit slots)
 
   var names = List.filled(paths.size, 0), apparent = copy names, credited = copy names
-  var by_owner = tree.owners().map(_ => Holdings {})
-  var held = Usage {}
+  var by_owner = tree.owners().map(_ => OwnerTotals {})
+  var partly_seen = Usage {}
   for file, folders in homes {
     var lowest = folders[0]
     for folder in folders {
@@ -32,9 +32,9 @@ pub fn survey_of<T: Tree>(tree: T) -> Survey {
     }
 
     usage = Usage { files: 1, bytes: file.size }
-    edit holdings = by_owner[file.owner]
-    if file.links == 1 { holdings.unshared.add(usage) } else { holdings.shared.add(usage) }
-    if folders.size == file.links { credited[lowest] += file.size } else { held.add(usage) }
+    edit totals = by_owner[file.owner]
+    if file.links == 1 { totals.unshared.add(usage) } else { totals.shared.add(usage) }
+    if folders.size == file.links { credited[lowest] += file.size } else { partly_seen.add(usage) }
   }
 
   Survey {
@@ -51,7 +51,7 @@ pub fn survey_of<T: Tree>(tree: T) -> Survey {
     },
     credited,
     by_owner,
-    held,
+    partly_seen,
   }
 }
 

@@ -10,10 +10,10 @@ import ./rules { BundledFile, Effect, Figure, Unit, amount, describe, due }
 import ./settlement { Located }
 import ./shards { shard_count }
 import ./survey {
-  Column, Survey, are_numbered, before_shard, figure_of, folders_of, holding, in_shard, sighted,
+  Column, Survey, are_numbered, before_shard, figure_of, folders_of, in_shard, owned_by, sighted,
   total_of,
 }
-import ./tally { Holdings, Usage }
+import ./tally { OwnerTotals, Usage }
 import ./tree { Tree }
 import ./walk { Haul, Scope, Visit }
 
@@ -37,7 +37,7 @@ pub data Holder { folder: u32, hold: Hold, is_incomplete: Bool }
 pub data Plan {
   steps: List<Step>,
   complete_steps: Size,  // How many come before the first that deletes an unreadable folder.
-  freed_by_owner: List<Holdings>,
+  freed_by_owner: List<OwnerTotals>,
   still_used: Usage,
   unknown: Usage,
   holders: List<Holder>,          // The one that holds the most is first.
@@ -70,7 +70,7 @@ pub fn Plan.new(hauls: [Haul], surveyed: Survey, choice: Choice) -> Plan {
   })
 
   add_visits(edit steps, hauls, numbering, fates)
-  var freed_by_owner = shared.freed_by_owner.map(freed => Holdings { shared: freed })
+  var freed_by_owner = shared.freed_by_owner.map(freed => OwnerTotals { shared: freed })
   spec sighted_by_owner = freed_by_owner
   add_tallies(edit freed_by_owner, hauls, visited, numbering, fates)
   plan = Plan {
@@ -171,7 +171,7 @@ fn add_visits(edit steps: [Step], hauls: [Haul], numbering: Numbering, fates: [F
 
 // Adds the same files for their owners.
 fn add_tallies(
-  edit by_owner: [Holdings],
+  edit by_owner: [OwnerTotals],
   hauls: [Haul],
   visited: [List<u32>],
   _numbering: Numbering,
@@ -184,7 +184,7 @@ fn add_tallies(
   for job, haul in hauls {
     invariant has_tallied(by_owner, old by_owner, Walked { ..walked, hauls: hauls[..job] })
 
-    if are_removed(visited[job], fates) { survey.add_holdings(edit by_owner, haul.by_owner) }
+    if are_removed(visited[job], fates) { survey.add_owner_totals(edit by_owner, haul.by_owner) }
   }
 }
 

@@ -33,7 +33,7 @@ fn plain_plan<T: Tree>(tree: T, request: Request) -> Plan {
   })
 
   var steps = request.deleted.map(path => Step { folder: number_in(paths, path) })
-  var freed_by_owner = tree.owners().map(_ => Holdings {})
+  var freed_by_owner = tree.owners().map(_ => OwnerTotals {})
   var still_used = Usage {}, unknown = Usage {}, holds = Map<Text, Hold>()
   var held_unseen = Usage {}
   for file, folders in homes {

@@ -21,8 +21,8 @@ spec fn Plan.frees_what_is_due(self, walked: Walked, files: [BundledFile]) -> Bo
     }
   })
     and every owner: Int, unit: Unit {
-      holding(@freed_by_owner, owner, false, unit) == walked.tallied(owner, false, unit)
-        and holding(@freed_by_owner, owner, true, unit)
+      owned_by(@freed_by_owner, owner, false, unit) == walked.tallied(owner, false, unit)
+        and owned_by(@freed_by_owner, owner, true, unit)
           == walked.tallied(owner, true, unit) + walked.due(:freed_for(owner), unit, files)
     }
 }
@@ -83,7 +83,7 @@ spec fn removed_in(
 spec fn Walked.tallied(self, owner: Int, is_shared: Bool, unit: Unit) -> Int {
   opaque
   @hauls.sum(haul => if all_go(folders_of(haul, @numbering), @fates) {
-    holding(haul.by_owner, owner, is_shared, unit)
+    owned_by(haul.by_owner, owner, is_shared, unit)
   } else {
     0
   })

@@ -5,7 +5,7 @@ import ./effects { Hold }
 import ./places { Place }
 import ./plan { Plan }
 import ./survey { Survey, Totals }
-import ./tally { Holdings }
+import ./tally { OwnerTotals }
 import ./tidying
 import ./tree { Tree }
 
@@ -85,9 +85,9 @@ fn summary(survey: Survey, layout: Layout) -> Text {
   text.add(
     "{layout.size_cell(survey.totals.apparent[0], is_incomplete)} apparent, counting each name\n"
   )
-  if survey.held.files > 0 {
-    text.add("{layout.size_cell(survey.held.bytes, false)} not known to be freeable, in ")
-    text.add("{counted(survey.held.files, "file")} with a name that wasn't seen\n")
+  if survey.partly_seen.files > 0 {
+    text.add("{layout.size_cell(survey.partly_seen.bytes, false)} not known to be freeable, in ")
+    text.add("{counted(survey.partly_seen.files, "file")} with a name that wasn't seen\n")
   }
 
   text
@@ -123,7 +123,7 @@ fn owner_table(owners: [Text], survey: Survey, layout: Layout) -> Text {
   text
 }
 
-fn most_first(by_owner: [Holdings]) -> List<Int> {
+fn most_first(by_owner: [OwnerTotals]) -> List<Int> {
   List.filled_by(by_owner.size, owner => owner).sorted_by(owner => -by_owner[owner].total().bytes)
 }
 
@@ -163,9 +163,9 @@ fn Layout.folder_row(self, survey: Survey, number: Int, path: Str) -> Text {
   @figure_row(freeable[number], apparent[number], names[number], survey.is_incomplete(number), path)
 }
 
-fn Layout.owner_row(self, holdings: Holdings, is_incomplete: Bool, owner: Str) -> Text {
-  total = holdings.total()
-  @figure_row(total.bytes, holdings.shared.bytes, total.files, is_incomplete, owner)
+fn Layout.owner_row(self, totals: OwnerTotals, is_incomplete: Bool, owner: Str) -> Text {
+  total = totals.total()
+  @figure_row(total.bytes, totals.shared.bytes, total.files, is_incomplete, owner)
 }
 
 fn Layout.figure_row(

@@ -23,7 +23,7 @@ pub type Figure =
   | total(Unit)
   | owned(owner: Int, Unit)
   | freeable(folder: Int)
-  | held(Unit)
+  | partly_seen(Unit)
   | planned(Effect, Unit, fates: List<Fate>)
 
 // What a plan may do to a file.
@@ -40,7 +40,7 @@ pub spec fn Figure.is_in_report(self) -> Bool { self is not :planned(_, _, _) }
 
 pub spec fn Figure.unit(self) -> Unit {
   match self {
-    :total(unit) | :owned(_, unit) | :held(unit) | :planned(_, unit, _) => unit
+    :total(unit) | :owned(_, unit) | :partly_seen(unit) | :planned(_, unit, _) => unit
     :freeable(_) => :bytes
   }
 }
@@ -52,7 +52,7 @@ pub spec fn counts_for(figure: Figure, parents: [u32], bundle: Bundle, names: [L
     :owned(owner, _) => bundle.owner == owner
     :freeable(outer) => names.size == bundle.links
       and every name in names { holds(parents, outer, name.folder) }
-    :held(_) => names.size != bundle.links
+    :partly_seen(_) => names.size != bundle.links
     :planned(effect, _, fates) => has_effect(effect, fates, bundle, names)
   }
 }

@@ -8,11 +8,11 @@ import ./tally { Sighting, Usage }
 
 pub data Credit { folder: u32, bytes: Size }
 
-// `held` is the files that have a name which wasn't seen.
+// `partly_seen` is the files that have a name which wasn't seen.
 pub type Settlement {
   pub readonly credits: List<Credit>,
   pub readonly by_owner: List<Usage>,
-  pub readonly held: Usage = Usage {},
+  pub readonly partly_seen: Usage = Usage {},
 }
 
 // A folder frees its own credits, and those of the folders inside it.
@@ -21,7 +21,7 @@ pub spec fn Settlement.figure(self, figure: Figure, parents: [u32]) -> Int {
     :total(unit) => @by_owner.sum(usage => amount(usage, unit))
     :owned(owner, unit) => if @by_owner.get(owner) is some(usage) { amount(usage, unit) } else { 0 }
     :freeable(outer) => credited_inside(parents, @credits, outer)
-    :held(unit) => amount(@held, unit)
+    :partly_seen(unit) => amount(@partly_seen, unit)
     :planned(_, _, _) => 0
   }
 }
@@ -114,7 +114,7 @@ fn Settlement.add_run(edit self, run: Usage, covering: [Located], outline: Outli
   if file.credited_folder(outline) is some(folder) {
     @credit(folder, file.size)
   } else {
-    @held.add(run)
+    @partly_seen.add(run)
   }
 }
 

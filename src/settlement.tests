@@ -5,14 +5,14 @@ type SomeFolder = u32 where it <= 5
 // Where each of a file's three names is, if it was seen.
 data LinkedFile { size: u16, folders: [SomeFolder?; 3] }
 
-// Returns the credit for each folder, what the owner has, and what's held.
+// Returns the credit for each folder, what the owner has, and what's partly seen.
 fn settled(seen: [Located]) -> (List<Int>, List<Usage>, Usage) {
   // 0 has 1 and 4, 1 has 2 and 3, and 4 has 5.
   outline = Outline.of([0, 0, 1, 1, 0, 4]) else panic("it's in order")
   settlement = Settlement.new(seen, outline, owners: 1)
   var credited = List.filled(6, 0)
   for credit in settlement.credits { credited[credit.folder] += credit.bytes }
-  (credited, settlement.by_owner, settlement.held)
+  (credited, settlement.by_owner, settlement.partly_seen)
 }
 
 // Sights the files as one bundle, with a sighting for each run of names that are in one folder.
@@ -63,7 +63,8 @@ test "a bundle is cut wherever one of its names changes folder, or is hidden" {
     LinkedFile { size: 10_000, folders: [2, 5, 3] },
   ])
 
-  (credited, by_owner, held) = settled(seen)
+  (credited, by_owner, partly_seen) = settled(seen)
   expect credited == [10_000, 10, 1, 0, 0, 0]
-  expect by_owner == [Usage { files: 4, bytes: 10_111 }] and held == Usage { files: 1, bytes: 100 }
+  expect by_owner == [Usage { files: 4, bytes: 10_111 }]
+    and partly_seen == Usage { files: 1, bytes: 100 }
 }

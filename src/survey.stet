@@ -8,7 +8,7 @@ import ./outline { Outline, add_to, holds, total_inside, width_of }
 import ./rules { BundledFile, Figure, Unit, amount, describe, due }
 import ./settlement { Located, Settlement, credited_inside }
 import ./shards { Shard, Sharded, shard_count, shard_of }
-import ./tally { Holdings, Sighting, Usage }
+import ./tally { OwnerTotals, Sighting, Usage }
 import ./walk { Haul, Visit }
 
 // What a folder has, counting all the folders inside it. The lists are indexed by folders' numbers.
@@ -30,10 +30,10 @@ pub data Survey {
   // The bytes of the files whose names are all in a folder, but aren't all in one of its
   // subfolders.
   credited: List<Int>,
-  by_owner: List<Holdings>,
+  by_owner: List<OwnerTotals>,
 
   // The files that have a name which wasn't seen. They count for their owners, but for no folder.
-  held: Usage,
+  partly_seen: Usage,
 }
 
 pub fn Survey.new(hauls: [Haul]) -> Survey {
@@ -64,8 +64,8 @@ pub fn Survey.new(hauls: [Haul]) -> Survey {
     slots,
     unreadable_folders,
     credited,
-    by_owner: holdings(hauls, settlements),
-    held: held_in(settlements),
+    by_owner: totals_by_owner(hauls, settlements),
+    partly_seen: partly_seen_in(settlements),
   }
 }
 
@@ -246,29 +246,29 @@ fn add_marks(edit marks: [Int], folders: [u32]) {
   for folder in folders { add_to(edit marks, folder, 1) }
 }
 
-fn held_in(settlements: [Settlement]) -> Usage {
+fn partly_seen_in(settlements: [Settlement]) -> Usage {
   claim every unit: Unit, parents: List<u32> {
-    amount(result, unit) == settled(settlements, :held(unit), parents)
+    amount(result, unit) == settled(settlements, :partly_seen(unit), parents)
   }
 
-  var held = Usage {}
-  for settlement in settlements { held.add(settlement.held) }
-  held
+  var partly_seen = Usage {}
+  for settlement in settlements { partly_seen.add(settlement.partly_seen) }
+  partly_seen
 }
 
-fn holdings(hauls: [Haul], settlements: [Settlement]) -> List<Holdings> {
+fn totals_by_owner(hauls: [Haul], settlements: [Settlement]) -> List<OwnerTotals> {
   claim hauls.size > 0 and result.size == hauls[0].by_owner.size,
-    are_holdings_of(result, hauls, settlements)
+    are_owner_totals_of(result, hauls, settlements)
 
-  var by_owner = List.filled(owner_count(hauls), Holdings {})
+  var by_owner = List.filled(owner_count(hauls), OwnerTotals {})
   for job, haul in hauls {
-    invariant are_holdings_of(by_owner, hauls[..job], [])
+    invariant are_owner_totals_of(by_owner, hauls[..job], [])
 
-    add_holdings(edit by_owner, haul.by_owner)
+    add_owner_totals(edit by_owner, haul.by_owner)
   }
 
   for shard, settlement in settlements {
-    invariant are_holdings_of(by_owner, hauls, settlements[..shard])
+    invariant are_owner_totals_of(by_owner, hauls, settlements[..shard])
 
     add_settled(edit by_owner, settlement)
   }
@@ -276,7 +276,7 @@ fn holdings(hauls: [Haul], settlements: [Settlement]) -> List<Holdings> {
   by_owner
 }
 
-fn add_settled(edit by_owner: [Holdings], settlement: Settlement) {
+fn add_settled(edit by_owner: [OwnerTotals], settlement: Settlement) {
   require settlement.by_owner.size == by_owner.size
   claim every unit: Unit, parents: List<u32> {
     total_of(by_owner, unit)
@@ -284,9 +284,9 @@ fn add_settled(edit by_owner: [Holdings], settlement: Settlement) {
   }
 
   claim every unit: Unit, parents: List<u32>, owner: Int {
-    holding(by_owner, owner, false, unit) == holding(old by_owner, owner, false, unit)
-      and holding(by_owner, owner, true, unit)
-        == holding(old by_owner, owner, true, unit)
+    owned_by(by_owner, owner, false, unit) == owned_by(old by_owner, owner, false, unit)
+      and owned_by(by_owner, owner, true, unit)
+        == owned_by(old by_owner, owner, true, unit)
           + settlement.figure(:owned(owner, unit), parents)
   }
 
@@ -301,15 +301,15 @@ fn add_settled(edit by_owner: [Holdings], settlement: Settlement) {
   }
 }
 
-pub fn add_holdings(edit by_owner: [Holdings], more: [Holdings]) {
+pub fn add_owner_totals(edit by_owner: [OwnerTotals], more: [OwnerTotals]) {
   require more.size == by_owner.size
   claim every unit: Unit {
     total_of(by_owner, unit) == total_of(old by_owner, unit) + total_of(more, unit)
   }
 
   claim every owner: Int, is_shared: Bool, unit: Unit {
-    holding(by_owner, owner, is_shared, unit)
-      == holding(old by_owner, owner, is_shared, unit) + holding(more, owner, is_shared, unit)
+    owned_by(by_owner, owner, is_shared, unit)
+      == owned_by(old by_owner, owner, is_shared, unit) + owned_by(more, owner, is_shared, unit)
   }
 
   for at, has in more {

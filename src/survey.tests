@@ -46,12 +46,12 @@ fn expect_to_match(survey: Survey, model: Model) {
 
   files = model.files.keys()
   expect survey.grand_total() == usage_of(files)
-  expect survey.held
+  expect survey.partly_seen
     == usage_of(files.filter(file => model.files.get(file)?.size != Int(file.links)))
-  for owner, holdings in survey.by_owner {
-    expect holdings.unshared
+  for owner, totals in survey.by_owner {
+    expect totals.unshared
       == usage_of(files.filter(file => file.owner == owner and file.links == 1))
-    expect holdings.shared == usage_of(files.filter(file => file.owner == owner and file.links > 1))
+    expect totals.shared == usage_of(files.filter(file => file.owner == owner and file.links > 1))
   }
 }
 
@@ -127,7 +127,8 @@ test "a name behind a lock keeps its file from being freed" {
   survey = survey_of(Sample.new([SampleFile { size: 9, folders: ["/a/", "/a/", "/b/"] }], ["/b/"]))
   expect survey.totals.freeable == [0, 0, 0]
   expect survey.totals.unreadable == [1, 0, 1]
-  expect survey.held == Usage { files: 1, bytes: 9 } and survey.grand_total() == survey.held
+  expect survey.partly_seen == Usage { files: 1, bytes: 9 }
+    and survey.grand_total() == survey.partly_seen
 }
 
 test "an unreadable root is an incomplete nothing" {

@@ -15,14 +15,14 @@ pub fn Usage.minus(self, part: Usage) -> Usage {
 }
 
 // Each file that was seen is in just one of these, for just one owner.
-pub data Holdings { unshared: Usage = Usage {}, shared: Usage = Usage {} }
+pub data OwnerTotals { unshared: Usage = Usage {}, shared: Usage = Usage {} }
 
-pub fn Holdings.add(edit self, more: Holdings) {
+pub fn OwnerTotals.add(edit self, more: OwnerTotals) {
   @unshared.add(more.unshared)
   @shared.add(more.shared)
 }
 
-pub fn Holdings.total(self) -> Usage {
+pub fn OwnerTotals.total(self) -> Usage {
   Usage { files: @unshared.files + @shared.files, bytes: @unshared.bytes + @shared.bytes }
 }
 
@@ -43,7 +43,7 @@ pub data Tally {
   visit: u32 = 0,
   sums: Sums = Sums {},
   sightings: Unsorted = Unsorted.new(),
-  by_owner: List<Holdings>,
+  by_owner: List<OwnerTotals>,
 }
 
 pub spec fn Tally.unshared(self, owner: Int, unit: Unit) -> Int {
@@ -54,7 +54,7 @@ pub spec fn Tally.has_same_unshared(self, other: Tally) -> Bool {
   every owner: Int, unit: Unit { @unshared(owner, unit) == other.unshared(owner, unit) }
 }
 
-pub fn Tally.new(owners: Size) -> Tally { Tally { by_owner: List.filled(owners, Holdings {}) } }
+pub fn Tally.new(owners: Size) -> Tally { Tally { by_owner: List.filled(owners, OwnerTotals {}) } }
 
 // The files count once for their owner and for nobody else, and the visit's folder frees them. They
 // count as apparent once for each of their `links` names.
@@ -62,7 +62,7 @@ pub spec fn Tally.has_counted(
   self,
   before: Tally,
   owner: Owner,
-  files: Holdings,
+  files: OwnerTotals,
   links: Int,
 ) -> Bool {
   bytes = files.unshared.bytes + files.shared.bytes
@@ -112,7 +112,7 @@ pub fn Tally.end_visit(edit self) -> Sums {
 
 // Adds files that have one name each.
 pub fn Tally.add_unshared(edit self, owner: Owner, files: Usage) {
-  claim @has_counted(old self, owner, Holdings { unshared: files }, 1)
+  claim @has_counted(old self, owner, OwnerTotals { unshared: files }, 1)
 
   @add_names(files)
   @sums.freeable += files.bytes
@@ -121,7 +121,7 @@ pub fn Tally.add_unshared(edit self, owner: Owner, files: Usage) {
 
 // Adds shared files along with all of their names, which this visit reads. They need no settling.
 pub fn Tally.add_enclosed(edit self, owner: Owner, files: Usage, links: Int) {
-  claim @has_counted(old self, owner, Holdings { shared: files }, links)
+  claim @has_counted(old self, owner, OwnerTotals { shared: files }, links)
 
   @add_names(Usage { files: links * files.files, bytes: links * files.bytes })
   @sums.freeable += files.bytes

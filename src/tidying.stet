@@ -69,7 +69,7 @@ pub fn best_places(survey: Survey, within: u32, count: Size, kept: [u32] = []) -
       }
     }
   } by {
-    outline.holders_are_nested(survey.outline.parents, place, spared, folder)
+    outline.outer_folders_are_nested(survey.outline.parents, place, spared, folder)
   }
 
   var places = outermost(survey.outline, worth_tidying(survey, within))

@@ -32,7 +32,7 @@ pub fn unfold_best_places<T: Tree>(
     if succeeds and are_best(best, survey, within, count, kept) { are_unfolded(best, survey) }
   }
 
-  claim survey.by_owner == old survey.by_owner, survey.held == old survey.held
+  claim survey.by_owner == old survey.by_owner, survey.partly_seen == old survey.partly_seen
 
   // A few levels are usually enough, unless a great many places were asked for.
   wants_few = count < survey.totals.folders[within] / 200
@@ -205,7 +205,7 @@ fn unfolded<T: Tree>(
   room: Int,
 ) -> Survey {
   claim if succeeds {
-    result.by_owner == survey.by_owner and result.held == survey.held
+    result.by_owner == survey.by_owner and result.partly_seen == survey.partly_seen
   }
 
   var grafts = List<Graft>(), kept: Int = survey.slots.size

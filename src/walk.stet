@@ -12,7 +12,7 @@
 import parallel
 import ./memory
 import ./shards { Sharded }
-import ./tally { Holdings, Sums, Tally }
+import ./tally { OwnerTotals, Sums, Tally }
 import ./tree { Slots, Subfolder, Tree }
 
 // How many entries a job reads before it shares out the rest of its work.
@@ -103,7 +103,7 @@ pub data Haul {
   found: List<Found>,
   visits: List<Visit>,
   sightings: Sharded,
-  by_owner: List<Holdings>,
+  by_owner: List<OwnerTotals>,
 }
 
 // The bytes that it will take to keep this, survey it and report on it.

@@ -16,11 +16,11 @@ spec fn has_added(steps: [Step], before: [Step], walked: Walked, visits: [Visit]
   }
 }
 
-spec fn has_tallied(by_owner: [Holdings], before: [Holdings], walked: Walked) -> Bool {
+spec fn has_tallied(by_owner: [OwnerTotals], before: [OwnerTotals], walked: Walked) -> Bool {
   opaque
   every owner: Int, is_shared: Bool, unit: Unit {
-    holding(by_owner, owner, is_shared, unit)
-      == holding(before, owner, is_shared, unit) + walked.tallied(owner, is_shared, unit)
+    owned_by(by_owner, owner, is_shared, unit)
+      == owned_by(before, owner, is_shared, unit) + walked.tallied(owner, is_shared, unit)
   }
 }
 
@@ -58,7 +58,7 @@ proof fn one_more_shard(
   }
 }
 
-proof fn the_parts_add_up(plan: Plan, shared: Effects, by_owner: [Holdings], walked: Walked) {
+proof fn the_parts_add_up(plan: Plan, shared: Effects, by_owner: [OwnerTotals], walked: Walked) {
   spec seen = sighted(walked.hauls, walked.numbering)
 
   require walked.fates.size <= 1 << 48
@@ -74,13 +74,15 @@ proof fn the_parts_add_up(plan: Plan, shared: Effects, by_owner: [Holdings], wal
 
   require by_owner.size == shared.freed_by_owner.size,
     has_tallied(plan.freed_by_owner, by_owner, walked)
-  require every owner, has in by_owner { has == Holdings { shared: shared.freed_by_owner[owner] } }
+  require every owner, has in by_owner {
+    has == OwnerTotals { shared: shared.freed_by_owner[owner] }
+  }
 
   claim plan.has_right_figures(walked)
 
   prove every owner: Int, unit: Unit {
-    holding(by_owner, owner, false, unit) == 0
-      and holding(by_owner, owner, true, unit) == amount(shared.usage(:freed_for(owner)), unit)
+    owned_by(by_owner, owner, false, unit) == 0
+      and owned_by(by_owner, owner, true, unit) == amount(shared.usage(:freed_for(owner)), unit)
   }
 
   prove every files: List<BundledFile> {

@@ -20,14 +20,18 @@ spec fn settled(settlements: [Settlement], figure: Figure, parents: [u32]) -> In
   settlements.sum(settlement => settlement.figure(figure, parents))
 }
 
-spec fn are_holdings_of(by_owner: [Holdings], hauls: [Haul], settlements: [Settlement]) -> Bool {
+spec fn are_owner_totals_of(
+  by_owner: [OwnerTotals],
+  hauls: [Haul],
+  settlements: [Settlement],
+) -> Bool {
   every unit: Unit, parents: List<u32> {
     total_of(by_owner, unit)
         == hauls.sum(haul => total_of(haul.by_owner, unit))
           + settled(settlements, :total(unit), parents)
       and every owner: Int {
-        holding(by_owner, owner, false, unit) == tallied(hauls, owner, false, unit)
-          and holding(by_owner, owner, true, unit)
+        owned_by(by_owner, owner, false, unit) == tallied(hauls, owner, false, unit)
+          and owned_by(by_owner, owner, true, unit)
             == tallied(hauls, owner, true, unit)
               + settled(settlements, :owned(owner, unit), parents)
       }
@@ -118,7 +122,7 @@ proof fn the_same_work_adds_up_the_same(one: Surveyed, other: Surveyed, files: [
     permutation_sum(
       one.hauls.map(haul => haul.by_owner),
       other.hauls.map(haul => haul.by_owner),
-      by_owner => holding(by_owner, owner, is_shared, unit),
+      by_owner => owned_by(by_owner, owner, is_shared, unit),
     )
   }
 }
