@@ -87,9 +87,10 @@ pub spec fn total_of(by_owner: [OwnerTotals], unit: Unit) -> Int {
   by_owner.sum(has => amount(has.unshared, unit) + amount(has.shared, unit))
 }
 
-pub type Column = folded | names | apparent | freeable
+// One of the figures that a visit brings back.
+pub type VisitColumn = folded | names | apparent | freeable
 
-pub spec fn figure_of(visit: Visit, column: Column) -> Int {
+pub spec fn figure_of(visit: Visit, column: VisitColumn) -> Int {
   match column {
     :folded => visit.folded
     :names => visit.sums.names
@@ -99,11 +100,16 @@ pub spec fn figure_of(visit: Visit, column: Column) -> Int {
 }
 
 // What the visits to a folder, and to those inside it, add up to.
-spec fn read_inside(outer: Int, column: Column, hauls: [Haul], numbering: Numbering) -> Int {
+spec fn read_inside(outer: Int, column: VisitColumn, hauls: [Haul], numbering: Numbering) -> Int {
   hauls.sum(haul => visited_inside(outer, column, haul.visits, numbering))
 }
 
-spec fn visited_inside(outer: Int, column: Column, visits: [Visit], numbering: Numbering) -> Int {
+spec fn visited_inside(
+  outer: Int,
+  column: VisitColumn,
+  visits: [Visit],
+  numbering: Numbering,
+) -> Int {
   visits.sum(visit => {
     if holds(numbering.outline.parents, outer, numbering.number(visit.folder)) {
       figure_of(visit, column)

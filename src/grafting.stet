@@ -4,10 +4,11 @@ import ./survey { Survey, Totals }
 
 pub data Graft { at: u32, inside: Survey }
 
-// Unlike the totals, a folder's credit does change, since some of it goes to its subfolders.
-type Column = folders | unreadable | names | apparent | freeable | credited
+// One of the figures that a survey has for each folder. Unlike the totals, a folder's credit
+// changes with a graft, since some of it goes to its subfolders.
+type SurveyColumn = folders | unreadable | names | apparent | freeable | credited
 
-fn figures_in(survey: Survey, column: Column) -> [Int] {
+fn figures_in(survey: Survey, column: SurveyColumn) -> [Int] {
   match column {
     :folders => survey.totals.folders
     :unreadable => survey.totals.unreadable
@@ -28,18 +29,18 @@ spec fn moved(folder: Int, grafts: [Graft]) -> Int {
     + grafts.sum(graft => if graft.at < folder { graft.inside.outline.parents.size - 1 } else { 0 })
 }
 
-// The folders in `followed` are given their new numbers.
-pub fn grafted(survey: Survey, grafts: [Graft], edit followed: [u32]) -> Survey {
+// The kept folders are given their new numbers.
+pub fn grafted(survey: Survey, grafts: [Graft], edit kept: [u32]) -> Survey {
   claim result.by_owner == survey.by_owner,
     result.partly_seen == survey.partly_seen,
     result.outline.has_widths(result.widths)
 
   // Each folder keeps its totals, and each new one has those of its graft.
-  claim every column: Column {
+  claim every column: SurveyColumn {
     are_spliced(figures_in(result, column), survey, grafts, column, survey.outline.parents.size)
   }
 
-  claim every column: Column {
+  claim every column: SurveyColumn {
     column is :credited or every folder in 0..survey.outline.parents.size {
       figures_in(result, column).get(moved(folder, grafts))
         == figures_in(survey, column).get(folder)
@@ -55,7 +56,7 @@ pub fn grafted(survey: Survey, grafts: [Graft], edit followed: [u32]) -> Survey 
     result.unreadable_folders[i] == moved(folder, grafts)
   }
 
-  claim every i, folder in followed { folder == moved((old followed)[i], grafts) }
+  claim every i, folder in kept { folder == moved((old kept)[i], grafts) }
 
   if not grafts.all(graft => graft.agrees_with(survey)) {
     panic("a folder's totals changed when it was read again")
@@ -65,7 +66,7 @@ pub fn grafted(survey: Survey, grafts: [Graft], edit followed: [u32]) -> Survey 
 
   (parents, slots, renumbered) = grafted_shape(survey, grafts)
   outline = Outline.of(parents) else panic("an outline's leaves were replaced by outlines")
-  for edit folder in followed { folder = renumbered[folder] }
+  for edit folder in kept { folder = renumbered[folder] }
   Survey {
     widths: outline.widths(),
     outline,
@@ -87,13 +88,13 @@ pub fn grafted(survey: Survey, grafts: [Graft], edit followed: [u32]) -> Survey 
 // The folder was first read whole, and has now been read in pieces.
 fn Graft.agrees_with(self, survey: Survey) -> Bool {
   claim if result {
-    every column: Column {
+    every column: SurveyColumn {
       column is :credited
         or figures_in(@inside, column).get(0) == figures_in(survey, column).get(@at)
     }
   }
 
-  Column.all.all(
+  SurveyColumn.all.all(
     column => column is :credited
       or figures_in(@inside, column)[0] == figures_in(survey, column)[@at]
   )
@@ -150,7 +151,7 @@ fn add_insides(inside: Survey, root: u32, edit parents: List<u32>, edit slots: L
 }
 
 // Returns a figure for each folder, with all of a graft's in place of its folder's.
-fn spliced(survey: Survey, grafts: [Graft], column: Column) -> List<Int> {
+fn spliced(survey: Survey, grafts: [Graft], column: SurveyColumn) -> List<Int> {
   proved require are_rising(grafts)
   claim are_spliced(result, survey, grafts, column, survey.outline.parents.size)
 
@@ -175,7 +176,7 @@ spec fn are_spliced(
   figures: [Int],
   survey: Survey,
   grafts: [Graft],
-  column: Column,
+  column: SurveyColumn,
   count: Int,
 ) -> Bool {
   (every folder in 0..count {

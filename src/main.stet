@@ -7,11 +7,11 @@ import cli
 import cores
 import io
 import runtime
+import ./addresses
 import ./arguments
 import ./listing
 import ./made_up { Disk, NameCount }
 import ./memory
-import ./places
 import ./plan { Plan, Request }
 import ./report { Layout }
 import ./survey { Survey }
@@ -91,8 +91,8 @@ fn write_report(disk: Disk, options: Options, room: Int, add: fn([u8]) fails io.
   scope = Scope.new(path, depth).with_routes(options.keep)
   stint = walk.stint_for(options.names)
   var surveyed = Survey.new(walk.walk(disk, cores.count(), scope, stint, room_left))
-  focus = places.at_path(disk, surveyed, path)
-  var kept = places.numbers_of(disk, surveyed, options.keep)
+  focus = addresses.at_path(disk, surveyed, path)
+  var kept = addresses.numbers_of(disk, surveyed, options.keep)
   within = u32(focus.number)
   unfolding.unfold_best_places(disk, edit surveyed, within, options.top, edit kept, room_left)
   if options.tidy {
@@ -131,10 +131,11 @@ fn main() -> u8 {
   var disk = Disk.new(options.seed, options.names, ignores_locks: options.as_root)
   io.with_stdout(add => write_output(edit disk, options, add)) catch e {
     return match e {
-      places.NotFound(:missing(path)) if options.folder == path =>
+      addresses.NotFound(:missing(path)) if options.folder == path =>
         io.report(1, "whodu: the disk has no such folder")
-      places.NotFound(:missing(path)) => io.report(1, "whodu: the disk has no such folder: {path}")
-      places.NotFound(:behind_lock(path)) =>
+      addresses.NotFound(:missing(path)) =>
+        io.report(1, "whodu: the disk has no such folder: {path}")
+      addresses.NotFound(:behind_lock(path)) =>
         io.report(1, "whodu: {path} can't be read without --as-root")
       memory.TooLarge(_) if options.tidy =>
         io.report(1, "whodu: not enough memory, so try a smaller --top or --names, or keep less")

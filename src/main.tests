@@ -47,7 +47,7 @@ test "any folder's report is the plain survey's" (seed: u8, pick: u16, depth: Fe
   whole = plain.survey_of(disk)
 
   // A folder with no subfolders would have nothing to unfold.
-  focus = places.at_number(disk, whole, whole.outline.parents[pick % whole.slots.size])
+  focus = addresses.at_number(disk, whole, whole.outline.parents[pick % whole.slots.size])
   var expected = List<u8>()
   report.write(
     disk,
@@ -673,7 +673,7 @@ test "with nothing kept, the list is the report's table" (seed: u8, pick: u16, d
     with scenarios {
   disk = Disk.new(seed, 3000)
   whole = plain.survey_of(disk)
-  focus = places.at_number(disk, whole, whole.outline.parents[pick % whole.slots.size])
+  focus = addresses.at_number(disk, whole, whole.outline.parents[pick % whole.slots.size])
   arguments = "-n 3000 -s {seed} -d {depth} -t {top} {focus.path}"
   with_tool(() => {
     report = run_command(arguments).stdout

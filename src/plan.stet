@@ -2,16 +2,16 @@
 part plan_figures, proofs/plan
 
 import parallel
+import ./addresses
 import ./effects { Effects, Hold }
 import ./fates { Choice, Fate }
 import ./numbering { Numbering }
-import ./places
 import ./rules { BundledFile, Effect, Figure, Unit, amount, describe, due }
 import ./settlement { Located }
 import ./shards { shard_count }
 import ./survey {
-  Column, Survey, are_numbered, before_shard, figure_of, folders_of, in_shard, owned_by, sighted,
-  total_of,
+  VisitColumn, Survey, are_numbered, before_shard, figure_of, folders_of, in_shard, owned_by,
+  sighted, total_of,
 }
 import ./tally { OwnerTotals, Usage }
 import ./tree { Tree }
@@ -24,8 +24,8 @@ pub data Request { deleted: List<Text>, kept: List<Text>, depth: Size }
 pub fn Request.scope(self) -> Scope { Scope.of_routes(@deleted + @kept, @depth) }
 
 pub fn Request.choice<T: Tree>(self, tree: T, surveyed: Survey) -> Choice {
-  deleted = places.numbers_of(tree, surveyed, @deleted)
-  kept = places.numbers_of(tree, surveyed, @kept)
+  deleted = addresses.numbers_of(tree, surveyed, @deleted)
+  kept = addresses.numbers_of(tree, surveyed, @kept)
   Choice { deleted, kept, depth: @depth }
 }
 

@@ -88,7 +88,7 @@ fn planned<T: Tree>(tree: T, request: Request, schedule: Schedule) -> Plan {
   paths = folder_paths(tree)
   numbers = List.filled_by(
     surveyed.slots.size,
-    folder => number_in(paths, places.at_number(tree, surveyed, folder).path),
+    folder => number_in(paths, addresses.at_number(tree, surveyed, folder).path),
   )
   var plan = Plan.new(hauls, surveyed, request.choice(tree, surveyed))
   for edit step in plan.steps { step.folder = numbers[step.folder] }

@@ -61,14 +61,14 @@ spec fn Walked.due(self, effect: Effect, unit: Unit, files: [BundledFile]) -> In
 }
 
 // What the visits add up to, in the folders whose names a step removes.
-spec fn Walked.removed_by(self, step: Int, column: Column) -> Int {
+spec fn Walked.removed_by(self, step: Int, column: VisitColumn) -> Int {
   @hauls.sum(haul => removed_in(haul.visits, step, column, @numbering, @fates))
 }
 
 spec fn removed_in(
   visits: [Visit],
   step: Int,
-  column: Column,
+  column: VisitColumn,
   numbering: Numbering,
   fates: [Fate],
 ) -> Int {

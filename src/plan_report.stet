@@ -57,7 +57,7 @@ fn write_steps<T: Tree, E>(
   var so_far = 0
   for at, step in plan.steps {
     so_far += step.frees
-    path = places.at_number(tree, survey, step.folder).path
+    path = addresses.at_number(tree, survey, step.folder).path
     add(layout.figure_row(step.frees, so_far, step.names, at >= plan.complete_steps, path))
   }
 }
@@ -88,7 +88,7 @@ fn write_holders<T: Tree, E>(
   for holder in plan.holders.first_items(layout.top) {
     Hold { all, alone } = holder.hold
     is_incomplete = plan.is_incomplete() or holder.is_incomplete
-    path = places.at_number(tree, survey, holder.folder).path
+    path = addresses.at_number(tree, survey, holder.folder).path
     add(layout.figure_row(all.bytes, alone.bytes, all.files, is_incomplete, path))
   }
 

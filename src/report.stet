@@ -1,8 +1,8 @@
 // Writes a survey out for people to read.
 part plan_report
 
+import ./addresses { Address }
 import ./effects { Hold }
-import ./places { Place }
 import ./plan { Plan }
 import ./survey { Survey, Totals }
 import ./tally { OwnerTotals }
@@ -23,7 +23,7 @@ const closing_note = "\n+ is incomplete: unreadable folders may hold more.\n"
 pub fn write<T: Tree, E>(
   tree: T,
   survey: Survey,
-  focus: Place<T.Folder>,
+  focus: Address<T.Folder>,
   layout: Layout,
   add: fn([u8]) fails E,
 ) {
@@ -52,7 +52,7 @@ pub fn write<T: Tree, E>(
 pub fn write_list<T: Tree, E>(
   tree: T,
   survey: Survey,
-  focus: Place<T.Folder>,
+  focus: Address<T.Folder>,
   kept: [u32],
   layout: Layout,
   add: fn([u8]) fails E,
@@ -65,7 +65,7 @@ pub fn write_list<T: Tree, E>(
 
   passed_over = tidying.passed_over(survey, within, kept)
   if not passed_over.is_empty() { add("\nPassed over for holding a kept folder\n") }
-  for number in passed_over { add("  {places.at_number(tree, survey, number).path}\n") }
+  for number in passed_over { add("  {addresses.at_number(tree, survey, number).path}\n") }
 
   unsearched = tidying.count_unsearched(survey, within, kept)
   if unsearched > 0 {
@@ -97,16 +97,16 @@ fn summary(survey: Survey, layout: Layout) -> Text {
 fn write_folders<T: Tree, E>(
   tree: T,
   survey: Survey,
-  focus: Place<T.Folder>,
+  focus: Address<T.Folder>,
   layout: Layout,
   add: fn([u8]) fails E,
 ) {
-  var pending: List<(Place<T.Folder>, Int)> = [(focus, 0)]
-  while pending.pop() is some((place, depth)) {
-    add(layout.folder_row(survey, place.number, place.path))
+  var pending: List<(Address<T.Folder>, Int)> = [(focus, 0)]
+  while pending.pop() is some((address, depth)) {
+    add(layout.folder_row(survey, address.number, address.path))
     if depth == layout.depth { continue }
 
-    var subfolders = places.subfolders(tree, survey, place)
+    var subfolders = addresses.subfolders(tree, survey, address)
     subfolders.sort_by(subfolder => (survey.totals.freeable[subfolder.number], -subfolder.number))
     for subfolder in take subfolders { pending.push((subfolder, depth + 1)) }
   }
@@ -137,14 +137,14 @@ fn write_places<T: Tree, E>(
   add("Best places to tidy\n")
   add(if best.is_empty() { empty_table } else { layout.folder_heading() })
   for number in best {
-    add(layout.folder_row(survey, number, places.at_number(tree, survey, number).path))
+    add(layout.folder_row(survey, number, addresses.at_number(tree, survey, number).path))
   }
 }
 
 fn unreadable_list<T: Tree>(tree: T, survey: Survey, folders: [u32], layout: Layout) -> Text {
   var text = "\nUnreadable folders\n"
   for number in folders.first_items(layout.top) {
-    text.add("  {places.at_number(tree, survey, number).path}\n")
+    text.add("  {addresses.at_number(tree, survey, number).path}\n")
   }
 
   text + layout.not_listed(folders.size, false)

@@ -10,7 +10,7 @@ fn report_of(sample: Sample, layout: Layout, path: Str = "/") -> Text {
   write(
     sample,
     surveyed,
-    places.at_path(sample, surveyed, path),
+    addresses.at_path(sample, surveyed, path),
     layout,
     bytes => output.extend(bytes),
   )
@@ -252,8 +252,8 @@ test "a plan that warns of nothing is what root sees, and so is any unmarked lin
 
 fn list_of(sample: Sample, path: Str, kept: [Text], top: Size) -> Text {
   surveyed = Survey.new(walk.walk(sample, threads: 1))
-  focus = places.at_path(sample, surveyed, path)
-  numbers = places.numbers_of(sample, surveyed, kept)
+  focus = addresses.at_path(sample, surveyed, path)
+  numbers = addresses.numbers_of(sample, surveyed, kept)
   var output = List<u8>()
   layout = Layout { depth: 0, top, in_bytes: true }
   write_list(sample, surveyed, focus, numbers, layout, bytes => output.extend(bytes))

@@ -203,7 +203,7 @@ inline fn first_days(bits: u32) -> u32 {
 // Counts the earliest file that's left at each name, and drops the names that have no more.
 inline fn Disk.count_next_copies(self, edit backlog: Backlog, edit counts: ByLifetime) {
   (start, one_day) = (state_at(@key, backlog.base), u32(@snapshot_names))
-  var sizes = [u32(0); 16], indexes = [u32(0); 16], kept = 0
+  var sizes = [u32(0); 16], indexes = [u32(0); 16], left = 0
   for at in 0..backlog.count by 16 {
     for k in 0..16 {
       name = backlog.names[at + k]
@@ -218,10 +218,10 @@ inline fn Disk.count_next_copies(self, edit backlog: Backlog, edit counts: ByLif
     for k in 0..min(backlog.count - at, 16) {
       counts[indexes[k]].add(Usage { files: 1, bytes: sizes[k] })
       rest = u32(masks.clear_first_set_bit(backlog.names[at + k]))
-      backlog.names[kept] = rest
-      kept += Int(rest & 255 != 0)
+      backlog.names[left] = rest
+      left += Int(rest & 255 != 0)
     }
   }
 
-  backlog.count = kept
+  backlog.count = left
 }

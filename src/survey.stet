@@ -173,7 +173,7 @@ fn add_visits(hauls: [Haul], visited: [List<u32>], numbering: Numbering) -> Tota
   proved require are_numbered(visited, hauls, numbering),
     numbering.slots.size == numbering.outline.parents.size
   claim every mark in result.unreadable { mark == 0 }
-  claim every outer: Int, column: Column {
+  claim every outer: Int, column: VisitColumn {
     result.inside(outer, column, numbering.outline.parents)
       == read_inside(outer, column, hauls, numbering)
   }
@@ -189,7 +189,7 @@ fn add_visits(hauls: [Haul], visited: [List<u32>], numbering: Numbering) -> Tota
 
   for job, haul in hauls {
     for index, visit in haul.visits {
-      invariant every outer: Int, column: Column {
+      invariant every outer: Int, column: VisitColumn {
         own.inside(outer, column, numbering.outline.parents)
           == read_inside(outer, column, hauls[..job], numbering)
             + visited_inside(outer, column, haul.visits[..index], numbering)
@@ -204,7 +204,7 @@ fn add_visits(hauls: [Haul], visited: [List<u32>], numbering: Numbering) -> Tota
 
 inline fn Totals.add_visit(edit self, folder: u32, visit: Visit) {
   claim @unreadable == old @unreadable
-  claim every outer: Int, column: Column, parents: List<u32> {
+  claim every outer: Int, column: VisitColumn, parents: List<u32> {
     @inside(outer, column, parents)
       == (old self).inside(outer, column, parents)
         + if holds(parents, outer, folder) { figure_of(visit, column) } else { 0 }

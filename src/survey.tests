@@ -103,8 +103,8 @@ test "a folder frees what it's said to, or more if it's incomplete" (sketch: Ske
   sample = sketch.sample()
   survey = survey_of(sample)
   for number, folder in model_of(sample).folders {
-    kept = sample.files.filter(file => file.folders.any(path => not path.starts_with(folder)))
-    freed = sample.files.sum(file => file.size) - kept.sum(file => file.size)
+    surviving = sample.files.filter(file => file.folders.any(path => not path.starts_with(folder)))
+    freed = sample.files.sum(file => file.size) - surviving.sum(file => file.size)
     expect survey.totals.freeable[number] <= freed
     expect survey.is_incomplete(number) or survey.totals.freeable[number] == freed
   }

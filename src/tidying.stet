@@ -62,14 +62,14 @@ pub fn best_places(survey: Survey, within: u32, count: Size, kept: [u32] = []) -
 
   // Deleting them all removes nothing from a kept folder.
   claim every place in result {
-    every spared in kept {
+    every kept_folder in kept {
       every folder: Int {
         not (holds(survey.outline.parents, place, folder)
-          and holds(survey.outline.parents, spared, folder))
+          and holds(survey.outline.parents, kept_folder, folder))
       }
     }
   } by {
-    outline.outer_folders_are_nested(survey.outline.parents, place, spared, folder)
+    outline.outer_folders_are_nested(survey.outline.parents, place, kept_folder, folder)
   }
 
   var places = outermost(survey.outline, worth_tidying(survey, within))
@@ -90,7 +90,7 @@ pub fn passed_over(survey: Survey, within: u32, kept: [u32]) -> List<u32> {
   claim every folder: u32 {
     result.has(folder)
       == (is_place(survey, within, folder)
-        and (any spared in kept { holds(parents, folder, spared) })
+        and (any kept_folder in kept { holds(parents, folder, kept_folder) })
         and not is_in_any(parents, kept, folder))
   }
 
@@ -171,31 +171,31 @@ fn outermost(shape: Outline, folders: [u32]) -> List<u32> {
         and every outer in folders { outer == folder or not holds(shape.parents, outer, folder) })
   }
 
-  var kept = List<u32>()
+  var outers = List<u32>()
   for done, folder in folders {
-    invariant are_apart(shape.parents, kept),
-      are_rising(kept),
-      cover(shape.parents, kept, folders[..done])
+    invariant are_apart(shape.parents, outers),
+      are_rising(outers),
+      cover(shape.parents, outers, folders[..done])
 
     // If an earlier one held this folder, it would hold the latest too.
-    if kept.last() is some(latest) {
+    if outers.last() is some(latest) {
       if shape.lowest_holding(latest, folder) == latest { continue }
 
-      prove every earlier in kept { not holds(shape.parents, earlier, folder) } by {
+      prove every earlier in outers { not holds(shape.parents, earlier, folder) } by {
         outline.holds_all_between(shape.parents, earlier, latest, folder)
       }
     }
 
-    kept.push(folder)
+    outers.push(folder)
   }
 
-  kept
+  outers
 }
 
-// The kept ones are among the folders, and hold them all.
-spec fn cover(parents: [u32], kept: [u32], folders: [u32]) -> Bool {
-  (every outer in kept { folders.has(outer) }) and every folder in folders {
-    any outer in kept { holds(parents, outer, folder) }
+// The outer ones are among the folders, and hold them all.
+spec fn cover(parents: [u32], outers: [u32], folders: [u32]) -> Bool {
+  (every outer in outers { folders.has(outer) }) and every folder in folders {
+    any outer in outers { holds(parents, outer, folder) }
   }
 }
 

@@ -1,6 +1,6 @@
+import ./addresses
 import ./fates { Choice }
 import ./listing
-import ./places
 import ./plan { Plan }
 import ./samples { Sample, SampleFile, Sketch }
 import ./walk
@@ -12,9 +12,10 @@ fn best_paths(
   kept: [Text] = [],
 ) -> List<Text> {
   surveyed = Survey.new(walk.walk(sample, threads: 1))
-  focus = places.at_path(sample, surveyed, within)
-  best = best_places(surveyed, u32(focus.number), count, places.numbers_of(sample, surveyed, kept))
-  best.map(number => places.at_number(sample, surveyed, number).path)
+  focus = addresses.at_path(sample, surveyed, within)
+  best =
+    best_places(surveyed, u32(focus.number), count, addresses.numbers_of(sample, surveyed, kept))
+  best.map(number => addresses.at_number(sample, surveyed, number).path)
 }
 
 // What deleting the folders would free. A file with a name behind a lock doesn't count.
@@ -68,9 +69,9 @@ test "a plan that spares the kept folders frees all that each place promises" (
   hauls = walk.walk(sample, threads: 1, stint: 1)
   surveyed = Survey.new(hauls)
   for kept in samples.ways_to_keep(sample, seed) {
-    spared = places.numbers_of(sample, surveyed, kept)
-    for place in best_places(surveyed, 0, 2, spared) {
-      plan = Plan.new(hauls, surveyed, Choice { deleted: [place], kept: spared, depth: 0 })
+    kept_numbers = addresses.numbers_of(sample, surveyed, kept)
+    for place in best_places(surveyed, 0, 2, kept_numbers) {
+      plan = Plan.new(hauls, surveyed, Choice { deleted: [place], kept: kept_numbers, depth: 0 })
       expect plan.steps[0].frees == surveyed.totals.freeable[place]
       expect plan.steps[0].names == surveyed.totals.names[place]
     }

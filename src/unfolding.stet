@@ -5,10 +5,10 @@
 part proofs/unfolding
 
 import parallel
+import ./addresses
 import ./grafting { Graft }
 import ./memory
 import ./outline { holds, overlaps }
-import ./places
 import ./survey { Survey }
 import ./tidying { are_best, is_below, is_better, is_offered, is_place, is_worth_tidying }
 import ./tree { Tree }
@@ -200,7 +200,7 @@ fn unfolded<T: Tree>(
   tree: T,
   survey: Survey,
   folders: [u32],
-  edit followed: [u32],
+  edit kept: [u32],
   scope: Scope,
   room: Int,
 ) -> Survey {
@@ -208,17 +208,17 @@ fn unfolded<T: Tree>(
     result.by_owner == survey.by_owner and result.partly_seen == survey.partly_seen
   }
 
-  var grafts = List<Graft>(), kept: Int = survey.slots.size
+  var grafts = List<Graft>(), folder_count: Int = survey.slots.size
   for batch in folders.chunks(grafts_at_once) {
     more = parallel.map(batch, at => {
-      folder = places.at_number(tree, survey, at).folder
+      folder = addresses.at_number(tree, survey, at).folder
       Graft { at, inside: Survey.new(walk.walk_alone(tree, folder, scope)) }
     })
 
-    kept += more.sum(graft => graft.inside.slots.size - 1)
-    if memory.for_folders(kept) > room { fail memory.TooLarge {} }
+    folder_count += more.sum(graft => graft.inside.slots.size - 1)
+    if memory.for_folders(folder_count) > room { fail memory.TooLarge {} }
     grafts.append(more)
   }
 
-  grafting.grafted(survey, grafts, edit followed)
+  grafting.grafted(survey, grafts, edit kept)
 }

@@ -8,11 +8,11 @@ test "unfolding every folder gives the plain survey" (sketch: Sketch, schedule: 
   surveyed = Survey.new(samples.walk_shuffled(sample, schedule, Scope.new("/", 0)))
   folded = List.filled_by(surveyed.slots.size, i => u32(i)).filter(i => surveyed.is_folded(i))
   numbers = List.filled_by(surveyed.slots.size, i => u32(i))
-  var followed = copy numbers
-  whole = unfolded(sample, surveyed, folded, edit followed, walk.every_folder, memory.unlimited)
+  var kept = copy numbers
+  whole = unfolded(sample, surveyed, folded, edit kept, walk.every_folder, memory.unlimited)
   expect whole == plain.survey_of(sample)
-  expect followed.map(number => places.at_number(sample, whole, number).path)
-    == numbers.map(number => places.at_number(sample, surveyed, number).path)
+  expect kept.map(number => addresses.at_number(sample, whole, number).path)
+    == numbers.map(number => addresses.at_number(sample, surveyed, number).path)
 }
 
 // The proof about folding starts from this, so it mustn't ask for more than real surveys give.
@@ -25,9 +25,10 @@ fn folding_of(sketch: Sketch, depth: Few) -> Folding {
   sample = sketch.sample()
   whole = plain.survey_of(sample)
   short = Survey.new(walk.walk(sample, threads: 1, scope: Scope.new("/", depth)))
-  paths = List.filled_by(short.slots.size, folder => places.at_number(sample, short, folder).path)
+  paths =
+    List.filled_by(short.slots.size, folder => addresses.at_number(sample, short, folder).path)
   stand_ins = List.filled_by(whole.slots.size, folder => {
-    path = places.at_number(sample, whole, folder).path
+    path = addresses.at_number(sample, whole, folder).path
     u32(paths.find_last_where(outer => path.starts_with(outer)) else panic("it's in the root"))
   })
 
@@ -47,16 +48,16 @@ data Request { focus: u16, depth: Few, top: Few }
 fn report_of<T: Tree>(tree: T, surveyed: Survey, path: Str, request: Request) -> Text {
   layout = Layout { depth: request.depth, top: request.top, in_bytes: true }
   var output = List<u8>()
-  focus = places.at_path(tree, surveyed, path)
+  focus = addresses.at_path(tree, surveyed, path)
   report.write(tree, surveyed, focus, layout, bytes => output.extend(bytes))
   output.into_text_lossy()
 }
 
 fn expect_plain_report<T: Tree>(tree: T, request: Request, schedule: Schedule) {
   whole = plain.survey_of(tree)
-  for path in ["/", places.at_number(tree, whole, request.focus % whole.slots.size).path] {
+  for path in ["/", addresses.at_number(tree, whole, request.focus % whole.slots.size).path] {
     var surveyed = Survey.new(samples.walk_shuffled(tree, schedule, Scope.new(path, request.depth)))
-    within = u32(places.at_path(tree, surveyed, path).number)
+    within = u32(addresses.at_path(tree, surveyed, path).number)
     var kept = List<u32>()
     unfold_best_places(tree, edit surveyed, within, request.top, edit kept)
     expect report_of(tree, surveyed, path, request) == report_of(tree, whole, path, request)
@@ -91,8 +92,8 @@ test "a folder is unfolded only if it may hold one of the best places, or tie wi
   var kept = List<u32>()
   unfold_best_places(sample, edit surveyed, 0, 1, edit kept)
   [best] = tidying.best_places(surveyed, 0, 1) else panic("one was asked for")
-  expect places.at_number(sample, surveyed, best).path == "/a/x/"
-  expect surveyed.is_folded(places.at_path(sample, surveyed, "/c").number)
+  expect addresses.at_number(sample, surveyed, best).path == "/a/x/"
+  expect surveyed.is_folded(addresses.at_path(sample, surveyed, "/c").number)
 }
 
 test "folding never changes a list" (
@@ -103,15 +104,15 @@ test "folding never changes a list" (
 ) {
   sample = sketch.sample()
   whole = plain.survey_of(sample)
-  for path in ["/", places.at_number(sample, whole, request.focus % whole.slots.size).path] {
+  for path in ["/", addresses.at_number(sample, whole, request.focus % whole.slots.size).path] {
     for paths in samples.ways_to_keep(sample, seed) {
       scope = Scope.new(path, request.depth).with_routes(paths)
       var surveyed = Survey.new(samples.walk_shuffled(sample, schedule, scope))
-      var kept = places.numbers_of(sample, surveyed, paths)
-      within = u32(places.at_path(sample, surveyed, path).number)
+      var kept = addresses.numbers_of(sample, surveyed, paths)
+      within = u32(addresses.at_path(sample, surveyed, path).number)
       unfold_best_places(sample, edit surveyed, within, request.top, edit kept)
       expect list_of(sample, surveyed, path, kept, request.top)
-        == list_of(sample, whole, path, places.numbers_of(sample, whole, paths), request.top)
+        == list_of(sample, whole, path, addresses.numbers_of(sample, whole, paths), request.top)
     }
   }
 }
@@ -119,7 +120,7 @@ test "folding never changes a list" (
 fn list_of(sample: Sample, surveyed: Survey, path: Str, kept: [u32], top: Size) -> Text {
   layout = Layout { depth: 0, top, in_bytes: true }
   var output = List<u8>()
-  focus = places.at_path(sample, surveyed, path)
+  focus = addresses.at_path(sample, surveyed, path)
   report.write_list(sample, surveyed, focus, kept, layout, bytes => output.extend(bytes))
   output.into_text_lossy()
 }
@@ -131,10 +132,10 @@ test "nothing inside a kept folder is unfolded" {
   ])
 
   var surveyed = Survey.new(walk.walk(sample, threads: 1, scope: Scope.of_routes(["/b"], 0)))
-  var kept = places.numbers_of(sample, surveyed, ["/b"])
+  var kept = addresses.numbers_of(sample, surveyed, ["/b"])
   unfold_best_places(sample, edit surveyed, 0, 5, edit kept)
   expect list_of(sample, surveyed, "/", kept, 5).ends_with(" /a/x/\n")
-  expect surveyed.is_folded(places.at_path(sample, surveyed, "/b/x").number)
+  expect surveyed.is_folded(addresses.at_path(sample, surveyed, "/b/x").number)
 }
 
 test "unfolding fails just if the folders need more room than there is" {

@@ -1,6 +1,6 @@
+import ./addresses
 import ./listing
 import ./numbering { Numbering }
-import ./places
 import ./samples { Routes, Sample, SampleFile, Schedule, Sketch }
 import ./survey { Survey }
 
@@ -76,7 +76,7 @@ test "a scope can have several routes, as well as the top levels" {
   folders: List<Text> = ["/a/b/c/d/e/", "/a/c/d/", "/b/c/d/e/", "/c/d/e/"]
   sample = Sample.new([SampleFile { size: 1, folders }])
   surveyed = Survey.new(walk(sample, 1, Scope.of_routes(["/a/b/c", "b//c/", "/a", "/z"], 2)))
-  paths = List.filled_by(surveyed.slots.size, at => places.at_number(sample, surveyed, at).path)
+  paths = List.filled_by(surveyed.slots.size, at => addresses.at_number(sample, surveyed, at).path)
   expect paths.join(" ") == "/ /a/ /a/b/ /a/b/c/ /a/b/c/d/ /a/c/ /b/ /b/c/ /b/c/d/ /c/ /c/d/"
 }
 
@@ -91,7 +91,7 @@ test "a job is wholly inside or outside each route's folder" (
   (surveyed, numbers) = (Survey.new(hauls), Numbering.new(hauls))
   for haul in hauls {
     paths = haul.visits.map(
-      visit => places.at_number(sample, surveyed, numbers.number_of(visit.folder)).path
+      visit => addresses.at_number(sample, surveyed, numbers.number_of(visit.folder)).path
     )
     for end in ends {
       inside = paths.count(path => path.starts_with(end))

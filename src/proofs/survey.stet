@@ -7,7 +7,7 @@ pub spec fn are_numbered(visited: [List<u32>], hauls: [Haul], numbering: Numberi
 }
 
 // What a folder's figure will be once these, which are each folder's own, have been rolled up.
-spec fn Totals.inside(self, outer: Int, column: Column, parents: [u32]) -> Int {
+spec fn Totals.inside(self, outer: Int, column: VisitColumn, parents: [u32]) -> Int {
   match column {
     :folded => total_inside(parents, @folders, outer) - width_of(parents, outer)
     :names => total_inside(parents, @names, outer)
@@ -88,7 +88,7 @@ proof fn shards_add_up(
   }
 }
 
-proof fn visits_add_up(outer: Int, column: Column, hauls: [Haul], numbering: Numbering) {
+proof fn visits_add_up(outer: Int, column: VisitColumn, hauls: [Haul], numbering: Numbering) {
   claim read_inside(outer, column, hauls, numbering)
     == numbered_visits(hauls, numbering).sum(((folder, visit)) => {
       if holds(numbering.outline.parents, outer, folder) { figure_of(visit, column) } else { 0 }
@@ -103,7 +103,7 @@ proof fn the_same_work_adds_up_the_same(one: Surveyed, other: Surveyed, files: [
   require did_the_same_work(one, other), parents == other.numbering.outline.parents
 
   claim describe(seen, files) == describe(shuffled, files)
-  claim every outer: Int, column: Column {
+  claim every outer: Int, column: VisitColumn {
     read_inside(outer, column, one.hauls, one.numbering)
       == read_inside(outer, column, other.hauls, other.numbering)
   } by {
