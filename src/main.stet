@@ -7,10 +7,10 @@ import cli
 import cores
 import io
 import runtime
-import ./addresses
+import ./addresses { Address }
 import ./arguments
 import ./listing
-import ./made_up { Disk, NameCount }
+import ./made_up { Disk, Folder, NameCount }
 import ./memory
 import ./plan { Plan, Request }
 import ./report { Layout }
@@ -74,7 +74,9 @@ fn write_output(edit disk: Disk, options: Options, add: fn([u8]) fails io.Error)
   room = memory.room_within(runtime.read(:memory_limit))
   if options.threads is some(threads) { cores.at_most(threads) }
   disk.measure_backups()
-  if options.delete.is_empty() {
+  if options.tidy {
+    write_list(disk, options, room, add)
+  } else if options.delete.is_empty() {
     write_report(disk, options, room, add)
   } else {
     write_plan(disk, options, room, add)
@@ -83,23 +85,15 @@ fn write_output(edit disk: Disk, options: Options, add: fn([u8]) fails io.Error)
 
 fn Options.layout(self) -> Layout { Layout { depth: @depth, top: @top, in_bytes: @bytes } }
 
-// With --tidy, it writes only the list of places, which no depth changes.
 fn write_report(disk: Disk, options: Options, room: Int, add: fn([u8]) fails io.Error) {
-  path = options.folder else "/"
-  depth = if options.tidy { usual_depth } else { options.depth }
-  room_left = memory.room_after_routes(room, options.keep)
-  scope = Scope.new(path, depth).with_routes(options.keep)
-  stint = walk.stint_for(options.names)
-  var surveyed = Survey.new(walk.walk(disk, cores.count(), scope, stint, room_left))
-  focus = addresses.at_path(disk, surveyed, path)
-  var kept = addresses.numbers_of(disk, surveyed, options.keep)
-  within = u32(focus.number)
-  unfolding.unfold_best_places(disk, edit surveyed, within, options.top, edit kept, room_left)
-  if options.tidy {
-    report.write_list(disk, surveyed, focus, kept, options.layout(), add)
-  } else {
-    report.write(disk, surveyed, focus, options.layout(), add)
-  }
+  search = search_for_places(disk, options, options.depth, room)
+  report.write(disk, search.surveyed, search.focus, options.layout(), add)
+}
+
+fn write_list(disk: Disk, options: Options, room: Int, add: fn([u8]) fails io.Error) {
+  // A list is the same at any depth, so --depth isn't allowed to change what it costs.
+  search = search_for_places(disk, options, usual_depth, room)
+  report.write_list(disk, search.surveyed, search.focus, search.kept, options.layout(), add)
 }
 
 fn write_plan(disk: Disk, options: Options, room: Int, add: fn([u8]) fails io.Error) {
@@ -110,6 +104,26 @@ fn write_plan(disk: Disk, options: Options, room: Int, add: fn([u8]) fails io.Er
   surveyed = Survey.new(hauls)
   planned = Plan.new(hauls, surveyed, request.choice(disk, surveyed))
   report.write_plan(disk, surveyed, planned, options.layout(), add)
+}
+
+// A survey in which none of the best places in FOLDER is folded. FOLDER is its `focus`.
+data Search { surveyed: Survey, focus: Address<Folder>, kept: List<u32> }
+
+// There's only one FOLDER, so its refusal needn't name it. Those for --delete and --keep have to.
+data MissingFocus {}
+
+// Walks the disk for a report or a list, in detail down to `depth` levels below FOLDER.
+fn search_for_places(disk: Disk, options: Options, depth: Size, room: Int) -> Search {
+  path = options.folder else "/"
+  room_left = memory.room_after_routes(room, options.keep)
+  scope = Scope.new(path, depth).with_routes(options.keep)
+  stint = walk.stint_for(options.names)
+  var surveyed = Survey.new(walk.walk(disk, cores.count(), scope, stint, room_left))
+  focus = addresses.at_path(disk, surveyed, path) catch :missing(_) { fail MissingFocus {} }
+  var kept = addresses.numbers_of(disk, surveyed, options.keep)
+  within = u32(focus.number)
+  unfolding.unfold_best_places(disk, edit surveyed, within, options.top, edit kept, room_left)
+  Search { surveyed, focus, kept }
 }
 
 fn read_options() -> Options {
@@ -131,8 +145,7 @@ fn main() -> u8 {
   var disk = Disk.new(options.seed, options.names, ignores_locks: options.as_root)
   io.with_stdout(add => write_output(edit disk, options, add)) catch e {
     return match e {
-      addresses.NotFound(:missing(path)) if options.folder == path =>
-        io.report(1, "whodu: the disk has no such folder")
+      MissingFocus(_) => io.report(1, "whodu: the disk has no such folder")
       addresses.NotFound(:missing(path)) =>
         io.report(1, "whodu: the disk has no such folder: {path}")
       addresses.NotFound(:behind_lock(path)) =>
