@@ -38,10 +38,7 @@ pub fn write<T: Tree, E>(
   }
 
   if survey.is_incomplete(focus.number) {
-    inside = survey.unreadable_folders.filter(
-      number => focus.number <= number < survey.end_of(focus.number)
-    )
-    add(unreadable_list(tree, survey, inside, layout))
+    add(unreadable_list(tree, survey, survey.unreadable_inside(focus.number), layout))
   }
 
   if survey.is_incomplete(0) { add(closing_note) }

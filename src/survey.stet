@@ -83,6 +83,12 @@ pub fn Survey.is_incomplete(self, folder: Int) -> Bool {
   @totals.unreadable[folder] > 0
 }
 
+// This includes the folder itself, if it's unreadable.
+pub fn Survey.unreadable_inside(self, folder: Int) -> List<u32> {
+  end = @end_of(folder)
+  @unreadable_folders.filter(inner => folder <= inner < end)
+}
+
 pub fn Survey.grand_total(self) -> Usage {
   claim every unit: Unit { amount(result, unit) == total_of(@by_owner, unit) }
 

@@ -72,13 +72,9 @@ pub fn best_places(survey: Survey, within: u32, count: Size, kept: [u32] = []) -
     outline.outer_folders_are_nested(survey.outline.parents, place, kept_folder, folder)
   }
 
-  var places = outermost(survey.outline, worth_tidying(survey, within))
-  if not kept.is_empty() {
-    overlaps_kept = survey.outline.overlapping(kept)
-    places.retain(place => not overlaps_kept[place])
-  }
-
-  places.sort_by_int(place => -survey.totals.freeable[place])
+  // Most searches keep nothing, and so needn't mark every folder.
+  overlaps_kept: List<Bool> = if kept.is_empty() { [] } else { survey.outline.overlapping(kept) }
+  var places = ranked_places(survey, within, place => kept.is_empty() or not overlaps_kept[place])
   prove are_best(places, survey, within, max(places.size, count), kept)
   places.truncate(count)
   places
@@ -107,12 +103,9 @@ pub fn passed_over(survey: Survey, within: u32, kept: [u32]) -> List<u32> {
 
   if kept.is_empty() { return [] }
 
-  var places = outermost(survey.outline, worth_tidying(survey, within))
   overlaps_kept = survey.outline.overlapping(kept)
   is_kept = survey.outline.in_any(kept)
-  places.retain(place => overlaps_kept[place] and not is_kept[place])
-  places.sort_by_int(place => -survey.totals.freeable[place])
-  places
+  ranked_places(survey, within, place => overlaps_kept[place] and not is_kept[place])
 }
 
 // Counts the unreadable folders that may hide a place which would be on offer.
@@ -125,8 +118,15 @@ pub fn count_unsearched(survey: Survey, within: u32, kept: [u32]) -> Int {
   }
 
   is_kept = survey.outline.in_any(kept)
-  end = survey.end_of(within)
-  survey.unreadable_folders.count(folder => within <= folder < end and not is_kept[folder])
+  survey.unreadable_inside(within).count(folder => not is_kept[folder])
+}
+
+// Returns the wanted places, best first.
+inline fn ranked_places(survey: Survey, within: u32, is_wanted: fn(u32) -> Bool) -> List<u32> {
+  var places = outermost(survey.outline, worth_tidying(survey, within))
+  places.retain(place => is_wanted(place))
+  places.sort_by_int(place => -survey.totals.freeable[place])
+  places
 }
 
 spec fn are_rising(folders: [u32]) -> Bool {
