@@ -9,11 +9,14 @@ import io
 import runtime
 import ./addresses { Address }
 import ./arguments
+import ./layout { Layout }
+import ./list_report
 import ./listing
 import ./made_up { Disk, Folder, NameCount }
 import ./memory
 import ./plan { Plan, Request }
-import ./report { Layout }
+import ./plan_report
+import ./report
 import ./survey { Survey }
 import ./tally
 import ./unfolding
@@ -93,7 +96,7 @@ fn write_report(disk: Disk, options: Options, room: Int, add: fn([u8]) fails io.
 fn write_list(disk: Disk, options: Options, room: Int, add: fn([u8]) fails io.Error) {
   // A list is the same at any depth, so --depth isn't allowed to change what it costs.
   search = search_for_places(disk, options, usual_depth, room)
-  report.write_list(disk, search.surveyed, search.focus, search.kept, options.layout(), add)
+  list_report.write(disk, search.surveyed, search.focus, search.kept, options.layout(), add)
 }
 
 fn write_plan(disk: Disk, options: Options, room: Int, add: fn([u8]) fails io.Error) {
@@ -103,7 +106,7 @@ fn write_plan(disk: Disk, options: Options, room: Int, add: fn([u8]) fails io.Er
   hauls = walk.walk(disk, cores.count(), request.scope(), stint, walk_room)
   surveyed = Survey.new(hauls)
   planned = Plan.new(hauls, surveyed, request.choice(disk, surveyed))
-  report.write_plan(disk, surveyed, planned, options.layout(), add)
+  plan_report.write(disk, surveyed, planned, options.layout(), add)
 }
 
 // A survey in which none of the best places in FOLDER is folded. FOLDER is its `focus`.

@@ -1,14 +1,19 @@
 // Writes a plan out, in the report's columns.
-part of report
+import ./addresses
+import ./effects { Hold }
+import ./layout { Layout, closing_note, counted, empty_table, most_first, unreadable_list }
+import ./plan { Plan }
+import ./survey { Survey }
+import ./tree { Tree }
 
-pub fn write_plan<T: Tree, E>(
+pub fn write<T: Tree, E>(
   tree: T,
   survey: Survey,
   plan: Plan,
   layout: Layout,
   add: fn([u8]) fails E,
 ) {
-  add(plan_summary(plan, layout))
+  add(summary(plan, layout))
   add("\nSteps\n")
   write_steps(tree, survey, plan, layout, add)
   add("\nOwners\n{freed_table(tree.owners(), plan, layout)}")
@@ -31,19 +36,14 @@ fn has_mark(plan: Plan, layout: Layout) -> Bool {
     or (0 < layout.top < plan.holders.size and plan.may_have_more_holders())
 }
 
-fn plan_summary(plan: Plan, layout: Layout) -> Text {
+fn summary(plan: Plan, layout: Layout) -> Text {
   freed = plan.freed()
   var text = "If these folders were deleted\n"
   text.add("{layout.size_cell(freed.bytes, plan.is_incomplete())} freed, in ")
   text.add("{counted(freed.files, "file")}\n")
   text.add("{layout.size_cell(plan.still_used.bytes, plan.may_use_more())} still used, by ")
   text.add("{counted(plan.still_used.files, "file")} with a name that stays\n")
-  if plan.unknown.files > 0 {
-    text.add("{layout.size_cell(plan.unknown.bytes, false)} not known to be freed, in ")
-    text.add("{counted(plan.unknown.files, "file")} with a name that wasn't seen\n")
-  }
-
-  text
+  text + layout.partly_seen_line(plan.unknown, "not known to be freed")
 }
 
 fn write_steps<T: Tree, E>(
@@ -93,8 +93,5 @@ fn write_holders<T: Tree, E>(
   }
 
   add(layout.not_listed(plan.holders.size, plan.may_have_more_holders()))
-  if plan.held_unseen.files > 0 {
-    add("{layout.size_cell(plan.held_unseen.bytes, false)} may also be held elsewhere, in ")
-    add("{counted(plan.held_unseen.files, "file")} with a name that wasn't seen\n")
-  }
+  add(layout.partly_seen_line(plan.held_unseen, "may also be held elsewhere"))
 }

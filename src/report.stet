@@ -1,23 +1,9 @@
-// Writes a survey out for people to read.
-part plan_report
-
+// Writes the report, which shows who is using the disk and what each folder would free.
 import ./addresses { Address }
-import ./effects { Hold }
-import ./plan { Plan }
-import ./survey { Survey, Totals }
-import ./tally { OwnerTotals }
+import ./layout { Layout, closing_note, counted, most_first, unreadable_list, write_places }
+import ./survey { Survey }
 import ./tidying
 import ./tree { Tree }
-
-pub data Layout {
-  depth: Size,  // How many levels of subfolders to show.
-  top: Size,    // How many places to tidy, and unreadable folders, to list.
-  in_bytes: Bool,
-}
-
-const units: List<Text> = ["KiB", "MiB", "GiB", "TiB", "PiB", "EiB"]
-const empty_table = "  none\n"
-const closing_note = "\n+ is incomplete: unreadable folders may hold more.\n"
 
 // The summary and the owners are for the whole tree, and the rest is for the folder `focus`.
 pub fn write<T: Tree, E>(
@@ -44,34 +30,6 @@ pub fn write<T: Tree, E>(
   if survey.is_incomplete(0) { add(closing_note) }
 }
 
-// Writes only the best places to tidy in `focus`, apart from those that overlap a kept folder, and
-// then what it left out.
-pub fn write_list<T: Tree, E>(
-  tree: T,
-  survey: Survey,
-  focus: Address<T.Folder>,
-  kept: [u32],
-  layout: Layout,
-  add: fn([u8]) fails E,
-) {
-  if layout.top == 0 { return }
-
-  within = u32(focus.number)
-  best = tidying.best_places(survey, within, layout.top, kept)
-  write_places(tree, survey, best, layout, add)
-
-  passed_over = tidying.passed_over(survey, within, kept)
-  if not passed_over.is_empty() { add("\nPassed over for holding a kept folder\n") }
-  for number in passed_over { add("  {addresses.at_number(tree, survey, number).path}\n") }
-
-  unsearched = tidying.count_unsearched(survey, within, kept)
-  if unsearched > 0 {
-    add("\nNot searched: {counted(unsearched, "unreadable folder")}.\n")
-  }
-
-  if best.any(place => survey.is_incomplete(place)) { add(closing_note) }
-}
-
 fn summary(survey: Survey, layout: Layout) -> Text {
   total = survey.grand_total()
   is_incomplete = survey.is_incomplete(0)
@@ -82,12 +40,7 @@ fn summary(survey: Survey, layout: Layout) -> Text {
   text.add(
     "{layout.size_cell(survey.totals.apparent[0], is_incomplete)} apparent, counting each name\n"
   )
-  if survey.partly_seen.files > 0 {
-    text.add("{layout.size_cell(survey.partly_seen.bytes, false)} not known to be freeable, in ")
-    text.add("{counted(survey.partly_seen.files, "file")} with a name that wasn't seen\n")
-  }
-
-  text
+  text + layout.partly_seen_line(survey.partly_seen, "not known to be freeable")
 }
 
 // Each folder is followed by its subfolders, starting with the one that frees the most.
@@ -118,107 +71,4 @@ fn owner_table(owners: [Text], survey: Survey, layout: Layout) -> Text {
   }
 
   text
-}
-
-fn most_first(by_owner: [OwnerTotals]) -> List<Int> {
-  List.filled_by(by_owner.size, owner => owner).sorted_by(owner => -by_owner[owner].total().bytes)
-}
-
-fn write_places<T: Tree, E>(
-  tree: T,
-  survey: Survey,
-  best: [u32],
-  layout: Layout,
-  add: fn([u8]) fails E,
-) {
-  add("Best places to tidy\n")
-  add(if best.is_empty() { empty_table } else { layout.folder_heading() })
-  for number in best {
-    add(layout.folder_row(survey, number, addresses.at_number(tree, survey, number).path))
-  }
-}
-
-fn unreadable_list<T: Tree>(tree: T, survey: Survey, folders: [u32], layout: Layout) -> Text {
-  var text = "\nUnreadable folders\n"
-  for number in folders.first_items(layout.top) {
-    text.add("  {addresses.at_number(tree, survey, number).path}\n")
-  }
-
-  text + layout.not_listed(folders.size, false)
-}
-
-fn Layout.not_listed(self, rows: Size, is_incomplete: Bool) -> Text {
-  if rows <= @top { return "" }
-
-  "  {(rows - @top).with_commas()}{if is_incomplete { "+" } else { "" }} not listed\n"
-}
-
-fn Layout.folder_heading(self) -> Text { @row("freeable ", "apparent ", "names ", "folder") }
-
-fn Layout.folder_row(self, survey: Survey, number: Int, path: Str) -> Text {
-  Totals { freeable, apparent, names, .. } = survey.totals
-  @figure_row(freeable[number], apparent[number], names[number], survey.is_incomplete(number), path)
-}
-
-fn Layout.owner_row(self, totals: OwnerTotals, is_incomplete: Bool, owner: Str) -> Text {
-  total = totals.total()
-  @figure_row(total.bytes, totals.shared.bytes, total.files, is_incomplete, owner)
-}
-
-fn Layout.figure_row(
-  self,
-  first_size: Int,
-  second_size: Int,
-  count: Int,
-  is_incomplete: Bool,
-  label: Str,
-) -> Text {
-  @row(
-    @size_cell(first_size, is_incomplete),
-    @size_cell(second_size, is_incomplete),
-    marked(count.with_commas(), is_incomplete),
-    label,
-  )
-}
-
-// The columns have fixed widths, so that a million rows can be written as they're made.
-fn Layout.row(self, first: Str, second: Str, count: Str, label: Str) -> Text {
-  "{first.pad_start(@size_width())} {second.pad_start(@size_width())} {count.pad_start(14)} {label}\n"
-}
-
-fn Layout.size_width(self) -> Size {
-  if @in_bytes { 18 } else { 13 }
-}
-
-fn Layout.size_cell(self, bytes: Int, is_incomplete: Bool) -> Text {
-  claim result.ends_with("+") == is_incomplete
-
-  marked(if @in_bytes { "{bytes}" } else { with_unit(bytes) }, is_incomplete)
-    .pad_start(@size_width())
-}
-
-fn marked(figure: Str, is_incomplete: Bool) -> Text {
-  claim result.starts_with(figure), result.ends_with("+") == is_incomplete
-
-  figure + if is_incomplete { "+" } else { " " }
-}
-
-fn counted(count: Int, noun: Str) -> Text {
-  "{count.with_commas()} {noun}{if count == 1 { "" } else { "s" }}"
-}
-
-fn with_unit(bytes: Int) -> Text {
-  if bytes < 1024 { return "{bytes} B" }
-  power = (u64(bytes).bit_width() - 1) / 10
-  tenths = tenths_of(bytes, 1 << (10 * power))
-  "{tenths / 10}.{tenths % 10} {units[power - 1]}"
-}
-
-fn tenths_of(bytes: Int, unit: Int) -> Int {
-  require bytes >= 0, unit > 0
-
-  // It rounds down, so that it never promises more than there is.
-  claim result * unit <= 10 * bytes < (result + 1) * unit
-
-  Int(i128(bytes) * 10 / unit)
 }

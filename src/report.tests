@@ -1,6 +1,8 @@
 import random
+import ./list_report
 import ./listing
-import ./plan { Request }
+import ./plan { Plan, Request }
+import ./plan_report
 import ./samples { Sample, SampleFile, Sketch }
 import ./walk
 
@@ -116,16 +118,6 @@ test "an empty file with a hidden name is still mentioned" {
     .contains(" 0 B  not known to be freeable, in 1 file ")
 }
 
-test with_unit {
-  0                         => "0 B"
-  1023                      => "1023 B"
-  1024                      => "1.0 KiB"
-  2047                      => "1.9 KiB"
-  1_048_575                 => "1023.9 KiB"
-  1_048_576                 => "1.0 MiB"
-  9_223_372_036_854_775_807 => "7.9 EiB"
-}
-
 fn plan_of(sample: Sample, deleted: [Text], kept: [Text], top: Size, depth: Size = 1) -> Text {
   request = Request { deleted, kept, depth }
   hauls = walk.walk(sample, 1, request.scope())
@@ -133,7 +125,7 @@ fn plan_of(sample: Sample, deleted: [Text], kept: [Text], top: Size, depth: Size
   planned = Plan.new(hauls, surveyed, request.choice(sample, surveyed))
   var output = List<u8>()
   layout = Layout { depth, top, in_bytes: false }
-  write_plan(sample, surveyed, planned, layout, bytes => output.extend(bytes))
+  plan_report.write(sample, surveyed, planned, layout, bytes => output.extend(bytes))
   output.into_text_lossy()
 }
 
@@ -256,7 +248,7 @@ fn list_of(sample: Sample, path: Str, kept: [Text], top: Size) -> Text {
   numbers = addresses.numbers_of(sample, surveyed, kept)
   var output = List<u8>()
   layout = Layout { depth: 0, top, in_bytes: true }
-  write_list(sample, surveyed, focus, numbers, layout, bytes => output.extend(bytes))
+  list_report.write(sample, surveyed, focus, numbers, layout, bytes => output.extend(bytes))
   output.into_text_lossy()
 }
 

@@ -1,6 +1,8 @@
+import ./layout { Layout }
+import ./list_report
 import ./made_up { Disk }
 import ./plain
-import ./report { Layout }
+import ./report
 import ./samples { Sample, SampleFile, Schedule, Sketch }
 
 test "unfolding every folder gives the plain survey" (sketch: Sketch, schedule: Schedule) {
@@ -121,7 +123,7 @@ fn list_of(sample: Sample, surveyed: Survey, path: Str, kept: [u32], top: Size) 
   layout = Layout { depth: 0, top, in_bytes: true }
   var output = List<u8>()
   focus = addresses.at_path(sample, surveyed, path)
-  report.write_list(sample, surveyed, focus, kept, layout, bytes => output.extend(bytes))
+  list_report.write(sample, surveyed, focus, kept, layout, bytes => output.extend(bytes))
   output.into_text_lossy()
 }
 
