@@ -1,5 +1,5 @@
 // Finds all of each bundle's sightings in a shard, by chaining their positions together.
-import ./settlement { Located }
+import ./tally { Located }
 
 // `firsts` has the position of each bundle's first sighting. `next` has, for each sighting, that of
 // its bundle's next one, or 0 at the end.

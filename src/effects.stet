@@ -4,8 +4,7 @@ import ./fates { Fate }
 import ./outline { Outline }
 import ./rules { BundledFile, Effect, Figure, Unit, amount, describe, due, fate_of, has_effect }
 import ./runs { Ledger }
-import ./settlement { Located }
-import ./tally { Usage }
+import ./tally { Located, Usage }
 
 // The still-used files that have a name left in one holder, and those that have none elsewhere.
 pub data Hold { all: Usage = Usage {}, alone: Usage = Usage {} }

@@ -83,10 +83,6 @@ spec fn Survey.counts_each_file_once(
   }
 }
 
-pub spec fn total_of(by_owner: [OwnerTotals], unit: Unit) -> Int {
-  by_owner.sum(has => amount(has.unshared, unit) + amount(has.shared, unit))
-}
-
 // One of the figures that a visit brings back.
 pub type VisitColumn = folded | names | apparent | freeable
 
@@ -135,11 +131,6 @@ spec fn located(sightings: [Sighting], folders: [u32]) -> [Located] {
 // The files that the jobs counted for themselves, since they needed no shard.
 spec fn tallied(hauls: [Haul], owner: Int, is_shared: Bool, unit: Unit) -> Int {
   hauls.sum(haul => owned_by(haul.by_owner, owner, is_shared, unit))
-}
-
-pub spec fn owned_by(by_owner: [OwnerTotals], owner: Int, is_shared: Bool, unit: Unit) -> Int {
-  has = by_owner.get(owner) else return 0
-  amount(if is_shared { has.shared } else { has.unshared }, unit)
 }
 
 // A walk, and what `Survey.new` made of it.

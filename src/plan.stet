@@ -7,13 +7,11 @@ import ./effects { Effects, Hold }
 import ./fates { Choice, Fate }
 import ./numbering { Numbering }
 import ./rules { BundledFile, Effect, Figure, Unit, amount, describe, due }
-import ./settlement { Located }
 import ./shards { shard_count }
 import ./survey {
-  VisitColumn, Survey, are_numbered, before_shard, figure_of, folders_of, in_shard, owned_by,
-  sighted, total_of,
+  Survey, VisitColumn, are_numbered, before_shard, figure_of, folders_of, in_shard, sighted,
 }
-import ./tally { OwnerTotals, Usage }
+import ./tally { Located, OwnerTotals, Usage, add_owner_totals, owned_by, sum_of_owners, total_of }
 import ./tree { Tree }
 import ./walk { Haul, Scope, Visit }
 
@@ -98,9 +96,7 @@ pub fn Plan.may_have_more_holders(self) -> Bool { @may_use_more() or @held_unsee
 pub fn Plan.freed(self) -> Usage {
   claim every unit: Unit { amount(result, unit) == total_of(@freed_by_owner, unit) }
 
-  var freed = Usage {}
-  for owner in @freed_by_owner { freed.add(owner.total()) }
-  freed
+  sum_of_owners(@freed_by_owner)
 }
 
 // Each shard may have figures for most of the holders, so they're merged after this many.
@@ -184,7 +180,7 @@ fn add_tallies(
   for job, haul in hauls {
     invariant has_tallied(by_owner, old by_owner, Walked { ..walked, hauls: hauls[..job] })
 
-    if are_removed(visited[job], fates) { survey.add_owner_totals(edit by_owner, haul.by_owner) }
+    if are_removed(visited[job], fates) { add_owner_totals(edit by_owner, haul.by_owner) }
   }
 }
 

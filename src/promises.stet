@@ -3,8 +3,7 @@
 import ./fates { Choice, Fate, is_holder, level_of }
 import ./outline { holds }
 import ./rules { Effect, counts_for, fate_of, has_effect }
-import ./settlement { Located }
-import ./tally { Bundle }
+import ./tally { Bundle, Located }
 
 // A plan's folders in an outline, and the fates that they give.
 pub spec data Chosen { choice: Choice, parents: List<u32>, fates: List<Fate> }

@@ -4,8 +4,7 @@
 // every list of files that the sightings `describe`.
 import ./fates { Fate }
 import ./outline { holds }
-import ./settlement { Located }
-import ./tally { Bundle, Usage }
+import ./tally { Bundle, Located, Usage }
 
 // `position` is how many of the bundle's files come before this one.
 pub data BundledFile { bundle: Bundle, position: Size, size: Size }

@@ -8,8 +8,7 @@ import ./rules {
   BundledFile, Figure, Unit, amount, amount_in, counts_for, describe, describes, due, due_for,
   is_cut, names_of,
 }
-import ./settlement { Located }
-import ./tally { Bundle, Sighting, Usage }
+import ./tally { Bundle, Located, Sighting, Usage }
 
 // Adds up runs, for the figures that it keeps.
 pub trait Ledger {

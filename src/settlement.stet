@@ -4,7 +4,7 @@ import ./outline { Outline, holds }
 import ./rules { BundledFile, Figure, amount, counts_for, describe, due }
 import ./runs { Ledger }
 import ./shared_file { SharedFile }
-import ./tally { Sighting, Usage }
+import ./tally { Located, Usage }
 
 pub data Credit { folder: u32, bytes: Size }
 
@@ -33,9 +33,6 @@ pub spec fn credited_inside(parents: [u32], credits: [Credit], outer: Int) -> In
 // Most credits go to a few folders near the root. So the list starts with this many that are still
 // being added to, and one is moved to the end when another folder needs its place.
 const open_credits = 32
-
-// A sighting, and the number of the folder that it counts for.
-pub data Located { sighting: Sighting, folder: u32 }
 
 // Each file that was seen counts once in all, and once for its owner. It's freeable from just the
 // folders that hold all of its names, however its bundle was cut.

@@ -1,4 +1,4 @@
-import ./tally { Bundle }
+import ./tally { Bundle, Sighting }
 
 type SomeFolder = u32 where it <= 5
 

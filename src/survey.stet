@@ -6,9 +6,11 @@ import parallel
 import ./numbering { Numbering, finds_all_of, order_changes_no_number }
 import ./outline { Outline, add_to, holds, total_inside, width_of }
 import ./rules { BundledFile, Figure, Unit, amount, describe, due }
-import ./settlement { Located, Settlement, credited_inside }
+import ./settlement { Settlement, credited_inside }
 import ./shards { Shard, Sharded, shard_count, shard_of }
-import ./tally { OwnerTotals, Sighting, Usage }
+import ./tally {
+  Located, OwnerTotals, Sighting, Usage, add_owner_totals, owned_by, sum_of_owners, total_of,
+}
 import ./walk { Haul, Visit }
 
 // What a folder has, counting all the folders inside it. The lists are indexed by folders' numbers.
@@ -92,9 +94,7 @@ pub fn Survey.unreadable_inside(self, folder: Int) -> List<u32> {
 pub fn Survey.grand_total(self) -> Usage {
   claim every unit: Unit { amount(result, unit) == total_of(@by_owner, unit) }
 
-  var total = Usage {}
-  for owner in @by_owner { total.add(owner.total()) }
-  total
+  sum_of_owners(@by_owner)
 }
 
 // Returns the number of the folder for each of each job's visits.
@@ -304,26 +304,6 @@ fn add_settled(edit by_owner: [OwnerTotals], settlement: Settlement) {
     }
 
     by_owner[at].shared.add(usage)
-  }
-}
-
-pub fn add_owner_totals(edit by_owner: [OwnerTotals], more: [OwnerTotals]) {
-  require more.size == by_owner.size
-  claim every unit: Unit {
-    total_of(by_owner, unit) == total_of(old by_owner, unit) + total_of(more, unit)
-  }
-
-  claim every owner: Int, is_shared: Bool, unit: Unit {
-    owned_by(by_owner, owner, is_shared, unit)
-      == owned_by(old by_owner, owner, is_shared, unit) + owned_by(more, owner, is_shared, unit)
-  }
-
-  for at, has in more {
-    invariant every unit: Unit {
-      total_of(by_owner, unit) == total_of(old by_owner, unit) + total_of(more[..at], unit)
-    }
-
-    by_owner[at].add(has)
   }
 }
 

@@ -1,4 +1,5 @@
-// What one job has made of the files that it's read.
+// What one job has made of the files that it's read. A survey and a plan add up the same kinds of
+// figures.
 import ./rules { Unit, amount }
 import ./shards { Unsorted }
 import ./tree { File, Owner }
@@ -26,6 +27,43 @@ pub fn OwnerTotals.total(self) -> Usage {
   Usage { files: @unshared.files + @shared.files, bytes: @unshared.bytes + @shared.bytes }
 }
 
+pub spec fn total_of(by_owner: [OwnerTotals], unit: Unit) -> Int {
+  by_owner.sum(has => amount(has.unshared, unit) + amount(has.shared, unit))
+}
+
+pub spec fn owned_by(by_owner: [OwnerTotals], owner: Int, is_shared: Bool, unit: Unit) -> Int {
+  has = by_owner.get(owner) else return 0
+  amount(if is_shared { has.shared } else { has.unshared }, unit)
+}
+
+pub fn sum_of_owners(by_owner: [OwnerTotals]) -> Usage {
+  claim every unit: Unit { amount(result, unit) == total_of(by_owner, unit) }
+
+  var total = Usage {}
+  for owner in by_owner { total.add(owner.total()) }
+  total
+}
+
+pub fn add_owner_totals(edit by_owner: [OwnerTotals], more: [OwnerTotals]) {
+  require more.size == by_owner.size
+  claim every unit: Unit {
+    total_of(by_owner, unit) == total_of(old by_owner, unit) + total_of(more, unit)
+  }
+
+  claim every owner: Int, is_shared: Bool, unit: Unit {
+    owned_by(by_owner, owner, is_shared, unit)
+      == owned_by(old by_owner, owner, is_shared, unit) + owned_by(more, owner, is_shared, unit)
+  }
+
+  for at, has in more {
+    invariant every unit: Unit {
+      total_of(by_owner, unit) == total_of(old by_owner, unit) + total_of(more[..at], unit)
+    }
+
+    by_owner[at].add(has)
+  }
+}
+
 // A row of shared files that were linked together, such as an album, so that they have the same
 // owner and number of names. It may be just one file. A file is always sighted as part of the same
 // bundle, and no other bundle has its identity.
@@ -34,6 +72,9 @@ pub data Bundle { identity: u64, links: u16, owner: Owner }
 // One name for each of a run of a bundle's files. `start` counts the bundle's files before the run,
 // and `end` counts those and the run. `visit` is a position in the visits of the job that saw it.
 pub data Sighting { bundle: Bundle, start: Usage, end: Usage, visit: u32 }
+
+// A sighting, and the number of the folder that it counts for, which is only known after the walk.
+pub data Located { sighting: Sighting, folder: u32 }
 
 // `freeable` leaves out the files that were sighted, since those are settled after the walk.
 pub data Sums { names: Int = 0, apparent: Int = 0, freeable: Int = 0 }
