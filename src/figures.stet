@@ -83,18 +83,6 @@ spec fn Survey.counts_each_file_once(
   }
 }
 
-// One of the figures that a visit brings back.
-pub type VisitColumn = folded | names | apparent | freeable
-
-pub spec fn figure_of(visit: Visit, column: VisitColumn) -> Int {
-  match column {
-    :folded => visit.folded
-    :names => visit.sums.names
-    :apparent => visit.sums.apparent
-    :freeable => visit.sums.freeable
-  }
-}
-
 // What the visits to a folder, and to those inside it, add up to.
 spec fn read_inside(outer: Int, column: VisitColumn, hauls: [Haul], numbering: Numbering) -> Int {
   hauls.sum(haul => visited_inside(outer, column, haul.visits, numbering))
@@ -113,19 +101,6 @@ spec fn visited_inside(
       0
     }
   })
-}
-
-// Every sighting that the walk made, with the folder of the visit that made it.
-pub spec fn sighted(hauls: [Haul], numbering: Numbering) -> [Located] {
-  hauls.flat_map(haul => located(haul.sightings.all, folders_of(haul, numbering)))
-}
-
-pub spec fn folders_of(haul: Haul, numbering: Numbering) -> [u32] {
-  haul.visits.map(visit => numbering.number(visit.folder))
-}
-
-spec fn located(sightings: [Sighting], folders: [u32]) -> [Located] {
-  sightings.map(sighting => Located { sighting, folder: folders.get(sighting.visit) else 0 })
 }
 
 // The files that the jobs counted for themselves, since they needed no shard.

@@ -5,12 +5,14 @@ import parallel
 import ./addresses
 import ./effects { Effects, Hold }
 import ./fates { Choice, Fate }
+import ./gathering {
+  VisitColumn, are_numbered, before_shard, figure_of, folders_of, folders_visited, in_shard,
+  owner_count, sighted, sighted_in,
+}
 import ./numbering { Numbering }
 import ./rules { BundledFile, Effect, Figure, Unit, amount, describe, due }
 import ./shards { shard_count }
-import ./survey {
-  Survey, VisitColumn, are_numbered, before_shard, figure_of, folders_of, in_shard, sighted,
-}
+import ./survey { Survey }
 import ./tally { Located, OwnerTotals, Usage, add_owner_totals, owned_by, sum_of_owners, total_of }
 import ./tree { Tree }
 import ./walk { Haul, Scope, Visit }
@@ -57,8 +59,10 @@ pub fn Plan.new(hauls: [Haul], surveyed: Survey, choice: Choice) -> Plan {
     (step >= result.complete_steps) == any_is_gone(surveyed.unreadable_folders, walked.fates, step)
   }
 
+  // The hauls name folders by ids that depend on the order of the walk, so a Survey doesn't keep
+  // them. Numbering the hauls again leads from those ids to the same numbers that the survey has.
   numbering = Numbering.new(hauls)
-  visited = survey.folders_visited(hauls, numbering)
+  visited = folders_visited(hauls, numbering)
   fates = choice.fates(numbering.outline)
   shared = shared_effects(hauls, visited, numbering, fates, choice.deleted.size)
 
@@ -114,14 +118,14 @@ fn shared_effects(
   spec parents = numbering.outline.parents
   claim result.are_due(all, parents, fates)
 
-  owners = survey.owner_count(hauls)
+  owners = owner_count(hauls)
   var total = Effects.empty(steps, owners)
   for round in 0..shard_count / shards_at_once {
     invariant total.are_due(before_shard(all, round * shards_at_once), parents, fates)
 
     first = round * shards_at_once
     batch = parallel.filled_by(shards_at_once, at => {
-      seen = survey.sighted_in(hauls, visited, numbering, first + at)
+      seen = sighted_in(hauls, visited, numbering, first + at)
       Effects.new(seen, numbering.outline, fates, steps, owners)
     })
 

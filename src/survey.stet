@@ -3,14 +3,16 @@
 part figures, proofs/survey
 
 import parallel
+import ./gathering {
+  VisitColumn, are_numbered, before_shard, figure_of, folders_visited, in_shard, owner_count,
+  sighted, sighted_in,
+}
 import ./numbering { Numbering, finds_all_of, order_changes_no_number }
 import ./outline { Outline, add_to, holds, total_inside, width_of }
 import ./rules { BundledFile, Figure, Unit, amount, describe, due }
 import ./settlement { Settlement, credited_inside }
-import ./shards { Shard, Sharded, shard_count, shard_of }
-import ./tally {
-  Located, OwnerTotals, Sighting, Usage, add_owner_totals, owned_by, sum_of_owners, total_of,
-}
+import ./shards { Shard, shard_count }
+import ./tally { OwnerTotals, Usage, add_owner_totals, owned_by, sum_of_owners, total_of }
 import ./walk { Haul, Visit }
 
 // What a folder has, counting all the folders inside it. The lists are indexed by folders' numbers.
@@ -97,13 +99,6 @@ pub fn Survey.grand_total(self) -> Usage {
   sum_of_owners(@by_owner)
 }
 
-// Returns the number of the folder for each of each job's visits.
-pub fn folders_visited(hauls: [Haul], numbering: Numbering) -> List<List<u32>> {
-  claim are_numbered(result, hauls, numbering)
-
-  parallel.map(hauls, haul => haul.visits.map(visit => numbering.number_of(visit.folder)))
-}
-
 fn settle_shards(hauls: [Haul], visited: [List<u32>], numbering: Numbering) -> List<Settlement> {
   proved require are_numbered(visited, hauls, numbering)
   spec seen = sighted(hauls, numbering)
@@ -130,49 +125,6 @@ fn settle(hauls: [Haul], visited: [List<u32>], numbering: Numbering, shard: Shar
     owner_count(hauls),
   )
 }
-
-pub fn sighted_in(
-  hauls: [Haul],
-  visited: [List<u32>],
-  _numbering: Numbering,
-  shard: Shard,
-) -> List<Located> {
-  claim if are_numbered(visited, hauls, _numbering) {
-    result == in_shard(sighted(hauls, _numbering), shard)
-  }
-
-  var seen = List<Located>()
-  for job, haul in hauls {
-    invariant if are_numbered(visited, hauls, _numbering) {
-      seen == in_shard(sighted(hauls[..job], _numbering), shard)
-    }
-
-    // A job has only a few sightings in each shard, so most of the time would go in waiting for
-    // them.
-    if hauls.get(job + 12) is some(later) { later.sightings.prefetch_bounds(shard) }
-    if hauls.get(job + 6) is some(later) { later.sightings.prefetch(shard) }
-    locate(haul.sightings, shard, visited[job], edit seen)
-    proof locating_keeps_the_shard(haul.sightings.all, visited[job], shard)
-  }
-
-  seen
-}
-
-// Adds one job's sightings in a shard. `folders` has the folder for each of its visits.
-inline fn locate(sightings: Sharded, shard: Shard, folders: [u32], edit seen: List<Located>) {
-  claim seen
-    == old seen + located(
-      sightings.all.filter(sighting => shard_of(sighting.bundle.identity) == shard),
-      folders,
-    )
-
-  sightings.each_in(shard, sighting => seen.push(Located {
-    sighting,
-    folder: folders[sighting.visit],
-  }))
-}
-
-pub fn owner_count(hauls: [Haul]) -> Size { hauls[0].by_owner.size }
 
 // Returns each folder's own figures, without those of the folders inside it.
 fn add_visits(hauls: [Haul], visited: [List<u32>], numbering: Numbering) -> Totals {

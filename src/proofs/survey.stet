@@ -1,11 +1,6 @@
 // How the parts of a survey add up.
 part of survey
 
-pub spec fn are_numbered(visited: [List<u32>], hauls: [Haul], numbering: Numbering) -> Bool {
-  visited.size == hauls.size
-    and every job, haul in hauls { visited[job] == folders_of(haul, numbering) }
-}
-
 // What a folder's figure will be once these, which are each folder's own, have been rolled up.
 spec fn Totals.inside(self, outer: Int, column: VisitColumn, parents: [u32]) -> Int {
   match column {
@@ -36,19 +31,6 @@ spec fn are_owner_totals_of(
               + settled(settlements, :owned(owner, unit), parents)
       }
   }
-}
-
-pub spec fn in_shard(seen: [Located], shard: Int) -> [Located] {
-  seen.filter(name => shard_of(name.sighting.bundle.identity) == shard)
-}
-
-pub spec fn before_shard(seen: [Located], shard: Int) -> [Located] {
-  seen.filter(name => shard_of(name.sighting.bundle.identity) < shard)
-}
-
-proof fn locating_keeps_the_shard(sightings: [Sighting], folders: [u32], shard: Int) {
-  claim located(sightings.filter(sighting => shard_of(sighting.bundle.identity) == shard), folders)
-    == in_shard(located(sightings, folders), shard)
 }
 
 proof fn shards_add_up(
