@@ -141,7 +141,7 @@ pub proof fn order_changes_no_figure(one: Surveyed, other: Surveyed, files: List
   require one.survey.is_right_for(one.hauls, one.numbering)
   require other.survey.is_right_for(other.hauls, other.numbering)
   require did_the_same_work(one, other)
-  require files.size <= 1 << 48, describe(sighted(one.hauls, one.numbering), files)
+  require files.size <= max_list_size, describe(sighted(one.hauls, one.numbering), files)
   claim one.survey.outline == other.survey.outline
   claim one.survey.totals.folders == other.survey.totals.folders
   claim one.survey.totals.names == other.survey.totals.names

@@ -10,7 +10,7 @@ import ./gathering {
   owner_count, sighted, sighted_in,
 }
 import ./numbering { Numbering }
-import ./rules { BundledFile, Effect, Figure, Unit, amount, describe, due }
+import ./rules { BundledFile, Effect, Figure, Unit, amount, describe, due, max_list_size }
 import ./shards { shard_count }
 import ./survey { Survey }
 import ./tally { Located, OwnerTotals, Usage, add_owner_totals, owned_by, sum_of_owners, total_of }

@@ -51,7 +51,7 @@ spec fn are_ranked(holders: [Holder], surveyed: Survey) -> Bool {
 }
 
 spec fn Walked.due(self, effect: Effect, unit: Unit, files: [BundledFile]) -> Int {
-  if @fates.size > 1 << 48 { return 0 }  // No real list is that long.
+  if @fates.size > max_list_size { return 0 }
   due(
     :planned(effect, unit, @fates),
     @numbering.outline.parents,

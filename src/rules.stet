@@ -6,6 +6,10 @@ import ./fates { Fate }
 import ./outline { holds }
 import ./tally { Bundle, Located, Usage }
 
+// No real list is longer than this, but one in a claim can be any size. So a claim has to rule that
+// out before it treats such a list as a real one, as it does by putting it in a Figure.
+pub const max_list_size = 1 << 48
+
 // `position` is how many of the bundle's files come before this one.
 pub data BundledFile { bundle: Bundle, position: Size, size: Size }
 

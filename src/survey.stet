@@ -9,7 +9,7 @@ import ./gathering {
 }
 import ./numbering { Numbering, finds_all_of, order_changes_no_number }
 import ./outline { Outline, add_to, holds, total_inside, width_of }
-import ./rules { BundledFile, Figure, Unit, amount, describe, due }
+import ./rules { BundledFile, Figure, Unit, amount, describe, due, max_list_size }
 import ./settlement { Settlement, credited_inside }
 import ./shards { Shard, shard_count }
 import ./tally { OwnerTotals, Usage, add_owner_totals, owned_by, sum_of_owners, total_of }

@@ -14,6 +14,19 @@ import ./tidying { are_best, is_below, is_better, is_offered, is_place, is_worth
 import ./tree { Tree }
 import ./walk { Scope }
 
+// These three were tuned for speed. They change how much is unfolded, and so the memory that's
+// needed, but never which places are best.
+//
+// A round usually only has to unfold this many levels of each folder.
+const levels_per_round = 3
+
+// But if as many as one folder in this many is asked for, most levels would be needed in the end,
+// so each folder is unfolded all at once.
+const folders_per_wanted_place = 200
+
+// Each round looks a quarter further down the ranking than the last, which keeps the rounds few.
+const places_per_runner_up = 4
+
 // A folded folder is credited with all that it frees, so it ranks at least as high as any place
 // inside it would. So the best places are exact once none of them is folded, as
 // `folding_hides_no_better_place` shows. It fails if they need more than `room` bytes.
@@ -34,11 +47,8 @@ pub fn unfold_best_places<T: Tree>(
 
   claim survey.by_owner == old survey.by_owner, survey.partly_seen == old survey.partly_seen
 
-  // A few levels are usually enough, unless a great many places were asked for.
-  wants_few = count < survey.totals.folders[within] / 200
-  scope = if wants_few { Scope.new("/", depth: 3) } else { walk.every_folder }
-
-  // Unfolding some runners-up too keeps the rounds few.
+  wants_few = count < survey.totals.folders[within] / folders_per_wanted_place
+  scope = if wants_few { Scope.new("/", depth: levels_per_round) } else { walk.every_folder }
   var contenders = count
   loop {
     invariant contenders >= count
@@ -64,7 +74,7 @@ pub fn unfold_best_places<T: Tree>(
 
     folded = best.filter(place => survey.is_folded(place)).sorted()
     survey = unfolded(tree, survey, folded, edit kept, scope, room)
-    contenders = max(count, best.size * 5 / 4 + 1)
+    contenders = max(count, best.size + best.size / places_per_runner_up + 1)
   }
 }
 

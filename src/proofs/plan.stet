@@ -37,7 +37,7 @@ proof fn one_more_shard(
   spec added = in_shard(seen, shard)
   spec both = before_shard(seen, shard + 1)
 
-  require fates.size <= 1 << 48
+  require fates.size <= max_list_size
   require before.are_due(earlier, parents, fates), more.are_due(added, parents, fates)
   require every effect: Effect, unit: Unit {
     amount(after.usage(effect), unit)
@@ -61,7 +61,7 @@ proof fn one_more_shard(
 proof fn the_parts_add_up(plan: Plan, shared: Effects, by_owner: [OwnerTotals], walked: Walked) {
   spec seen = sighted(walked.hauls, walked.numbering)
 
-  require walked.fates.size <= 1 << 48
+  require walked.fates.size <= max_list_size
   require shared.are_due(seen, walked.numbering.outline.parents, walked.fates)
   require plan.still_used == shared.still_used, plan.unknown == shared.unknown
   require plan.held_unseen == shared.held_unseen
