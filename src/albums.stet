@@ -112,8 +112,8 @@ inline fn Disk.read_neighbors(
 
   proof neighbors_are_enclosed(self, first, links, span)
   @add_enclosed(
-    span,
-    first,
+    proof_only(span),
+    proof_only(first),
     owner,
     Usage { files: 4, bytes },
     links.places.count_ones(),
@@ -184,7 +184,7 @@ inline fn Disk.read_album(
 
     prove inside.leading_zeros() == 0
     proof an_album_starts_at_its_first_copy(self, first, links)
-    @add_enclosed(span, first, bundle.owner, end, bundle.links, edit tally)
+    @add_enclosed(proof_only(span), proof_only(first), bundle.owner, end, bundle.links, edit tally)
   } else {
     start = if inside & 1 == 1 {
       Usage {}
@@ -199,16 +199,17 @@ inline fn Disk.read_album(
       an_album_is_a_row(self, first, links, first + k)
     }
 
-    @sight_album(span, first, bundle, start, end, edit tally)
+    @sight_album(proof_only(span), proof_only(first), bundle, start, end, edit tally)
   }
 
   inside
 }
 
+// This only adds the sighting, but makes its caller prove that it's true of the block at `_first`.
 inline fn Disk.sight_album(
   self,
-  _span: Span,
-  _first: Int,
+  _span: ProofOnly<Span>,
+  _first: ProofOnly<Int>,
   bundle: Bundle,
   start: Usage,
   end: Usage,
@@ -229,11 +230,12 @@ inline fn Disk.sight_album(
   tally.add_sighting(bundle, start, end)
 }
 
-// This is the only way for a shared file to skip the shards.
+// This is the only way for a shared file to skip the shards. Its caller has to prove that these are
+// the files of the block at `_first`, and that all of their names are in `_span`.
 inline fn Disk.add_enclosed(
   self,
-  _span: Span,
-  _first: Int,
+  _span: ProofOnly<Span>,
+  _first: ProofOnly<Int>,
   owner: Owner,
   files: Usage,
   links: Int,

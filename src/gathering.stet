@@ -17,7 +17,7 @@ pub fn folders_visited(hauls: [Haul], numbering: Numbering) -> List<List<u32>> {
 pub fn sighted_in(
   hauls: [Haul],
   visited: [List<u32>],
-  _numbering: Numbering,
+  _numbering: ProofOnly<Numbering>,
   shard: Shard,
 ) -> List<Located> {
   claim if are_numbered(visited, hauls, _numbering) {

@@ -74,7 +74,7 @@ pub fn Plan.new(hauls: [Haul], surveyed: Survey, choice: Choice) -> Plan {
   add_visits(edit steps, hauls, numbering, fates)
   var freed_by_owner = shared.freed_by_owner.map(freed => OwnerTotals { shared: freed })
   spec sighted_by_owner = freed_by_owner
-  add_tallies(edit freed_by_owner, hauls, visited, numbering, fates)
+  add_tallies(edit freed_by_owner, hauls, visited, proof_only(numbering), fates)
   plan = Plan {
     complete_steps: first_to_remove(surveyed.unreadable_folders, fates, steps.size),
     steps,
@@ -118,6 +118,8 @@ fn shared_effects(
   spec parents = numbering.outline.parents
   claim result.are_due(all, parents, fates)
 
+  // A closure can't call proof_only itself.
+  numbering_for_proofs: ProofOnly<Numbering> = proof_only(numbering)
   owners = owner_count(hauls)
   var total = Effects.empty(steps, owners)
   for round in 0..shard_count / shards_at_once {
@@ -125,7 +127,7 @@ fn shared_effects(
 
     first = round * shards_at_once
     batch = parallel.filled_by(shards_at_once, at => {
-      seen = sighted_in(hauls, visited, numbering, first + at)
+      seen = sighted_in(hauls, visited, numbering_for_proofs, first + at)
       Effects.new(seen, numbering.outline, fates, steps, owners)
     })
 
@@ -174,7 +176,7 @@ fn add_tallies(
   edit by_owner: [OwnerTotals],
   hauls: [Haul],
   visited: [List<u32>],
-  _numbering: Numbering,
+  _numbering: ProofOnly<Numbering>,
   fates: [Fate],
 ) {
   proved require are_numbered(visited, hauls, _numbering)

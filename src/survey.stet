@@ -120,7 +120,7 @@ fn settle(hauls: [Haul], visited: [List<u32>], numbering: Numbering, shard: Shar
   }
 
   Settlement.new(
-    sighted_in(hauls, visited, numbering, shard),
+    sighted_in(hauls, visited, proof_only(numbering), shard),
     numbering.outline,
     owner_count(hauls),
   )
