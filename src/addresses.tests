@@ -1,13 +1,9 @@
-import ./listing
-import ./samples { Sample, SampleFile, Sketch }
-import ./walk
+import ./samples { Sample, SampleFile, Sketch, walked_survey }
 
 test "a folder can be found by its number or its path" (sketch: Sketch) {
   sample = sketch.sample()
-  surveyed = Survey.new(walk.walk(sample, threads: 1))
-  var paths = List<Text>()
-  listing.each_item(sample, (path, item) => if item is not :file(_) { paths.push(path) })
-  for number, path in paths {
+  surveyed = walked_survey(sample)
+  for number, path in samples.folder_paths(sample) {
     expect at_number(sample, surveyed, number).path == path
     expect at_path(sample, surveyed, path).number == number
   }
@@ -15,7 +11,7 @@ test "a folder can be found by its number or its path" (sketch: Sketch) {
 
 test "a path may be loosely spelled, missing or behind a lock" {
   sample = Sample.new([SampleFile { size: 1, folders: ["/a/b/", "/c/d/"] }], ["/c/"])
-  surveyed = Survey.new(walk.walk(sample, threads: 1))
+  surveyed = walked_survey(sample)
   expect at_path(sample, surveyed, each("a/b", "//a//b/")).path == "/a/b/"
   absent: Text = each("/b", "/a/b/file-0-0")
   expect at_path(sample, surveyed, absent) fails :missing(named) and named == absent

@@ -1,6 +1,7 @@
-// 0 has 1 and 4, 1 has 2 and 3, and 4 has 5.
+import ./samples { six_folders }
+
 fn fates_of(deleted: [u32], kept: [u32], depth: Size) -> List<Fate> {
-  Choice { deleted, kept, depth }.fates(Outline.of([0, 0, 1, 1, 0, 4]) else panic("it's in order"))
+  Choice { deleted, kept, depth }.fates(six_folders())
 }
 
 test "the first step that holds a folder removes its names" {

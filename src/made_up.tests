@@ -1,10 +1,8 @@
 import ./listing { Item }
 import ./plain
+import ./samples { FewNames, walked_survey }
 import ./shards
-import ./survey { Survey }
 import ./walk { Scope }
-
-type FewNames = Int where 0 <= it <= 3000
 
 fn items_of(disk: Disk) -> List<(Text, Item)> {
   var items = List<(Text, Item)>()
@@ -92,9 +90,9 @@ fn Folder.has(self, number: Int) -> Bool { @first_name <= number < @first_name +
 
 fn expect_plain_totals(disk: Disk) {
   expected = plain.survey_of(disk)
-  expect Survey.new(walk.walk(disk, threads: 1)) == expected
+  expect walked_survey(disk) == expected
 
-  folded = Survey.new(walk.walk(disk, threads: 1, scope: Scope.new("/", 0)))
+  folded = walked_survey(disk, Scope.new("/", 0))
   expect folded.totals.folders[0] == expected.totals.folders[0]
   expect folded.totals.unreadable[0] == expected.totals.unreadable[0]
   expect folded.totals.names[0] == expected.totals.names[0]

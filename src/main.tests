@@ -1,3 +1,5 @@
+import ./samples { Few }
+
 // These tests run the real main on a simulated machine.
 import server/scenarios { CommandResult, run_command }
 import ./plain
@@ -38,8 +40,6 @@ test "the options choose the disk and what's shown of it" with scenarios {
     expect brief.count("/") == "/home/ann/".count("/") and not brief.contains("iB")
   })
 }
-
-type Few = Size where it <= 3
 
 test "any folder's report is the plain survey's" (seed: u8, pick: u16, depth: Few, top: Few)
     with scenarios {

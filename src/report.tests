@@ -1,13 +1,12 @@
 import random
 import ./list_report
-import ./listing
 import ./plan { Plan, Request }
 import ./plan_report
-import ./samples { Sample, SampleFile, Sketch }
+import ./samples { Few, Sample, SampleFile, Sketch, walked_survey }
 import ./walk
 
 fn report_of(sample: Sample, layout: Layout, path: Str = "/") -> Text {
-  surveyed = Survey.new(walk.walk(sample, threads: 1))
+  surveyed = walked_survey(sample)
   var output = List<u8>()
   write(
     sample,
@@ -86,17 +85,10 @@ test "ties keep the folders' own order, and a list that's cut says so" {
   expect report.contains("Best places to tidy\n  none\n") and report.contains("  2 not listed\n")
 }
 
-type Few = Size where it <= 3
-
 test "any folder's report marks and lists what couldn't be read" (sketch: Sketch, top: Few) {
   sample = sketch.sample()
-  var folders = List<Text>(), locked = List<Text>()
-  listing.each_item(sample, (path, item) => {
-    if item is not :file(_) { folders.push(path) }
-    if item is :unreadable { locked.push(path) }
-  })
-
-  for folder in folders {
+  locked = samples.unreadable_paths(sample)
+  for folder in samples.folder_paths(sample) {
     inside = locked.filter(path => path.starts_with(folder))
     var ending = if inside.is_empty() { "" } else { "\nUnreadable folders\n" }
     for path in inside.first_items(top) { ending.add("  {path}\n") }
@@ -243,7 +235,7 @@ test "a plan that warns of nothing is what root sees, and so is any unmarked lin
 }
 
 fn list_of(sample: Sample, path: Str, kept: [Text], top: Size) -> Text {
-  surveyed = Survey.new(walk.walk(sample, threads: 1))
+  surveyed = walked_survey(sample)
   focus = addresses.at_path(sample, surveyed, path)
   numbers = addresses.numbers_of(sample, surveyed, kept)
   var output = List<u8>()
@@ -260,8 +252,7 @@ fn crowded_sample(seed: u64) -> Sample {
 
 test "a list counts the unreadable folders in FOLDER, apart from those in what's kept" (seed: u64) {
   sample = crowded_sample(seed)
-  var locked = List<Text>()
-  listing.each_item(sample, (path, item) => if item is :unreadable { locked.push(path) })
+  locked = samples.unreadable_paths(sample)
   for folder in samples.folder_paths(sample) {
     for kept in samples.ways_to_keep(sample, seed) {
       missed = locked.count(

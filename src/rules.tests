@@ -1,5 +1,5 @@
 import ./made_up { Disk }
-import ./samples { Schedule }
+import ./samples { FewNames, Schedule }
 import ./shards
 import ./walk { Scope }
 
@@ -18,10 +18,11 @@ fn files_between(bundle: Bundle, cuts: [Usage]) -> List<BundledFile> {
 
 data Account { seen: List<Located>, files: List<BundledFile> }
 
-type FewNames = Int where 0 <= it <= 1500
+// On a larger disk, a generated call may run out of steps before it gets to its claim.
+type FewerNames = FewNames where it <= 1500
 
 // The claims about shared files would say nothing of a walk whose sightings describe no files.
-fn account_of(seed: u64, names: FewNames, schedule: Schedule, folds: Bool) -> Account {
+fn account_of(seed: u64, names: FewerNames, schedule: Schedule, folds: Bool) -> Account {
   tested claim describe(result.seen, result.files)
 
   scope = if folds { Scope.new("/", 0) } else { walk.every_folder }

@@ -1,10 +1,21 @@
 // Small trees for tests, walks of them in any order, and plans for them.
 import random
 import ./listing
+import ./outline { Outline }
 import ./plan { Request }
+import ./survey { Survey }
 import ./tally { Tally }
 import ./tree { Entry, File, Owner, Slots, Subfolder, Tree }
 import ./walk { Haul, Job, Scope, Stint }
+
+// A depth or a --top that's small enough to cut a small tree's tables short.
+pub type Few = Size where it <= 4
+
+// A made-up disk with this many names is small enough to go through one name at a time.
+pub type FewNames = Int where 0 <= it <= 3000
+
+// 0 has 1 and 4, 1 has 2 and 3, and 4 has 5.
+pub fn six_folders() -> Outline { Outline.of([0, 0, 1, 1, 0, 4]) else panic("it's in order") }
 
 // `folders` has the path of each folder that has a name for it, such as "/a/b/".
 pub data SampleFile { size: Size, owner: Owner = 0, folders: List<Text> }
@@ -152,9 +163,21 @@ pub fn walk_shuffled<T: Tree>(
   }
 }
 
+// Surveys a tree with the real walk, on one thread.
+pub fn walked_survey<T: Tree>(tree: T, scope: Scope = walk.every_folder) -> Survey {
+  Survey.new(walk.walk(tree, threads: 1, scope: scope))
+}
+
+// They're in the listing's order, so a folder's position is its number if none is folded.
 pub fn folder_paths<T: Tree>(tree: T) -> List<Text> {
   var paths = List<Text>()
   listing.each_item(tree, (path, item) => if item is not :file(_) { paths.push(path) })
+  paths
+}
+
+pub fn unreadable_paths<T: Tree>(tree: T) -> List<Text> {
+  var paths = List<Text>()
+  listing.each_item(tree, (path, item) => if item is :unreadable { paths.push(path) })
   paths
 }
 

@@ -1,3 +1,4 @@
+import ./samples { six_folders }
 import ./tally { Bundle, Sighting }
 
 type SomeFolder = u32 where it <= 5
@@ -7,9 +8,7 @@ data LinkedFile { size: u16, folders: [SomeFolder?; 3] }
 
 // Returns the credit for each folder, what the owner has, and what's partly seen.
 fn settled(seen: [Located]) -> (List<Int>, List<Usage>, Usage) {
-  // 0 has 1 and 4, 1 has 2 and 3, and 4 has 5.
-  outline = Outline.of([0, 0, 1, 1, 0, 4]) else panic("it's in order")
-  settlement = Settlement.new(seen, outline, owners: 1)
+  settlement = Settlement.new(seen, six_folders(), owners: 1)
   var credited = List.filled(6, 0)
   for credit in settlement.credits { credited[credit.folder] += credit.bytes }
   (credited, settlement.by_owner, settlement.partly_seen)

@@ -1,7 +1,7 @@
 import ./listing
 import ./made_up { Disk }
 import ./plain
-import ./samples { Sample, SampleFile, Schedule, Sketch }
+import ./samples { FewNames, Sample, SampleFile, Schedule, Sketch, walked_survey }
 import ./tree { File, Tree }
 
 // This works on paths, straight from the rules. It's too slow for more than a small tree.
@@ -59,14 +59,10 @@ fn usage_of(files: [File]) -> Usage {
   Usage { files: files.size, bytes: files.sum(file => file.size) }
 }
 
-fn survey_of<T: Tree>(tree: T) -> Survey { Survey.new(walk.walk(tree, threads: 1)) }
-
 test "any walk of a small tree follows the rules" (sketch: Sketch, schedule: Schedule) {
   sample = sketch.sample()
   expect_to_match(Survey.new(samples.walk_shuffled(sample, schedule)), model_of(sample))
 }
-
-type FewNames = Int where 0 <= it <= 1500
 
 test "a made-up disk follows the rules" (seed: u64, names: FewNames) {
   disk = Disk.new(seed, names)
@@ -90,18 +86,18 @@ test "any walk of a made-up disk matches the plain version" (
 
 test "a disk that has links at every distance matches the plain version" {
   disk = Disk.new(each(1, 2), 200_003, ignores_locks: each(false, true))
-  expect survey_of(disk) == plain.survey_of(disk)
+  expect walked_survey(disk) == plain.survey_of(disk)
 }
 
 test "the order of the walk changes nothing" (sketch: Sketch, schedule: Schedule) {
   sample = sketch.sample()
-  expect Survey.new(samples.walk_shuffled(sample, schedule)) == survey_of(sample)
+  expect Survey.new(samples.walk_shuffled(sample, schedule)) == walked_survey(sample)
 }
 
 // This looks behind the locks, and deletes the folder to see which files go.
 test "a folder frees what it's said to, or more if it's incomplete" (sketch: Sketch) {
   sample = sketch.sample()
-  survey = survey_of(sample)
+  survey = walked_survey(sample)
   for number, folder in model_of(sample).folders {
     surviving = sample.files.filter(file => file.folders.any(path => not path.starts_with(folder)))
     freed = sample.files.sum(file => file.size) - surviving.sum(file => file.size)
@@ -111,7 +107,7 @@ test "a folder frees what it's said to, or more if it's incomplete" (sketch: Ske
 }
 
 test "a file in two homes counts once, and only /home frees it" {
-  survey = survey_of(Sample.new([
+  survey = walked_survey(Sample.new([
     SampleFile { size: 5, folders: ["/home/ann/"] },
     SampleFile { size: 100, owner: 1, folders: ["/home/ann/", "/home/bo/"] },
   ]))
@@ -124,7 +120,8 @@ test "a file in two homes counts once, and only /home frees it" {
 }
 
 test "a name behind a lock keeps its file from being freed" {
-  survey = survey_of(Sample.new([SampleFile { size: 9, folders: ["/a/", "/a/", "/b/"] }], ["/b/"]))
+  survey =
+    walked_survey(Sample.new([SampleFile { size: 9, folders: ["/a/", "/a/", "/b/"] }], ["/b/"]))
   expect survey.totals.freeable == [0, 0, 0]
   expect survey.totals.unreadable == [1, 0, 1]
   expect survey.partly_seen == Usage { files: 1, bytes: 9 }
@@ -132,13 +129,13 @@ test "a name behind a lock keeps its file from being freed" {
 }
 
 test "an unreadable root is an incomplete nothing" {
-  survey = survey_of(Sample.new([SampleFile { size: 9, folders: ["/a/"] }], ["/"]))
+  survey = walked_survey(Sample.new([SampleFile { size: 9, folders: ["/a/"] }], ["/"]))
   expect survey.is_incomplete(0) and survey.grand_total() == Usage {}
 }
 
 test "a file can have as many names as its count can hold, in a deep tree" {
   deep = "/" + "a/".repeat(500)
   folders = List.filled_by(65_535, i => if i % 2 == 0 { "{deep}left/" } else { "{deep}right/" })
-  survey = survey_of(Sample.new([SampleFile { size: 7, folders }]))
+  survey = walked_survey(Sample.new([SampleFile { size: 7, folders }]))
   expect survey.totals.freeable == List.filled(501, 7) + [0, 0]
 }

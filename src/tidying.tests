@@ -2,7 +2,7 @@ import ./addresses
 import ./fates { Choice }
 import ./listing
 import ./plan { Plan }
-import ./samples { Sample, SampleFile, Sketch }
+import ./samples { Sample, SampleFile, Sketch, walked_survey }
 import ./walk
 
 fn best_paths(
@@ -11,7 +11,7 @@ fn best_paths(
   count: Size = 1000,
   kept: [Text] = [],
 ) -> List<Text> {
-  surveyed = Survey.new(walk.walk(sample, threads: 1))
+  surveyed = walked_survey(sample)
   focus = addresses.at_path(sample, surveyed, within)
   best =
     best_places(surveyed, u32(focus.number), count, addresses.numbers_of(sample, surveyed, kept))
@@ -33,8 +33,7 @@ fn freed_by(sample: Sample, folders: [Text]) -> Int {
 
 test "the places match a plain version, and what they free adds up" (sketch: Sketch) {
   sample = sketch.sample()
-  var folders = List<Text>()
-  listing.each_item(sample, (path, item) => if item is not :file(_) { folders.push(path) })
+  folders = samples.folder_paths(sample)
   worthy = folders[1..].filter(folder => {
     below =
       folders.filter(path => path.starts_with(folder) and path.count("/") == folder.count("/") + 1)

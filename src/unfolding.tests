@@ -3,7 +3,7 @@ import ./list_report
 import ./made_up { Disk }
 import ./plain
 import ./report
-import ./samples { Sample, SampleFile, Schedule, Sketch }
+import ./samples { Few, Sample, SampleFile, Schedule, Sketch, walked_survey }
 
 test "unfolding every folder gives the plain survey" (sketch: Sketch, schedule: Schedule) {
   sample = sketch.sample()
@@ -26,7 +26,7 @@ fn folding_of(sketch: Sketch, depth: Few) -> Folding {
 
   sample = sketch.sample()
   whole = plain.survey_of(sample)
-  short = Survey.new(walk.walk(sample, threads: 1, scope: Scope.new("/", depth)))
+  short = walked_survey(sample, Scope.new("/", depth))
   paths =
     List.filled_by(short.slots.size, folder => addresses.at_number(sample, short, folder).path)
   stand_ins = List.filled_by(whole.slots.size, folder => {
@@ -41,8 +41,6 @@ test "a folded survey is faithful to the whole one" (sketch: Sketch, depth: Few)
   folding = folding_of(sketch, depth)
   expect folding.short.totals.folders[0] == folding.stand_ins.size
 }
-
-type Few = Size where it <= 4
 
 // `focus` picks one of the tree's folders.
 data Request { focus: u16, depth: Few, top: Few }
@@ -90,7 +88,7 @@ test "a folder is unfolded only if it may hold one of the best places, or tie wi
     SampleFile { size: 1, folders: ["/c/x/"] },
   ])
 
-  var surveyed = Survey.new(walk.walk(sample, threads: 1, scope: Scope.new("/", 1)))
+  var surveyed = walked_survey(sample, Scope.new("/", 1))
   var kept = List<u32>()
   unfold_best_places(sample, edit surveyed, 0, 1, edit kept)
   [best] = tidying.best_places(surveyed, 0, 1) else panic("one was asked for")
@@ -133,7 +131,7 @@ test "nothing inside a kept folder is unfolded" {
     SampleFile { size: 60, folders: ["/b/x/y/"] },
   ])
 
-  var surveyed = Survey.new(walk.walk(sample, threads: 1, scope: Scope.of_routes(["/b"], 0)))
+  var surveyed = walked_survey(sample, Scope.of_routes(["/b"], 0))
   var kept = addresses.numbers_of(sample, surveyed, ["/b"])
   unfold_best_places(sample, edit surveyed, 0, 5, edit kept)
   expect list_of(sample, surveyed, "/", kept, 5).ends_with(" /a/x/\n")
@@ -142,7 +140,7 @@ test "nothing inside a kept folder is unfolded" {
 
 test "unfolding fails just if the folders need more room than there is" {
   sample = Sample.new(List.filled_by(150, i => SampleFile { size: 1, folders: ["/{i}/x/"] }))
-  var surveyed = Survey.new(walk.walk(sample, threads: 1, scope: Scope.new("/", 0)))
+  var surveyed = walked_survey(sample, Scope.new("/", 0))
   var kept = List<u32>()
   room = memory.for_folders(301)
   expect unfold_best_places(
