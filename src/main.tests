@@ -3,6 +3,7 @@ import ./samples { Few }
 // These tests run the real main on a simulated machine.
 import server/scenarios { CommandResult, run_command }
 import ./plain
+import ./printed
 
 fn with_tool(scene: fn()) { scenarios.run(main, autostart: false, scene) }
 
@@ -48,17 +49,10 @@ test "any folder's report is the plain survey's" (seed: u8, pick: u16, depth: Fe
 
   // A folder with no subfolders would have nothing to unfold.
   focus = addresses.at_number(disk, whole, whole.outline.parents[pick % whole.slots.size])
-  var expected = List<u8>()
-  report.write(
-    disk,
-    whole,
-    focus,
-    Layout { depth, top, in_bytes: true },
-    bytes => expected.extend(bytes),
-  )
+  expected = printed.report_of(disk, whole, Layout { depth, top, in_bytes: true }, focus.path)
   with_tool(() => {
     expect run_command("-n 3000 -s {seed} -b -d {depth} -t {top} {focus.path}")
-      == CommandResult { stdout: expected.utf8_lossy() }
+      == CommandResult { stdout: expected }
   })
 }
 

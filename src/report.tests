@@ -1,21 +1,10 @@
 import random
-import ./list_report
-import ./plan { Plan, Request }
-import ./plan_report
+import ./plan { Request }
+import ./printed { plan_of }
 import ./samples { Few, Sample, SampleFile, Sketch, walked_survey }
-import ./walk
 
-fn report_of(sample: Sample, layout: Layout, path: Str = "/") -> Text {
-  surveyed = walked_survey(sample)
-  var output = List<u8>()
-  write(
-    sample,
-    surveyed,
-    addresses.at_path(sample, surveyed, path),
-    layout,
-    bytes => output.extend(bytes),
-  )
-  output.into_text_lossy()
+fn Sample.report(self, layout: Layout, path: Str = "/") -> Text {
+  printed.report_of(self, walked_survey(self), layout, path)
 }
 
 fn server() -> Sample {
@@ -32,7 +21,7 @@ fn server() -> Sample {
 }
 
 test "a whole report" {
-  expect report_of(server(), Layout { depth: 2, top: 10, in_bytes: false }) == """
+  expect server().report(Layout { depth: 2, top: 10, in_bytes: false }) == """
     Walked 5 names in 7 folders.
          4.4 KiB+ used by 4 files, counting each once
          4.7 KiB+ apparent, counting each name
@@ -66,20 +55,20 @@ test "a whole report" {
 }
 
 test "a report on one folder leaves out the others" {
-  report = report_of(server(), Layout { depth: 9, top: 10, in_bytes: true }, "/home/bo")
+  report = server().report(Layout { depth: 9, top: 10, in_bytes: true }, "/home/bo")
   expect report.contains(" 4096               4416              3  /home/bo/\n")
   expect report.count("/home/bo/video/") == 2
   expect not report.contains("/home/ann") and not report.contains("Unreadable")
 }
 
 test "nothing is marked if everything could be read" {
-  report = report_of(Sample.new(server().files), Layout { depth: 9, top: 10, in_bytes: false })
+  report = Sample.new(server().files).report(Layout { depth: 9, top: 10, in_bytes: false })
   expect not report.contains("+") and not report.contains("wasn't seen")
 }
 
 test "ties keep the folders' own order, and a list that's cut says so" {
   sample = Sample.new([], locked: ["/c/", "/a/", "/b/"])
-  report = report_of(sample, Layout { depth: 1, top: 1, in_bytes: false })
+  report = sample.report(Layout { depth: 1, top: 1, in_bytes: false })
   paths = report.lines().filter_map(line => line.cut('/').1)
   expect paths == ["", "c/", "a/", "b/", "c/"]
   expect report.contains("Best places to tidy\n  none\n") and report.contains("  2 not listed\n")
@@ -97,7 +86,7 @@ test "any folder's report marks and lists what couldn't be read" (sketch: Sketch
       ending.add("\n+ is incomplete: unreadable folders may hold more.\n")
     }
 
-    report = report_of(sample, Layout { depth: 0, top, in_bytes: true }, folder)
+    report = sample.report(Layout { depth: 0, top, in_bytes: true }, folder)
     expect report.ends_with(ending) and report.contains("Unreadable") == not inside.is_empty()
     row = report.lines().first_where(line => line.ends_with(" {folder}")) else panic("it has a row")
     expect row.count("+") == if inside.is_empty() { 0 } else { 3 }
@@ -106,19 +95,8 @@ test "any folder's report marks and lists what couldn't be read" (sketch: Sketch
 
 test "an empty file with a hidden name is still mentioned" {
   sample = Sample.new([SampleFile { size: 0, folders: ["/a/", "/b/"] }], ["/b/"])
-  expect report_of(sample, Layout { depth: 0, top: 0, in_bytes: false })
+  expect sample.report(Layout { depth: 0, top: 0, in_bytes: false })
     .contains(" 0 B  not known to be freeable, in 1 file ")
-}
-
-fn plan_of(sample: Sample, deleted: [Text], kept: [Text], top: Size, depth: Size = 1) -> Text {
-  request = Request { deleted, kept, depth }
-  hauls = walk.walk(sample, 1, request.scope())
-  surveyed = Survey.new(hauls)
-  planned = Plan.new(hauls, surveyed, request.choice(sample, surveyed))
-  var output = List<u8>()
-  layout = Layout { depth, top, in_bytes: false }
-  plan_report.write(sample, surveyed, planned, layout, bytes => output.extend(bytes))
-  output.into_text_lossy()
 }
 
 test "a whole plan, with ties and an empty file" {
@@ -234,14 +212,9 @@ test "a plan that warns of nothing is what root sees, and so is any unmarked lin
   }
 }
 
-fn list_of(sample: Sample, path: Str, kept: [Text], top: Size) -> Text {
-  surveyed = walked_survey(sample)
-  focus = addresses.at_path(sample, surveyed, path)
-  numbers = addresses.numbers_of(sample, surveyed, kept)
-  var output = List<u8>()
-  layout = Layout { depth: 0, top, in_bytes: true }
-  list_report.write(sample, surveyed, focus, numbers, layout, bytes => output.extend(bytes))
-  output.into_text_lossy()
+fn Sample.list(self, path: Str, kept: [Text], top: Size) -> Text {
+  surveyed = walked_survey(self)
+  printed.list_of(self, surveyed, path, addresses.numbers_of(self, surveyed, kept), top)
 }
 
 fn crowded_sample(seed: u64) -> Sample {
@@ -260,7 +233,7 @@ test "a list counts the unreadable folders in FOLDER, apart from those in what's
       )
 
       expected = "Not searched: {missed.with_noun("unreadable folder", "unreadable folders")}."
-      list = list_of(sample, folder, kept, 1)
+      list = sample.list(folder, kept, 1)
       expect list.lines().filter(line => line.contains("Not searched")).join("\n")
         == if missed == 0 { "" } else { expected }
     }
@@ -270,8 +243,8 @@ test "a list counts the unreadable folders in FOLDER, apart from those in what's
 test "with nothing kept, a list that searched everything is what root sees" (seed: u64) {
   sample = crowded_sample(seed)
   for folder in samples.folder_paths(sample) {
-    list = list_of(sample, folder, [], 1000)
-    expect list.contains("Not searched") or list == list_of(sample.unlocked(), folder, [], 1000)
+    list = sample.list(folder, [], 1000)
+    expect list.contains("Not searched") or list == sample.unlocked().list(folder, [], 1000)
   }
 }
 
@@ -286,20 +259,20 @@ test "keeping takes no place off a list without a word, unless it's within what'
 ) {
   sample = crowded_sample(seed)
   for folder in ["/", samples.folder_paths(sample)[1]] {
-    all = paths_under("Best places to tidy", list_of(sample, folder, [], 1000))
+    all = paths_under("Best places to tidy", sample.list(folder, [], 1000))
     for kept in samples.ways_to_keep(sample, seed) {
-      offered = paths_under("Best places to tidy", list_of(sample, folder, kept, 1000))
+      offered = paths_under("Best places to tidy", sample.list(folder, kept, 1000))
       missing = all.filter(
         place => not offered.has(place) and not kept.any(outer => place.starts_with(outer))
       )
 
       for top in [1, 1000] {
-        list = list_of(sample, folder, kept, top)
+        list = sample.list(folder, kept, top)
         expect paths_under("Passed over for holding a kept folder", list) == missing
         expect list.contains("Passed over") == not missing.is_empty()
       }
 
-      expect list_of(sample, folder, kept, 0) == ""
+      expect sample.list(folder, kept, 0) == ""
     }
   }
 }
@@ -315,7 +288,7 @@ test "a whole list, with more places passed over than --top, and a tie among the
     locked: ["/d/x/"],
   )
 
-  expect list_of(sample, "/", ["/a/x", "/b/x", "/c/x", "/a/x"], 1) == """
+  expect sample.list("/", ["/a/x", "/b/x", "/c/x", "/a/x"], 1) == """
     Best places to tidy
              freeable           apparent          names  folder
                     1+                 1+             1+ /d/

@@ -1,8 +1,7 @@
 import ./layout { Layout }
-import ./list_report
 import ./made_up { Disk }
 import ./plain
-import ./report
+import ./printed { list_of, report_of }
 import ./samples { Few, Sample, SampleFile, Schedule, Sketch, walked_survey }
 
 test "unfolding every folder gives the plain survey" (sketch: Sketch, schedule: Schedule) {
@@ -42,42 +41,35 @@ test "a folded survey is faithful to the whole one" (sketch: Sketch, depth: Few)
   expect folding.short.totals.folders[0] == folding.stand_ins.size
 }
 
-// `focus` picks one of the tree's folders.
-data Request { focus: u16, depth: Few, top: Few }
+// What a report or a list is to show. `focus` picks one of the tree's folders.
+data View { focus: u16, depth: Few, top: Few }
 
-fn report_of<T: Tree>(tree: T, surveyed: Survey, path: Str, request: Request) -> Text {
-  layout = Layout { depth: request.depth, top: request.top, in_bytes: true }
-  var output = List<u8>()
-  focus = addresses.at_path(tree, surveyed, path)
-  report.write(tree, surveyed, focus, layout, bytes => output.extend(bytes))
-  output.into_text_lossy()
-}
-
-fn expect_plain_report<T: Tree>(tree: T, request: Request, schedule: Schedule) {
+fn expect_plain_report<T: Tree>(tree: T, view: View, schedule: Schedule) {
   whole = plain.survey_of(tree)
-  for path in ["/", addresses.at_number(tree, whole, request.focus % whole.slots.size).path] {
-    var surveyed = Survey.new(samples.walk_shuffled(tree, schedule, Scope.new(path, request.depth)))
+  layout = Layout { depth: view.depth, top: view.top, in_bytes: true }
+  for path in ["/", addresses.at_number(tree, whole, view.focus % whole.slots.size).path] {
+    var surveyed = Survey.new(samples.walk_shuffled(tree, schedule, Scope.new(path, view.depth)))
     within = u32(addresses.at_path(tree, surveyed, path).number)
     var kept = List<u32>()
-    unfold_best_places(tree, edit surveyed, within, request.top, edit kept)
-    expect report_of(tree, surveyed, path, request) == report_of(tree, whole, path, request)
+    unfold_best_places(tree, edit surveyed, within, view.top, edit kept)
+    expect report_of(tree, surveyed, layout, path) == report_of(tree, whole, layout, path)
   }
 }
 
-test "folding never changes a report" (sketch: Sketch, request: Request, schedule: Schedule) {
-  expect_plain_report(sketch.sample(), request, schedule)
+test "folding never changes a report" (sketch: Sketch, view: View, schedule: Schedule) {
+  expect_plain_report(sketch.sample(), view, schedule)
 }
 
 test "folding never changes a made-up disk's report" (
   seed: u64,
   names: u16,
   as_root: Bool,
-  request: Request,
+  view: View,
   schedule: Schedule,
 ) {
   var disk = Disk.new(seed, names / 8, as_root)
   disk.measure_backups()
-  expect_plain_report(disk, request, schedule)
+  expect_plain_report(disk, view, schedule)
 }
 
 test "a folder is unfolded only if it may hold one of the best places, or tie with it" {
@@ -96,33 +88,20 @@ test "a folder is unfolded only if it may hold one of the best places, or tie wi
   expect surveyed.is_folded(addresses.at_path(sample, surveyed, "/c").number)
 }
 
-test "folding never changes a list" (
-  sketch: Sketch,
-  request: Request,
-  seed: u64,
-  schedule: Schedule,
-) {
+test "folding never changes a list" (sketch: Sketch, view: View, seed: u64, schedule: Schedule) {
   sample = sketch.sample()
   whole = plain.survey_of(sample)
-  for path in ["/", addresses.at_number(sample, whole, request.focus % whole.slots.size).path] {
+  for path in ["/", addresses.at_number(sample, whole, view.focus % whole.slots.size).path] {
     for paths in samples.ways_to_keep(sample, seed) {
-      scope = Scope.new(path, request.depth).with_routes(paths)
+      scope = Scope.new(path, view.depth).with_routes(paths)
       var surveyed = Survey.new(samples.walk_shuffled(sample, schedule, scope))
       var kept = addresses.numbers_of(sample, surveyed, paths)
       within = u32(addresses.at_path(sample, surveyed, path).number)
-      unfold_best_places(sample, edit surveyed, within, request.top, edit kept)
-      expect list_of(sample, surveyed, path, kept, request.top)
-        == list_of(sample, whole, path, addresses.numbers_of(sample, whole, paths), request.top)
+      unfold_best_places(sample, edit surveyed, within, view.top, edit kept)
+      expect list_of(sample, surveyed, path, kept, view.top)
+        == list_of(sample, whole, path, addresses.numbers_of(sample, whole, paths), view.top)
     }
   }
-}
-
-fn list_of(sample: Sample, surveyed: Survey, path: Str, kept: [u32], top: Size) -> Text {
-  layout = Layout { depth: 0, top, in_bytes: true }
-  var output = List<u8>()
-  focus = addresses.at_path(sample, surveyed, path)
-  list_report.write(sample, surveyed, focus, kept, layout, bytes => output.extend(bytes))
-  output.into_text_lossy()
 }
 
 test "nothing inside a kept folder is unfolded" {
