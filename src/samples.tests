@@ -139,6 +139,28 @@ pub fn Sketch.sample(self) -> Sample {
   Sample.new(files, @locked.map(path_of))
 }
 
+// A Sketch seldom has a file with one name that goes, one that stays and one behind a lock. So
+// these crowd many names into a few folders.
+pub const crowded_folders: List<Text> = [
+  "/a/", "/a/x/", "/a/y/", "/b/", "/b/x/", "/c/", "/d/", "/e/",
+]
+
+pub fn crowded_files(edit rng: random.Rng) -> List<SampleFile> {
+  List.filled_by(1 + rng.below(4), _ => SampleFile {
+    size: rng.below(4),
+    folders: List.filled_by(
+      1 + rng.below(6),
+      _ => crowded_folders[rng.below(crowded_folders.size)],
+    ),
+  })
+}
+
+pub fn crowded_sample(seed: u64) -> Sample {
+  var rng = random.new(seed)
+  locked = crowded_folders.filter(_ => rng.below(5) == 0)
+  Sample.new(crowded_files(edit rng), locked)
+}
+
 pub type ShortStint = Stint where it <= 12
 pub data Schedule { seed: u64, stint: ShortStint }
 
