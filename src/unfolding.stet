@@ -20,8 +20,8 @@ import ./walk { Scope }
 // A round usually only has to unfold this many levels of each folder.
 const levels_per_round = 3
 
-// But if as many as one folder in this many is asked for, most levels would be needed in the end,
-// so each folder is unfolded all at once.
+// But if a place is wanted for every this many folders, most levels would be needed in the end.
+// Each folder is then unfolded all at once.
 const folders_per_wanted_place = 200
 
 // Each round looks a quarter further down the ranking than the last, which keeps the rounds few.
